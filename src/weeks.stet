@@ -1,0 +1,85 @@
+// Which weeks a juror may be deferred to. A week is named by its Monday, and ends on its Friday.
+import time { Date, date_of_epoch_day, epoch_day }
+import ./blackouts { Term }
+
+// What limits every juror's choice.
+pub data Calendar { today: Date, blackouts: List<Term> }
+
+// Whether service on the date `service` may be put off to the week that starts on this day, which
+// is counted as `epoch_day` counts.
+pub spec fn is_allowed(start: Int, service: Date, calendar: Calendar) -> Bool {
+  start.floor_mod(7) == 4  // Day 4, which was 5 January 1970, was a Monday.
+    and start > epoch_day(service)
+    and start > epoch_day(calendar.today)
+    and service.plus_months(6) is some(limit)
+    and start + 4 <= epoch_day(limit)
+    and every term in calendar.blackouts {
+      epoch_day(term.last) < start or start + 4 < epoch_day(term.first)
+    }
+}
+
+// Returns the Monday of the allowed week that's nearest to the one that starts on `wanted`. Of two
+// that are as near, it's the later, since the juror asked for more time.
+pub fn nearest_allowed(wanted: Date, service: Date, calendar: Calendar) -> Date? {
+  claim if result is some(monday) { is_allowed(epoch_day(monday), service, calendar) }
+  claim every other: Int {
+    if is_allowed(other, service, calendar) {
+      result is some(monday)
+        and (epoch_day(monday) - epoch_day(wanted)).abs() <= (other - epoch_day(wanted)).abs()
+    }
+  }
+
+  limit = try service.plus_months(6)
+  after: Int = max(service.day_number(), calendar.today.day_number())
+  target: Int = wanted.day_number()
+  var best: Int? = none
+  for start in after + 1..limit.day_number() - 3 {
+    invariant if best is some(day) { is_allowed(day, service, calendar) }
+    invariant every other in after + 1..start {
+      if is_allowed(other, service, calendar) {
+        best is some(day) and (day - target).abs() <= (other - target).abs()
+      }
+    }
+
+    monday = Date.from_day_number(start)
+    proof time.date_round_trip_from_day(start)
+    if monday.weekday() != 1 or calendar.is_blacked_out(monday) { continue }
+    if best is some(day) and (day - target).abs() < (start - target).abs() { continue }
+    best = start
+  }
+
+  chosen = try best
+  proof time.date_round_trip_from_day(chosen)
+  Date.from_day_number(chosen)
+}
+
+pub fn Calendar.is_blacked_out(self, monday: Date) -> Bool {
+  @blackouts.any(term => {
+    time.days_between(monday, term.first) <= 4 and time.days_between(monday, term.last) >= 0
+  })
+}
+
+// The court's rule once more, in the calendar's own terms, and for each day that the juror serves.
+pub proof fn every_day_served_is_fair(wanted: Date, service: Date, calendar: Calendar, day: Date) {
+  claim if nearest_allowed(wanted, service, calendar) is some(monday) {
+    monday.weekday() == 1
+      and if 0 <= time.days_between(monday, day) <= 4 {
+        spec months_later = (day.year - service.year) * 12 + day.month - service.month
+        day > service
+          and day > calendar.today
+          and (months_later < 6 or months_later == 6 and day.day <= service.day)
+          and not calendar.blackouts.any(term => term.first <= day <= term.last)
+      }
+  }
+
+  time.epoch_day_is_monotonic(service, day)
+  time.epoch_day_is_monotonic(calendar.today, day)
+  if service.plus_months(6) is some(limit) { time.epoch_day_is_monotonic(limit, day) }
+  prove every term in calendar.blackouts {
+    (term.first <= day <= term.last)
+      == (epoch_day(term.first) <= epoch_day(day) <= epoch_day(term.last))
+  } by {
+    time.epoch_day_is_monotonic(day, term.first)
+    time.epoch_day_is_monotonic(term.last, day)
+  }
+}
