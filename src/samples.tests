@@ -2,3 +2,12 @@
 import time { Date }
 
 pub fn date(text: Str) -> Date { Date.parse(text) else panic("a test has a bad date") }
+
+// Cy has no address, and Ann was summoned a second time.
+pub const roll_text = """
+  summons,name,email,service_date,juror_id
+  123456782,Ann Lee,ann@example.com,2027-03-01,J1
+  2345-6789-9,"Bo Núñez, Jr.",bo@example.com,2027-03-03,
+  012345674,Cy Park,,2027-03-08,
+  345678908,Ann Lee,ann@example.com,2027-04-05,J1
+  """

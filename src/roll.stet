@@ -1,0 +1,86 @@
+// The summons roll: who was summoned, under which number, and for when.
+import csv
+import printf
+import smtp
+import time { Date }
+import ./summons
+
+pub data Juror {
+  number: summons.Number,
+  id: Text?,  // Two summonses with one id are for the same person.
+  name: Text,
+  email: smtp.Address?,
+  service_date: Date,
+}
+
+pub type Roll {
+  pub readonly jurors: Map<Text, Juror> = Map(),  // by the digits of the summons number
+  pub readonly number_lengths: Set<Int> = Set(),
+  pub readonly lines_left_out: List<Int> = [],  // because their check digit fails
+}
+  claim every digits, juror in @jurors { juror.number.digits == digits }
+
+data Row { summons: Text, juror_id: Text?, name: Text, email: Text?, service_date: Date }
+Row is csv.Csv
+
+pub table Problem | message: Str {
+  bad_number      | "a summons number has to be digits"
+  repeated_number | "an earlier line has the same summons number"
+  bad_name        | "the name is blank or has a control character"
+  bad_email       | "that isn't an email address"
+  missing_columns | "expected the columns summons, name, email and service_date"
+}
+
+pub data BadLine { line_number: Int, problem: Problem }
+
+BadLine is Shown {
+  fn text(self) -> Text { "line {@line_number}: {@problem.message}" }
+}
+
+pub fn parse(text: Str) -> Roll {
+  var reader = csv.named_reader(text, ',')
+  reader.rename_columns(name => name.trim().lower_ascii().replace(" ", "_"))
+  if not ["summons", "name", "email", "service_date"].all(name => reader.names.has(name)) {
+    fail BadLine { line_number: 1, problem: :missing_columns }
+  }
+
+  var roll = Roll {}
+  while reader.next() {
+    if reader.row.all(cell => cell.is_blank()) { continue }
+    row = reader.decode<Row>(csv.RecordOptions { allow_missing: ["juror_id"], trim_cells: true })
+    roll.add(row, reader.line) catch problem { fail BadLine { line_number: reader.line, problem } }
+  }
+
+  roll
+}
+
+fn Roll.add(edit self, row: Row, line_number: Int) {
+  digits = summons.without_separators(row.summons)
+  if digits.is_empty() or not digits.bytes.all(digit => digit.is_digit()) {
+    fail Problem.bad_number
+  }
+
+  if @jurors.has(digits) { fail Problem.repeated_number }
+  if row.name.is_blank() or printf.replace_control_chars(row.name) != row.name {
+    fail Problem.bad_name
+  }
+
+  var email: smtp.Address? = none
+  if row.email is some(written) {
+    email = smtp.Address.parse(written) else fail Problem.bad_email
+  }
+
+  @number_lengths.add(digits.size)
+  number = summons.Number.parse(digits) else {
+    @lines_left_out.push(line_number)
+    return
+  }
+
+  @jurors[digits] = Juror {
+    number,
+    id: row.juror_id,
+    name: row.name,
+    email,
+    service_date: row.service_date,
+  }
+}

@@ -1,0 +1,36 @@
+import ./samples { date }
+
+const header = "summons,name,email,service_date\n"
+
+test "each row is a juror" {
+  roll = parse(samples.roll_text)
+  expect roll.jurors.size == 4 and roll.lines_left_out.is_empty()
+  ann = roll.jurors["123456782"]
+  expect ann.name == "Ann Lee" and ann.id == "J1" and ann.service_date == date("2027-03-01")
+  cy = roll.jurors["012345674"]
+  expect cy.email is none and cy.id is none
+}
+
+test "a spreadsheet's export is read" {
+  roll = parse(
+    "\u{feff}Name,Court,Summons,Service Date,Email\r\nAnn,4, 123456782 ,2027-03-01, \r\n,,,,\r\n"
+  )
+  expect roll.jurors.keys() == ["123456782"]
+}
+
+test "a row whose check digit fails is left out" {
+  roll = parse("{header}123456783,Ann,,2027-03-01\n18,Bo,,2027-03-01\n")
+  expect roll.jurors.keys() == ["18"] and roll.lines_left_out == [2]
+}
+
+test "any other fault refuses the roll" {
+  expect parse("summons,name\n") fails BadLine { line_number: 1, problem: :missing_columns }
+  expect parse("{header}1.2E+08,Ann,,2027-03-01") fails BadLine { problem: :bad_number, .. }
+  expect parse("{header}18,\"A\nB\",,2027-03-01") fails BadLine { problem: :bad_name, .. }
+  expect parse("{header}18,Ann,ann,2027-03-01") fails BadLine { problem: :bad_email, .. }
+  expect parse("{header}18,Ann,,3/1/2027") fails csv.RecordError { line: 2, .. }
+  expect parse("{header}18,Ann,,2027-03-01\n1-8,Bo,,2027-03-01") fails BadLine {
+    line_number: 3,
+    problem: :repeated_number,
+  }
+}
