@@ -1,0 +1,68 @@
+// Reads a juror's reply out of a message in the mailbox.
+import codec
+import sha256
+import smtp
+import extra/mbox
+import extra/mime
+import ./body { Body }
+
+pub data Reply {
+  sender: Text,  // the address in From, or "" if there isn't exactly one
+  subject: Text,
+  body: Body,
+  message_id: Text? = none,
+  doubt: Doubt? = none,
+}
+
+// Why a message shouldn't be taken for a juror's request, whatever it says.
+pub table Doubt | message: Str {
+  automatic     | "it's an automatic reply or a bounce"
+  deleted       | "it's marked as deleted"
+  damaged       | "it's damaged, so some of it may be missing"
+}
+
+pub fn read(take message: mbox.Message) -> Reply {
+  is_deleted = message.take_flags().standard.has(:deleted)
+  (mail, problems) = mime.parse(message.bytes, mime.Limits {})
+  senders = mime.parse_mailboxes_lossy(mail.headers.get("from") else [])
+  doubt: Doubt? = if is_deleted {
+    :deleted
+  } else if is_automatic(mail.headers) {
+    :automatic
+  } else if not problems.is_empty() {
+    :damaged
+  } else {
+    none
+  }
+
+  Reply {
+    sender: if senders is [only] { only.address } else { "" },
+    subject: mail.headers.get_text("subject") else "",
+    body: body.split(mail.body_parts("text/plain").map(part => shown_text(part)).join("\n\n")),
+    message_id: mime.parse_message_ids(mail.headers.get("message-id") else []).first(),
+    doubt,
+  }
+}
+
+fn shown_text(part: mime.Part) -> Text {
+  text = part.text_lossy()
+  if part.headers.content_type() == "text/html" { body.html_to_text(text) } else { text }
+}
+
+// RFC 3834, and what some mail servers write instead.
+fn is_automatic(headers: mime.Headers) -> Bool {
+  submitted = (headers.get_text("auto-submitted") else "no").lower_ascii()
+  not submitted.starts_with("no")
+    or headers.content_type() == "multipart/report"
+    or headers.get("x-autoreply") is not none
+    or (headers.get_text("precedence") else "").lower_ascii() == "auto_reply"
+}
+
+pub fn Reply.sender_address(self) -> smtp.Address? { smtp.Address.parse(@sender) }
+
+// Tells this reply from the juror's others. It leaves out the headers that change from one export
+// of the mailbox to the next.
+pub fn Reply.fingerprint(self) -> Text {
+  parts: List<Str> = [@sender, @message_id else "", @subject, @body.own]
+  codec.hex(sha256.sha256(parts.join("\n"))[..8])
+}

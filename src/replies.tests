@@ -1,0 +1,59 @@
+fn read_text(text: Str) -> Reply { read(mbox.Message { bytes: copy text.bytes }) }
+
+test "headers and text are decoded" {
+  reply = read_text("""
+    From: "Lee, Ann" <ann@example.com>
+    Subject: =?utf-8?Q?Caf=C3=A9?=
+    Message-ID: <1@example.com>
+    Content-Type: text/plain; charset=iso-8859-1
+    Content-Transfer-Encoding: quoted-printable
+
+    N=BA 1234=
+    56782
+    > Dear juror
+    """)
+  expect reply == Reply {
+    sender: "ann@example.com",
+    subject: "Café",
+    body: Body { own: "Nº 123456782", quoted: "> Dear juror" },
+    message_id: "1@example.com",
+  }
+}
+
+const with_attachment = """
+  Content-Type: multipart/mixed; boundary=b
+
+  --b
+  Content-Type: text/html
+  Content-Transfer-Encoding: base64
+
+  PHA+SGVsbG88L3A+
+  --b
+  Content-Disposition: attachment; filename=note.txt
+
+  A doctor's note
+  """
+
+test "HTML is read, and attachments aren't" {
+  expect read_text("{with_attachment}\n--b--\n")
+    == Reply { sender: "", subject: "", body: Body { own: "Hello" } }
+}
+
+test "a message that may not be a request is doubted" {
+  expect read_text(with_attachment).doubt == :damaged
+  expect read_text("X-Status: D\n\nHello").doubt == :deleted
+  header = each(
+    "Auto-Submitted: auto-replied",
+    "X-Autoreply: yes",
+    "Precedence: auto_reply",
+    "Content-Type: multipart/report",
+  )
+  expect read_text("{header}\n\nHello").doubt == :automatic
+  expect read_text("Auto-Submitted: No\n\nHello").doubt is none
+}
+
+test "a fingerprint survives another export" {
+  first = read_text("Subject: Hi\n\nOne\nTwo\n").fingerprint()
+  expect read_text("Status: RO\r\nSubject: Hi\r\n\r\nOne\r\nTwo\r\n\r\n").fingerprint() == first
+  expect read_text("Subject: Hi\n\nOne\nThree\n").fingerprint() != first
+}
