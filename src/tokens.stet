@@ -1,0 +1,187 @@
+// Splits what a juror wrote into words, numbers, dates and punctuation.
+import time
+import unicode
+
+pub type Token =
+  | word(Text)    // in lower case, without apostrophes
+  | number(Text)  // just its digits
+  | date(WrittenDate)
+  | pause  // a comma or a bracket
+  | stop   // the end of a sentence
+
+// A date such as 4/5/2027 has two readings. A reading needn't be a day that exists.
+pub data WrittenDate { readings: List<MonthDay>, year: Int? }
+pub data MonthDay { month: Int, day: Int }
+
+// A numeral is digits that may have hyphens, slashes or dots between them.
+type Piece = word(Text) | numeral(Text) | mark(Char)
+
+pub fn read(text: Str) -> List<Token> {
+  pieces = split_pieces(text)
+  var tokens = List<Token>(), at = 0
+  while at < pieces.size {
+    rest = pieces[at..]
+    if (read_day_first(rest) else read_month_first(rest)) is some((date, size)) {
+      tokens.push(:date(date))
+      at += size
+      continue
+    }
+
+    // The "no." of "summons no. 18" is neither a refusal nor the end of a sentence.
+    if rest is [:word("no"), :mark('.'), :numeral(_), ..] {
+      at += 2
+      continue
+    }
+
+    match rest[0] {
+      :word(word) => if not (word == "no" and rest is [_, :numeral(_), ..]) {
+        tokens.push(:word(word))
+      }
+      :numeral(numeral) => tokens.append(read_numeral(numeral))
+      :mark(mark) => tokens.push(if mark is ',' | '(' | ')' { :pause } else { :stop })
+    }
+
+    at += 1
+  }
+
+  tokens
+}
+
+fn split_pieces(text: Str) -> List<Piece> {
+  var pieces = List<Piece>(), follows_colon = false
+  for line in text.lines() {
+    // A paragraph ends a sentence, and so does a form's field, unless a colon led up to them.
+    if (line.is_blank() or is_field(line)) and not follows_colon { pieces.push(:mark('.')) }
+    if not line.is_blank() { follows_colon = line.trim().ends_with(":") }
+    split_line(line, edit pieces)
+  }
+
+  pieces
+}
+
+// Whether the line is like "Preferred week: 5 April".
+fn is_field(line: Str) -> Bool {
+  (label, some(_)) = line.trim().cut(':') else return false
+  label.get(0) is some('A'..='Z') and label.words().count() <= 3
+}
+
+fn split_line(line: Str, edit pieces: List<Piece>) {
+  chars = line.char_list().filter_map(c => plain_char(c))
+  var at = 0
+  while at < chars.size {
+    var run = ""
+    if chars[at].is_digit() {
+      while at < chars.size and continues_numeral(chars[at..]) {
+        run.push_char(chars[at])
+        at += 1
+      }
+
+      pieces.push(:numeral(run))
+    } else if unicode.is_letter(chars[at]) {
+      while at < chars.size and unicode.is_letter(chars[at]) {
+        run.push_char(chars[at].lower_ascii())
+        at += 1
+      }
+
+      pieces.push(:word(run))
+    } else {
+      if chars[at] is '.' | '?' | '!' | ';' | ',' | '(' | ')' { pieces.push(:mark(chars[at])) }
+      at += 1
+    }
+  }
+}
+
+// Drops apostrophes and invisible characters, and turns each kind of dash into a hyphen.
+fn plain_char(c: Char) -> Char? {
+  match c {
+    '\'' | '’' | '\u{ad}' | '\u{200b}'..='\u{200f}' => none
+    '\u{2010}'..='\u{2013}' => some('-')
+    else => c
+  }
+}
+
+fn continues_numeral(rest: [Char]) -> Bool {
+  rest is ['0'..='9', ..] | ['-' | '/' | '.', '0'..='9', ..]
+}
+
+fn read_numeral(numeral: Str) -> List<Token> {
+  if read_numeric_date(numeral) is some(date) { return [:date(date)] }
+  numeral.replace("-", "").split_in(ascii_set("/.")).map(digits => Token.number(digits))
+}
+
+// Reads 2027-04-05, 5.4.2027, 4/5/27 or 4/5.
+fn read_numeric_date(numeral: Str) -> WrittenDate? {
+  parts = numeral.split_in(ascii_set("-/.")).list()
+  if parts is [first, month, day] and read_year(first) is some(year) {
+    return WrittenDate {
+      readings: [MonthDay { month: try read_day(month), day: try read_day(day) }],
+      year,
+    }
+  }
+
+  year: Int? = match parts {
+    [_, _] if numeral.has('/') => none
+    [_, _, last] if last.size == 2 and numeral.has('/') => some(try read_year("20{last}"))
+    [_, _, last] => some(try read_year(last))
+    else => return none
+  }
+
+  (a, b) = (try read_day(parts[0]), try read_day(parts[1]))
+  var readings = List<MonthDay>()
+  if a <= 12 { readings.push(MonthDay { month: a, day: b }) }
+  if b <= 12 and a != b { readings.push(MonthDay { month: b, day: a }) }
+  if readings.is_empty() { none } else { WrittenDate { readings, year } }
+}
+
+// Reads "5 April" or "5th of Apr. 2027". Returns the date, and how many pieces it took.
+fn read_day_first(pieces: [Piece]) -> (WrittenDate, Int)? {
+  (day, day_size) = try read_ordinal(pieces)
+  at = if pieces[day_size..] is [:word("of"), ..] { day_size + 1 } else { day_size }
+  month = try read_month(try pieces.get(at))
+  with_year(MonthDay { month, day }, pieces, at + 1)
+}
+
+// Reads "April 5" or "Apr. 5th, 2027".
+fn read_month_first(pieces: [Piece]) -> (WrittenDate, Int)? {
+  month = try read_month(try pieces.first())
+  at = if pieces[1..] is [:mark('.') | :word("the"), ..] { 2 } else { 1 }
+  if read_day_first(pieces[at..]) is not none { return none }  // "…in March. 5 April would do."
+  (day, day_size) = try read_ordinal(pieces[at..])
+  with_year(MonthDay { month, day }, pieces, at + day_size)
+}
+
+fn with_year(reading: MonthDay, pieces: [Piece], end: Int) -> (WrittenDate, Int) {
+  at = if pieces[end..] is [:mark(',' | '.'), ..] { end + 1 } else { end }
+  year = if pieces[at..] is [:numeral(numeral), ..] { read_year(numeral) } else { none }
+  (WrittenDate { readings: [reading], year }, if year is none { end } else { at + 1 })
+}
+
+fn read_ordinal(pieces: [Piece]) -> (Int, Int)? {
+  [:numeral(numeral), ..] = pieces else return none
+  has_suffix = pieces[1..] is [:word("st" | "nd" | "rd" | "th"), ..]
+  (try read_day(numeral), if has_suffix { 2 } else { 1 })
+}
+
+fn read_month(piece: Piece) -> Int? {
+  :word(word) = piece else return none
+  index = try time.month_names.find_where(name => {
+    word.equals_no_case_ascii(name)
+      or word.equals_no_case_ascii(name[..3])
+      or (word == "sept" and name == "September")
+  })
+
+  index + 1
+}
+
+fn read_day(digits: Str) -> Int? {
+  if digits.size <= 2 and digits.to_int() is some(day) and 1 <= day <= 31 { day } else { none }
+}
+
+// Other four-digit numbers are likelier to be part of a summons number.
+fn read_year(digits: Str) -> Int? {
+  if digits.size == 4 and digits.to_int() is some(year) and 1900 <= year <= 2099 {
+    year
+  } else {
+    none
+  }
+}

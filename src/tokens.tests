@@ -1,0 +1,58 @@
+// Shows a date as year:month/day, with each of its readings.
+fn shown(text: Str) -> Text {
+  read(text)
+    .map(token => match token {
+      :word(word) => "{word}"
+      :number(digits) => "#{digits}"
+      :date(date) =>
+        "{date.year else 0}:" + date.readings.map(it => "{it.month}/{it.day}").join("|")
+      :pause => ","
+      :stop => "."
+    })
+    .join(" ")
+}
+
+test "words and numbers" {
+  expect shown("I can’t, Noël! J-1234\u{2011}5678-2/18") == "i cant , noël . j #123456782 #18"
+  expect shown(each("summons no. 18", "summons No 18", "summons\u{a0}#18")) == "summons #18"
+}
+
+test "a date with its year" {
+  written = each(
+    "2027-04-19",
+    "2027/4/19",
+    "4/19/2027",
+    "19.04.2027",
+    "19/4/27",
+    "19 April 2027",
+    "19-Apr-2027",
+    "19th of april, 2027",
+    "April 19, 2027",
+    "Apr. 19th 2027",
+    "APRIL\n19\n2027",
+  )
+  expect shown(written) == "2027:4/19"
+}
+
+test "a date without its year" {
+  expect shown(each("Sept 13", "13 Sep", "9/13", "September the 13th")) == "0:9/13"
+  expect shown("April 5, 1234 5678 2") == "0:4/5 , #1234 #5678 #2"
+}
+
+test "a date that can be read two ways keeps both" {
+  expect shown("4/5/2027") == "2027:4/5|5/4"
+  expect shown("5/5/2027") == "2027:5/5"
+}
+
+test "what isn't a date" {
+  expect shown("April 2027") == "april #2027"
+  expect shown("1234-05-06 12-03-45 13/13/2027") == "#12340506 #120345 #13 #13 #2027"
+  expect shown("in March. 5 April") == "in march . 0:4/5"
+}
+
+test "a paragraph or a field ends a sentence, but a wrapped line doesn't" {
+  expect shown("one\ntwo\n\nthree\nWeek: four") == "one two . three . week four"
+  expect shown("not these:\n\nWeek: four") == "not these week four"
+}
+
+test "any text can be read" (text: Text) { _ = read(text) }
