@@ -1,0 +1,55 @@
+// Finds whose summons a reply is about.
+import ./roll { Juror, Roll }
+import ./summons
+import ./tokens { Token }
+
+pub type Mismatch =
+  | no_number
+  | bad_check_digit(Text)
+  | not_on_roll(Text)
+  | several_jurors(Text, Text)
+
+// Returns the numbers that are as long as one on the roll. A number may be typed in groups.
+pub fn candidates(written: [Token], roll: Roll) -> List<Text> {
+  var found = List<Text>()
+  for run in written.split_where(token => token is not :number(_)) {
+    groups = run.filter_map(token => if token is :number(digits) { some(digits) } else { none })
+    whole = groups.join("")
+    if roll.number_lengths.has(whole.size) {
+      found.push(whole)
+    } else {
+      found.append(groups.filter(group => roll.number_lengths.has(group.size)))
+    }
+  }
+
+  found
+}
+
+// Numbers that aren't on the roll, such as phone numbers, don't get in the way of one that is.
+pub fn find_juror(numbers: [Text], roll: Roll) -> Juror {
+  claim if succeeds {
+    summons.passes_check(result.number.digits.bytes)
+      and numbers.has(result.number.digits)
+      and roll.jurors.get(result.number.digits) == result
+  }
+
+  claim succeeds == any number in numbers {
+    roll.jurors.has(number)
+      and every other in numbers { other == number or not roll.jurors.has(other) }
+  }
+
+  listed = numbers.first_where(number => roll.jurors.has(number)) else fail why_unlisted(numbers)
+  if numbers.first_where(number => number != listed and roll.jurors.has(number)) is some(other) {
+    fail Mismatch.several_jurors(listed, other)
+  }
+
+  roll.jurors[listed]
+}
+
+fn why_unlisted(numbers: [Text]) -> Mismatch {
+  if numbers.first_where(number => summons.Number.parse(number) is not none) is some(valid) {
+    return :not_on_roll(valid)
+  }
+
+  if numbers.first() is some(mistyped) { :bad_check_digit(mistyped) } else { :no_number }
+}
