@@ -1,0 +1,122 @@
+// Works out which week a reply asks for. A reply often names the days when the juror is away, and
+// a wrong guess would use up their only deferral. So a date counts only if the words around it ask
+// for it, and anything else is left to the clerk.
+import time { Date }
+import ./tokens { Token, WrittenDate }
+import ./wording
+
+pub type Unclear = no_week | unreadable_date | several_weeks(Date, Date)
+
+// Returns the Monday of the week that's asked for.
+pub fn requested_week(written: [Token], service: Date) -> Date {
+  var wanted: Date? = none
+  for date in dates_asked_for(written, service) {
+    if is_original_week(date, service) { continue }
+    [monday] = possible_weeks(date, service) else fail Unclear.unreadable_date
+    if wanted is some(first) and first != monday { fail Unclear.several_weeks(first, monday) }
+    wanted = monday
+  }
+
+  wanted else fail Unclear.no_week
+}
+
+fn dates_asked_for(written: [Token], service: Date) -> List<WrittenDate> {
+  var asked = List<WrittenDate>()
+  for sentence in written.split_where(token => token is :stop) {
+    if is_bare_request(sentence) {
+      asked.append(sentence.filter_map(token => if token is :date(date) {
+        some(date)
+      } else {
+        none
+      }))
+
+      continue
+    }
+
+    for clause in without_weekday_commas(sentence).split_where(token => ends_clause(token)) {
+      if not has_word(clause, wording.is_obstacle) {
+        asked.append(asked_in_clause(clause, service))
+      }
+    }
+  }
+
+  asked
+}
+
+// A date with nothing else beside it may just be the day that the letter was signed.
+fn is_bare_request(sentence: [Token]) -> Bool {
+  not has_word(sentence, word => not wording.is_form_word(word))
+    and has_word(sentence, word => word is "week" | "summons" | "please")
+}
+
+// The comma of "Monday, April 5" doesn't end a clause.
+fn without_weekday_commas(sentence: [Token]) -> List<Token> {
+  var kept = List<Token>()
+  for token in sentence {
+    if token is :pause and kept.last() is some(:word(word)) and wording.is_weekday(word) {
+      continue
+    }
+
+    kept.push(token)
+  }
+
+  kept
+}
+
+fn ends_clause(token: Token) -> Bool {
+  token is :pause or (token is :word(word) and wording.begins_clause(word))
+}
+
+fn asked_in_clause(clause: [Token], service: Date) -> List<WrittenDate> {
+  is_willing = has_word(clause, wording.is_willing)
+  asks_to_move =
+    has_word(clause, wording.is_move) or (is_willing and has_word(clause, wording.is_past_move))
+  words = clause.filter(token => not (token is :word(word) and wording.is_filler(word)))
+  var asked = List<WrittenDate>()
+  for at, token in words {
+    :date(date) = token else continue
+    is_asked = match words[..at] {
+      [] => words[at + 1..] is [:word(next), ..] and wording.is_approval(next)
+      [.., :word("how" | "what"), :word("about")] => true
+      [.., :word(lead)] => match wording.lead_of(lead) {
+        :asks => true
+        :may_ask => is_willing
+        :toward => asks_to_move and not begins_range(words[..at - 1], service)
+        :unrelated => false
+      }
+      else => false
+    }
+
+    if is_asked { asked.push(date) }
+  }
+
+  asked
+}
+
+// "From 8 March to 19 March" is a range, unless 8 March is the date that the juror wants moved.
+fn begins_range(before: [Token], service: Date) -> Bool {
+  before is [.., :date(start)] and not is_original_week(start, service)
+}
+
+fn has_word(written: [Token], matches: fn(Str) -> Bool) -> Bool {
+  written.any(token => token is :word(word) and matches(word))
+}
+
+fn is_original_week(date: WrittenDate, service: Date) -> Bool {
+  possible_weeks(date, service).has(week_of(service))
+}
+
+// Without a year, it's the one that puts the date from three months before the service date to
+// nine after, since that has the allowed weeks in its middle.
+fn possible_weeks(date: WrittenDate, service: Date) -> List<Date> {
+  date.readings.filter_map(reading => {
+    months_later = (reading.month - service.month + 3).floor_mod(12) - 3
+    year = date.year else service.year + (service.month - 1 + months_later).floor_div(12)
+    week_of(try Date.of(year, reading.month, reading.day))
+  })
+}
+
+// A Saturday or a Sunday stands for the week that follows it.
+fn week_of(day: Date) -> Date {
+  if day.weekday() > 5 and day.plus_days(2) is some(later) { later.monday() } else { day.monday() }
+}

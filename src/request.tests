@@ -1,0 +1,73 @@
+import ./samples { date }
+
+fn week_in(text: Str, service: Str = "2027-03-01") -> Text {
+  "{requested_week(tokens.read(text), date(service))}"
+}
+
+const ways_to_ask: List<Text> = [
+  "Please defer summons no. 123456782 to 2027-04-05.",
+  "Could you move my service from 1 March to the week of Monday, April 5?",
+  "Please reschedule me from 3/1/2027 to Apr 5",
+  "I would like to have it postponed until the week\ncommencing 5th April 2027",
+  "I can't serve on 1 March. I'd prefer 7 April.",
+  "I'm away from 8 March to 26 March, but I could come in the week of 5 April.",
+  "I have surgery on 15 March so please put it off until April 5 if that's not a problem",
+  "I was summoned to serve on 1 March. How about 5 April?",
+  "Would the week of Sunday 4 April work?",
+  "5 April would be much better",
+  "I am available from 5 April to 30 April",
+  "I'd like 5 April or 12 April",
+  "Name: Ann Lee\nSummons: 123456782\nWeek: 2027-04-05",
+  "Requested week: 5 April\n\nAnn Lee\n\n7 January 2027",
+  "Summons 123456782, 2027-04-05",
+  "Please defer me to 5 April. I could start on 6 April.",
+]
+
+test "ways to ask for a week" {
+  text = ways_to_ask[each(0..ways_to_ask.size)]
+  expect week_in(text) == "2027-04-05"
+}
+
+const mere_mentions: List<Text> = [
+  "Please defer my service.",
+  "I confirm that I can attend on 1 March.",
+  "I can't do the week of 5 April.",
+  "Please don’t move me to 5 April.",
+  "The week of 5 April is not possible.",
+  "Please defer me, as my daughter graduates on 5 April.",
+  "Please defer me I am in Peru 8 March to 5 April",
+  "My course was moved to 5 April, so please defer me.",
+  "I have 5 April in court already",
+  "Any week except 5 April works.",
+  "Please defer me until after 5 April.",
+  "I am away these weeks:\n\nWeek of 5 April",
+  "On 5 April I work",
+  "I request a deferral for the week of 5 April",
+]
+
+test "a date that's only mentioned isn't taken for a request" {
+  text = mere_mentions[each(0..mere_mentions.size)]
+  expect week_in(text) fails Unclear.no_week
+}
+
+test "an unclear request is refused" {
+  expect week_in(each("Defer to 4/5/2027", "Defer to 31 April")) fails Unclear.unreadable_date
+  expect week_in("I'd like 5 April. Or could I do 3 May?") fails Unclear.several_weeks(
+    date("2027-04-05"),
+    date("2027-05-03"),
+  )
+}
+
+test "a missing year is taken from the service date" {
+  expect week_in("Defer to 10 January", service: "2027-11-01") == "2028-01-10"
+  expect week_in("Defer to 14 December", service: "2027-01-11") == "2026-12-14"
+  expect week_in("Defer to 1 November") == "2027-11-01"
+}
+
+test "any tokens give a Monday or a refusal" (text: Text, service: Date) {
+  monday = requested_week(tokens.read("{text} I'd like 29 February {text}"), service) catch _ {
+    return
+  }
+
+  expect monday.weekday() == 1
+}
