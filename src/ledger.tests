@@ -1,0 +1,40 @@
+import ./samples { date }
+
+const header =
+  "summons,juror_id,name,email,service_date,requested_week,granted_week,reply,confirmation\r\n"
+
+const cy = "012345674,J3,Cy Park,cy@example.com,2027-03-08,2027-04-05,2027-04-12,f1,written\r\n"
+
+test "a ledger is read, and saved so that a spreadsheet keeps its zeros" {
+  ledger = parse(header + cy)
+  expect ledger.grants[0].granted_week == date("2027-04-12")
+  saved = `"'012345674","J3","Cy Park","cy@example.com","2027-03-08","2027-04-05","2027-04-12",`
+  expect ledger.to_csv() == header + saved + `"f1","written"` + "\r\n"
+  expect parse(ledger.to_csv()).grants == ledger.grants
+  expect parse(Ledger {}.to_csv()).grants.is_empty()
+}
+
+test "a juror is found by their summons, with or without its zeros, or by their id" {
+  ledger = parse(header + cy)
+  expect ledger.find(each("012345674", "12345674"), none) == ledger.grants[0]
+  expect ledger.find("18", "J3") == ledger.grants[0]
+  expect ledger.find("18", "J4") is none and ledger.find("123456740", none) is none
+}
+
+test "any name and address survive a save" (name: Text, email: Text) {
+  var ledger = Ledger {}
+  ledger.add(Grant { ..parse(header + cy).grants[0], name, email })
+  expect parse(ledger.to_csv()).grants == ledger.grants
+}
+
+test "a sender's address can't run as a formula" {
+  var ledger = Ledger {}
+  ledger.add(Grant { ..parse(header + cy).grants[0], email: "=1+1@example.com" })
+  expect ledger.to_csv().contains(`,"'=1+1@example.com",`)
+}
+
+test "a damaged ledger is refused" {
+  expect parse(header + cy + cy) fails Damaged.second_deferral(3)
+  expect parse(each("", "summons,name\n", "note,{header}")) fails Damaged.other_columns
+  expect parse(header + cy.replace("2027-04-12", "4/12/2027")) fails csv.RecordError { line: 2, .. }
+}
