@@ -36,6 +36,8 @@ pub type Ledger {
   }
   claim every id, at in @by_juror_id { at < @grants.size and @grants[at].juror_id == id }
 
+pub fn Ledger.new() -> Ledger { Ledger {} }
+
 // A spreadsheet drops leading zeros, and that mustn't earn anyone a second deferral.
 pub fn summons_key(digits: Str) -> Text { digits[digits.skip(0, "0")..] }
 

@@ -1,0 +1,140 @@
+// Decides what becomes of each reply. `assess` looks at one reply by itself, and `settle` then
+// holds all of them against the ledger.
+import time { Date, epoch_day }
+import ./ledger { Grant, Ledger }
+import ./matching
+import ./replies { Reply }
+import ./request
+import ./roll { Juror, Roll }
+import ./summons
+import ./tokens { Token }
+import ./weeks { Calendar }
+
+// What's kept of a reply once it has been read.
+pub data Assessment { sender: Text, subject: Text, fingerprint: Text, finding: Finding }
+
+pub type Finding = unmatched(WhyUnmatched) | ungrantable(Juror, WhyUngrantable) | grantable(Grant)
+
+pub type WhyUnmatched = doubted(replies.Doubt) | mismatch(matching.Mismatch)
+pub type WhyUngrantable = unclear(request.Unclear) | no_week_left | no_address
+
+pub type Outcome =
+  | granted(Grant)
+  | seen_before              // it's the reply that an earlier deferral was granted for
+  | already_deferred(Grant)  // it's another reply from a juror who has one
+  | not_matched(WhyUnmatched)
+  | not_granted(Juror, WhyUngrantable)
+
+pub fn assess(reply: Reply, roll: Roll, calendar: Calendar) -> Assessment {
+  claim if result.finding is :grantable(grant) { is_fair(grant, roll, calendar) }
+
+  Assessment {
+    sender: reply.sender,
+    subject: reply.subject,
+    fingerprint: reply.fingerprint(),
+    finding: examine(reply, roll, calendar),
+  }
+}
+
+// The grant is for a juror on the roll, whose check digit is right, and its week is the allowed one
+// that's nearest to the one that they asked for.
+pub spec fn is_fair(grant: Grant, roll: Roll, calendar: Calendar) -> Bool {
+  summons.passes_check(grant.summons.bytes)
+    and roll.jurors.get(grant.summons) is some(juror)
+    and grant.juror_id == juror.id
+    and grant.service_date == juror.service_date
+    and weeks.is_allowed(epoch_day(grant.granted_week), juror.service_date, calendar)
+    and weeks.nearest_allowed(grant.requested_week, juror.service_date, calendar)
+      == grant.granted_week
+}
+
+fn examine(reply: Reply, roll: Roll, calendar: Calendar) -> Finding {
+  claim if result is :grantable(grant) { is_fair(grant, roll, calendar) }
+
+  if reply.doubt is some(doubt) { return :unmatched(:doubted(doubt)) }
+  written = tokens.read("{reply.subject}\n\n{reply.body.own}")
+  juror = matching.find_juror(numbers_in(written, reply.body.quoted, roll), roll) catch mismatch {
+    return :unmatched(:mismatch(mismatch))
+  }
+
+  requested_week = request.requested_week(written, juror.service_date) catch unclear {
+    return :ungrantable(juror, :unclear(unclear))
+  }
+
+  granted_week = weeks.nearest_allowed(requested_week, juror.service_date, calendar)
+    else return :ungrantable(juror, :no_week_left)
+  address = (juror.email else reply.sender_address()) else return :ungrantable(juror, :no_address)
+
+  :grantable(Grant {
+    summons: juror.number.digits,
+    juror_id: juror.id,
+    name: juror.name,
+    email: address.as_str(),
+    service_date: juror.service_date,
+    requested_week,
+    granted_week,
+    reply: reply.fingerprint(),
+    confirmation: :pending,
+  })
+}
+
+// A juror who answers the court's own mail may leave the number to the quotation.
+fn numbers_in(written: [Token], quoted: Str, roll: Roll) -> List<Text> {
+  own = matching.candidates(written, roll)
+  if own.is_empty() { matching.candidates(tokens.read(quoted), roll) } else { own }
+}
+
+// Every juror with a reply that can be granted has a deferral.
+spec fn is_settled(assessments: [Assessment], ledger: Ledger) -> Bool {
+  every assessment in assessments {
+    if assessment.finding is :grantable(grant) { ledger.has(grant.summons, grant.juror_id) }
+  }
+}
+
+// Grants each juror's first reply that can be granted, and returns each reply's outcome.
+pub fn settle(assessments: [Assessment], edit ledger: Ledger) -> List<Outcome> {
+  claim result.size == assessments.size
+  claim is_settled(assessments, ledger)
+
+  // What was granted before stays as it was, and all that's added comes from these replies.
+  claim ledger.grants.size >= (old ledger).grants.size
+    and ledger.grants[..(old ledger).grants.size] == (old ledger).grants
+  claim every at in (old ledger).grants.size..ledger.grants.size {
+    any assessment in assessments { assessment.finding == :grantable(ledger.grants[at]) }
+  }
+
+  claim if is_settled(assessments, old ledger) { ledger.grants == (old ledger).grants }
+
+  var outcomes = List<Outcome>()
+  for assessment in assessments { outcomes.push(settle_one(assessment, edit ledger)) }
+  outcomes
+}
+
+fn settle_one(assessment: Assessment, edit ledger: Ledger) -> Outcome {
+  claim if assessment.finding is :grantable(grant)
+      and not (old ledger).has(grant.summons, grant.juror_id) {
+    result == :granted(grant) and ledger.grants == (old ledger).grants + [grant]
+  } else {
+    result is not :granted(_) and ledger.grants == (old ledger).grants
+  }
+
+  match assessment.finding {
+    :unmatched(why) => :not_matched(why)
+    :ungrantable(juror, why) => {
+      earlier = ledger.find(juror.number.digits, juror.id) else return :not_granted(juror, why)
+      outcome_after(earlier, assessment)
+    }
+    :grantable(grant) => {
+      if ledger.find(grant.summons, grant.juror_id) is some(earlier) {
+        return outcome_after(earlier, assessment)
+      }
+
+      ledger.add(grant)
+      :granted(grant)
+    }
+  }
+}
+
+fn outcome_after(earlier: Grant, assessment: Assessment) -> Outcome {
+  if earlier.reply == assessment.fingerprint { :seen_before } else { :already_deferred(earlier) }
+}

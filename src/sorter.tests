@@ -1,0 +1,96 @@
+import ./blackouts
+import ./body
+import ./samples { date }
+
+fn reply(text: Str, subject: Str = "", sender: Str = "home@example.com") -> Reply {
+  Reply { sender, subject, body: body.split(text) }
+}
+
+fn sort(mailbox: [Reply], edit deferrals: Ledger, today: Str = "2027-01-07") -> List<Outcome> {
+  sample = roll.parse(samples.roll_text)
+  calendar = Calendar { today: date(today), blackouts: blackouts.parse("2027-04-12") }
+  settle(mailbox.map(it => assess(it, sample, calendar)), edit deferrals)
+}
+
+fn sort_alone(only: Reply, today: Str = "2027-01-07") -> Outcome {
+  var deferrals = Ledger()
+  sort([only], edit deferrals, today)[0]
+}
+
+test "a request for a blackout week gets the nearest, at the roll's address" {
+  :granted(grant) =
+    sort_alone(reply("Defer me to 13 April", "Summons 123456782")) else panic("not granted")
+  expect grant.requested_week == date("2027-04-12") and grant.granted_week == date("2027-04-19")
+  expect grant.email == "ann@example.com" and grant.confirmation == :pending
+}
+
+test "the sender's address is used only if the roll has none" {
+  text = "Defer 012345674 to 5 April"
+  expect sort_alone(reply(text)) is :granted(Grant { email: "home@example.com", .. })
+  expect sort_alone(reply(text, sender: "root")) is :not_granted(_, :no_address)
+}
+
+test "a quotation may give the number, but never the week" {
+  quotation = "\n> Summons 123456782. You may defer to 3 May."
+  expect sort_alone(reply("I'd like 5 April{quotation}")) is :granted(_)
+  expect sort_alone(reply("Thanks{quotation}")) is :not_granted(_, :unclear(:no_week))
+  expect sort_alone(reply("Defer 123456783 to 5 April{quotation}"))
+    is :not_matched(:mismatch(:bad_check_digit(_)))
+}
+
+test "a doubted reply, or one that comes too late, gets nothing" {
+  asking = reply("Defer 123456782 to 5 April")
+  expect sort_alone(Reply { ..asking, doubt: :automatic }) is :not_matched(:doubted(:automatic))
+  expect sort_alone(asking, today: "2027-09-01") is :not_granted(_, :no_week_left)
+}
+
+test "a juror's first clear request wins, even over one under another summons" {
+  var deferrals = Ledger()
+  mailbox = [
+    reply("Defer 123456782 please"),
+    reply("Defer 123456782 to 5 April"),
+    reply("Defer 123456782 to 5 April"),
+    reply("Defer 123456782 to 3 May"),
+    reply("Defer 345678908 to 3 May"),
+    reply("Never mind about 123456782"),
+  ]
+  expect sort(mailbox, edit deferrals) is [
+    :not_granted(_, _),
+    :granted(_),
+    :seen_before,
+    :already_deferred(_),
+    :already_deferred(_),
+    :already_deferred(_),
+  ]
+  expect deferrals.grants.map(grant => grant.granted_week) == [date("2027-04-05")]
+}
+
+table Summons | digits: Str | person: Str {
+  ann         | "123456782" | "Ann Lee"
+  ann_anew    | "345678908" | "Ann Lee"
+  cy          | "012345674" | "Cy Park"
+  mistyped    | "123456783" | ""
+}
+
+test "each person gets one deferral, and a later run grants nothing" (
+  requests: List<(Summons, u8)>,
+  days_later: u8,
+) {
+  mailbox = requests.map(((which, days)) => {
+    wanted = date("2027-04-12").plus_days(days) else panic("that's in 2027")
+    reply("Defer {which.digits} to {wanted}")
+  })
+
+  var people = List<Text>(), deferrals = Ledger()
+  for (which, _) in requests {
+    if which != :mistyped { _ = people.push_unique(which.person) }
+  }
+
+  _ = sort(mailbox, edit deferrals)
+  expect deferrals.grants.map(grant => grant.name) == people
+
+  var reloaded = ledger.parse(deferrals.to_csv())
+  later = date("2027-01-07").plus_days(days_later) else panic("that's in 2027")
+  expect not sort(mailbox, edit reloaded, "{later}").any(outcome => outcome is :granted(_))
+  expect reloaded.grants == deferrals.grants
+}
