@@ -2,18 +2,18 @@
 
 // What a word says about a date that comes next.
 pub type Lead =
-  | asks        // "I'd prefer 5 April"
-  | may_ask     // "I could serve 5 April", but not "I was told to serve 5 April"
-  | toward      // "defer me to 5 April", but not "I fly to 5 April's meeting"
+  | asks     // "I'd prefer 5 April"
+  | may_ask  // "I could serve 5 April", but not "I was told to serve 5 April"
+  | toward   // "defer me to 5 April", but not "I fly to 5 April's meeting"
   | unrelated
 
 pub table lead_of(word: Str) -> Lead {
   "prefer" or "preferred" or "preference" or "request" or "requested" or "requesting" => :asks
   "like" or "want" or "choose" or "suggest" or "propose" or "proposed" or "new" => :asks
-  "available" or "free" => :asks
+  "available" or "free"     => :asks
   "serve" or "attend" or "come" or "report" or "do" or "make" or "manage" or "have" => :may_ask
   "to" or "until" or "till" => :toward
-  else => :unrelated
+  else                      => :unrelated
 }
 
 // These may come between a date and the word that leads to it.

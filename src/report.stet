@@ -1,0 +1,78 @@
+// Tells the clerk what was granted, and which replies need a person.
+import printf
+import ./ledger { Grant }
+import ./sorter { Assessment, Outcome, WhyUngrantable, WhyUnmatched }
+
+// There's one outcome for each assessment, in the order of the mailbox.
+pub fn write(assessments: [Assessment], outcomes: [Outcome]) -> Text {
+  require outcomes.size == assessments.size
+
+  var granted = List<Text>()
+  var not_matched = List<Text>()
+  var not_granted = List<Text>()
+  var seen_before = 0
+  for index, outcome in outcomes {
+    reply = assessments[index]
+    match outcome {
+      :granted(grant) => granted.push(entry(index, reply, describe_grant(grant)))
+      :seen_before => seen_before += 1
+      :not_matched(why) => not_matched.push(entry(index, reply, explain_unmatched(why)))
+      :not_granted(juror, why) => {
+        reason = "{juror.number.digits} {juror.name}: {explain_ungrantable(why)}"
+        not_granted.push(entry(index, reply, reason))
+      }
+      :already_deferred(grant) => {
+        reason =
+          "{grant.summons} {grant.name}: already deferred to the week of {grant.granted_week}"
+        not_granted.push(entry(index, reply, reason))
+      }
+    }
+  }
+
+  section("Granted", granted)
+    + section("Not matched", not_matched)
+    + section("Matched, but not granted", not_granted)
+    + "{outcomes.size.with_noun("reply", "replies")}: {granted.size} granted, {seen_before} granted before, "
+    + "{not_matched.size} not matched, {not_granted.size} matched but not granted\n"
+}
+
+fn section(title: Str, entries: [Text]) -> Text {
+  if entries.is_empty() { "" } else { "{title}:\n{entries.join("")}\n" }
+}
+
+// The sender chose the address and the subject, so they mustn't start a line or drive the terminal.
+fn entry(index: Int, reply: Assessment, verdict: Str) -> Text {
+  sender: Str = if reply.sender.is_empty() { "an unknown sender" } else { reply.sender }
+  heading = printf.replace_control_chars("Reply {index + 1} from {sender}, \"{reply.subject}\"")
+  "  {heading}\n    {verdict}\n"
+}
+
+fn describe_grant(grant: Grant) -> Text {
+  instead = if grant.granted_week == grant.requested_week {
+    ""
+  } else {
+    " (asked for {grant.requested_week})"
+  }
+
+  "{grant.summons} {grant.name}: week of {grant.granted_week}{instead}, confirmation to {grant.email}"
+}
+
+fn explain_unmatched(why: WhyUnmatched) -> Text {
+  match why {
+    :doubted(doubt) => doubt.message
+    :mismatch(:no_number) => "it has no summons number"
+    :mismatch(:bad_check_digit(digits)) => "the check digit of {digits} is wrong"
+    :mismatch(:not_on_roll(digits)) => "{digits} isn't on the roll"
+    :mismatch(:several_jurors(first, second)) => "it has two summons numbers, {first} and {second}"
+  }
+}
+
+fn explain_ungrantable(why: WhyUngrantable) -> Text {
+  match why {
+    :unclear(:no_week) => "it doesn't clearly ask for a new week"
+    :unclear(:unreadable_date) => "the date doesn't exist, or can be read two ways"
+    :unclear(:several_weeks(first, second)) => "it asks for two weeks, {first} and {second}"
+    :no_week_left => "no week is left within six months of the service date"
+    :no_address => "there's no address to send a confirmation to"
+  }
+}
