@@ -1,0 +1,101 @@
+// Writes confirmation mails into the outgoing mbox, and finds the ones that it already has.
+import codec
+import sha256
+import smtp
+import time { Date }
+import zone
+import extra/mbox
+import extra/mime
+import ./ledger { Grant }
+
+// Each confirmation has a header that says what it confirms, so that a run can pick up where an
+// interrupted one stopped.
+const stamp_header = "X-Deferral"
+
+pub data Stamp { summons: Text, week: Date }
+
+pub fn stamp_of(grant: Grant) -> Stamp {
+  Stamp { summons: ledger.summons_key(grant.summons), week: grant.granted_week }
+}
+
+// The outbox may hold other mail too.
+pub fn stamps_in(outbox: [u8]) -> List<Stamp> {
+  mbox.parse(outbox).filter_map(message => {
+    value = try mime.Headers.parse(message.bytes).get_text(stamp_header)
+    (summons, week) = value.cut(' ')
+    Stamp { summons: ledger.summons_key(summons), week: try Date.parse(try week) }
+  })
+}
+
+// The roll's names and addresses have been checked, so this takes an edit of the ledger.
+pub data Unaddressable { summons: Text }
+
+Unaddressable is Shown {
+  fn text(self) -> Text {
+    "the name or address for summons {@summons} can't go in a mail"
+  }
+}
+
+// Returns the outbox, followed by a confirmation for each grant that it doesn't have one for.
+pub fn add_missing(outbox: [u8], grants: [Grant], office: smtp.Address, now: Moment) -> List<u8> {
+  present = Set.of(stamps_in(outbox))
+  var extended = copy outbox
+  for grant in grants {
+    if present.has(stamp_of(grant)) { continue }
+    while not (extended.is_empty() or extended.ends_with("\n\n")) { extended.push('\n') }
+    mbox.write(compose(grant, office, now), edit extended)
+  }
+
+  extended
+}
+
+fn compose(grant: Grant, office: smtp.Address, now: Moment) -> mbox.Message {
+  address = smtp.Address.parse(grant.email) else fail Unaddressable { summons: grant.summons }
+  stamp = "{grant.summons} {grant.granted_week}"
+  mail = smtp.Mail {
+    sender: smtp.Mailbox { name: "Jury Office", address: office },
+    to: [smtp.Mailbox { name: grant.name, address }],
+    subject: "Your jury service has been deferred (summons {grant.summons})",
+    text: letter(grant),
+    headers: [
+      smtp.Header { name: "Auto-Submitted", value: "auto-replied" },
+      smtp.Header { name: stamp_header, value: stamp },
+    ],
+  }
+
+  // The Message-ID depends only on the grant, so a mail server can tell a copy that's sent again.
+  unique_id = codec.hex(sha256.sha256("{stamp} {grant.reply}")[..16])
+  var text = ""
+  mail.write(now, unique_id, edit text) catch _ { fail Unaddressable { summons: grant.summons } }
+  mbox.Message {
+    bytes: text.replace("\r\n", "\n").into_bytes(),
+    sender: office.as_str(),
+    received_at: now,
+  }
+}
+
+fn letter(grant: Grant) -> Text {
+  explanation = if grant.granted_week == grant.requested_week {
+    "This is the week that you asked for."
+  } else {
+    "We can't offer the week of {long_date(grant.requested_week)},\nso this is the nearest week that we can."
+  }
+
+  """
+    Dear {grant.name},
+
+    Your jury service has been deferred.
+
+      Summons number: {grant.summons}
+      Original date:  {long_date(grant.service_date)}
+      New week:       starts on {long_date(grant.granted_week)}
+
+    {explanation}
+    Service can be deferred only once.
+
+    Jury Office
+
+    """
+}
+
+fn long_date(date: Date) -> Text { zone.format("%A %-d %B %Y", date.start_of_day()) }

@@ -1,0 +1,74 @@
+import printf
+import ./replies
+import ./samples { date }
+
+fn grant_for(summons: Str, name: Str = "Bo Núñez, Jr.") -> Grant {
+  Grant {
+    summons,
+    juror_id: none,
+    name,
+    email: "bo@example.com",
+    service_date: date("2027-03-01"),
+    requested_week: date("2027-07-12"),
+    granted_week: date("2027-06-28"),
+    reply: "f1",
+    confirmation: :pending,
+  }
+}
+
+fn add(outbox: [u8], grants: [Grant]) -> List<u8> {
+  office = smtp.Address.parse("jury@court.example") else panic("that's an address")
+  add_missing(outbox, grants, office, date("2027-01-07").start_of_day())
+}
+
+test "a confirmation is addressed to the juror, and gives the new week" {
+  [message] = mbox.parse(add([], [grant_for("018")])) else panic("expected one mail")
+  (mail, problems) = mime.parse(message.bytes, mime.Limits {})
+  expect problems.is_empty() and not message.bytes.has('\r')
+  expect mime.parse_mailboxes_strict(mail.headers.get("to") else [])
+    == [mime.Mailbox { name: "Bo Núñez, Jr.", address: "bo@example.com" }]
+  expect mail.text_strict().replace("\r\n", "\n") == """
+    Dear Bo Núñez, Jr.,
+
+    Your jury service has been deferred.
+
+      Summons number: 018
+      Original date:  Monday 1 March 2027
+      New week:       starts on Monday 28 June 2027
+
+    We can't offer the week of Monday 12 July 2027,
+    so this is the nearest week that we can.
+    Service can be deferred only once.
+
+    Jury Office
+
+    """
+
+  // If it finds its way into the reply mailbox, it isn't taken for a request.
+  expect replies.read(message).doubt == :automatic
+}
+
+test "only the missing confirmations are added" {
+  grants = [grant_for("018"), grant_for("26")]
+  first = add([], grants[..1])
+  both = add(first, grants)
+  expect both.starts_with(first) and stamps_in(both) == grants.map(grant => stamp_of(grant))
+  expect add(both, grants) == both
+}
+
+test "other mail is kept, even if its last line is unfinished" {
+  other = "From -\nSubject: Hi\n\nX-Deferral: 18 2027-06-28"
+  outbox = add(other, [grant_for("18")])
+  expect outbox.starts_with(other) and mbox.parse(outbox).size == 2
+}
+
+test "any name that the roll accepts can go in a mail" (name: Text, repeats: u8) {
+  long_name = "A" + printf.replace_control_chars(name).repeat(repeats)
+  expect stamps_in(add([], [grant_for("18", long_name)])).size == 1
+}
+
+test "a name can't add a header" {
+  expect add([], [grant_for("18", "Bo\nBcc: eve@example.com")]) fails Unaddressable {
+    summons: "18",
+  }
+}
