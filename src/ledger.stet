@@ -66,6 +66,15 @@ pub fn Ledger.add(edit self, take grant: Grant) {
   @grants.push(grant)
 }
 
+pub fn Ledger.mark_written(edit self, summons: Str) {
+  claim @grants.size == (old @grants).size
+  claim every at, was in old @grants {
+    @grants[at] == Grant { ..was, confirmation: @grants[at].confirmation }
+  }
+
+  if @by_summons.get(summons_key(summons)) is some(at) { @grants[at].confirmation = :written }
+}
+
 pub type Damaged = other_columns | second_deferral(line_number: Int)
 
 Damaged is Shown {

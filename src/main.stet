@@ -1,12 +1,18 @@
-// The command: it reads the clerk's files, records the new deferrals and prints the report.
+// The command: it reads the clerk's files, grants deferrals, confirms them and prints the report.
+//
+// A run saves three times: the new grants as pending, then their mails, then the grants as written.
+// Each save replaces its file whole while other runs wait, and is safe to repeat. So wherever a run
+// stops, the next one finishes its work, and no mail exists for a grant that isn't on record.
 import cli
 import io
+import smtp
 import system
 import time { Date }
 import zone
 import extra/mbox
 import ./blackouts
-import ./ledger { Ledger }
+import ./confirmations
+import ./ledger { Grant, Ledger }
 import ./replies
 import ./report
 import ./roll { Roll }
@@ -19,10 +25,14 @@ data Options {
   roll: cli.File,       // CSV with the columns summons, name, email and service_date
   blackouts: cli.File,  // a date, or DATE to DATE, on each line
   grants: cli.File,     // the record of deferrals; use the same one for every run
+  out: cli.File,        // the mbox file that confirmations are added to
+  office: Text,         // the jury office's address, which confirmations come from
   today: Date?,         // grant only weeks that start after this date (default: today)
 }
 
-Options is cli.Cli { mailbox as "MAILBOX", today as "--today YYYY-MM-DD" }
+Options is cli.Cli {
+  mailbox as "MAILBOX", office as "--from ADDRESS", today as "--today YYYY-MM-DD"
+}
 
 // Why a run stopped, with the message for the clerk.
 type Failure = bad_input(Text) | write_failed(Text)
@@ -67,18 +77,50 @@ fn assess_mailbox(file: cli.File, summoned: Roll, calendar: Calendar) -> List<As
   assessments
 }
 
-// Other runs wait their turn, and the file is replaced whole or not at all.
-fn record_grants(options: Options, assessments: [Assessment]) -> List<Outcome> {
-  var outcomes = List<Outcome>()
+// Returns each reply's outcome, and all the grants that are now on record.
+fn record_grants(options: Options, assessments: [Assessment]) -> (List<Outcome>, List<Grant>) {
+  var outcomes = List<Outcome>(), grants = List<Grant>()
   io.update(options.grants.path(), saved => {
     var deferrals = decode_ledger(options.grants, saved)
+    check_outbox(options, deferrals)
     outcomes = sorter.settle(assessments, edit deferrals)
+    grants = deferrals.grants
     deferrals.to_csv().into_bytes()
   }) catch io.Error(e) {
     fail Failure.write_failed(e.unquoted())
   }
 
-  outcomes
+  (outcomes, grants)
+}
+
+// A lost or misnamed ledger would give every juror a second deferral. The outbox may show that.
+fn check_outbox(options: Options, deferrals: Ledger) {
+  outbox = io.read(options.out.path()) catch e {
+    if e.reason is :missing { return }
+    fail Failure.bad_input(e.unquoted())
+  }
+
+  stamps = confirmations.stamps_in(outbox) catch e { fail bad_file(options.out, "{e}") }
+  if stamps.first_where(stamp => deferrals.find(stamp.summons, none) is none) is some(stray) {
+    reason = "it confirms summons {stray.summons}, which {options.grants.text()} has no record of"
+    fail bad_file(options.out, "{reason}. Is that the right --grants file?")
+  }
+}
+
+fn write_confirmations(options: Options, pending: [Grant], office: smtp.Address) {
+  now = Clock.now()
+  io.update(
+    options.out.path(),
+    outbox => confirmations.add_missing(outbox else [], pending, office, now),
+  )
+  if pending.is_empty() { return }
+
+  io.update(options.grants.path(), saved => {
+    if saved is none { fail io.error(options.grants.path(), :missing) }
+    var deferrals = decode_ledger(options.grants, saved)
+    for grant in pending { deferrals.mark_written(grant.summons) }
+    deferrals.to_csv().into_bytes()
+  })
 }
 
 fn decode_ledger(file: cli.File, saved: [u8]?) -> Ledger {
@@ -88,6 +130,14 @@ fn decode_ledger(file: cli.File, saved: [u8]?) -> Ledger {
 }
 
 fn run(options: Options) {
+  office =
+    smtp.Address.parse(options.office) else fail Failure.bad_input("--from isn't an email address")
+  is_overwritten = io.is_same_file(options.mailbox.path(), options.out.path()) catch e {
+    fail Failure.bad_input(e.unquoted())
+  }
+
+  if is_overwritten { fail Failure.bad_input("--out is the mailbox of replies") }
+
   summoned = read_roll(options.roll)
   calendar = read_calendar(options)
   assessments = assess_mailbox(options.mailbox, summoned, calendar) catch e {
@@ -97,9 +147,23 @@ fn run(options: Options) {
     }
   }
 
-  outcomes = record_grants(options, assessments)
+  (outcomes, grants) = record_grants(options, assessments)
+  pending = grants.filter(grant => grant.confirmation is :pending)
+  var unfinished: Text? = none
+  write_confirmations(options, pending, office) catch e {
+    unfinished = match e {
+      Failure(:bad_input(reason) | :write_failed(reason)) => reason
+      else => "{e}"
+    }
+  }
+
+  // The grants stand even if their mails failed, and only this run lists them.
   io.with_stdout(print => print(report.write(assessments, outcomes))) catch e {
     fail Failure.write_failed("the report is incomplete: {e.text()}")
+  }
+
+  if unfinished is some(reason) {
+    fail Failure.write_failed("{reason}. Run this again to finish writing the confirmations.")
   }
 }
 

@@ -9,7 +9,8 @@ const example_roll: [u8] = embed "../example/roll.csv"
 const example_blackouts: [u8] = embed "../example/blackouts.txt"
 const example_report: [u8] = embed "../test/report.txt"
 
-const options = "--roll roll --blackouts blackouts --grants grants --today 2027-01-07"
+const inputs = "--roll roll --blackouts blackouts --from jury@court.example --today 2027-01-07"
+const options = "{inputs} --grants grants --out outbox"
 
 fn with_example(scene: fn()) {
   files = [("replies", example_mailbox), ("roll", example_roll), ("blackouts", example_blackouts)]
@@ -18,6 +19,14 @@ fn with_example(scene: fn()) {
 
 fn sort_replies() -> CommandResult { run_command("replies {options}") }
 
+fn recorded() -> List<Grant> { ledger.parse(read_file("grants") else return []).grants }
+
+fn confirmed() -> List<Text> {
+  confirmations.stamps_in(read_file("outbox") else "").map(stamp => "{stamp.summons} {stamp.week}")
+}
+
+const example_stamps: List<Text> = ["123456782 2027-04-05", "234567899 2027-06-28"]
+
 fn refusal(message: Str) -> CommandResult {
   CommandResult { exit_code: 2, stderr: "deferrals: {message}\n" }
 }
@@ -25,11 +34,69 @@ fn refusal(message: Str) -> CommandResult {
 test "the example is sorted, and a second run grants nothing new" with scenarios {
   with_example(() => {
     expect sort_replies() == CommandResult { stdout: example_report.utf8_lossy() }
-    grants = read_file("grants")
+    expect confirmed() == example_stamps
+    (grants, outbox) = (read_file("grants"), read_file("outbox"))
     expect sort_replies().stdout.ends_with(
       "5 replies: 0 granted, 2 granted before, 1 not matched, 2 matched but not granted\n"
     )
-    expect read_file("grants") == grants
+    expect read_file("grants") == grants and read_file("outbox") == outbox
+  })
+}
+
+test "once the outbox is sent and removed, only new grants are confirmed" with scenarios {
+  with_example(() => {
+    _ = sort_replies()
+    scenarios.remove_file("outbox")
+    write_file("replies", concat([
+      example_mailbox,
+      "From -\nFrom: cy@example.net\n\nDefer 012345674 to 3 May\n",
+    ]))
+    expect sort_replies().exit_code == 0
+    expect confirmed() == ["12345674 2027-05-03"]
+  })
+}
+
+test "a misnamed record of deferrals is noticed" with scenarios {
+  with_example(() => {
+    _ = sort_replies()
+    expect run_command("replies {inputs} --grants typo --out outbox") == refusal(
+      "outbox: it confirms summons 123456782, which typo has no record of. Is that the right --grants file?"
+    )
+    expect read_file("typo") is none
+  })
+}
+
+test "an input isn't taken for the outbox" with scenarios {
+  with_example(() => {
+    expect run_command(
+      "replies {inputs} --grants grants --out {each("./replies", "roll")}"
+    ).exit_code == 2
+    expect read_file("grants") is none
+  })
+}
+
+test "confirmations that couldn't be written are written by the next run" with scenarios {
+  with_example(() => {
+    failed = run_command("replies {inputs} --grants grants --out nowhere/outbox")
+    expect failed.exit_code == 3 and failed.stdout.bytes == example_report
+    expect sort_replies().exit_code == 0
+    expect confirmed() == example_stamps
+  })
+}
+
+test "whatever fails, each grant is recorded first and confirmed once" with scenarios {
+  with_example(() => {
+    simulate(() => {
+      if sort_replies().exit_code == 0 { expect confirmed() == example_stamps }
+    })
+
+    scenarios.power_loss()
+    on_record = recorded().map(grant => "{grant.summons} {grant.granted_week}")
+    expect confirmed().all(stamp => on_record.has(stamp))
+
+    expect sort_replies().exit_code == 0
+    expect confirmed() == example_stamps
+    expect recorded().map(grant => grant.confirmation) == [:written, :written]
   })
 }
 
@@ -69,6 +136,7 @@ test "a wrong check digit isn't matched, even if it's on the roll" with scenario
 }
 
 test "two runs at once act as if one ran after the other" with scenarios {
+  set_time_limit(120s)
   with_example(() => {
     write_file(
       "more",
