@@ -33,7 +33,7 @@ fn dates_asked_for(written: [Token], service: Date) -> List<WrittenDate> {
       continue
     }
 
-    for clause in without_weekday_commas(sentence).split_where(token => ends_clause(token)) {
+    for clause in without_asides(sentence).split_where(token => ends_clause(token)) {
       if not has_word(clause, wording.is_obstacle) {
         asked.append(asked_in_clause(clause, service))
       }
@@ -49,15 +49,21 @@ fn is_bare_request(sentence: [Token]) -> Bool {
     and has_word(sentence, word => word is "week" | "summons" | "please")
 }
 
-// The comma of "Monday, April 5" doesn't end a clause.
-fn without_weekday_commas(sentence: [Token]) -> List<Token> {
+// A clause carries on past the comma of "Monday, April 5", the "please" of "could I please", and an
+// aside like "(summons 18)".
+fn without_asides(sentence: [Token]) -> List<Token> {
   var kept = List<Token>()
   for token in sentence {
-    if token is :pause and kept.last() is some(:word(word)) and wording.is_weekday(word) {
-      continue
+    if token is :word("please") and kept is [.., :word("i" | "you")] { continue }
+    if token is not :pause {
+      kept.push(token)
+    } else if kept is [.., :pause, :word("summons"), :number(_)] {
+      kept.truncate(kept.size - 3)
+    } else if kept is [.., :pause, :word("summons"), :word("number"), :number(_)] {
+      kept.truncate(kept.size - 4)
+    } else if not (kept is [.., :word(word)] and wording.is_weekday(word)) {
+      kept.push(token)
     }
-
-    kept.push(token)
   }
 
   kept
@@ -69,15 +75,26 @@ fn ends_clause(token: Token) -> Bool {
 
 fn asked_in_clause(clause: [Token], service: Date) -> List<WrittenDate> {
   is_willing = has_word(clause, wording.is_willing)
-  asks_to_move =
-    has_word(clause, wording.is_move) or (is_willing and has_word(clause, wording.is_past_move))
   words = clause.filter(token => not (token is :word(word) and wording.is_filler(word)))
-  var asked = List<WrittenDate>()
+  var asked = List<WrittenDate>(), asks_to_move = false
   for at, token in words {
+    if token is :word(word) {
+      if wording.is_move(word) or (is_willing and wording.is_past_move(word)) {
+        asks_to_move = true
+      }
+
+      if word is "i" | "im" | "we" { asks_to_move = false }  // "Defer me I work until 5 April"
+    }
+
     :date(date) = token else continue
+    if words[at + 1..] is [:word("off"), ..] { continue }
     is_asked = match words[..at] {
-      [] => words[at + 1..] is [:word(next), ..] and wording.is_approval(next)
+      [] => approves(words[at + 1..])
       [.., :word("how" | "what"), :word("about")] => true
+      [.., :word("ask" | "asking" | "reschedule"), :word("for")] => true
+      [.., :word("reschedule"), :word("me" | "it"), :word("for")] => true
+      [.., :word("give"), :word("me")] => true
+      [.., :word("can" | "could" | "may"), :word("i"), :word("have")] => true
       [.., :word(lead)] => match wording.lead_of(lead) {
         :asks => true
         :may_ask => is_willing
@@ -91,6 +108,12 @@ fn asked_in_clause(clause: [Token], service: Date) -> List<WrittenDate> {
   }
 
   asked
+}
+
+// Whether the words after a date say that it suits the juror, and not just someone else.
+fn approves(after: [Token]) -> Bool {
+  [:word(word), ..] = after else return false
+  wording.is_approval(word) and after is not [_, :word("for"), :word("my"), ..]
 }
 
 // "From 8 March to 19 March" is a range, unless 8 March is the date that the juror wants moved.

@@ -20,6 +20,14 @@ const ways_to_ask: List<Text> = [
   "Name: Ann Lee\nSummons: 123456782\nWeek: 2027-04-05",
   "Requested week: 5 April\n\nAnn Lee\n\n7 January 2027",
   "Summons 123456782, 2027-04-05",
+  "Please defer my service (summons 123456782) to the week of 5 April.",
+  "Please defer my service, summons number 123456782, to April 5-9.",
+  "Could I please have the week of 5 April?",
+  "Could I serve 5-9 April 2027?",
+  "Please reschedule me for April 5.",
+  "I'm asking for the week of 5 April.",
+  "Please give me the week of 5 April.",
+  "Week of 5 April please, thanks.",
   "Please defer me to 5 April. I could start on 6 April.",
 ]
 
@@ -42,6 +50,13 @@ const mere_mentions: List<Text> = [
   "Please defer me until after 5 April.",
   "I am away these weeks:\n\nWeek of 5 April",
   "On 5 April I work",
+  "I would have 5 April in Paris",
+  "I have no 5 April free",
+  "5 April is fine for my wife but not me",
+  "I would like 5 April off.",
+  "I need to report on 5 April to my unit",
+  "I need a deferral I am working until 5 April",
+  "I haven't got free on 5 April",
   "I request a deferral for the week of 5 April",
 ]
 

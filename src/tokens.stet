@@ -27,16 +27,13 @@ pub fn read(text: Str) -> List<Token> {
       continue
     }
 
-    // The "no." of "summons no. 18" is neither a refusal nor the end of a sentence.
-    if rest is [:word("no"), :mark('.'), :numeral(_), ..] {
-      at += 2
+    if number_sign_size(rest) is some(size) {
+      at += size
       continue
     }
 
     match rest[0] {
-      :word(word) => if not (word == "no" and rest is [_, :numeral(_), ..]) {
-        tokens.push(:word(word))
-      }
+      :word(word) => tokens.push(:word(word))
       :numeral(numeral) => tokens.append(read_numeral(numeral))
       :mark(mark) => tokens.push(if mark is ',' | '(' | ')' { :pause } else { :stop })
     }
@@ -45,6 +42,17 @@ pub fn read(text: Str) -> List<Token> {
   }
 
   tokens
+}
+
+// The "no." of "summons no. 18" is neither a refusal nor the end of a sentence.
+fn number_sign_size(pieces: [Piece]) -> Int? {
+  [:word("no"), ..] = pieces else return none
+  size = if pieces[1..] is [:mark('.'), ..] { 2 } else { 1 }
+  if pieces[size..] is [:numeral(_), ..] and read_day_first(pieces[size..]) is none {
+    size
+  } else {
+    none
+  }
 }
 
 fn split_pieces(text: Str) -> List<Piece> {
@@ -159,7 +167,9 @@ fn with_year(reading: MonthDay, pieces: [Piece], end: Int) -> (WrittenDate, Int)
 fn read_ordinal(pieces: [Piece]) -> (Int, Int)? {
   [:numeral(numeral), ..] = pieces else return none
   has_suffix = pieces[1..] is [:word("st" | "nd" | "rd" | "th"), ..]
-  (try read_day(numeral), if has_suffix { 2 } else { 1 })
+  (first, last) = numeral.cut('-')  // "5-9 April" is read as the day that it starts.
+  if last is some(digits) and try read_day(digits) <= try read_day(first) { return none }
+  (try read_day(first), if has_suffix { 2 } else { 1 })
 }
 
 fn read_month(piece: Piece) -> Int? {

@@ -15,6 +15,7 @@ fn shown(text: Str) -> Text {
 test "words and numbers" {
   expect shown("I can’t, Noël! J-1234\u{2011}5678-2/18") == "i cant , noël . j #123456782 #18"
   expect shown(each("summons no. 18", "summons No 18", "summons\u{a0}#18")) == "summons #18"
+  expect shown("No. 5 April") == "no . 0:4/5"
 }
 
 test "a date with its year" {
@@ -45,6 +46,7 @@ test "a date that can be read two ways keeps both" {
 }
 
 test "what isn't a date" {
+  expect shown("29-2 April") == "#292 april"
   expect shown("April 2027") == "april #2027"
   expect shown("1234-05-06 12-03-45 13/13/2027") == "#12340506 #120345 #13 #13 #2027"
   expect shown("in March. 5 April") == "in march . 0:4/5"

@@ -11,7 +11,7 @@ pub table lead_of(word: Str) -> Lead {
   "prefer" or "preferred" or "preference" or "request" or "requested" or "requesting" => :asks
   "like" or "want" or "choose" or "suggest" or "propose" or "proposed" or "new" => :asks
   "available" or "free"     => :asks
-  "serve" or "attend" or "come" or "report" or "do" or "make" or "manage" or "have" => :may_ask
+  "serve" or "attend" or "come" or "report" or "do" or "make" or "manage" => :may_ask
   "to" or "until" or "till" => :toward
   else                      => :unrelated
 }
@@ -37,7 +37,7 @@ pub fn begins_clause(word: Str) -> Bool {
 // No date is asked for in a clause that has one of these.
 pub fn is_obstacle(word: Str) -> Bool {
   word is "no" | "not" | "never" | "nor" | "neither" | "cannot" | "cant" | "couldnt" | "wont"
-    or word is "wouldnt" | "dont" | "doesnt" | "didnt" | "isnt" | "arent" | "shouldnt"
+    or word is "wouldnt" | "dont" | "doesnt" | "didnt" | "isnt" | "arent" | "shouldnt" | "havent"
     or word is "unable" | "unavailable" | "impossible" | "except" | "avoid" | "cancel" | "withdraw"
     or word is "excuse" | "excused" | "away" | "abroad" | "busy" | "booked" | "conflict"
     or word is "holiday" | "vacation" | "trip" | "flight" | "wedding" | "exam" | "exams"
@@ -47,7 +47,7 @@ pub fn is_obstacle(word: Str) -> Bool {
 pub fn is_willing(word: Str) -> Bool {
   word is "can" | "could" | "may" | "would" | "id" | "able" | "happy" | "glad" | "willing"
     or word is "available" | "free" | "like" | "prefer" | "rather" | "want" | "let" | "possible"
-    or word is "ask" | "request" | "requesting" | "need"
+    or word is "ask" | "request" | "requesting"
 }
 
 pub fn is_move(word: Str) -> Bool {
@@ -68,5 +68,5 @@ pub fn is_approval(word: Str) -> Bool {
 
 // A sentence of only these and a date asks for it, as in "Summons 18, week of 5 April, please".
 pub fn is_form_word(word: Str) -> Bool {
-  is_filler(word) or word is "summons" | "number" | "juror" | "please"
+  is_filler(word) or word is "summons" | "number" | "juror" | "please" | "thanks"
 }
