@@ -17,8 +17,7 @@ fn grant_for(summons: Str, name: Str = "Bo Núñez, Jr.") -> Grant {
 }
 
 fn add(outbox: [u8], grants: [Grant]) -> List<u8> {
-  office = smtp.Address.parse("jury@court.example") else panic("that's an address")
-  add_missing(outbox, grants, office, date("2027-01-07").start_of_day())
+  add_missing(outbox, grants, samples.office(), date("2027-01-07").start_of_day())
 }
 
 test "a confirmation is addressed to the juror, and gives the new week" {
@@ -45,7 +44,7 @@ test "a confirmation is addressed to the juror, and gives the new week" {
     """
 
   // If it finds its way into the reply mailbox, it isn't taken for a request.
-  expect replies.read(message).doubt == :automatic
+  expect replies.read(message, samples.office()).doubt == :automatic
 }
 
 test "only the missing confirmations are added" {

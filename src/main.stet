@@ -65,13 +65,18 @@ fn local_date() -> Date {
 }
 
 // This holds one message at a time, since jurors attach scans and photos.
-fn assess_mailbox(file: cli.File, summoned: Roll, calendar: Calendar) -> List<Assessment> {
+fn assess_mailbox(
+  file: cli.File,
+  office: smtp.Address,
+  summoned: Roll,
+  calendar: Calendar,
+) -> List<Assessment> {
   var input = io.reader(file.path()), reader = mbox.Reader.new(), assessments = List<Assessment>()
   reader.max_message_bytes = system.no_limit
   reader.trusts_content_length = false  // A sender could use it to swallow the next reply.
   while reader.next(() => input.next()) is some(message) {
     if assessments.is_empty() and message.is_folder_data() { continue }
-    assessments.push(sorter.assess(replies.read(message), summoned, calendar))
+    assessments.push(sorter.assess(replies.read(message, office), summoned, calendar))
   }
 
   assessments
@@ -140,7 +145,7 @@ fn run(options: Options) {
 
   summoned = read_roll(options.roll)
   calendar = read_calendar(options)
-  assessments = assess_mailbox(options.mailbox, summoned, calendar) catch e {
+  assessments = assess_mailbox(options.mailbox, office, summoned, calendar) catch e {
     fail match e {
       io.Error(reason) => Failure.bad_input(reason.unquoted())
       else => bad_file(options.mailbox, "{e}")

@@ -1,5 +1,6 @@
 // These tests run the real main on a simulated machine, which starts with the files in example/.
 import tasks
+import ./samples
 import server/scenarios {
   CommandResult, check_concurrent, read_file, run_command, start_command, write_file,
 }
@@ -156,7 +157,9 @@ test "a damaged mailbox doesn't hang or crash the program" (position: u16, new_b
   messages = mbox.parse(mailbox) catch mbox.FormatError(_) { return }
   _ = tasks.isolated(
     limits: tasks.Limits { cpu: :total(1s), memory: 1 << 28 },
-    () => messages.map(message => sorter.assess(replies.read(message), summoned, calendar)).size,
+    () => messages.map(
+      message => sorter.assess(replies.read(message, samples.office()), summoned, calendar)
+    ).size,
   )
 }
 

@@ -17,11 +17,12 @@ pub data Reply {
 // Why a message shouldn't be taken for a juror's request, whatever it says.
 pub table Doubt | message: Str {
   automatic     | "it's an automatic reply or a bounce"
+  from_office   | "it's from the jury office's own address"
   deleted       | "it's marked as deleted"
   damaged       | "it's damaged, so some of it may be missing"
 }
 
-pub fn read(take message: mbox.Message) -> Reply {
+pub fn read(take message: mbox.Message, office: smtp.Address) -> Reply {
   is_deleted = message.take_flags().standard.has(:deleted)
   (mail, problems) = mime.parse(message.bytes, mime.Limits {})
   senders = mime.parse_mailboxes_lossy(mail.headers.get("from") else [])
@@ -29,6 +30,8 @@ pub fn read(take message: mbox.Message) -> Reply {
     :deleted
   } else if is_automatic(mail.headers) {
     :automatic
+  } else if senders.any(sender => sender.address.equals_no_case_ascii(office.as_str())) {
+    :from_office
   } else if not problems.is_empty() {
     :damaged
   } else {

@@ -1,4 +1,8 @@
-fn read_text(text: Str) -> Reply { read(mbox.Message { bytes: copy text.bytes }) }
+import ./samples
+
+fn read_text(text: Str) -> Reply {
+  read(mbox.Message { bytes: copy text.bytes }, samples.office())
+}
 
 test "headers and text are decoded" {
   reply = read_text("""
@@ -41,6 +45,7 @@ test "HTML is read, and attachments aren't" {
 
 test "a message that may not be a request is doubted" {
   expect read_text(with_attachment).doubt == :damaged
+  expect read_text("From: Clerk <Jury@Court.example>\n\nYou could do 5 April").doubt == :from_office
   expect read_text("X-Status: D\n\nHello").doubt == :deleted
   header = each(
     "Auto-Submitted: auto-replied",

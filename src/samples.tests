@@ -1,7 +1,12 @@
 // Values that several modules' tests use.
+import smtp
 import time { Date }
 
 pub fn date(text: Str) -> Date { Date.parse(text) else panic("a test has a bad date") }
+
+pub fn office() -> smtp.Address {
+  smtp.Address.parse("jury@court.example") else panic("that's an address")
+}
 
 // Cy has no address, and Ann was summoned a second time.
 pub const roll_text = """
