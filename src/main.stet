@@ -153,6 +153,7 @@ fn run(options: Options) {
   }
 
   (outcomes, grants) = record_grants(options, assessments)
+  warn_of_new_blackouts(grants, calendar)
   pending = grants.filter(grant => grant.confirmation is :pending)
   var unfinished: Text? = none
   write_confirmations(options, pending, office) catch e {
@@ -169,6 +170,15 @@ fn run(options: Options) {
 
   if unfinished is some(reason) {
     fail Failure.write_failed("{reason}. Run this again to finish writing the confirmations.")
+  }
+}
+
+// The juror has been given that week, so it's for the clerk to move them.
+fn warn_of_new_blackouts(grants: [Grant], calendar: Calendar) {
+  for grant in grants {
+    if grant.granted_week > calendar.today and calendar.is_blacked_out(grant.granted_week) {
+      warn("{grant.summons} was granted the week of {grant.granted_week}, which is now blacked out")
+    }
   }
 }
 

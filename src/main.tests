@@ -57,6 +57,16 @@ test "once the outbox is sent and removed, only new grants are confirmed" with s
   })
 }
 
+test "a blackout that's added over a granted week is pointed out" with scenarios {
+  with_example(() => {
+    _ = sort_replies()
+    write_file("blackouts", "2027-04-07")
+    expect sort_replies().stderr
+      == "deferrals: 123456782 was granted the week of 2027-04-05, which is now blacked out\n"
+    expect confirmed() == example_stamps
+  })
+}
+
 test "a misnamed record of deferrals is noticed" with scenarios {
   with_example(() => {
     _ = sort_replies()
