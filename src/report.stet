@@ -29,11 +29,16 @@ pub fn write(assessments: [Assessment], outcomes: [Outcome]) -> Text {
     }
   }
 
+  totals = [
+    "{granted.size.with_commas()} granted",
+    "{seen_before.with_commas()} granted before",
+    "{not_matched.size.with_commas()} not matched",
+    "{not_granted.size.with_commas()} matched but not granted",
+  ]
   section("Granted", granted)
     + section("Not matched", not_matched)
     + section("Matched, but not granted", not_granted)
-    + "{outcomes.size.with_noun("reply", "replies")}: {granted.size} granted, {seen_before} granted before, "
-    + "{not_matched.size} not matched, {not_granted.size} matched but not granted\n"
+    + "{outcomes.size.with_noun("reply", "replies")}: {totals.join(", ")}\n"
 }
 
 fn section(title: Str, entries: [Text]) -> Text {

@@ -1,0 +1,89 @@
+#!/usr/bin/env python3
+"""Runs the built program on a mailbox far larger than a court's, and holds its grants and mails
+against a plain model of the spec. Python's own libraries write the replies and read the mails."""
+import calendar
+import csv
+import email.message
+import email.utils
+import mailbox
+import os
+import random
+import subprocess
+from datetime import date, timedelta
+
+JURORS = 2000
+TODAY = date(2027, 3, 10)
+TERMS = [(date(2027, 3, 26), date(2027, 4, 5)), (date(2027, 7, 3), date(2027, 8, 29))]
+rng = random.Random(1)
+
+
+def passes_luhn(number):
+    doubled = "".join(str(int(digit) * (1 + at % 2)) for at, digit in enumerate(reversed(number)))
+    return sum(map(int, doubled)) % 10 == 0
+
+
+def allowed_mondays(service):
+    year, month = divmod(service.year * 12 + service.month + 5, 12)
+    limit = date(year, month + 1, min(service.day, calendar.monthrange(year, month + 1)[1]))
+    for later in range(1, 200):
+        week = [service + timedelta(later + day) for day in range(5)]
+        is_blacked_out = any(first <= day <= last for day in week for first, last in TERMS)
+        if week[0].weekday() == 0 and week[0] > TODAY and week[4] <= limit and not is_blacked_out:
+            yield week[0]
+
+
+def reply(number, wanted):
+    written = wanted.strftime(rng.choice(["%Y-%m-%d", "%d %B %Y", "%A, %b %d, %Y"]))
+    message = email.message.EmailMessage()
+    message["From"] = "Zoë <home@example.com>"
+    message["Subject"] = f"Summons {number[:4]}-{number[4:]}"
+    message.set_content(
+        f"Désolée, I'm away on 2 June. Please defer me to the week of {written}.",
+        subtype=rng.choice(["plain", "html"]),
+        cte=rng.choice(["base64", "quoted-printable", "8bit"]),
+    )
+    return b"From home@example.com Mon Jan  4 09:00:00 2027\n" + bytes(message) + b"\n"
+
+
+def run():
+    command = "replies.mbox --roll roll.csv --blackouts blackouts.txt --grants grants.csv"
+    command += f" --out outbox.mbox --from jury@court.example --today {TODAY}"
+    done = subprocess.run([os.environ["PROGRAM"], *command.split()], capture_output=True, check=True)
+    return done.stdout.decode()
+
+
+numbers = [str(n) for n in range(100_000_000, 100_000_000 + 10 * JURORS) if passes_luhn(str(n))]
+roll = {number: date(2026, 8, 1) + timedelta(rng.randrange(600)) for number in numbers}
+with open("roll.csv", "w") as file:
+    file.write("summons,name,email,service_date\n")
+    file.writelines(f"{n},Juror {n},{n}@example.com,{service}\n" for n, service in roll.items())
+with open("blackouts.txt", "w") as file:
+    file.writelines(f"{first} to {last}\n" for first, last in TERMS)
+
+expected = {}
+with open("replies.mbox", "wb") as file:
+    for number in rng.choices(numbers, k=2 * JURORS):
+        service = roll[number]
+        wanted = service + timedelta(7 * rng.randrange(2, 36) - service.weekday())
+        if rng.random() < 0.1:
+            number = number[:-1] + str((int(number[-1]) + rng.randrange(1, 10)) % 10)
+        elif number not in expected and (weeks := list(allowed_mondays(service))):
+            expected[number] = str(min(reversed(weeks), key=lambda week: abs(week - wanted)))
+        file.write(reply(number, wanted))
+
+    # One sentence of several megabytes, which would show any step that takes quadratic time.
+    file.write(f"From -\n\n{numbers[0]} ".encode() + b"the 5 April to 18 " * 200_000 + b"\n")
+
+report = run()
+assert f"\n{2 * JURORS + 1:,} replies: {len(expected):,} granted," in report
+with open("grants.csv", newline="") as file:
+    granted = [(row["summons"], row["granted_week"]) for row in csv.DictReader(file)]
+assert granted == list(expected.items())
+
+assert " 0 granted," in run().splitlines()[-1]
+mails = list(mailbox.mbox("outbox.mbox"))
+assert len({mail["Message-ID"] for mail in mails}) == len(mails) == len(granted)
+for mail, (number, week) in zip(mails, granted):
+    assert email.utils.parseaddr(mail["To"]) == (f"Juror {number}", f"{number}@example.com")
+    monday = date.fromisoformat(week)
+    assert f"starts on Monday {monday.day} {monday:%B %Y}" in mail.get_payload(decode=True).decode()
