@@ -4,6 +4,7 @@
 - **What does a summons number look like?** The spec only says that it has a check digit. We take it to be digits, the last of which is a Luhn check digit, and we take its length from the roll.
 - **Must the whole week be within six months, or only its Monday?** We take the stricter reading: its Friday is no later than the same day of the month six months on, or that month's last day if it's shorter.
 - **What if a reply names no week?** It's listed for the clerk, since a guess would use up the juror's only deferral.
+- **Is 4/5/2027 in April or in May?** The spec names no country, so a date that can be read both ways is listed for the clerk.
 - **Which of a juror's replies counts?** The first in the mailbox that can be granted.
 - **Must a reply come from the juror's own address?** No, the number is enough. But the confirmation goes to the address on the roll, so the juror hears of it.
 - **May a second run grant more if the roll or the blackouts were corrected?** Yes, to jurors who have no deferral yet.
@@ -16,3 +17,19 @@
 5. Running the tool again on the same mailbox grants nothing new.
 6. Every deferral gets one confirmation, and no confirmation is written for a deferral that isn't on record, even if a run is cut short.
 7. No reply is lost: each is granted, repeats what was granted, or is listed for the clerk.
+
+## Other rules
+- Of two allowed weeks that are equally near, the later is granted. A request for an earlier week gets the first allowed one.
+- A weekday stands for its own week, and a Saturday or a Sunday for the week after. A date in the original week is never a request.
+- A date with no year is taken to be from three calendar months before the service date to eight after.
+- "5 April or 12 April" asks for the first. Two separate requests for different weeks are listed for the clerk.
+- The number and the week are read from the subject and the juror's own words. Quoted mail is searched only for the number, and only if those have none of the right length. Attachments aren't read.
+- A reply with two numbers that are on the roll is listed. Any other number beside one that's on the roll is ignored.
+- Automatic replies, bounces, damaged messages, those marked as deleted and those from the office's own address are listed, and never granted.
+- Any further reply from a juror who has a deferral is listed, in every run. The one that it was granted for is only counted.
+- If the roll has no address for a juror, the confirmation goes to the reply's sender.
+- A row of the roll whose check digit fails is left out, with a warning. Any other fault in the roll, the blackouts or the record stops the run before it grants anything.
+- A deferral keeps the `juror_id` that the roll gave when it was granted. Summons numbers that differ only in leading zeros count as one juror's.
+- A run stops if the outbox confirms a summons that isn't in the record. So to undo a deferral, remove its row, its mail and the juror's reply.
+- If the outbox is moved away between an interrupted run and the next, a confirmation may be written again, with the same week and Message-ID.
+- If a granted week is blacked out later, the deferral stands, and each run warns of it until that week begins.
