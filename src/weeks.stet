@@ -42,14 +42,12 @@ pub fn nearest_allowed(wanted: Date, service: Date, calendar: Calendar) -> Date?
     }
 
     monday = Date.from_day_number(start)
-    proof time.date_round_trip_from_day(start)
     if monday.weekday() != 1 or calendar.is_blacked_out(monday) { continue }
     if best is some(day) and (day - target).abs() < (start - target).abs() { continue }
     best = start
   }
 
   chosen = try best
-  proof time.date_round_trip_from_day(chosen)
   Date.from_day_number(chosen)
 }
 
@@ -70,16 +68,5 @@ pub proof fn every_day_served_is_fair(wanted: Date, service: Date, calendar: Cal
           and (months_later < 6 or months_later == 6 and day.day <= service.day)
           and not calendar.blackouts.any(term => term.first <= day <= term.last)
       }
-  }
-
-  time.epoch_day_is_monotonic(service, day)
-  time.epoch_day_is_monotonic(calendar.today, day)
-  if service.plus_months(6) is some(limit) { time.epoch_day_is_monotonic(limit, day) }
-  prove every term in calendar.blackouts {
-    (term.first <= day <= term.last)
-      == (epoch_day(term.first) <= epoch_day(day) <= epoch_day(term.last))
-  } by {
-    time.epoch_day_is_monotonic(day, term.first)
-    time.epoch_day_is_monotonic(term.last, day)
   }
 }
