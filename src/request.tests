@@ -29,6 +29,16 @@ const ways_to_ask: List<Text> = [
   "Please give me the week of 5 April.",
   "Week of 5 April please, thanks.",
   "Please defer me to 5 April. I could start on 6 April.",
+  "I can't do March but 5 April works for me.",
+  "Dear Sir or Madam,\n\nI am writing to request a deferral of my jury service to the week commencing 5 April 2027, as I have a holiday booked.",
+  "Hi, I can't make March 1 because of work. Can I do the week of April 5 instead? Thanks",
+  "Hello\nI would like to postpone my jury duty to April 5th.",
+  "Would it be possible to change it to 5th April?",
+  "I'm out of town March 1 to March 12, so could my service be deferred to w/c 5 April?",
+  "Kindly defer my service until 5th April 2027.",
+  "I need to move my date to April 5.",
+  "My preferred date is 5 April.",
+  "Is it possible to serve the week of April 5?",
 ]
 
 test "ways to ask for a week" {
@@ -63,6 +73,28 @@ const mere_mentions: List<Text> = [
 test "a date that's only mentioned isn't taken for a request" {
   text = mere_mentions[each(0..mere_mentions.size)]
   expect week_in(text) fails Unclear.no_week
+}
+
+const days_away: List<Text> = [
+  "Deferral request - out of town March 1 to March 12",
+  "Please defer my service for a business conference running from 1 March to 12 March.",
+  "Can you defer it my son is in chemo until May 14",
+  "Deferral request: travelling 1 March to 19 March",
+  "It would be very hard for me to serve the week of 5 April.",
+  "I doubt I could serve 5 April.",
+  "Any week but 5 April works for me.",
+  "Anything but 5 April would be fine.",
+]
+
+test "a day when the juror can't come isn't taken for a request" {
+  text = days_away[each(0..days_away.size)]
+  expect week_in(text) fails Unclear.no_week
+}
+
+test "a second week leaves the reply unclear, however it's worded" {
+  expect week_in(
+    "Please defer me to 5 April. Actually on reflection I'd prefer 3 May."
+  ) fails Unclear.several_weeks(date("2027-04-05"), date("2027-05-03"))
 }
 
 test "an unclear request is refused" {
