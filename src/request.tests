@@ -91,6 +91,63 @@ test "a day when the juror can't come isn't taken for a request" {
   expect week_in(text) fails Unclear.no_week
 }
 
+// Each is one clause that asks for a date, cut wherever a word could go before that date.
+const plain_requests: List<Text> = [
+  "Deferral|request|1 March|to|5 April",
+  "Can|you|defer|it|until|Monday,|April 5?",
+  "Could|I please|serve|the|week|of|5 April?",
+  "Defer|my|service|(summons 123456782)|to|5 April",
+  "Move|1234 5678 2|from|Monday,|1 March|to|5 April",
+  "I'd|like|to|put|it|off|until|5 April",
+  "I|am|available|from|5 April",
+  "How|about|5 April?",
+  "Week|of|5 April please",
+  "5 April would suit me",
+]
+
+const other_matters: List<Text> = [
+  "chemo", "Leeds", "doubt", "hardly", "work", "in court", "office", "on duty", "time off",
+  "moving", "77", "22 March", "any week but", "anything but",
+]
+
+type Letter = u8 where 'a' <= it <= 'z'
+
+// No English word starts like this, so no list of reasons has it.
+fn made_up_word(letters: [Letter]) -> Text {
+  "zq" + letters.map(letter => "{Char(letter)}").join("")
+}
+
+fn gets_5_april(text: Str) -> Bool {
+  (week_in(text) catch _ { "" }) == "2027-04-05"
+}
+
+test "a date is refused if anything but asking comes before it in its clause" (
+  letters: List<Letter>,
+) {
+  for request in plain_requests {
+    parts = request.split('|').list()
+    expect gets_5_april(parts.join(" "))
+    for at in 0..parts.size {
+      (before, after) = (parts[..at].join(" "), parts[at..].join(" "))
+      texts = (other_matters + [made_up_word(letters)]).map(other => "{before} {other} {after}")
+      expect texts.filter(text => gets_5_april(text)) == []
+    }
+  }
+}
+
+test "a reason in a clause or sentence of its own does no harm" (letters: List<Letter>) {
+  word = made_up_word(letters)
+  for cut_request in plain_requests {
+    request = cut_request.replace("|", " ")
+    expect week_in("I have {word}. {request}") == "2027-04-05"
+    expect week_in("{request}\n\nI have {word}") == "2027-04-05"
+  }
+
+  for joint in [",", " so", " but", " and", " on Monday,", " (summons 123456782),"] {
+    expect week_in("I have {word}{joint} could I serve 5 April?") == "2027-04-05"
+  }
+}
+
 test "a second week leaves the reply unclear, however it's worded" {
   expect week_in(
     "Please defer me to 5 April. Actually on reflection I'd prefer 3 May."
