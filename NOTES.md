@@ -17,12 +17,18 @@
 5. Running the tool again on the same mailbox grants nothing new.
 6. Every deferral gets one confirmation, and no confirmation is written for a deferral that isn't on record, even if a run is cut short.
 7. No reply is lost: each is granted, repeats what was granted, or is listed for the clerk.
+8. A date with words before it in its clause that aren't part of asking is never granted.
+9. A reply that's listed for the clerk doesn't use up the juror's deferral.
 
 ## Other rules
 - Of two allowed weeks that are equally near, the later is granted. A request for an earlier week gets the first allowed one.
 - A weekday stands for its own week, and a Saturday or a Sunday for the week after. A date in the original week is never a request.
 - A date with no year is taken to be from three calendar months before the service date to eight after.
 - "5 April or 12 April" asks for the first. Two separate requests for different weeks are listed for the clerk.
+- A clause ends at a comma, a bracket, or a word such as "and", "but", "if" or "please". A dash, a colon or a single line break doesn't end one.
+- A name, any number but the juror's summons number, and any date outside the original week aren't part of asking.
+- "Any day but", "every week but" and the like count as "any week but", which also covers the dates listed after the first, as in "any week but 8 March and 5 April".
+- A request with other words before its date still counts as a second week. If it's for the same week as a clear request, that week is granted.
 - The number and the week are read from the subject and the juror's own words. Quoted mail is searched only for the number, and only if those have none of the right length. Attachments aren't read.
 - A reply with two numbers that are on the roll is listed. Any other number beside one that's on the roll is ignored.
 - Automatic replies, bounces, damaged messages, those marked as deleted and those from the office's own address are listed, and never granted.

@@ -23,7 +23,11 @@ That prints [this report](test/report.txt).
 
 The exit code is 0 even if some replies need a clerk, 2 for a bad option or input, and 3 if something couldn't be saved or printed. If a run is cut short, run it again, and it finishes the work.
 
-A date counts as a request only if the English around it asks for it, as in "please defer me to 5 April" or "could I serve the week of April 5?", and not "I'm away on 5 April". That goes by common phrases, so unusual wording is left to the clerk, and can now and then be misread. Look over what was granted before you send the mails.
+A date counts as a request only if the English around it asks for it, as in "please defer me to 5 April" or "could I serve the week of April 5?", and not "I'm away on 5 April".
+
+It's granted only if every word before it in its clause is one that the tool knows as part of asking: a greeting or courtesy, a way to ask, or what is to be moved (me, it, my jury service, the summons number, the original date). Any other word there, such as a reason, a place or a doubt, sends the reply to the clerk, and so does "any week but" or "anything but" before the date. A reason in a clause or sentence of its own does no harm. The words are listed in [src/wording.stet](src/wording.stet).
+
+Wording can still be misread: "Deferral request: 1 March to 12 March" has only words of asking, though it may mean the days when the juror is away. Look over what was granted before you send the mails.
 
 ## What's proved
 
@@ -35,7 +39,7 @@ A date counts as a request only if the English around it asks for it, as in "ple
 
 ## What's only tested
 
-- Reading the roll, the blackouts and the mail, and finding the numbers and the requested week in a reply.
+- Reading the roll, the blackouts and the mail, and finding the numbers and the requested week in a reply, including the rule about the words before a date.
 - Saving the record and reading it back, and so that a second run of the whole command grants nothing new.
 - The report and the confirmations, and that each deferral is recorded first and confirmed once, despite a crash, a power cut, a failing disk or two runs at once.
 - That 4,000 generated replies get the weeks that a plain model gives them.

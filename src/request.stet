@@ -2,13 +2,14 @@
 // a wrong guess would use up their only deferral. So a date counts only if the words around it ask
 // for it, and anything else is left to the clerk.
 import time { Date }
+import ./lead_in
 import ./tokens { Token, WrittenDate }
 import ./wording
 
 pub type Unclear = no_week | unreadable_date | several_weeks(Date, Date)
 
 // Returns the Monday of the week that's asked for.
-pub fn requested_week(written: [Token], service: Date) -> Date {
+pub fn requested_week(written: [Token], summons: Str, service: Date) -> Date {
   var wanted: Date? = none
   for date in dates_asked_for(written, service) {
     if is_original_week(date, service) { continue }
@@ -17,7 +18,15 @@ pub fn requested_week(written: [Token], service: Date) -> Date {
     wanted = monday
   }
 
-  wanted else fail Unclear.no_week
+  week = wanted else fail Unclear.no_week
+
+  // A doubtful date counts above, since it may take a request back. But it can't make one.
+  plain = lead_in.blank_doubtful_dates(written, summons, date => is_original_week(date, service))
+  if not dates_asked_for(plain, service).any(date => possible_weeks(date, service) == [week]) {
+    fail Unclear.no_week
+  }
+
+  week
 }
 
 fn dates_asked_for(written: [Token], service: Date) -> List<WrittenDate> {
@@ -50,7 +59,7 @@ fn is_bare_request(sentence: [Token]) -> Bool {
 }
 
 // A clause carries on past the comma of "Monday, April 5", the "please" of "could I please", and an
-// aside like "(summons 18)".
+// aside like "(summons 18)". So does a lead-in, in lead_in.starts_afresh.
 fn without_asides(sentence: [Token]) -> List<Token> {
   var kept = List<Token>()
   for token in sentence {

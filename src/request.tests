@@ -1,7 +1,7 @@
 import ./samples { date }
 
 fn week_in(text: Str, service: Str = "2027-03-01") -> Text {
-  "{requested_week(tokens.read(text), date(service))}"
+  "{requested_week(tokens.read(text), "123456782", date(service))}"
 }
 
 const ways_to_ask: List<Text> = [
@@ -39,6 +39,13 @@ const ways_to_ask: List<Text> = [
   "I need to move my date to April 5.",
   "My preferred date is 5 April.",
   "Is it possible to serve the week of April 5?",
+  "Good morning\nI was hoping to push my jury duty back to 5 April",
+  "Dear Jury Office\nI wondered if it might be possible to defer to 5 April",
+  "I'll be available from 5 April.",
+  "I work every day but I could serve 5 April.",
+  "I'm working all week but 5 April works for me.",
+  "I can do any week but 8 March, so please defer me to 5 April.",
+  "Please defer me to 5 April. My manager agrees I could serve on 6 April.",
 ]
 
 test "ways to ask for a week" {
@@ -84,6 +91,16 @@ const days_away: List<Text> = [
   "I doubt I could serve 5 April.",
   "Any week but 5 April works for me.",
   "Anything but 5 April would be fine.",
+  "Any other day but Monday, April 5 works.",
+  "Any week but 29 March and the week of 5 April would be fine.",
+  "Deferral request - off until 12 March",
+  "Please defer me - ill until 12 March",
+  "Please move me - out until 12 March",
+  "Deferral request 8 to 12 March",
+  "Can you defer it my son is in chemo from Monday, until May 14",
+  "I doubt (summons 123456782) I could serve 5 April.",
+  "I might be able to serve 5 April.",
+  "I doubt I could serve 5 April. 5 April is a school day.",
 ]
 
 test "a day when the juror can't come isn't taken for a request" {
@@ -169,7 +186,7 @@ test "a missing year is taken from the service date" {
 }
 
 test "any tokens give a Monday or a refusal" (text: Text, service: Date) {
-  monday = requested_week(tokens.read("{text} I'd like 29 February {text}"), service) catch _ {
+  monday = requested_week(tokens.read("{text} I'd like 29 February {text}"), "", service) catch _ {
     return
   }
 

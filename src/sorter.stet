@@ -57,7 +57,9 @@ fn examine(reply: Reply, roll: Roll, calendar: Calendar) -> Finding {
     return :unmatched(:mismatch(mismatch))
   }
 
-  requested_week = request.requested_week(written, juror.service_date) catch unclear {
+  requested_week = request.requested_week(
+    written, juror.number.digits, juror.service_date,
+  ) catch unclear {
     return :ungrantable(juror, :unclear(unclear))
   }
 

@@ -38,6 +38,12 @@ test "a quotation may give the number, but never the week" {
     is :not_matched(:mismatch(:bad_check_digit(_)))
 }
 
+test "only the juror's own number may come before the date" {
+  expect sort_alone(reply("Defer 1234 5678 2 to 5 April")) is :granted(_)
+  expect sort_alone(reply("Defer 555 0100 to 5 April", "Summons 123456782"))
+    is :not_granted(_, :unclear(:no_week))
+}
+
 test "a doubted reply, or one that comes too late, gets nothing" {
   asking = reply("Defer 123456782 to 5 April")
   expect sort_alone(Reply { ..asking, doubt: :automatic }) is :not_matched(:doubted(:automatic))

@@ -70,3 +70,68 @@ pub fn is_approval(word: Str) -> Bool {
 pub fn is_form_word(word: Str) -> Bool {
   is_filler(word) or word is "summons" | "number" | "juror" | "please" | "thanks"
 }
+
+// The only words that may come before a granted date in its clause. Add none that could give a
+// reason, a place or a doubt there, as "work", "moving" and "might" can.
+pub fn is_asking(word: Str) -> Bool {
+  is_courtesy(word) or is_way_to_ask(word) or is_what_moves(word)
+}
+
+fn is_courtesy(word: Str) -> Bool {
+  word is "hi" | "hello" | "hey" | "dear" | "sir" | "sirs" | "madam" | "clerk" | "whom" | "concern"
+    or word is "good" | "morning" | "afternoon" | "evening" | "re" | "regarding" | "fw" | "fwd"
+    or word is "please" | "pls" | "kindly" | "respectfully" | "thank" | "thanks" | "yes"
+    or word is "sorry" | "apologies" | "afraid" | "unfortunately" | "grateful" | "appreciate"
+}
+
+fn is_way_to_ask(word: Str) -> Bool {
+  is_filler(word)
+    or lead_of(word) is not :unrelated
+    or is_willing(word)
+    or is_move(word)
+    or is_past_move(word)
+    or (is_approval(word) and word is not "work" | "works")
+    or word is "i" | "im" | "we" | "you" | "am" | "are" | "was" | "being" | "have" | "get"
+    or word is "need" | "must" | "should" | "wish" | "hope" | "hoping" | "love" | "mind" | "give"
+    or word is "asking" | "writing" | "write" | "emailing" | "wonder" | "wondered" | "wondering"
+    or word is "apply" | "applying" | "application" | "seek" | "seeking" | "consider" | "allow"
+    or word is "allowed" | "grant" | "granted" | "arrange" | "postponing" | "rescheduling"
+    or word is "how" | "what" | "about" | "whether" | "there" | "any" | "chance" | "way"
+    or word is "for" | "that" | "an" | "or" | "also" | "just" | "only" | "really" | "very"
+    or word is "possibly" | "therefore" | "hereby" | "formally" | "ideally" | "alternatively"
+    or word is "alternative" | "first" | "next" | "earliest"
+}
+
+fn is_what_moves(word: Str) -> Bool {
+  word is "me" | "it" | "my" | "this" | "jury" | "juror" | "service" | "summons" | "number"
+    or word is "attendance" | "dates" | "original" | "current" | "scheduled" | "summoned"
+}
+
+// The second word is part of asking only right after the first: "jury duty", but not "on duty".
+pub table is_asking_pair(first: Str, second: Str) -> Bool {
+  "jury" or "my" | "duty"             => true
+  "jury"         | "office" or "team" => true
+  "dear" or "my" | "court"            => true
+  "you"          | "think"            => true
+  "it" or "you"  | "might"            => true
+  _              | _                  => false
+}
+
+// The same for a verb that may be a few words back: "put it off until", but not "I'm off until".
+pub table is_move_pair(verb: Str, word: Str) -> Bool {
+  "put"              | "off"                                => true
+  "push" or "pushed" | "out"                                => true
+  "put" or "push" or "pushed" or "move" or "moved" | "back" => true
+  _                  | _                                    => false
+}
+
+pub fn opens_request(word: Str) -> Bool {
+  is_move(word)
+    or word is "i" | "id" | "im" | "my" | "kindly"
+    or word is "can" | "could" | "may" | "would" | "is" | "how" | "what"
+}
+
+// As in "any week but 5 April".
+pub fn is_period(word: Str) -> Bool {
+  is_weekday(word) or word is "week" | "weeks" | "day" | "days" | "date" | "dates" | "time"
+}

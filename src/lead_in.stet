@@ -1,0 +1,97 @@
+// A date's lead-in is what comes before it in its clause. No list of jurors' reasons could be
+// complete, so a date is doubtful unless all of its lead-in is known to be part of asking.
+import ./tokens { Token, WrittenDate }
+import ./wording
+
+// Returns the same tokens, except that each doubtful date has no readings, and so names no week.
+pub fn blank_doubtful_dates(
+  written: [Token],
+  summons: Str,
+  is_original: fn(WrittenDate) -> Bool,
+) -> List<Token> {
+  var blanked = copy written
+  var only_asks = true
+  var other_digits = ""  // A number may be typed in groups, so these may yet be the summons number.
+  var lists_exceptions = false  // "Any week but 8 March and 5 April" runs over two clauses.
+  for at, token in written {
+    (before, after) = (written[..at], written[at + 1..])
+    if token is :word("but") and but_means_except(before, after) {
+      only_asks = false
+      lists_exceptions = true
+      continue
+    }
+
+    if starts_afresh(before, token, after) {
+      only_asks = true
+      other_digits.clear()
+      if token is :stop { lists_exceptions = false }
+      continue
+    }
+
+    match token {
+      :word(word) => {
+        only_asks = only_asks and is_asking(word, before, after)
+        if only_asks and not wording.is_filler(word) { lists_exceptions = false }
+      }
+      :number(digits) => {
+        other_digits.add(digits)
+        if other_digits == summons { other_digits.clear() }
+      }
+      :date(date) => {
+        if not only_asks or not other_digits.is_empty() or lists_exceptions {
+          blanked[at] = :date(WrittenDate { readings: [], year: none })
+        }
+
+        only_asks = only_asks and is_original(date)
+      }
+      :pause | :stop => {}
+    }
+  }
+
+  blanked
+}
+
+fn is_asking(word: Str, before: [Token], after: [Token]) -> Bool {
+  wording.is_asking(word)
+    or (word == "ill" and after is [:word("be"), ..])  // "I'll" has lost its apostrophe.
+    or (before is [.., :word(last)] and wording.is_asking_pair(last, word))
+    // The verb of "put my jury service off" is four words back.
+    or before.last_items(4).any(token => token is :word(verb) and wording.is_move_pair(verb, word))
+}
+
+// It does in "every day but 5 April", and not in "I work every day but I could serve 5 April".
+fn but_means_except(before: [Token], after: [Token]) -> Bool {
+  match before {
+    [.., :word("anything")] | [.., :word("any"), :word("week")] => true
+    _ if opens_request(after) => false
+    [.., :word("anytime" | "everything" | "whenever")] => true
+    [.., :word("any" | "every"), :word(period)] => wording.is_period(period)
+    [.., :word("any" | "every"), :word("other"), :word(period)] => wording.is_period(period)
+    else => false
+  }
+}
+
+// Whether a new lead-in starts after this token. One carries on past the "please" of "could I
+// please", the comma of "Monday, April 5" and an aside like "(summons 18)". But it does start again
+// in "I teach on Monday, could I serve 5 April?"
+fn starts_afresh(before: [Token], token: Token, after: [Token]) -> Bool {
+  match token {
+    :stop => true
+    :pause if before is [.., :word(word)] and wording.is_weekday(word) => opens_request(after)
+    :pause => not borders_aside(before, after)
+    :word("please") => before is not [.., :word("i" | "you")]
+    :word(word) => wording.begins_clause(word)
+    :number(_) | :date(_) => false
+  }
+}
+
+fn borders_aside(before: [Token], after: [Token]) -> Bool {
+  after is [:word("summons"), :number(_), :pause, ..]
+    or after is [:word("summons"), :word("number"), :number(_), :pause, ..]
+    or before is [.., :pause, :word("summons"), :number(_)]
+    or before is [.., :pause, :word("summons"), :word("number"), :number(_)]
+}
+
+fn opens_request(rest: [Token]) -> Bool {
+  rest is [:word(word), ..] and wording.opens_request(word)
+}
