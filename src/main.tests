@@ -67,6 +67,43 @@ test "a blackout that's added over a granted week is pointed out" with scenarios
   })
 }
 
+// The first two jurors on the roll serve on Monday 1 March and Wednesday 3 March.
+fn write_replies(texts: [Str]) {
+  write_file("replies", texts.map(text => "From -\nFrom: a@example.com\n\n{text}\n\n").join(""))
+}
+
+test "a request for a week before the original one is listed" with scenarios {
+  with_example(() => {
+    (juror, wanted, monday) = each(
+      ("123456782 Ann Lee", "5 April 2026", "2026-04-06"),
+      ("123456782 Ann Lee", "6 December", "2026-12-07"),
+      ("123456782 Ann Lee", "the week of 15 February", "2027-02-15"),
+      ("234567899 Bo Núñez", "26 February", "2027-02-22"),
+    )
+    write_replies(["Summons {juror}. Please defer me to {wanted}."])
+    expect sort_replies().stdout.lines()[..3] == [
+      "Matched, but not granted:",
+      `  Reply 1 from a@example.com, ""`,
+      "    {juror}: it asks for the week of {monday}, which is before the service date",
+    ]
+    expect recorded() == [] and confirmed() == []
+  })
+}
+
+test "a listed reply doesn't use up the juror's deferral" with scenarios {
+  with_example(() => {
+    write_replies([
+      "Summons 123456782. Deferral request - out of town March 1 to March 12",
+      "Summons 123456782. Please defer me to 5 April 2026.",
+      "Summons 123456782. Sorry. Please defer me to 5 April 2027.",
+    ])
+    expect sort_replies().stdout.ends_with(
+      "3 replies: 1 granted, 0 granted before, 0 not matched, 2 matched but not granted\n"
+    )
+    expect confirmed() == ["123456782 2027-04-05"]
+  })
+}
+
 test "a misnamed record of deferrals is noticed" with scenarios {
   with_example(() => {
     _ = sort_replies()

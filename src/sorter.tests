@@ -50,6 +50,28 @@ test "a doubted reply, or one that comes too late, gets nothing" {
   expect sort_alone(asking, today: "2027-09-01") is :not_granted(_, :no_week_left)
 }
 
+test "a later week that isn't allowed gets the nearest one that is" {
+  (wanted, today, week) =
+    each(("6 December 2027", "2027-01-07", "2027-08-23"), ("8 March", "2027-03-09", "2027-03-15"))
+  :granted(grant) =
+    sort_alone(reply("Defer 123456782 to {wanted}"), today) else panic("not granted")
+  expect grant.granted_week == date(week)
+}
+
+test "a Sunday that leads into the original week isn't an earlier week" {
+  expect sort_alone(reply("Defer 234567899 to 28 February")) is :not_granted(_, :unclear(:no_week))
+}
+
+test "a deferral on record stands, even if its reply wouldn't be granted now" {
+  earlier = reply(each("Defer me to 5 April 2026", "I doubt I could serve 5 April"), "123456782")
+  :granted(grant) = sort_alone(reply("Defer 123456782 to 8 March")) else panic("not granted")
+  on_record = Grant { ..grant, reply: earlier.fingerprint() }
+  var deferrals = Ledger()
+  deferrals.add(on_record)
+  expect sort([earlier], edit deferrals) is [:seen_before]
+  expect deferrals.grants == [on_record]
+}
+
 test "a juror's first clear request wins, even over one under another summons" {
   var deferrals = Ledger()
   mailbox = [
