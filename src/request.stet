@@ -10,6 +10,8 @@ pub type Unclear = no_week | unreadable_date | several_weeks(Date, Date)
 
 // Returns the Monday of the week that's asked for.
 pub fn requested_week(written: [Token], summons: Str, service: Date) -> Date {
+  claim if succeeds { result.weekday() == 1 }
+
   var wanted: Date? = none
   for date in dates_asked_for(written, service) {
     if is_original_week(date, service) { continue }

@@ -27,6 +27,7 @@ pub type Outcome =
 
 pub fn assess(reply: Reply, roll: Roll, calendar: Calendar) -> Assessment {
   claim if result.finding is :grantable(grant) { is_fair(grant, roll, calendar) }
+  claim if result.finding is :grantable(grant) { is_wanted(grant, calendar) }
 
   Assessment {
     sender: reply.sender,
@@ -48,8 +49,20 @@ pub spec fn is_fair(grant: Grant, roll: Roll, calendar: Calendar) -> Bool {
       == grant.granted_week
 }
 
+// The juror asked to serve later, and gets another week than they asked for only if that one has
+// begun, is blacked out or runs past the six months.
+pub spec fn is_wanted(grant: Grant, calendar: Calendar) -> Bool {
+  asked = grant.requested_week
+  asked > grant.service_date
+    and (grant.granted_week == asked
+      or asked <= calendar.today
+      or calendar.is_blacked_out(asked)
+      or (grant.service_date.plus_months(6) is some(limit) and time.days_between(asked, limit) < 4))
+}
+
 fn examine(reply: Reply, roll: Roll, calendar: Calendar) -> Finding {
   claim if result is :grantable(grant) { is_fair(grant, roll, calendar) }
+  claim if result is :grantable(grant) { is_wanted(grant, calendar) }
 
   if reply.doubt is some(doubt) { return :unmatched(:doubted(doubt)) }
   written = tokens.read("{reply.subject}\n\n{reply.body.own}")
