@@ -13,7 +13,7 @@
 1. A summons number whose check digit fails is never matched.
 2. No juror gets a second deferral, however many replies they send.
 3. A granted week starts on a Monday, is within six months after the original service date, isn't blacked out, and hasn't begun yet.
-4. A juror gets the week that they asked for if it's allowed, and otherwise the nearest one that is.
+4. A juror who asks for a later week gets it if it's allowed, and otherwise the nearest one that is. A request for a week before the original one is never granted.
 5. Running the tool again on the same mailbox grants nothing new.
 6. Every deferral gets one confirmation, and no confirmation is written for a deferral that isn't on record, even if a run is cut short.
 7. No reply is lost: each is granted, repeats what was granted, or is listed for the clerk.
@@ -21,7 +21,7 @@
 9. A reply that's listed for the clerk doesn't use up the juror's deferral.
 
 ## Other rules
-- Of two allowed weeks that are equally near, the later is granted. A request for an earlier week gets the first allowed one.
+- Of two allowed weeks that are equally near, the later is granted.
 - A weekday stands for its own week, and a Saturday or a Sunday for the week after. A date in the original week is never a request.
 - A date with no year is taken to be from three calendar months before the service date to eight after.
 - "5 April or 12 April" asks for the first. Two separate requests for different weeks are listed for the clerk.

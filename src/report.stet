@@ -77,6 +77,7 @@ fn explain_ungrantable(why: WhyUngrantable) -> Text {
     :unclear(:no_week) => "it doesn't clearly ask for a new week"
     :unclear(:unreadable_date) => "the date doesn't exist, or can be read two ways"
     :unclear(:several_weeks(first, second)) => "it asks for two weeks, {first} and {second}"
+    :too_early(monday) => "it asks for the week of {monday}, which is before the service date"
     :no_week_left => "no week is left within six months of the service date"
     :no_address => "there's no address to send a confirmation to"
   }

@@ -16,7 +16,7 @@ pub data Assessment { sender: Text, subject: Text, fingerprint: Text, finding: F
 pub type Finding = unmatched(WhyUnmatched) | ungrantable(Juror, WhyUngrantable) | grantable(Grant)
 
 pub type WhyUnmatched = doubted(replies.Doubt) | mismatch(matching.Mismatch)
-pub type WhyUngrantable = unclear(request.Unclear) | no_week_left | no_address
+pub type WhyUngrantable = unclear(request.Unclear) | too_early(Date) | no_week_left | no_address
 
 pub type Outcome =
   | granted(Grant)
@@ -76,6 +76,10 @@ fn examine(reply: Reply, roll: Roll, calendar: Calendar) -> Finding {
     return :ungrantable(juror, :unclear(unclear))
   }
 
+  // It may be a slip of the year, or a wish to come sooner. The nearest week would suit neither.
+  if requested_week <= juror.service_date { return :ungrantable(juror, :too_early(requested_week)) }
+
+  proof weeks.open_week_is_kept(requested_week, juror.service_date, calendar)
   granted_week = weeks.nearest_allowed(requested_week, juror.service_date, calendar)
     else return :ungrantable(juror, :no_week_left)
   address = (juror.email else reply.sender_address()) else return :ungrantable(juror, :no_address)

@@ -70,3 +70,16 @@ pub proof fn every_day_served_is_fair(wanted: Date, service: Date, calendar: Cal
       }
   }
 }
+
+// A later week that nothing rules out is its own nearest.
+pub proof fn open_week_is_kept(wanted: Date, service: Date, calendar: Calendar) {
+  spec is_open = wanted.weekday() == 1
+    and wanted > service
+    and wanted > calendar.today
+    and not calendar.is_blacked_out(wanted)
+    and service.plus_months(6) is some(limit)
+    and time.days_between(wanted, limit) >= 4
+  claim if is_open { nearest_allowed(wanted, service, calendar) == wanted }
+
+  prove if is_open { is_allowed(epoch_day(wanted), service, calendar) }
+}

@@ -32,13 +32,13 @@ def allowed_mondays(service):
             yield week[0]
 
 
-def reply(number, wanted):
+def reply(number, wording, wanted):
     written = wanted.strftime(rng.choice(["%Y-%m-%d", "%d %B %Y", "%A, %b %d, %Y"]))
     message = email.message.EmailMessage()
     message["From"] = "Zoë <home@example.com>"
     message["Subject"] = f"Summons {number[:4]}-{number[4:]}"
     message.set_content(
-        f"Désolée, I'm away on 2 June. Please defer me to the week of {written}.",
+        f"Désolée, I'm away on 2 June. {wording} the week of {written}.",
         subtype=rng.choice(["plain", "html"]),
         cte=rng.choice(["base64", "quoted-printable", "8bit"]),
     )
@@ -64,18 +64,24 @@ expected = {}
 with open("replies.mbox", "wb") as file:
     for number in rng.choices(numbers, k=2 * JURORS):
         service = roll[number]
-        wanted = service + timedelta(7 * rng.randrange(2, 36) - service.weekday())
+        wanted = service + timedelta(7 * rng.randrange(-8, 36) - service.weekday())
+        is_asking = rng.random() < 0.9
+        wording = "Please defer me to" if is_asking else "I doubt I could serve"
+        # A service date at a weekend belongs to the week after it.
+        is_later = wanted > service + timedelta(2 if service.weekday() > 4 else 0)
         if rng.random() < 0.1:
             number = number[:-1] + str((int(number[-1]) + rng.randrange(1, 10)) % 10)
-        elif number not in expected and (weeks := list(allowed_mondays(service))):
-            expected[number] = str(min(reversed(weeks), key=lambda week: abs(week - wanted)))
-        file.write(reply(number, wanted))
+        elif is_asking and is_later and number not in expected:
+            if weeks := list(allowed_mondays(service)):
+                expected[number] = str(min(reversed(weeks), key=lambda week: abs(week - wanted)))
+        file.write(reply(number, wording, wanted))
 
-    # One sentence of several megabytes, which would show any step that takes quadratic time.
+    # Sentences of several megabytes, which would show any step that takes quadratic time.
     file.write(f"From -\n\n{numbers[0]} ".encode() + b"the 5 April to 18 " * 200_000 + b"\n")
+    file.write(f"From -\n\n{numbers[0]} ".encode() + b"I doubt I'd like 5 April " * 200_000 + b"\n")
 
 report = run()
-assert f"\n{2 * JURORS + 1:,} replies: {len(expected):,} granted," in report
+assert f"\n{2 * JURORS + 2:,} replies: {len(expected):,} granted," in report
 with open("grants.csv", newline="") as file:
     granted = [(row["summons"], row["granted_week"]) for row in csv.DictReader(file)]
 assert granted == list(expected.items())
