@@ -1,13 +1,7 @@
 # Notes
 
 ## Open questions about the spec
-- **What does a summons number look like?** The spec only says that it has a check digit. We take it to be digits, the last of which is a Luhn check digit, and we take its length from the roll.
-- **Must the whole week be within six months, or only its Monday?** We take the stricter reading: its Friday is no later than the same day of the month six months on, or that month's last day if it's shorter.
-- **What if a reply names no week?** It's listed for the clerk, since a guess would use up the juror's only deferral.
-- **Is 4/5/2027 in April or in May?** The spec names no country, so a date that can be read both ways is listed for the clerk.
-- **Which of a juror's replies counts?** The first in the mailbox that can be granted.
-- **Must a reply come from the juror's own address?** No, the number is enough. But the confirmation goes to the address on the roll, so the juror hears of it.
-- **May a second run grant more if the roll or the blackouts were corrected?** Yes, to jurors who have no deferral yet.
+- **What if one clause clearly asks for a week, and another asks for the same week with other words before the date?** We grant it, since a clause of its own does no harm. So "Please defer me to 5 April. I doubt I could serve 5 April" is granted too.
 
 ## Rules that must always hold
 1. A summons number whose check digit fails is never matched.
@@ -21,6 +15,12 @@
 9. A reply that's listed for the clerk doesn't use up the juror's deferral.
 
 ## Other rules
+- A summons number is digits, the last of which is a Luhn check digit. Its length is taken from the roll.
+- The whole week has to be within six months: its Friday is no later than the same day of the month six months on, or that month's last day if it's shorter.
+- A reply that names no week is listed for the clerk, and so is a date that can be read two ways, such as 4/5/2027.
+- Of a juror's replies, the first in the mailbox that can be granted counts.
+- A reply needn't come from the juror's own address, since the number is enough. The confirmation goes to the address on the roll.
+- If the roll or the blackouts were corrected, a second run may grant more, to jurors who have no deferral yet.
 - Of two allowed weeks that are equally near, the later is granted.
 - A weekday stands for its own week, and a Saturday or a Sunday for the week after. A date in the original week is never a request.
 - A date with no year is taken to be from three calendar months before the service date to eight after.
@@ -28,7 +28,7 @@
 - A clause ends at a comma, a bracket, or a word such as "and", "but", "if" or "please". A dash, a colon or a single line break doesn't end one.
 - A name, any number but the juror's summons number, and any date outside the original week aren't part of asking.
 - "Any day but", "every week but" and the like count as "any week but", which also covers the dates listed after the first, as in "any week but 8 March and 5 April".
-- A request with other words before its date still counts as a second week. If it's for the same week as a clear request, that week is granted.
+- A request with other words before its date still counts as a second week.
 - The number and the week are read from the subject and the juror's own words. Quoted mail is searched only for the number, and only if those have none of the right length. Attachments aren't read.
 - A reply with two numbers that are on the roll is listed. Any other number beside one that's on the roll is ignored.
 - Automatic replies, bounces, damaged messages, those marked as deleted and those from the office's own address are listed, and never granted.
