@@ -101,6 +101,8 @@ const days_away: List<Text> = [
   "I doubt (summons 123456782) I could serve 5 April.",
   "I might be able to serve 5 April.",
   "I doubt I could serve 5 April. 5 April is a school day.",
+  "Please no 2027-04-05",
+  "No 4/19 please",
 ]
 
 test "a day when the juror can't come isn't taken for a request" {
@@ -127,6 +129,11 @@ const other_matters: List<Text> = [
   "moving", "77", "22 March", "any week but", "anything but",
 ]
 
+// Each is a day in the week of 5 April.
+const ways_to_write: List<Text> = [
+  "5 April", "April 5", "5th of Apr", "2027-04-05", "4/4", "4.4.2027",
+]
+
 type Letter = u8 where 'a' <= it <= 'z'
 
 // No English word starts like this, so no list of reasons has it.
@@ -141,7 +148,9 @@ fn gets_5_april(text: Str) -> Bool {
 test "a date is refused if anything but asking comes before it in its clause" (
   letters: List<Letter>,
 ) {
-  for request in plain_requests {
+  requests =
+    plain_requests.flat_map(request => ways_to_write.map(day => request.replace("5 April", day)))
+  for request in requests {
     parts = request.split('|').list()
     expect gets_5_april(parts.join(" "))
     for at in 0..parts.size {
@@ -150,6 +159,12 @@ test "a date is refused if anything but asking comes before it in its clause" (
       expect texts.filter(text => gets_5_april(text)) == []
     }
   }
+}
+
+test "a no before a date is a refusal, however the date is written" {
+  day = ways_to_write[each(0..ways_to_write.size)]
+  texts = plain_requests.map(request => request.replace("|", " ").replace("5 April", "no {day}"))
+  expect texts.filter(text => gets_5_april(text)) == []
 }
 
 test "a reason in a clause or sentence of its own does no harm" (letters: List<Letter>) {

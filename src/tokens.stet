@@ -48,7 +48,10 @@ pub fn read(text: Str) -> List<Token> {
 fn number_sign_size(pieces: [Piece]) -> Int? {
   [:word("no"), ..] = pieces else return none
   size = if pieces[1..] is [:mark('.'), ..] { 2 } else { 1 }
-  if pieces[size..] is [:numeral(_), ..] and read_day_first(pieces[size..]) is none {
+  [:numeral(numeral), ..] = pieces[size..] else return none
+
+  // Before a date, as in "no 5 April" or "no 19/4", it's a refusal.
+  if read_day_first(pieces[size..]) is none and read_numeric_date(numeral) is none {
     size
   } else {
     none

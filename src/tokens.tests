@@ -16,6 +16,7 @@ test "words and numbers" {
   expect shown("I can’t, Noël! J-1234\u{2011}5678-2/18") == "i cant , noël . j #123456782 #18"
   expect shown(each("summons no. 18", "summons No 18", "summons\u{a0}#18")) == "summons #18"
   expect shown("No. 5 April") == "no . 0:4/5"
+  expect shown("no 19/4") == "no 0:4/19"
 }
 
 test "a date with its year" {
