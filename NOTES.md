@@ -32,6 +32,7 @@
 - The number and the week are read from the subject and the juror's own words. Quoted mail is searched only for the number, and only if those have none of the right length. Attachments aren't read.
 - A reply with two numbers that are on the roll is listed. Any other number beside one that's on the roll is ignored.
 - Automatic replies, bounces, damaged messages, those marked as deleted and those from the office's own address are listed, and never granted.
+- A mail server's "FOLDER INTERNAL DATA" message at the top of the mailbox isn't a reply, and isn't counted.
 - Any further reply from a juror who has a deferral is listed, in every run. The one that it was granted for is only counted.
 - If the roll has no address for a juror, the confirmation goes to the reply's sender.
 - A row of the roll whose check digit fails is left out, with a warning. Any other fault in the roll, the blackouts or the record stops the run before it grants anything.

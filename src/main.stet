@@ -75,7 +75,7 @@ fn assess_mailbox(
   reader.max_message_bytes = system.no_limit
   reader.trusts_content_length = false  // A sender could use it to swallow the next reply.
   while reader.next(() => input.next()) is some(message) {
-    if assessments.is_empty() and message.is_folder_data() { continue }
+    if assessments.is_empty() and replies.is_folder_data(message) { continue }
     assessments.push(sorter.assess(replies.read(message, office), summoned, calendar))
   }
 

@@ -104,6 +104,35 @@ test "a listed reply doesn't use up the juror's deferral" with scenarios {
   })
 }
 
+const folder_data = """
+  From MAILER-DAEMON Mon Jan  4 09:00:00 2027
+  From: Mail System Internal Data <MAILER-DAEMON@court.example>
+  Subject: DON'T DELETE THIS MESSAGE -- FOLDER INTERNAL DATA
+  X-IMAP: 1799053200 0000000005
+
+  This text is part of the internal format of your mail folder.
+
+
+  """
+
+test "a mail server's own data at the top of the mailbox isn't a reply" with scenarios {
+  with_example(() => {
+    write_file("replies", concat([folder_data, example_mailbox]))
+    expect sort_replies() == CommandResult { stdout: example_report.utf8_lossy() }
+  })
+}
+
+test "no header hides a reply, or the one after it" with scenarios {
+  with_example(() => {
+    second = "From -\n\nDefer 234567899 to 3 May\n"
+    text = "Defer 123456782 to 5 April\n\n{second}"
+    header = each("X-IMAP: 1799053200 0000000005", "Content-Length: {text.size}")
+    write_file("replies", "From -\n{header}\n\n{text}")
+    expect sort_replies().exit_code == 0
+    expect confirmed() == ["123456782 2027-04-05", "234567899 2027-05-03"]
+  })
+}
+
 test "a misnamed record of deferrals is noticed" with scenarios {
   with_example(() => {
     _ = sort_replies()

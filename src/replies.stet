@@ -22,6 +22,14 @@ pub table Doubt | message: Str {
   damaged       | "it's damaged, so some of it may be missing"
 }
 
+// Whether this is the message that some mail servers put first in a folder, to hold their own data.
+// mbox goes by a header that a juror's mail may have too, so the subject has to say so as well.
+pub fn is_folder_data(message: mbox.Message) -> Bool {
+  message.is_folder_data()
+    and mime.Headers.parse(message.bytes).get_text("subject") is some(subject)
+    and subject.ends_with("FOLDER INTERNAL DATA")
+}
+
 pub fn read(take message: mbox.Message, office: smtp.Address) -> Reply {
   is_deleted = message.take_flags().standard.has(:deleted)
   (mail, problems) = mime.parse(message.bytes, mime.Limits {})

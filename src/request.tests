@@ -113,7 +113,7 @@ test "a day when the juror can't come isn't taken for a request" {
 // Each is one clause that asks for a date, cut wherever a word could go before that date.
 const plain_requests: List<Text> = [
   "Deferral|request|1 March|to|5 April",
-  "Can|you|defer|it|until|Monday,|April 5?",
+  "Can|you|defer|it|until|Monday,|5 April?",
   "Could|I please|serve|the|week|of|5 April?",
   "Defer|my|service|(summons 123456782)|to|5 April",
   "Move|1234 5678 2|from|Monday,|1 March|to|5 April",
