@@ -18,14 +18,20 @@ pub spec fn is_allowed(start: Int, service: Date, calendar: Calendar) -> Bool {
     }
 }
 
+// The week that starts on `start` is nearer to the wanted one than `other` is, or else as near and
+// no earlier, since the juror asked for more time.
+pub spec fn is_as_good(start: Int, other: Int, wanted: Int) -> Bool {
+  (distance, other_distance) = ((start - wanted).abs(), (other - wanted).abs())
+  distance < other_distance or (distance == other_distance and start >= other)
+}
+
 // Returns the Monday of the allowed week that's nearest to the one that starts on `wanted`. Of two
-// that are as near, it's the later, since the juror asked for more time.
+// that are as near, it's the later.
 pub fn nearest_allowed(wanted: Date, service: Date, calendar: Calendar) -> Date? {
   claim if result is some(monday) { is_allowed(epoch_day(monday), service, calendar) }
   claim every other: Int {
     if is_allowed(other, service, calendar) {
-      result is some(monday)
-        and (epoch_day(monday) - epoch_day(wanted)).abs() <= (other - epoch_day(wanted)).abs()
+      result is some(monday) and is_as_good(epoch_day(monday), other, epoch_day(wanted))
     }
   }
 
@@ -34,10 +40,10 @@ pub fn nearest_allowed(wanted: Date, service: Date, calendar: Calendar) -> Date?
   target: Int = wanted.day_number()
   var best: Int? = none
   for start in after + 1..limit.day_number() - 3 {
-    invariant if best is some(day) { is_allowed(day, service, calendar) }
+    invariant if best is some(day) { day < start and is_allowed(day, service, calendar) }
     invariant every other in after + 1..start {
       if is_allowed(other, service, calendar) {
-        best is some(day) and (day - target).abs() <= (other - target).abs()
+        best is some(day) and is_as_good(day, other, target)
       }
     }
 
@@ -52,6 +58,10 @@ pub fn nearest_allowed(wanted: Date, service: Date, calendar: Calendar) -> Date?
 }
 
 pub fn Calendar.is_blacked_out(self, monday: Date) -> Bool {
+  claim result == any term in @blackouts {
+    epoch_day(term.first) <= epoch_day(monday) + 4 and epoch_day(monday) <= epoch_day(term.last)
+  }
+
   @blackouts.any(term => {
     time.days_between(monday, term.first) <= 4 and time.days_between(monday, term.last) >= 0
   })
@@ -82,4 +92,11 @@ pub proof fn open_week_is_kept(wanted: Date, service: Date, calendar: Calendar) 
   claim if is_open { nearest_allowed(wanted, service, calendar) == wanted }
 
   prove if is_open { is_allowed(epoch_day(wanted), service, calendar) }
+}
+
+// Waiting never opens a week, so a later run has none for a juror who was told that none was left.
+pub proof fn waiting_opens_no_week(wanted: Date, service: Date, calendar: Calendar, later: Date) {
+  claim if later >= calendar.today and nearest_allowed(wanted, service, calendar) is none {
+    nearest_allowed(wanted, service, Calendar { ..calendar, today: later }) is none
+  }
 }
