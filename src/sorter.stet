@@ -110,6 +110,37 @@ spec fn is_settled(assessments: [Assessment], ledger: Ledger) -> Bool {
   }
 }
 
+// The deferrals that these outcomes report as granted.
+spec fn grants_in(outcomes: [Outcome]) -> [Grant] {
+  outcomes.filter_map(outcome => if outcome is :granted(grant) { some(grant) } else { none })
+}
+
+// The outcome is the right one for a reply that finds these deferrals on record.
+spec fn is_due(outcome: Outcome, assessment: Assessment, on_record: [Grant]) -> Bool {
+  (digits, id, if_not_deferred) = match assessment.finding {
+    :unmatched(why) => return outcome == :not_matched(why)
+    :ungrantable(juror, why) => (juror.number.digits, juror.id, Outcome.not_granted(juror, why))
+    :grantable(grant) => (grant.summons, grant.juror_id, Outcome.granted(grant))
+  }
+
+  if any deferral in on_record { deferral.is_for(digits, id) } {
+    any deferral in on_record {
+      deferral.is_for(digits, id) and points_to(outcome, deferral, assessment)
+    }
+  } else {
+    outcome == if_not_deferred
+  }
+}
+
+// A reply is left off the clerk's lists only if it's the one that the deferral was granted for.
+spec fn points_to(outcome: Outcome, deferral: Grant, assessment: Assessment) -> Bool {
+  match outcome {
+    :seen_before => deferral.reply == assessment.fingerprint
+    :already_deferred(shown) => shown == deferral and deferral.reply != assessment.fingerprint
+    :granted(_) | :not_matched(_) | :not_granted(_, _) => false
+  }
+}
+
 // Grants each juror's first reply that can be granted, and returns each reply's outcome.
 pub fn settle(assessments: [Assessment], edit ledger: Ledger) -> List<Outcome> {
   claim result.size == assessments.size
@@ -124,12 +155,41 @@ pub fn settle(assessments: [Assessment], edit ledger: Ledger) -> List<Outcome> {
 
   claim if is_settled(assessments, old ledger) { ledger.grants == (old ledger).grants }
 
+  // A reply is reported as granted just when it added a deferral, so a listed one uses up none.
+  claim ledger.grants == (old ledger).grants + grants_in(result)
+
+  // Each reply is held against the record as the replies before it left it.
+  claim every at, outcome in result {
+    is_due(outcome, assessments[at], (old ledger).grants + grants_in(result[..at]))
+  }
+
+  // No juror's earlier request is passed over for a later one.
+  claim every at, outcome in result {
+    if outcome is :granted(grant) {
+      every earlier in assessments[..at] {
+        if earlier.finding is :grantable(asked) {
+          asked.summons != grant.summons or asked.juror_id != grant.juror_id
+        }
+      }
+    }
+  }
+
   var outcomes = List<Outcome>()
-  for assessment in assessments { outcomes.push(settle_one(assessment, edit ledger)) }
+  for done, assessment in assessments {
+    invariant outcomes.size == done and is_settled(assessments[..done], ledger)
+    invariant ledger.grants == (old ledger).grants + grants_in(outcomes)
+    invariant every at, outcome in outcomes {
+      is_due(outcome, assessments[at], (old ledger).grants + grants_in(outcomes[..at]))
+    }
+
+    outcomes.push(settle_one(assessment, edit ledger))
+  }
+
   outcomes
 }
 
 fn settle_one(assessment: Assessment, edit ledger: Ledger) -> Outcome {
+  claim is_due(result, assessment, (old ledger).grants)
   claim if assessment.finding is :grantable(grant)
       and not (old ledger).has(grant.summons, grant.juror_id) {
     result == :granted(grant) and ledger.grants == (old ledger).grants + [grant]
