@@ -1,5 +1,6 @@
 // Decides what becomes of each reply. `assess` looks at one reply by itself, and `settle` then
 // holds all of them against the ledger.
+import smtp
 import time { Date, epoch_day }
 import ./ledger { Grant, Ledger }
 import ./matching
@@ -28,6 +29,33 @@ pub type Outcome =
 pub fn assess(reply: Reply, roll: Roll, calendar: Calendar) -> Assessment {
   claim if result.finding is :grantable(grant) { is_fair(grant, roll, calendar) }
   claim if result.finding is :grantable(grant) { is_wanted(grant, calendar) }
+  claim result.sender == reply.sender
+    and result.subject == reply.subject
+    and result.fingerprint == reply.fingerprint()
+
+  // A doubted reply is listed, whatever it says.
+  claim if reply.doubt is some(doubt) { result.finding == :unmatched(:doubted(doubt)) }
+
+  // Any other is about the one juror whose number it has, and gets the week in its own words.
+  claim if reply.doubt is none {
+    spec written = tokens.read("{reply.subject}\n\n{reply.body.own}")
+    spec own_numbers = matching.candidates(written, roll)
+    spec numbers = if own_numbers.is_empty() {
+      matching.candidates(tokens.read(reply.body.quoted), roll)
+    } else {
+      own_numbers
+    }
+
+    if matching.find_juror(numbers, roll) returns juror {
+      if request.requested_week(written, juror.number.digits, juror.service_date) returns week {
+        answers(result.finding, reply, juror, week, calendar)
+      } else {
+        result.finding is :ungrantable(listed, :unclear(_)) and listed == juror
+      }
+    } else {
+      result.finding is :unmatched(:mismatch(_))
+    }
+  }
 
   Assessment {
     sender: reply.sender,
@@ -60,6 +88,31 @@ pub spec fn is_wanted(grant: Grant, calendar: Calendar) -> Bool {
       or (grant.service_date.plus_months(6) is some(limit) and time.days_between(asked, limit) < 4))
 }
 
+// A request is granted, in the juror's name and at their address, unless there's a reason not to.
+spec fn answers(
+  finding: Finding,
+  reply: Reply,
+  juror: Juror,
+  week: Date,
+  calendar: Calendar,
+) -> Bool {
+  opaque
+  if week <= juror.service_date { return finding == :ungrantable(juror, :too_early(week)) }
+  if every start: Int { not weeks.is_allowed(start, juror.service_date, calendar) } {
+    return finding == :ungrantable(juror, :no_week_left)
+  }
+
+  address = (juror.email else smtp.Address.parse(reply.sender))
+    else return finding == :ungrantable(juror, :no_address)
+  finding is :grantable(grant)
+    and grant.summons == juror.number.digits
+    and grant.name == juror.name
+    and grant.email == address.as_str()
+    and grant.requested_week == week
+    and grant.reply == reply.fingerprint()
+    and grant.confirmation == :pending
+}
+
 fn examine(reply: Reply, roll: Roll, calendar: Calendar) -> Finding {
   claim if result is :grantable(grant) { is_fair(grant, roll, calendar) }
   claim if result is :grantable(grant) { is_wanted(grant, calendar) }
@@ -75,6 +128,14 @@ fn examine(reply: Reply, roll: Roll, calendar: Calendar) -> Finding {
   ) catch unclear {
     return :ungrantable(juror, :unclear(unclear))
   }
+
+  answer(reply, juror, requested_week, calendar)
+}
+
+fn answer(reply: Reply, juror: Juror, requested_week: Date, calendar: Calendar) -> Finding {
+  proved require requested_week.weekday() == 1
+  claim answers(result, reply, juror, requested_week, calendar)
+  claim if result is :grantable(grant) { is_wanted(grant, calendar) }
 
   // It may be a slip of the year, or a wish to come sooner. The nearest week would suit neither.
   if requested_week <= juror.service_date { return :ungrantable(juror, :too_early(requested_week)) }
