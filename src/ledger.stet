@@ -35,11 +35,25 @@ pub type Ledger {
     at < @grants.size and summons_key(@grants[at].summons) == key
   }
   claim every id, at in @by_juror_id { at < @grants.size and @grants[at].juror_id == id }
+  claim every method { keeps(old @grants, @grants) }
+
+// No deferral is removed or altered, and one that has been confirmed stays so.
+pub spec fn keeps(earlier: [Grant], later: [Grant]) -> Bool {
+  earlier.size <= later.size and every at, was in earlier {
+    later[at] == was or later[at] == Grant { ..was, confirmation: :written }
+  }
+}
 
 pub fn Ledger.new() -> Ledger { Ledger {} }
 
 // A spreadsheet drops leading zeros, and that mustn't earn anyone a second deferral.
-pub fn summons_key(digits: Str) -> Text { digits[digits.skip(0, "0")..] }
+pub fn summons_key(digits: Str) -> Text {
+  claim result.size <= digits.size
+    and digits.bytes == repeated_byte('0', digits.size - result.size) + result.bytes
+  claim result.get(0) != '0'
+
+  digits[digits.skip(0, "0")..]
+}
 
 pub spec fn Grant.is_for(self, summons: Str, juror_id: Text?) -> Bool {
   summons_key(@summons) == summons_key(summons) or (juror_id is not none and @juror_id == juror_id)
@@ -69,7 +83,8 @@ pub fn Ledger.add(edit self, take grant: Grant) {
 pub fn Ledger.mark_written(edit self, summons: Str) {
   claim @grants.size == (old @grants).size
   claim every at, was in old @grants {
-    @grants[at] == Grant { ..was, confirmation: @grants[at].confirmation }
+    @grants[at]
+      == if was.is_for(summons, none) { Grant { ..was, confirmation: :written } } else { was }
   }
 
   if @by_summons.get(summons_key(summons)) is some(at) { @grants[at].confirmation = :written }

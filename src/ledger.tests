@@ -27,6 +27,46 @@ test "any name and address survive a save" (name: Text, email: Text) {
   expect parse(ledger.to_csv()).grants == ledger.grants
 }
 
+fn reloaded(grants: [Grant]) -> List<Grant> {
+  var ledger = Ledger {}
+  for grant in grants {
+    if ledger.find(grant.summons, grant.juror_id) is none { ledger.add(grant) }
+  }
+
+  parse(ledger.to_csv()).grants
+}
+
+test "every deferral survives a save, in its place" (grants: List<Grant>) {
+  var distinct = List<Grant>()
+  for at, grant in grants {
+    juror_id = grant.juror_id.map(id => "{id}#{at}")
+    distinct.push(Grant { ..grant, summons: "{grant.summons}#{at}", juror_id })
+  }
+
+  expect reloaded(distinct) == distinct
+}
+
+// If an id came back changed, its juror could be deferred again under another summons.
+test "a code that a spreadsheet would change survives a save" {
+  code = each(
+    "007",
+    "'007",
+    "''7",
+    "=1+1",
+    "'=1",
+    "-5",
+    "+44",
+    "1e5",
+    "true",
+    "123456789012345678",
+    "J,1",
+    " 7",
+    "7\r\n",
+  )
+  grant = Grant { ..parse(header + cy).grants[0], summons: code, juror_id: code, reply: code }
+  expect reloaded([grant]) == [grant]
+}
+
 test "a sender's address can't run as a formula" {
   var ledger = Ledger {}
   ledger.add(Grant { ..parse(header + cy).grants[0], email: "=1+1@example.com" })
@@ -35,6 +75,7 @@ test "a sender's address can't run as a formula" {
 
 test "a damaged ledger is refused" {
   expect parse(header + cy + cy) fails Damaged.second_deferral(3)
+  expect parse(header + cy + cy.replace("012345674", "18")) fails Damaged.second_deferral(3)
   expect parse(each("", "summons,name\n", "note,{header}")) fails Damaged.other_columns
   expect parse(header + cy.replace("2027-04-12", "4/12/2027")) fails csv.RecordError { line: 2, .. }
 }
