@@ -9,8 +9,31 @@ pub type Mismatch =
   | not_on_roll(Text)
   | several_jurors(Text, Text)
 
+// The digits of the numbers among these tokens.
+spec fn groups_in(run: [Token]) -> [Text] {
+  run.filter_map(token => if token is :number(digits) { some(digits) } else { none })
+}
+
+// The number was typed by itself, or is all of a run of groups with nothing else between them.
+pub spec fn is_written(number: Text, written: [Token]) -> Bool {
+  written.has(:number(number)) or any run in written.split_where(token => token is not :number(_)) {
+    groups_in(run).join("") == number
+  }
+}
+
 // Returns the numbers that are as long as one on the roll. A number may be typed in groups.
 pub fn candidates(written: [Token], roll: Roll) -> List<Text> {
+  claim every number in result {
+    roll.number_lengths.has(number.size) and is_written(number, written)
+  }
+
+  // A juror's number is found, whole or in groups, if no other number touches it.
+  claim every run in written.split_where(token => token is not :number(_)) {
+    every digits, _ in roll.jurors {
+      if groups_in(run).join("") == digits { result.has(digits) }
+    }
+  }
+
   var found = List<Text>()
   for run in written.split_where(token => token is not :number(_)) {
     groups = run.filter_map(token => if token is :number(digits) { some(digits) } else { none })

@@ -19,6 +19,7 @@ pub type Roll {
   pub readonly lines_left_out: List<Int> = [],  // because their check digit fails
 }
   claim every digits, juror in @jurors { juror.number.digits == digits }
+  claim every digits, _ in @jurors { @number_lengths.has(digits.size) }
 
 data Row { summons: Text, juror_id: Text?, name: Text, email: Text?, service_date: Date }
 Row is csv.Csv

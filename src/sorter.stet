@@ -33,6 +33,12 @@ pub fn assess(reply: Reply, roll: Roll, calendar: Calendar) -> Assessment {
     and result.subject == reply.subject
     and result.fingerprint == reply.fingerprint()
 
+  // Nobody is deferred by a reply that doesn't have their number.
+  claim if result.finding is :grantable(grant) {
+    matching.is_written(grant.summons, tokens.read("{reply.subject}\n\n{reply.body.own}"))
+      or matching.is_written(grant.summons, tokens.read(reply.body.quoted))
+  }
+
   // A doubted reply is listed, whatever it says.
   claim if reply.doubt is some(doubt) { result.finding == :unmatched(:doubted(doubt)) }
 
