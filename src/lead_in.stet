@@ -3,17 +3,48 @@
 import ./tokens { Token, WrittenDate }
 import ./wording
 
+// Each word before this position is part of asking, back to the last place where a clause can end.
+pub spec fn only_asks_before(written: [Token], position: Int) -> Bool {
+  every at, token in written {
+    if at < position and token is :word(word) {
+      is_asking(word, written[..at], written[at + 1..])
+        or any between in at..min(position, written.size) { can_end_clause(written[between]) }
+    }
+  }
+}
+
+spec fn can_end_clause(token: Token) -> Bool {
+  token is :stop | :pause
+    or (token is :word(word) and (word == "please" or wording.begins_clause(word)))
+}
+
 // Returns the same tokens, except that each doubtful date has no readings, and so names no week.
 pub fn blank_doubtful_dates(
   written: [Token],
   summons: Str,
   is_original: fn(WrittenDate) -> Bool,
 ) -> List<Token> {
+  claim result.size == written.size
+  claim every at, token in result {
+    if token is :date(date) and not date.readings.is_empty() {
+      token == written[at] and only_asks_before(written, at)
+    }
+  }
+
   var blanked = copy written
   var only_asks = true
   var other_digits = ""  // A number may be typed in groups, so these may yet be the summons number.
   var lists_exceptions = false  // "Any week but 8 March and 5 April" runs over two clauses.
   for at, token in written {
+    invariant blanked.size == written.size
+    invariant every later in at..written.size { blanked[later] == written[later] }
+    invariant if only_asks { only_asks_before(written, at) }
+    invariant every done in 0..at {
+      if blanked[done] is :date(date) and not date.readings.is_empty() {
+        blanked[done] == written[done] and only_asks_before(written, done)
+      }
+    }
+
     (before, after) = (written[..at], written[at + 1..])
     if token is :word("but") and but_means_except(before, after) {
       only_asks = false

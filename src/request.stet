@@ -10,7 +10,16 @@ pub type Unclear = no_week | unreadable_date | several_weeks(Date, Date)
 
 // Returns the Monday of the week that's asked for.
 pub fn requested_week(written: [Token], summons: Str, service: Date) -> Date {
-  claim if succeeds { result.weekday() == 1 }
+  claim if succeeds { result.weekday() == 1 and result != week_of(service) }
+
+  // It's the only week that a date in the reply can mean, and only asking leads up to that date.
+  claim if succeeds {
+    any at, token in written {
+      token is :date(date)
+        and possible_weeks(date, service) == [result]
+        and lead_in.only_asks_before(written, at)
+    }
+  }
 
   var wanted: Date? = none
   for date in dates_asked_for(written, service) {
@@ -32,6 +41,8 @@ pub fn requested_week(written: [Token], summons: Str, service: Date) -> Date {
 }
 
 fn dates_asked_for(written: [Token], service: Date) -> List<WrittenDate> {
+  claim every date in result { written.has(:date(date)) }
+
   var asked = List<WrittenDate>()
   for sentence in written.split_where(token => token is :stop) {
     if is_bare_request(sentence) {
@@ -63,6 +74,8 @@ fn is_bare_request(sentence: [Token]) -> Bool {
 // A clause carries on past the comma of "Monday, April 5", the "please" of "could I please", and an
 // aside like "(summons 18)". So does a lead-in, in lead_in.starts_afresh.
 fn without_asides(sentence: [Token]) -> List<Token> {
+  claim every token in result { sentence.has(token) }
+
   var kept = List<Token>()
   for token in sentence {
     if token is :word("please") and kept is [.., :word("i" | "you")] { continue }
@@ -85,6 +98,8 @@ fn ends_clause(token: Token) -> Bool {
 }
 
 fn asked_in_clause(clause: [Token], service: Date) -> List<WrittenDate> {
+  claim every date in result { clause.has(:date(date)) }
+
   is_willing = has_word(clause, wording.is_willing)
   words = clause.filter(token => not (token is :word(word) and wording.is_filler(word)))
   var asked = List<WrittenDate>(), asks_to_move = false
@@ -143,6 +158,11 @@ fn is_original_week(date: WrittenDate, service: Date) -> Bool {
 // Without a year, it's the one that puts the date from three months before the service date to
 // nine after, since that has the allowed weeks in its middle.
 fn possible_weeks(date: WrittenDate, service: Date) -> List<Date> {
+  claim result.size <= date.readings.size
+  claim every monday in result {
+    any day: Date { can_mean(date, day, service) and stands_for(day, monday) }
+  }
+
   date.readings.filter_map(reading => {
     months_later = (reading.month - service.month + 3).floor_mod(12) - 3
     year = date.year else service.year + (service.month - 1 + months_later).floor_div(12)
@@ -152,5 +172,19 @@ fn possible_weeks(date: WrittenDate, service: Date) -> List<Date> {
 
 // A Saturday or a Sunday stands for the week that follows it.
 fn week_of(day: Date) -> Date {
+  claim stands_for(day, result)
+
   if day.weekday() > 5 and day.plus_days(2) is some(later) { later.monday() } else { day.monday() }
+}
+
+// The day is from the Saturday before that Monday to the Friday after it.
+spec fn stands_for(day: Date, monday: Date) -> Bool {
+  monday.weekday() == 1 and -2 <= time.days_between(monday, day) <= 4
+}
+
+// The day has the month and the day that were written, and the year too if there was one.
+spec fn can_mean(date: WrittenDate, day: Date, service: Date) -> Bool {
+  months_later = (day.year - service.year) * 12 + day.month - service.month
+  (any reading in date.readings { reading.month == day.month and reading.day == day.day })
+    and if date.year is some(year) { day.year == year } else { -3 <= months_later <= 8 }
 }
