@@ -38,6 +38,17 @@ Unaddressable is Shown {
 
 // Returns the outbox, followed by a confirmation for each grant that it doesn't have one for.
 pub fn add_missing(outbox: [u8], grants: [Grant], office: smtp.Address, now: Moment) -> List<u8> {
+  claim if succeeds { result.starts_with(outbox) }
+  claim before compose(grant, _, _) {
+    grants.has(grant) and stamps_in(outbox) returns found and not found.has(stamp_of(grant))
+  }
+
+  claim if succeeds {
+    stamps_in(outbox) returns found and every grant in grants {
+      found.has(stamp_of(grant)) or compose(grant, _, _) returned _
+    }
+  }
+
   present = Set.of(stamps_in(outbox))
   var extended = copy outbox
   for grant in grants {

@@ -19,6 +19,25 @@ import ./roll { Roll }
 import ./sorter { Assessment, Outcome }
 import ./weeks { Calendar }
 
+// Nothing else writes a file.
+claim never uses files except [files.read, record_grants, add_mails, record_as_written]
+
+// Mails are written for just the deferrals that this run has saved as pending.
+claim before add_mails(_, confirmed, _) {
+  any record_grants(_, _) returned saved {
+    confirmed == saved.1.filter(grant => grant.confirmation is :pending)
+  }
+}
+
+// A deferral stays pending until its mail has been saved.
+claim before record_as_written(_, marked) { add_mails(_, marked, _) returned _ }
+
+// The report is of the replies that were read, and of what was recorded for them.
+claim before report.write(listed, outcomes) {
+  assess_mailbox(_, _, _, _) returned listed
+    and any record_grants(_, settled) returned saved { settled == listed and outcomes == saved.0 }
+}
+
 // Grants jurors' emailed requests to defer their service, and lists the replies that need a clerk.
 data Options {
   mailbox: cli.File,    // the jurors' replies, as an mbox file
@@ -84,6 +103,19 @@ fn assess_mailbox(
 
 // Returns each reply's outcome, and all the grants that are now on record.
 fn record_grants(options: Options, assessments: [Assessment]) -> (List<Outcome>, List<Grant>) {
+  claim if succeeds { io.update returned _ }
+  claim if succeeds {
+    last ledger.Ledger.to_csv(saved) returned _ and saved.grants == result.1
+  }
+
+  claim if succeeds {
+    last sorter.settle(settled, _) returned due and settled == assessments and due == result.0
+  }
+
+  claim before ledger.Ledger.to_csv(saving) {
+    last decode_ledger returned was and ledger.keeps(was.grants, saving.grants)
+  }
+
   var outcomes = List<Outcome>(), grants = List<Grant>()
   io.update(options.grants.path(), saved => {
     var deferrals = decode_ledger(options.grants, saved)
@@ -113,12 +145,24 @@ fn check_outbox(options: Options, deferrals: Ledger) {
 }
 
 fn write_confirmations(options: Options, pending: [Grant], office: smtp.Address) {
+  add_mails(options, pending, office)
+  if not pending.is_empty() { record_as_written(options, pending) }
+}
+
+fn add_mails(options: Options, pending: [Grant], office: smtp.Address) {
+  claim if succeeds { io.update returned _ }
+
   now = Clock.now()
   io.update(
     options.out.path(),
     outbox => confirmations.add_missing(outbox else [], pending, office, now),
   )
-  if pending.is_empty() { return }
+}
+
+fn record_as_written(options: Options, pending: [Grant]) {
+  claim before ledger.Ledger.to_csv(saving) {
+    last decode_ledger returned was and ledger.keeps(was.grants, saving.grants)
+  }
 
   io.update(options.grants.path(), saved => {
     if saved is none { fail io.error(options.grants.path(), :missing) }
