@@ -1,6 +1,7 @@
 // These tests run the real main on a simulated machine, which starts with the files in example/.
 import tasks
-import ./samples
+import extra/mime
+import ./samples { date }
 import server/scenarios {
   CommandResult, check_concurrent, read_file, run_command, start_command, write_file,
 }
@@ -244,5 +245,139 @@ test "a reader that goes away ends the tool with 141" with scenarios {
     process = start_command("replies {options}")
     process.close_output()
     expect process.wait_for_exit(1m) == 141
+  })
+}
+
+// A plain model of the whole command, for the sample roll and the example's blackouts. It counts
+// weeks from the one of 1 March 2027, and its last week is the last that's within six months.
+table Summons | digits: Str | person: Str | address: Str       | own_week: Int | last_week: Int {
+  ann         | "123456782" | "Ann"       | "ann@example.com"  | 0             | 25
+  ann_anew    | "345678908" | "Ann"       | "ann@example.com"  | 5             | 30
+  bo          | "234567899" | "Bo"        | "bo@example.com"   | 0             | 26
+  cy          | "012345674" | "Cy"        | "home@example.com" | 1             | 26
+  mistyped    | "123456783" | ""          | ""                 | 0             | 0
+}
+
+type Week = Int where -2 <= it <= 32
+
+type Step =
+  | ask(Summons, Week)
+  | doubt(Summons, Week)
+  | wait_until(Week)
+  | sort
+  | sort_without_outbox
+  | send
+
+type Steps = List<Step> where it.size <= 16
+
+data ModelReply { summons: Summons, week: Week, is_asking: Bool }
+data ModelDeferral { summons: Summons, week: Int, reply: Int }
+
+fn monday_of(week: Int) -> Date {
+  date("2027-03-01").plus_days(7 * week) else panic("that's in 2027")
+}
+
+fn model_week(reply: ModelReply, this_week: Int) -> Int? {
+  if not reply.is_asking or reply.week <= reply.summons.own_week { return none }
+  var allowed = List<Int>()
+  for week in max(this_week, reply.summons.own_week) + 1..=reply.summons.last_week {
+    if week is not 4 | 18..=23 { allowed.push(week) }
+  }
+
+  allowed.min_by(week => ((week - reply.week).abs(), -week))
+}
+
+// Returns the report's headings, each followed by the replies that it lists.
+fn model_run(
+  mailbox: [ModelReply],
+  this_week: Int,
+  edit deferrals: List<ModelDeferral>,
+) -> List<Text> {
+  var granted = List<Text>(), not_matched = List<Text>(), not_granted = List<Text>()
+  for index, reply in mailbox {
+    line = "  Reply {index + 1} from home@example.com, \"Number {index + 1}\""
+    if reply.summons == :mistyped {
+      not_matched.push(line)
+    } else if deferrals.first_where(it => it.summons.person == reply.summons.person)
+        is some(earlier) {
+      if earlier.reply != index { not_granted.push(line) }
+    } else if model_week(reply, this_week) is some(week) {
+      deferrals.push(ModelDeferral { summons: reply.summons, week, reply: index })
+      granted.push(line)
+    } else {
+      not_granted.push(line)
+    }
+  }
+
+  under("Granted:", granted)
+    + under("Not matched:", not_matched)
+    + under("Matched, but not granted:", not_granted)
+}
+
+fn under(heading: Text, lines: List<Text>) -> List<Text> {
+  if lines.is_empty() { [] } else { [heading] + lines }
+}
+
+fn write_model_replies(mailbox: [ModelReply]) {
+  var text = ""
+  for index, reply in mailbox {
+    wording: Str = if reply.is_asking { "Please defer me to" } else { "I doubt I could serve" }
+    text.add("From -\nFrom: home@example.com\nSubject: Number {index + 1}\n\n")
+    text.add("Summons {reply.summons.digits}. {wording} {monday_of(reply.week)}.\n\n")
+  }
+
+  write_file("replies", text)
+}
+
+fn listed_in(printed: Str) -> List<Text> {
+  printed.lines().filter_map(line => if line.ends_with(":") or line.starts_with("  Reply") {
+    some("{line}")
+  } else {
+    none
+  })
+}
+
+// Whom each mail in the outbox goes to, and what it confirms.
+fn outgoing() -> List<Text> {
+  mbox.parse(read_file("outbox") else "").map(message => {
+    headers = mime.Headers.parse(message.bytes)
+    recipients = mime.parse_mailboxes_strict(headers.get("to") else []).map(to => to.address)
+    "{recipients.join(", ")}: {headers.get_text("x-deferral") else ""}"
+  })
+}
+
+test "the command agrees with a plain model, run after run" (steps: Steps) with scenarios {
+  set_time_limit(120s)
+  with_example(() => {
+    write_file("roll", samples.roll_text)
+    var mailbox = List<ModelReply>(), deferrals = List<ModelDeferral>(), this_week = -8
+    var sent = List<Text>()
+    for step in steps + [:sort, :send, :sort] {
+      match step {
+        :ask(summons, week) => mailbox.push(ModelReply { summons, week, is_asking: true })
+        :doubt(summons, week) => mailbox.push(ModelReply { summons, week, is_asking: false })
+        :wait_until(week) => this_week = max(this_week, week)
+        :send => {
+          sent.append(outgoing())
+          scenarios.remove_file("outbox")
+        }
+        :sort | :sort_without_outbox => {
+          write_model_replies(mailbox)
+          out: Str = if step is :sort { "outbox" } else { "nowhere/outbox" }
+          run = run_command(
+            "replies {inputs.replace("2027-01-07", "{monday_of(this_week)}")} --grants grants --out {out}"
+          )
+          expect run.exit_code == if step is :sort { 0 } else { 3 }
+          expect listed_in(run.stdout) == model_run(mailbox, this_week, edit deferrals)
+          expect recorded().map(grant => (grant.summons, grant.granted_week))
+            == deferrals.map(it => ("{it.summons.digits}", monday_of(it.week)))
+          if step is :sort {
+            expect sent + outgoing() == deferrals.map(
+              it => "{it.summons.address}: {it.summons.digits} {monday_of(it.week)}"
+            )
+          }
+        }
+      }
+    }
   })
 }
