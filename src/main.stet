@@ -160,6 +160,7 @@ fn add_mails(options: Options, pending: [Grant], office: smtp.Address) {
 }
 
 fn record_as_written(options: Options, pending: [Grant]) {
+  claim before decode_ledger(_, saved) { saved is not none }  // A lost record isn't begun again.
   claim before ledger.Ledger.to_csv(saving) {
     last decode_ledger returned was and ledger.keeps(was.grants, saving.grants)
   }

@@ -65,6 +65,7 @@ test "a blackout that's added over a granted week is pointed out" with scenarios
     expect sort_replies().stderr
       == "deferrals: 123456782 was granted the week of 2027-04-05, which is now blacked out\n"
     expect confirmed() == example_stamps
+    expect run_command("replies {options.replace("2027-01-07", "2027-04-05")}").stderr == ""
   })
 }
 
@@ -120,6 +121,8 @@ test "a mail server's own data at the top of the mailbox isn't a reply" with sce
   with_example(() => {
     write_file("replies", concat([folder_data, example_mailbox]))
     expect sort_replies() == CommandResult { stdout: example_report.utf8_lossy() }
+    write_file("replies", concat([example_mailbox, folder_data]))
+    expect sort_replies().stdout.contains("Reply 6 from MAILER-DAEMON@court.example")
   })
 }
 
@@ -200,6 +203,92 @@ test "a record of deferrals that can't be read is left as it is" with scenarios 
     write_file("grants", [0xff])
     expect sort_replies() == refusal("grants: it isn't UTF-8")
     expect scenarios.read_file_bytes("grants") == [0xff]
+  })
+}
+
+test "a record of deferrals that was edited badly stops the run" with scenarios {
+  with_example(() => {
+    _ = sort_replies()
+    scenarios.remove_file("outbox")
+    saved = read_file("grants") else panic("the run saved it")
+    (edited, message) = each(
+      (saved + saved.lines()[1], "line 4: this juror already has a deferral"),
+      ("", "expected just the columns {saved.lines()[0]}"),
+    )
+    write_file("grants", edited)
+    expect sort_replies() == refusal("grants: {message}")
+    expect read_file("grants") == edited and read_file("outbox") is none
+  })
+}
+
+test "a deferral whose mail can't be composed stays pending" with scenarios {
+  with_example(() => {
+    _ = run_command("replies {inputs} --grants grants --out nowhere/outbox")
+    saved = read_file("grants") else panic("the run saved it")
+    write_file("grants", saved.replace("bo@example.com", "bo"))
+    failed = sort_replies()
+    expect failed.exit_code == 3
+    expect failed.stderr
+      == "deferrals: the name or address for summons 234567899 can't go in a mail. Run this again to finish writing the confirmations.\n"
+    expect recorded().map(grant => grant.confirmation) == [:pending, :pending] and confirmed() == []
+  })
+}
+
+test "a bad option grants nothing" with scenarios {
+  with_example(() => {
+    expect run_command("replies {options.replace("jury@court.example", "jury")}")
+      == refusal("--from isn't an email address")
+    expect run_command("replies {options.replace("2027-01-07", "1/7/2027")}").exit_code == 2
+    expect read_file("grants") is none
+  })
+}
+
+// The simulated clock starts on Monday 1 March 2027 at 09:00 UTC, when it's still Sunday in Hawaii.
+test "without --today, a week has begun by the court's own clock" with scenarios {
+  (time_zone, week) = each(("UTC0", "2027-03-08"), ("HST10", "2027-03-01"))
+  scenarios.run(main, autostart: false, settings: ["TZ={time_zone}"], () => {
+    write_file("roll", "summons,name,email,service_date\n123456782,Ann Lee,,2027-02-01\n")
+    write_file("blackouts", "")
+    write_replies(["Defer 123456782 to 1 March"])
+    expect run_command("replies {options.replace(" --today 2027-01-07", "")}").exit_code == 0
+    expect confirmed() == ["123456782 {week}"]
+  })
+}
+
+test "each listed reply has its own reason" with scenarios {
+  with_example(() => {
+    (mail, reason) = each(
+      (
+        "Auto-Submitted: auto-replied\n\nDefer 123456782 to 5 April",
+        "it's an automatic reply or a bounce",
+      ),
+      ("\nDefer me to 5 April", "it has no summons number"),
+      ("\nDefer 456789015 to 5 April", "456789015 isn't on the roll"),
+      (
+        "\nDefer 123456782 and 234567899 to 5 April",
+        "it has two summons numbers, 123456782 and 234567899",
+      ),
+      (
+        "\nDefer 123456782 to 4/5/2027",
+        "123456782 Ann Lee: the date doesn't exist, or can be read two ways",
+      ),
+      (
+        "\nDefer 123456782 to 5 April. I'd like 3 May.",
+        "123456782 Ann Lee: it asks for two weeks, 2027-04-05 and 2027-05-03",
+      ),
+      (
+        "\nDefer 567890124 to 5 April 2027",
+        "567890124 Ed Ray: no week is left within six months of the service date",
+      ),
+      (
+        "\nDefer 012345674 to 5 April",
+        "012345674 Cy Park: there's no address to send a confirmation to",
+      ),
+    )
+    write_file("roll", concat([example_roll, "567890124,Ed Ray,,2026-07-06\n"]))
+    write_file("replies", "From -\n{mail}\n")
+    expect sort_replies().stdout.lines()[2] == "    {reason}"
+    expect recorded() == [] and confirmed() == []
   })
 }
 
