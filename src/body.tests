@@ -19,6 +19,11 @@ test "HTML is read as it's shown" {
   expect html_to_text(page) == "\n5th April & 18\nAnn\n"
 }
 
+test "a table's cells don't run together" {
+  expect html_to_text("<table><tr><td>123456782</td><td>5 April</td></tr></table>").words().list()
+    == ["123456782", "5", "April"]
+}
+
 test "a blockquote is quoted" {
   page =
     "<div>Mine</div><blockquote><p>Theirs<br>too</p><blockquote>Older</blockquote></blockquote>Ann"

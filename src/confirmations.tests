@@ -47,6 +47,26 @@ test "a confirmation is addressed to the juror, and gives the new week" {
   expect replies.read(message, samples.office()).doubt == :automatic
 }
 
+test "a juror who gets the week that they asked for is told so" {
+  outbox = add([], [Grant { ..grant_for("18", "Bo"), requested_week: date("2027-06-28") }])
+  expect outbox.contains("This is the week that you asked for.") and not outbox.contains("nearest")
+}
+
+fn headers_of(grant: Grant, day: Str) -> mime.Headers {
+  outbox = add_missing([], [grant], samples.office(), date(day).start_of_day())
+  mime.Headers.parse(mbox.parse(outbox)[0].bytes)
+}
+
+test "a confirmation is from the office, and keeps its Message-ID if it's written again" {
+  first = headers_of(grant_for("18"), "2027-01-07")
+  expect mime.parse_mailboxes_strict(first.get("from") else [])
+    == [mime.Mailbox { name: "Jury Office", address: "jury@court.example" }]
+  expect first.get_text("message-id")
+    == headers_of(grant_for("18"), "2027-01-08").get_text("message-id")
+  expect first.get_text("message-id")
+    != headers_of(grant_for("26"), "2027-01-07").get_text("message-id")
+}
+
 test "only the missing confirmations are added" {
   grants = [grant_for("018"), grant_for("26")]
   first = add([], grants[..1])

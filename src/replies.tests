@@ -62,3 +62,13 @@ test "a fingerprint survives another export" {
   expect read_text("Status: RO\r\nSubject: Hi\r\n\r\nOne\r\nTwo\r\n\r\n").fingerprint() == first
   expect read_text("Subject: Hi\n\nOne\nThree\n").fingerprint() != first
 }
+
+// It's saved with each deferral, and a reply that has the same one is left off the clerk's lists.
+test "a fingerprint covers the sender, the Message-ID, the subject and the text" {
+  reply = read_text("From: ann@example.com\nMessage-ID: <1@example.com>\nSubject: Hi\n\nOne\n")
+  expect reply.fingerprint() == "815f1912e9a1548a"  // from sha256sum, of those four lines
+}
+
+test "a reply from two addresses has no sender to confirm to" {
+  expect read_text("From: ann@example.com, eve@example.com\n\nHello").sender_address() is none
+}

@@ -101,6 +101,8 @@ const days_away: List<Text> = [
   "I doubt (summons 123456782) I could serve 5 April.",
   "I might be able to serve 5 April.",
   "I doubt I could serve 5 April. 5 April is a school day.",
+  "Anytime but 5 April works for me.",
+  "Every day but 5 April works for me.",
   "Please no 2027-04-05",
   "No 4/19 please",
 ]
@@ -159,6 +161,20 @@ test "a date is refused if anything but asking comes before it in its clause" (
       expect texts.filter(text => gets_5_april(text)) == []
     }
   }
+}
+
+// The proof takes the words of asking as they're listed, so this keeps these off that list.
+const reasons_and_doubts = """
+  no not never hardly barely unlikely doubt unsure uncertain might hard difficult awkward unable
+  unavailable impossible except unless without before after between through
+  work works working job shift school college class exam teaching training conference business
+  sick ill unwell pregnant surgery surgeon doctor hospital treatment funeral wedding caring
+  away abroad out off back gone leave travel travelling holiday moving home town
+  son daughter wife husband mother father baby boss he she they his her their told
+  """
+
+test "no everyday word for a reason or a doubt is part of asking" {
+  expect reasons_and_doubts.words().filter(word => wording.is_asking(word)) == []
 }
 
 test "a no before a date is a refusal, however the date is written" {

@@ -5,6 +5,7 @@ const header = "summons,name,email,service_date\n"
 test "each row is a juror" {
   roll = parse(samples.roll_text)
   expect roll.jurors.size == 4 and roll.lines_left_out.is_empty()
+  expect roll.number_lengths.keys() == [9]
   ann = roll.jurors["123456782"]
   expect ann.name == "Ann Lee" and ann.id == "J1" and ann.service_date == date("2027-03-01")
   cy = roll.jurors["012345674"]
