@@ -170,6 +170,17 @@ fn numbers_in(written: [Token], quoted: Str, roll: Roll) -> List<Text> {
   if own.is_empty() { matching.candidates(tokens.read(quoted), roll) } else { own }
 }
 
+// A reply that can be granted on a later day could have been on an earlier one, for the same juror.
+// So with the claims of `settle`, sorting a mailbox again grants nothing new, whenever that's done.
+pub proof fn waiting_grants_no_more(reply: Reply, roll: Roll, calendar: Calendar, later: Date) {
+  claim if later >= calendar.today
+      and assess(reply, roll, Calendar { ..calendar, today: later }).finding is :grantable(grant) {
+    assess(reply, roll, calendar).finding is :grantable(earlier)
+      and earlier.summons == grant.summons
+      and earlier.juror_id == grant.juror_id
+  }
+}
+
 // Every juror with a reply that can be granted has a deferral.
 spec fn is_settled(assessments: [Assessment], ledger: Ledger) -> Bool {
   every assessment in assessments {
