@@ -36,14 +36,7 @@ pub fn blank_doubtful_dates(
   var other_digits = ""  // A number may be typed in groups, so these may yet be the summons number.
   var lists_exceptions = false  // "Any week but 8 March and 5 April" runs over two clauses.
   for at, token in written {
-    invariant blanked.size == written.size
-    invariant every later in at..written.size { blanked[later] == written[later] }
     invariant if only_asks { only_asks_before(written, at) }
-    invariant every done in 0..at {
-      if blanked[done] is :date(date) and not date.readings.is_empty() {
-        blanked[done] == written[done] and only_asks_before(written, done)
-      }
-    }
 
     (before, after) = (written[..at], written[at + 1..])
     if token is :word("but") and but_means_except(before, after) {

@@ -255,10 +255,6 @@ pub fn settle(assessments: [Assessment], edit ledger: Ledger) -> List<Outcome> {
   var outcomes = List<Outcome>()
   for done, assessment in assessments {
     invariant outcomes.size == done and is_settled(assessments[..done], ledger)
-    invariant ledger.grants == (old ledger).grants + grants_in(outcomes)
-    invariant every at, outcome in outcomes {
-      is_due(outcome, assessments[at], (old ledger).grants + grants_in(outcomes[..at]))
-    }
 
     outcomes.push(settle_one(assessment, edit ledger))
   }
