@@ -151,6 +151,7 @@ fn write_confirmations(options: Options, pending: [Grant], office: smtp.Address)
 
 fn add_mails(options: Options, pending: [Grant], office: smtp.Address) {
   claim if succeeds { io.update returned _ }
+  claim before confirmations.add_missing(_, confirmed, _, _) { confirmed == pending }
 
   now = Clock.now()
   io.update(
@@ -161,6 +162,10 @@ fn add_mails(options: Options, pending: [Grant], office: smtp.Address) {
 
 fn record_as_written(options: Options, pending: [Grant]) {
   claim before decode_ledger(_, saved) { saved is not none }  // A lost record isn't begun again.
+  claim before ledger.Ledger.mark_written(_, marked) {
+    pending.any(grant => grant.summons == marked)
+  }
+
   claim before ledger.Ledger.to_csv(saving) {
     last decode_ledger returned was and ledger.keeps(was.grants, saving.grants)
   }
