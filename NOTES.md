@@ -23,9 +23,11 @@
 - If the roll or the blackouts were corrected, a second run may grant more, to jurors who have no deferral yet.
 - Of two allowed weeks that are equally near, the later is granted.
 - A weekday stands for its own week, and a Saturday or a Sunday for the week after. A date in the original week is never a request.
-- A date with no year is taken to be from three calendar months before the service date to eight after.
+- A date with no year is taken to be from three calendar months before the service date to eight after. After a month's name, only 1900 to 2099 counts as a year, so "5 April 26" has none.
 - "5 April or 12 April" asks for the first. Two separate requests for different weeks are listed for the clerk.
 - A clause ends at a comma, a bracket, or a word such as "and", "but", "if" or "please". A dash, a colon or a single line break doesn't end one.
+- A blank line, or a line that begins like a form's field ("Preferred week: …"), starts a new sentence, unless the line before it ends in a colon.
+- "No" or "no." before a number is read as "number". Before a date, it's the word "no".
 - A name, any number but the juror's summons number, and any date outside the original week aren't part of asking.
 - "Any day but", "every week but" and the like count as "any week but", which also covers the dates listed after the first, as in "any week but 8 March and 5 April".
 - A request with other words before its date still counts as a second week.

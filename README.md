@@ -33,16 +33,41 @@ Wording can still be misread: "Deferral request: 1 March to 12 March" has only w
 
 ## What's proved
 
-- A deferral is granted only under a summons number that's on the roll and whose check digit is right.
-- The record never holds two deferrals for one summons number or one `juror_id`, and sorting more replies never changes those that it has.
+The proofs start once the roll and the blackouts have been read, and a reply has been split into words, numbers and dates. They stop at what's handed over to be saved, mailed or printed. They don't rule out a crash.
+
+**Whose reply it is**
+- A deferral is granted only under a summons number that's written in the reply, that's on the roll and whose check digit is right. It has the roll's name and address, or the sender's address if the roll has none.
+- A juror's number is found, whole or in groups, if no other number is next to it. A reply is matched if just one of the numbers that were found is on the roll.
+- A reply that was taken for automatic, damaged, deleted or the office's own gets nothing. Telling those apart is only tested.
+
+**Which week it gets**
+- The week that's read from a reply is the only one that some date in its subject or its own words can mean, and isn't the original week. Each word before that date is on the list of asking words, back to the last comma, bracket, end of a sentence or word such as "and". Which date a reply asks for, and that a clear request is read at all, is only tested.
+- Nothing is granted unless that week starts after the original date. The juror gets that very week, unless it has begun, is blacked out or runs past the six months.
 - A granted week starts on a Monday. Each day from then to Friday is after the original date and after today, is within six months of the original date, and is in no blackout term.
-- Nothing is granted unless the week that was read from the reply starts after the original date. The juror gets that very week, unless it has begun, is blacked out or runs past the six months.
-- No allowed week is nearer to the one that was read from the reply, and the search for the nearest finds a week whenever one is allowed.
-- Once the replies have been read, every juror with one that can be granted gets a deferral, and sorting those replies again adds nothing to the record.
+- No allowed week is nearer to the one that was read, and of two that are as near, the later is granted.
+- A matched reply from which a later week was read can be granted, unless no week is allowed or there's no address to confirm it to.
+
+**The record**
+- It never holds two deferrals for one summons number or one `juror_id`. A run never removes or alters a deferral that it read from there, except to mark its confirmation as written.
+- Every juror with a reply that can be granted gets a deferral, and it's the first such reply that counts.
+- Each reply has one outcome. That's "granted" just when the reply added a deferral, and "granted before" only if it has the fingerprint of the reply that the juror's deferral was granted for. Every other outcome is one for the clerk.
+- Sorting the same replies again, against the same roll and blackouts, adds nothing to the record, on that day or a later one.
+
+**The order of a run**
+- It saves the record, then composes a mail for each pending deferral that the outbox wasn't found to confirm, and for no other. It marks them as written only once the outbox has been saved. What the outbox had is kept.
+- The report is made from the outcomes of the replies that were read, as they were recorded.
 
 ## What's only tested
 
-- Reading the roll, the blackouts and the mail, and finding the numbers and the requested week in a reply, including the rule about the words before a date.
-- Saving the record and reading it back, and so that a second run of the whole command grants nothing new.
-- The report and the confirmations, and that each deferral is recorded first and confirmed once, despite a crash, a power cut, a failing disk or two runs at once.
+- Reading the roll, the blackouts, today's date and the mail, including that no message is skipped, and telling a juror's own words from a quotation.
+- Splitting a reply into words, numbers and dates, and which words are on the lists.
+- The rest of the rule about what comes before a date: other numbers and dates, "any week but", and a clause that carries on past an aside or a weekday's comma.
+- Writing the record as CSV and reading it back, and so that a second run of the whole command grants nothing new.
+- The text of the report and of the confirmations, and finding the confirmations that an outbox has.
+- That each deferral is recorded first and confirmed once, despite a crash, a power cut, a failing disk or two runs at once.
+- That the command agrees with a plain model on what's listed, recorded and mailed, as replies arrive and weeks pass between runs.
 - That 4,000 generated replies get the weeks that a plain model gives them, and none if they ask for an earlier week or only doubt a date.
+
+## What's checked at run time
+
+- A record with two deferrals for one juror, or an outbox that confirms a summons that isn't on record, stops the run before it grants anything.
