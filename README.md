@@ -37,7 +37,7 @@ The proofs start once the roll and the blackouts have been read, and a reply has
 
 **Whose reply it is**
 - A deferral is granted only under a summons number that's written in the reply, that's on the roll and whose check digit is right. It has the roll's name and address, or the sender's address if the roll has none.
-- A juror's number is found, whole or in groups, if no other number is next to it. A reply is matched if just one of the numbers that were found is on the roll.
+- A juror's number is found, whole or in groups, if no other number is next to it. A quotation is searched only if the juror's own words have no number of the right length. A reply is matched if just one of the numbers that were found is on the roll.
 - A reply that was taken for automatic, damaged, deleted or the office's own gets nothing. Telling those apart is only tested.
 
 **Which week it gets**
