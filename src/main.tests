@@ -106,6 +106,19 @@ test "a listed reply doesn't use up the juror's deferral" with scenarios {
   })
 }
 
+test "a juror_id that's added to the roll covers a deferral from before" with scenarios {
+  with_example(() => {
+    write_file("roll", samples.roll_text.replace("J1", ""))
+    write_replies(["Defer 123456782 to 5 April"])
+    _ = sort_replies()
+    write_file("roll", samples.roll_text)
+    write_replies(["Defer 123456782 to 5 April", "Defer 345678908 to 3 May"])
+    expect sort_replies().stdout.lines()[2]
+      == "    123456782 Ann Lee: already deferred to the week of 2027-04-05"
+    expect confirmed() == ["123456782 2027-04-05"]
+  })
+}
+
 const folder_data = """
   From MAILER-DAEMON Mon Jan  4 09:00:00 2027
   From: Mail System Internal Data <MAILER-DAEMON@court.example>
