@@ -119,6 +119,37 @@ test "a juror_id that's added to the roll covers a deferral from before" with sc
   })
 }
 
+// One run's roll gives each of three summonses an id or none, and one of them asks for a week.
+type Id = u8 where it <= 2
+type Row = u8 where it <= 2
+type Rolls = List<([Id?; 3], Row)> where it.size <= 5
+
+test "a juror gets one deferral, however the roll's ids change" (rolls: Rolls) with scenarios {
+  set_time_limit(120s)
+  numbers = ["123456782", "234567899", "345678908"]
+  with_example(() => {
+    var deferred = List<(Row, Id?)>()
+    for (ids, asker) in rolls {
+      var text = "summons,name,email,service_date,juror_id\n"
+      for row, id in ids {
+        text.add("{numbers[row]},Ann,,2027-03-01,{id.map(it => "J{it}") else ""}\n")
+      }
+
+      write_file("roll", text)
+      write_replies(["Defer {numbers[asker]} to 5 April"])
+      expect sort_replies().exit_code == 0
+
+      id = ids[asker]
+      has_one = deferred.any(((row, id_then)) => {
+        row == asker or (id is not none and (id == id_then or id == ids[row]))
+      })
+
+      if not has_one { deferred.push((asker, id)) }
+      expect recorded().map(grant => grant.summons) == deferred.map(it => "{numbers[it.0]}")
+    }
+  })
+}
+
 const folder_data = """
   From MAILER-DAEMON Mon Jan  4 09:00:00 2027
   From: Mail System Internal Data <MAILER-DAEMON@court.example>
