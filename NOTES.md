@@ -38,7 +38,7 @@
 - Any further reply from a juror who has a deferral is listed, in every run. The one that it was granted for is only counted.
 - If the roll has no address for a juror, the confirmation goes to the reply's sender.
 - A row of the roll whose check digit fails is left out, with a warning. Any other fault in the roll, the blackouts or the record stops the run before it grants anything.
-- A deferral keeps the `juror_id` that the roll gave when it was granted. Summons numbers that differ only in leading zeros count as one juror's.
+- A deferral counts both for the `juror_id` that the roll gave when it was granted, and for the one that its summons has on the roll now. Summons numbers that differ only in leading zeros count as one juror's.
 - A run stops if the outbox confirms a summons that isn't in the record. So to undo a deferral, remove its row, its mail and the juror's reply.
 - If the outbox is moved away between an interrupted run and the next, a confirmation may be written again, with the same week and Message-ID.
 - If a granted week is blacked out later, the deferral stands, and each run warns of it until that week begins.

@@ -48,7 +48,7 @@ The proofs start once the roll and the blackouts have been read, and a reply has
 - A matched reply from which a later week was read can be granted, unless no week is allowed or there's no address to confirm it to.
 
 **The record**
-- It never holds two deferrals for one summons number or one `juror_id`. A run never removes or alters a deferral that it read from there, except to mark its confirmation as written.
+- It never holds two deferrals for one summons number or one recorded `juror_id`, and a run grants nothing to a juror whose `juror_id` the roll now gives to a deferred summons. A run never removes or alters a deferral that it read from there, except to mark its confirmation as written.
 - Every juror with a reply that can be granted gets a deferral, and it's the first such reply that counts.
 - Each reply has one outcome. That's "granted" just when the reply added a deferral, and "granted before" only if it has the fingerprint of the reply that the juror's deferral was granted for. Every other outcome is one for the clerk.
 - Sorting the same replies again, against the same roll and blackouts, adds nothing to the record, on that day or a later one.

@@ -24,7 +24,7 @@ claim never uses files except [files.read, record_grants, add_mails, record_as_w
 
 // Mails are written for just the deferrals that this run has saved as pending.
 claim before add_mails(_, confirmed, _) {
-  any record_grants(_, _) returned saved {
+  any record_grants(_, _, _) returned saved {
     confirmed == saved.1.filter(grant => grant.confirmation is :pending)
   }
 }
@@ -34,8 +34,9 @@ claim before record_as_written(_, marked) { add_mails(_, marked, _) returned _ }
 
 // The report is of the replies that were read, and of what was recorded for them.
 claim before report.write(listed, outcomes) {
-  assess_mailbox(_, _, _, _) returned listed
-    and any record_grants(_, settled) returned saved { settled == listed and outcomes == saved.0 }
+  assess_mailbox(_, _, _, _) returned listed and any record_grants(_, settled, _) returned saved {
+    settled == listed and outcomes == saved.0
+  }
 }
 
 // Grants jurors' emailed requests to defer their service, and lists the replies that need a clerk.
@@ -102,14 +103,21 @@ fn assess_mailbox(
 }
 
 // Returns each reply's outcome, and all the grants that are now on record.
-fn record_grants(options: Options, assessments: [Assessment]) -> (List<Outcome>, List<Grant>) {
+fn record_grants(
+  options: Options,
+  assessments: [Assessment],
+  summoned: Roll,
+) -> (List<Outcome>, List<Grant>) {
   claim if succeeds { io.update returned _ }
   claim if succeeds {
     last ledger.Ledger.to_csv(saved) returned _ and saved.grants == result.1
   }
 
   claim if succeeds {
-    last sorter.settle(settled, _) returned due and settled == assessments and due == result.0
+    last sorter.settle(settled, used, _) returned due
+      and settled == assessments
+      and used == summoned
+      and due == result.0
   }
 
   claim before ledger.Ledger.to_csv(saving) {
@@ -120,7 +128,7 @@ fn record_grants(options: Options, assessments: [Assessment]) -> (List<Outcome>,
   io.update(options.grants.path(), saved => {
     var deferrals = decode_ledger(options.grants, saved)
     check_outbox(options, deferrals)
-    outcomes = sorter.settle(assessments, edit deferrals)
+    outcomes = sorter.settle(assessments, summoned, edit deferrals)
     grants = deferrals.grants
     deferrals.to_csv().into_bytes()
   }) catch io.Error(e) {
@@ -202,7 +210,7 @@ fn run(options: Options) {
     }
   }
 
-  (outcomes, grants) = record_grants(options, assessments)
+  (outcomes, grants) = record_grants(options, assessments, summoned)
   warn_of_new_blackouts(grants, calendar)
   pending = grants.filter(grant => grant.confirmation is :pending)
   var unfinished: Text? = none

@@ -21,6 +21,9 @@ pub type Roll {
   claim every digits, juror in @jurors { juror.number.digits == digits }
   claim every digits, _ in @jurors { @number_lengths.has(digits.size) }
 
+// The `juror_id` that this summons has, if it's on the roll.
+pub fn Roll.id_of(self, digits: Str) -> Text? { (try @jurors.get(digits)).id }
+
 data Row { summons: Text, juror_id: Text?, name: Text, email: Text?, service_date: Date }
 Row is csv.Csv
 

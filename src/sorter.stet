@@ -181,10 +181,22 @@ pub proof fn waiting_grants_no_more(reply: Reply, roll: Roll, calendar: Calendar
   }
 }
 
+// The deferral is this juror's, by the id that it was granted under or the one that it has on the
+// roll now. They differ if the clerk has since found that two summonses are one person's.
+spec fn belongs_to(deferral: Grant, digits: Str, id: Text?, roll: Roll) -> Bool {
+  deferral.is_for(digits, id) or (id is not none and roll.id_of(deferral.summons) == id)
+}
+
+spec fn is_deferred(digits: Str, id: Text?, on_record: [Grant], roll: Roll) -> Bool {
+  any deferral in on_record { belongs_to(deferral, digits, id, roll) }
+}
+
 // Every juror with a reply that can be granted has a deferral.
-spec fn is_settled(assessments: [Assessment], ledger: Ledger) -> Bool {
+spec fn is_settled(assessments: [Assessment], on_record: [Grant], roll: Roll) -> Bool {
   every assessment in assessments {
-    if assessment.finding is :grantable(grant) { ledger.has(grant.summons, grant.juror_id) }
+    if assessment.finding is :grantable(grant) {
+      is_deferred(grant.summons, grant.juror_id, on_record, roll)
+    }
   }
 }
 
@@ -194,16 +206,16 @@ spec fn grants_in(outcomes: [Outcome]) -> [Grant] {
 }
 
 // The outcome is the right one for a reply that finds these deferrals on record.
-spec fn is_due(outcome: Outcome, assessment: Assessment, on_record: [Grant]) -> Bool {
+spec fn is_due(outcome: Outcome, assessment: Assessment, on_record: [Grant], roll: Roll) -> Bool {
   (digits, id, if_not_deferred) = match assessment.finding {
     :unmatched(why) => return outcome == :not_matched(why)
     :ungrantable(juror, why) => (juror.number.digits, juror.id, Outcome.not_granted(juror, why))
     :grantable(grant) => (grant.summons, grant.juror_id, Outcome.granted(grant))
   }
 
-  if any deferral in on_record { deferral.is_for(digits, id) } {
+  if is_deferred(digits, id, on_record, roll) {
     any deferral in on_record {
-      deferral.is_for(digits, id) and points_to(outcome, deferral, assessment)
+      belongs_to(deferral, digits, id, roll) and points_to(outcome, deferral, assessment)
     }
   } else {
     outcome == if_not_deferred
@@ -220,9 +232,9 @@ spec fn points_to(outcome: Outcome, deferral: Grant, assessment: Assessment) -> 
 }
 
 // Grants each juror's first reply that can be granted, and returns each reply's outcome.
-pub fn settle(assessments: [Assessment], edit ledger: Ledger) -> List<Outcome> {
+pub fn settle(assessments: [Assessment], roll: Roll, edit ledger: Ledger) -> List<Outcome> {
   claim result.size == assessments.size
-  claim is_settled(assessments, ledger)
+  claim is_settled(assessments, ledger.grants, roll)
 
   // What was granted before stays as it was, and all that's added comes from these replies.
   claim ledger.grants.size >= (old ledger).grants.size
@@ -231,14 +243,16 @@ pub fn settle(assessments: [Assessment], edit ledger: Ledger) -> List<Outcome> {
     any assessment in assessments { assessment.finding == :grantable(ledger.grants[at]) }
   }
 
-  claim if is_settled(assessments, old ledger) { ledger.grants == (old ledger).grants }
+  claim if is_settled(assessments, (old ledger).grants, roll) {
+    ledger.grants == (old ledger).grants
+  }
 
   // A reply is reported as granted just when it added a deferral, so a listed one uses up none.
   claim ledger.grants == (old ledger).grants + grants_in(result)
 
   // Each reply is held against the record as the replies before it left it.
   claim every at, outcome in result {
-    is_due(outcome, assessments[at], (old ledger).grants + grants_in(result[..at]))
+    is_due(outcome, assessments[at], (old ledger).grants + grants_in(result[..at]), roll)
   }
 
   // No juror's earlier request is passed over for a later one.
@@ -252,40 +266,78 @@ pub fn settle(assessments: [Assessment], edit ledger: Ledger) -> List<Outcome> {
     }
   }
 
-  var outcomes = List<Outcome>()
+  var outcomes = List<Outcome>(), by_roll_id = index_by_roll_id(ledger.grants, roll)
   for done, assessment in assessments {
-    invariant outcomes.size == done and is_settled(assessments[..done], ledger)
+    invariant outcomes.size == done and is_settled(assessments[..done], ledger.grants, roll)
+    invariant is_index(by_roll_id, ledger.grants, roll)
 
-    outcomes.push(settle_one(assessment, edit ledger))
+    outcome = outcome_of(assessment, ledger, by_roll_id, roll)
+    if outcome is :granted(grant) {
+      if roll.id_of(grant.summons) is some(id) { by_roll_id[id] = ledger.grants.size }
+      ledger.add(grant)
+    }
+
+    outcomes.push(outcome)
   }
 
   outcomes
 }
 
-fn settle_one(assessment: Assessment, edit ledger: Ledger) -> Outcome {
-  claim is_due(result, assessment, (old ledger).grants)
+// For each id that a deferred summons has on the roll, this has the position of such a deferral.
+spec fn is_index(by_roll_id: Map<Text, Size>, on_record: [Grant], roll: Roll) -> Bool {
+  (every deferral in on_record {
+    if roll.id_of(deferral.summons) is some(id) { by_roll_id.has(id) }
+  })
+    and every id, at in by_roll_id {
+      at < on_record.size and roll.id_of(on_record[at].summons) == id
+    }
+}
+
+fn index_by_roll_id(on_record: [Grant], roll: Roll) -> Map<Text, Size> {
+  claim is_index(result, on_record, roll)
+
+  var by_roll_id = Map<Text, Size>()
+  for at, deferral in on_record {
+    invariant is_index(by_roll_id, on_record[..at], roll)
+
+    if roll.id_of(deferral.summons) is some(id) { by_roll_id[id] = at }
+  }
+
+  by_roll_id
+}
+
+fn outcome_of(
+  assessment: Assessment,
+  ledger: Ledger,
+  by_roll_id: Map<Text, Size>,
+  roll: Roll,
+) -> Outcome {
+  proved require is_index(by_roll_id, ledger.grants, roll)
+  claim is_due(result, assessment, ledger.grants, roll)
   claim if assessment.finding is :grantable(grant)
-      and not (old ledger).has(grant.summons, grant.juror_id) {
-    result == :granted(grant) and ledger.grants == (old ledger).grants + [grant]
+      and not is_deferred(grant.summons, grant.juror_id, ledger.grants, roll) {
+    result == :granted(grant)
   } else {
-    result is not :granted(_) and ledger.grants == (old ledger).grants
+    result is not :granted(_)
   }
 
   match assessment.finding {
     :unmatched(why) => :not_matched(why)
     :ungrantable(juror, why) => {
-      earlier = ledger.find(juror.number.digits, juror.id) else return :not_granted(juror, why)
+      earlier = find_deferral(juror.number.digits, juror.id, ledger, by_roll_id)
+        else return :not_granted(juror, why)
       outcome_after(earlier, assessment)
     }
     :grantable(grant) => {
-      if ledger.find(grant.summons, grant.juror_id) is some(earlier) {
-        return outcome_after(earlier, assessment)
-      }
-
-      ledger.add(grant)
-      :granted(grant)
+      earlier =
+        find_deferral(grant.summons, grant.juror_id, ledger, by_roll_id) else return :granted(grant)
+      outcome_after(earlier, assessment)
     }
   }
+}
+
+fn find_deferral(digits: Str, id: Text?, ledger: Ledger, by_roll_id: Map<Text, Size>) -> Grant? {
+  ledger.find(digits, id) else ledger.grants[try by_roll_id.get(try id)]
 }
 
 fn outcome_after(earlier: Grant, assessment: Assessment) -> Outcome {

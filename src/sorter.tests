@@ -9,7 +9,7 @@ fn reply(text: Str, subject: Str = "", sender: Str = "home@example.com") -> Repl
 fn sort(mailbox: [Reply], edit deferrals: Ledger, today: Str = "2027-01-07") -> List<Outcome> {
   sample = roll.parse(samples.roll_text)
   calendar = Calendar { today: date(today), blackouts: blackouts.parse("2027-04-12") }
-  settle(mailbox.map(it => assess(it, sample, calendar)), edit deferrals)
+  settle(mailbox.map(it => assess(it, sample, calendar)), sample, edit deferrals)
 }
 
 fn sort_alone(only: Reply, today: Str = "2027-01-07") -> Outcome {
