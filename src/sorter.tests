@@ -38,6 +38,21 @@ test "a quotation may give the number, but never the week" {
     is :not_matched(:mismatch(:bad_check_digit(_)))
 }
 
+test "the court's own words don't ask for a week, however they're quoted" {
+  offer = "You can request the week of 5 April."
+  text: Text = each(
+    "I will attend.\n\n-------- Original message --------From: Jury Office\n{offer}",
+    "I will attend.\n\nOn Monday, the court wrote:\u{a0}\n\n{offer}",
+    "I will attend.\n\nOn Monday, the court wrote: Dear juror,\n\n{offer}",
+    "I will attend.\n\nDe: Jury Office\nEnviado: lunes\n\n{offer}",
+    body.html_to_text(
+      "I will attend.<blockquote><table><tr><td>{offer}</td></tr></table></blockquote>"
+    ),
+    body.html_to_text("<pre>I will attend.\n\n&gt; {offer}</pre>"),
+  )
+  expect sort_alone(reply(text, "Summons 123456782")) is :not_granted(_, :unclear(:no_week))
+}
+
 test "only the juror's own number may come before the date" {
   expect sort_alone(reply("Defer 1234 5678 2 to 5 April")) is :granted(_)
   expect sort_alone(reply("Defer 555 0100 to 5 April", "Summons 123456782"))
