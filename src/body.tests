@@ -31,3 +31,49 @@ test "a blockquote is quoted" {
   expect body.own.words().list() == ["Mine", "Ann"]
   expect body.quoted == "> Theirs\n> too\n> Older"
 }
+
+type Element = p | div | span | b | table_ | tr | td | th | ul | li | h4 | pre | br
+
+fn Element.tag(self) -> Str { @name.trim_suffix("_") }
+
+type Markup = open(Element) | close(Element) | space | line_break | word
+
+fn page_of(markup: [Markup], word: Str) -> Text {
+  markup
+    .map(item => match item {
+      :open(element) => "<{element.tag()}>"
+      :close(element) => "</{element.tag()}>"
+      :space => " "
+      :line_break => "\n"
+      :word => "{word} "
+    })
+    .join("")
+}
+
+test "just the words in a blockquote are quoted, whatever the markup" (
+  above: List<Markup>,
+  inside: List<Markup>,
+  below: List<Markup>,
+) {
+  quotation = "<blockquote>{page_of(inside, "theirs")}</blockquote>"
+  body = split(html_to_text("{page_of(above, "mine")}{quotation}{page_of(below, "mine")}"))
+  expect body.own.words().list() == (above + below).filter(it => it is :word).map(_ => "mine")
+  expect body.quoted.count("theirs") == inside.count(it => it is :word)
+}
+
+test "a quotation is found whatever space is around its mark, and whatever shares its line" {
+  mark = each(
+    ">",
+    "From:",
+    "De :",
+    "Von:",
+    "---- Original message ----",
+    "-- Forwarded message --",
+    "On Monday, the court wrote:",
+  )
+  space = each("", " ", "\t", "\u{a0}", "\u{202f}")
+  gap = if mark == ">" { "" } else { each("", "\n") }
+  text = "Mine\n\n{space}{mark}{space}{gap}Theirs"
+  expect split(text).own == "Mine"
+  expect split(html_to_text("<pre>{text.replace(">", "&gt;")}</pre>")).own == "Mine"
+}
