@@ -32,6 +32,7 @@
 - "Any day but", "every week but" and the like count as "any week but", which also covers the dates listed after the first, as in "any week but 8 March and 5 April".
 - A request with other words before its date still counts as a second week.
 - The number and the week are read from the subject and the juror's own words. Quoted mail is searched only for the number, and only if those have none of the right length. Attachments aren't read.
+- A quotation is a blockquote, a line that begins with ">", or all that follows a header such as "From:", "De:", "Original message" or an unmarked "On … wrote:".
 - A reply with two numbers that are on the roll is listed. Any other number beside one that's on the roll is ignored.
 - Automatic replies, bounces, damaged messages, those marked as deleted and those from the office's own address are listed, and never granted.
 - A mail server's "FOLDER INTERNAL DATA" message at the top of the mailbox isn't a reply, and isn't counted.

@@ -1,5 +1,6 @@
 // Separates what a juror wrote from the earlier mail that they quoted.
 import html
+import unicode
 
 pub data Body { own: Text = "", quoted: Text = "" }
 
@@ -7,17 +8,18 @@ pub fn split(text: Str) -> Body {
   var body = Body {}, follows_attribution = false, rest_is_quoted = false
   for raw_line in text.lines() {
     line = raw_line.trim()
-    is_marked = line.starts_with(">")
-    is_attribution = line.ends_with("wrote:")
+    shown = unicode.trim(line)
+    is_marked = shown.starts_with(">")
+    is_attribution = shown.ends_with("wrote:")
 
     // Some mail programs don't mark each line, and then nothing shows where the quotation ends.
     if not is_marked
-        and not line.is_empty()
-        and (follows_attribution or begins_earlier_mail(line)) {
+        and not shown.is_empty()
+        and (follows_attribution or begins_earlier_mail(shown)) {
       rest_is_quoted = true
     }
 
-    if not line.is_empty() { follows_attribution = is_attribution and not is_marked }
+    if not shown.is_empty() { follows_attribution = is_attribution and not is_marked }
 
     if rest_is_quoted or is_marked or is_attribution {
       body.quoted.add("{line}\n")
@@ -30,33 +32,50 @@ pub fn split(text: Str) -> Body {
   Body { own: body.own.trim(), quoted: body.quoted.trim() }
 }
 
+// Some mail programs put the earlier mail's header or text on this same line.
 fn begins_earlier_mail(line: Str) -> Bool {
   bare = line.trim_chars(ascii_set("-* ")).lower_ascii()
-  bare.starts_with("from:")
-    or bare is "original message" | "forwarded message" | "begin forwarded message:"
+  (label, value) = bare.cut(':')
+  (title, _) = bare.cut('-')
+  (value is not none and is_sender_label(unicode.trim(label)))
+    or title.trim() is "original message" | "forwarded message" | "begin forwarded message:"
+    or (bare.starts_with("on ") and bare.contains("wrote:") and not bare.ends_with("wrote:"))
+}
+
+// A juror who writes in English may have a mail program that doesn't.
+fn is_sender_label(label: Str) -> Bool {
+  label is "from" | "de" | "von" | "van" | "da" | "od" | "fra" | "från"
 }
 
 // Returns the text that a page shows, with "> " before each line that's in a blockquote.
 pub fn html_to_text(source: Str) -> Text {
-  var text = "", quote_depth = 0, is_hidden = false
+  var text = "", quote_depth = 0, is_hidden = false, keeps_lines = false
+  var starts_line = true  // Nothing but the gaps between cells is on this line yet.
   for token in html.tokenizer(source) {
     match token {
       :start(tag) => {
         if tag.name == "blockquote" { quote_depth += 1 }
+        if tag.name == "pre" { keeps_lines = true }
         is_hidden = tag.name is "style" | "script" | "title"
         text.add(if tag.name == "br" { "\n" } else { gap_around(tag.name) })
       }
       :end(name) => {
         if name == "blockquote" and quote_depth > 0 { quote_depth -= 1 }
+        if name == "pre" { keeps_lines = false }
         is_hidden = false
         text.add(gap_around(name))
       }
       :text(words) => if not is_hidden {
-        if quote_depth > 0 and text.ends_with("\n") { text.add("> ") }
-        text.add(words.replace("\r", "").replace("\n", " "))
+        is_quoted = quote_depth > 0
+        if is_quoted and starts_line { text.add("> ") }
+        starts_line = false
+        line_break: Str = if not keeps_lines { " " } else if is_quoted { "\n> " } else { "\n" }
+        text.add(words.replace("\r", "").replace("\n", line_break))
       }
       :comment(_) => {}
     }
+
+    if text.ends_with("\n") { starts_line = true }
   }
 
   text
