@@ -112,6 +112,21 @@ test "a day when the juror can't come isn't taken for a request" {
   expect week_in(text) fails Unclear.no_week
 }
 
+const reasons_after: List<Text> = [
+  "Please defer me as 8 March is a work day.",
+  "Please defer me, because the week of 8 March is a work conference.",
+  "On 15 March work is sending me to Leeds. Please defer me.",
+  "Please defer me. 26 March is Good Friday.",
+  "8 March - work",
+  "5 April would be best left out",
+  "If I have to serve on 8 March I could lose my job",
+]
+
+test "a reason that follows a date doesn't ask for it" {
+  text = reasons_after[each(0..reasons_after.size)]
+  expect week_in(text) fails Unclear.no_week
+}
+
 // Each is one clause that asks for a date, cut wherever a word could go before that date.
 const plain_requests: List<Text> = [
   "Deferral|request|1 March|to|5 April",
