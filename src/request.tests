@@ -178,6 +178,36 @@ test "a date is refused if anything but asking comes before it in its clause" (
   }
 }
 
+// Each asks for a date only by what follows it, and is cut wherever a word could go there.
+const approvals: List<Text> = [
+  "5 April|would|suit|me|",
+  "The week of 5 April|works|well|for|me|",
+  "Would 5 April|work|",
+  "5 April|is|fine|",
+  "Week of 5 April|would|be|much|better|for|us|",
+  "To serve on 5 April|would|be|ideal|",
+]
+
+test "a date that's approved of is refused if anything else follows it in its clause" (
+  letters: List<Letter>,
+) {
+  for approval in approvals {
+    parts = approval.split('|').list()
+    for ending in ["", ", Ann", "\nThanks\nAnn", "\nKind regards\nAnn", " as I work in March"] {
+      expect gets_5_april(parts.join(" ") + ending)
+    }
+
+    for at in 1..parts.size {
+      (before, after) = (parts[..at].join(" "), parts[at..].join(" "))
+      others = reasons_and_doubts.words()
+        .filter(word => word is not "work" | "works")
+        .map(word => "{word}")
+      texts = (others + [made_up_word(letters)]).map(other => "{before} {other} {after}")
+      expect texts.filter(text => gets_5_april(text)) == []
+    }
+  }
+}
+
 // The proof takes the words of asking as they're listed, so this keeps these off that list.
 const reasons_and_doubts = """
   no not never hardly barely unlikely doubt unsure uncertain might hard difficult awkward unable
@@ -212,9 +242,11 @@ test "a reason in a clause or sentence of its own does no harm" (letters: List<L
 }
 
 test "a second week leaves the reply unclear, however it's worded" {
-  expect week_in(
-    "Please defer me to 5 April. Actually on reflection I'd prefer 3 May."
-  ) fails Unclear.several_weeks(date("2027-04-05"), date("2027-05-03"))
+  second = each("Actually on reflection I'd prefer 3 May.", "3 May would suit my family better.")
+  expect week_in("Please defer me to 5 April. {second}") fails Unclear.several_weeks(
+    date("2027-04-05"),
+    date("2027-05-03"),
+  )
 }
 
 test "an unclear request is refused" {
