@@ -27,6 +27,8 @@ A date counts as a request only if the English around it asks for it, as in "ple
 
 It's granted only if every word before it in its clause is one that the tool knows as part of asking: a greeting or courtesy, a way to ask, or what is to be moved (me, it, my jury service, the summons number, the original date). Any other word there, such as a reason, a place or a doubt, sends the reply to the clerk, and so does "any week but" or "anything but" before the date. A reason in a clause or sentence of its own does no harm. The words are listed in [src/wording.stet](src/wording.stet).
 
+If the asking comes after the date, as in "5 April would suit me", the same goes for the words after it, up to the end of the clause or a sign-off such as "thanks". So "8 March is a work day" asks for nothing.
+
 A request for a week before the original one goes to the clerk too, since it may be a slip of the year.
 
 Wording can still be misread: "Deferral request: 1 March to 12 March" has only words of asking, though it may mean the days when the juror is away. Look over what was granted before you send the mails.

@@ -8,6 +8,10 @@ import ./wording
 
 pub type Unclear = no_week | unreadable_date | several_weeks(Date, Date)
 
+// A loose reading finds each date that may be asked for, and a strict one only those that clearly
+// are.
+type Reading = loose | strict
+
 // Returns the Monday of the week that's asked for.
 pub fn requested_week(written: [Token], summons: Str, service: Date) -> Date {
   claim if succeeds { result.weekday() == 1 and result != week_of(service) }
@@ -22,7 +26,7 @@ pub fn requested_week(written: [Token], summons: Str, service: Date) -> Date {
   }
 
   var wanted: Date? = none
-  for date in dates_asked_for(written, service) {
+  for date in dates_asked_for(written, service, :loose) {
     if is_original_week(date, service) { continue }
     [monday] = possible_weeks(date, service) else fail Unclear.unreadable_date
     if wanted is some(first) and first != monday { fail Unclear.several_weeks(first, monday) }
@@ -33,14 +37,15 @@ pub fn requested_week(written: [Token], summons: Str, service: Date) -> Date {
 
   // A doubtful date counts above, since it may take a request back. But it can't make one.
   plain = lead_in.blank_doubtful_dates(written, summons, date => is_original_week(date, service))
-  if not dates_asked_for(plain, service).any(date => possible_weeks(date, service) == [week]) {
+  if not dates_asked_for(plain, service, :strict)
+      .any(date => possible_weeks(date, service) == [week]) {
     fail Unclear.no_week
   }
 
   week
 }
 
-fn dates_asked_for(written: [Token], service: Date) -> List<WrittenDate> {
+fn dates_asked_for(written: [Token], service: Date, reading: Reading) -> List<WrittenDate> {
   claim every date in result { written.has(:date(date)) }
 
   var asked = List<WrittenDate>()
@@ -56,9 +61,14 @@ fn dates_asked_for(written: [Token], service: Date) -> List<WrittenDate> {
     }
 
     for clause in without_asides(sentence).split_where(token => ends_clause(token)) {
-      if not has_word(clause, wording.is_obstacle) {
-        asked.append(asked_in_clause(clause, service))
+      if has_word(clause, wording.is_obstacle) { continue }
+      heard: List<Token> = if reading is :strict {
+        without_false_approval(clause, service)
+      } else {
+        clause
       }
+
+      asked.append(asked_in_clause(heard, service))
     }
   }
 
@@ -95,6 +105,35 @@ fn without_asides(sentence: [Token]) -> List<Token> {
 
 fn ends_clause(token: Token) -> Bool {
   token is :pause or (token is :word(word) and wording.begins_clause(word))
+}
+
+// The words after a date ask for it only if that's all they do. So this drops the "work" of "8
+// March is a work day", and the "could" of "if I serve on 8 March I could lose my job".
+fn without_false_approval(clause: [Token], service: Date) -> List<Token> {
+  claim every token in result { clause.has(token) }
+
+  at = clause.find_where(token => {
+    token is :date(date) and not date.readings.is_empty() and not is_original_week(date, service)
+  }) else return clause
+
+  if only_approves_after(clause, at) { return clause }
+  clause[..at] + clause[at..].filter(token => {
+    not (token is :word(word) and (wording.is_approval(word) or wording.is_willing(word)))
+  })
+}
+
+fn only_approves_after(clause: [Token], at: Int) -> Bool {
+  is_work_a_verb =
+    has_word(clause, word => word is "would" | "will" | "does") and not clause.has(:word("be"))
+  for token in clause[at..] {
+    :word(word) = token else continue
+    if wording.is_sign_off(word) { break }
+    if not wording.is_part_of_approval(word) or (word == "work" and not is_work_a_verb) {
+      return false
+    }
+  }
+
+  true
 }
 
 fn asked_in_clause(clause: [Token], service: Date) -> List<WrittenDate> {

@@ -66,6 +66,19 @@ pub fn is_approval(word: Str) -> Bool {
     or word is "ideal" | "perfect" | "convenient" | "possible" | "ok" | "okay" | "preferred"
 }
 
+// The only words that may follow a date that nothing before it asks for.
+pub fn is_part_of_approval(word: Str) -> Bool {
+  is_approval(word)
+    or word is "is" | "be" | "would" | "will" | "does" | "for" | "me" | "us" | "instead"
+    or word is "much" | "very" | "really" | "just" | "well" | "perfectly" | "too" | "the"
+    or word is "maybe" | "perhaps"
+}
+
+// What follows one of these is a signature.
+pub fn is_sign_off(word: Str) -> Bool {
+  word is "thanks" | "thank" | "many" | "kind" | "regards" | "cheers" | "yours" | "sincerely"
+}
+
 // A sentence of only these and a date asks for it, as in "Summons 18, week of 5 April, please".
 pub fn is_form_word(word: Str) -> Bool {
   is_filler(word) or word is "summons" | "number" | "juror" | "please" | "thanks"
