@@ -270,3 +270,9 @@ test "any tokens give a Monday or a refusal" (text: Text, service: Date) {
 
   expect monday.weekday() == 1
 }
+
+test "the second of the weeks when a juror is away isn't granted" {
+  expect week_in(
+    "I am away these weeks:\n\nWeek of 8 March\n\nWeek of 15 March"
+  ) fails Unclear.no_week
+}
