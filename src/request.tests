@@ -276,3 +276,26 @@ test "the second of the weeks when a juror is away isn't granted" {
     "I am away these weeks:\n\nWeek of 8 March\n\nWeek of 15 March"
   ) fails Unclear.no_week
 }
+
+test "no item in a list of weeks away is granted, however it's laid out" {
+  heading =
+    each("I can't do these weeks:", "I am in Peru:", "I cannot attend the following.", "Weeks away")
+  layout = each("\n\nDAY", "\n- DAY", "\n\n* DAY.", "\nN. DAY", "\n\nN. DAY", " DAY;")
+  item = each("Week of ", "Week: ")
+  var text = "{heading}"
+  for index, day in ["8 March", "15 March", "3 May"] {
+    text.add(layout.replace("N", "{index + 1}").replace("DAY", "{item}{day}"))
+    expect (week_in(text) catch _ { "refused" }) == "refused"
+  }
+}
+
+test "a week that stands alone is a request where it can't be part of such a list" {
+  text = each(
+    "Jury duty\n\nWeek of 5 April",
+    "Summons 1234 5678 2.\n\nWeek of 5 April",
+    "Original date: 1 March\nWeek: 5 April",
+    "I can't do 8 March.\n\nWeek of 5 April, please",
+    "I can't do 8 March. Week of 5 April instead?",
+  )
+  expect week_in(text) == "2027-04-05"
+}
