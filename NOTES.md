@@ -27,6 +27,7 @@
 - "5 April or 12 April" asks for the first. Two separate requests for different weeks are listed for the clerk.
 - A clause ends at a comma, a bracket, or a word such as "and", "but", "if" or "please". A dash, a colon or a single line break doesn't end one.
 - A blank line, or a line that begins like a form's field ("Preferred week: …"), starts a new sentence, unless the line before it ends in a colon.
+- A week that stands alone, such as "Week of 5 April", is a request. But after a refusal, another date or a list's number it may be a week away, so there it needs "please", "instead" or "summons" beside it.
 - "No" or "no." before a number is read as "number". Before a date, it's the word "no".
 - A name, any number but the juror's summons number, and any date outside the original week aren't part of asking.
 - "Any day but", "every week but" and the like count as "any week but", which also covers the dates listed after the first, as in "any week but 8 March and 5 April".

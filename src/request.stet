@@ -49,8 +49,14 @@ fn dates_asked_for(written: [Token], service: Date, reading: Reading) -> List<Wr
   claim every date in result { written.has(:date(date)) }
 
   var asked = List<WrittenDate>()
+  var is_in_list = false
   for sentence in written.split_where(token => token is :stop) {
+    if sentence.is_empty() { continue }
+    is_item =
+      is_in_list and not has_word(sentence, word => word is "please" | "instead" | "summons")
+    is_in_list = may_lead_to_item(sentence, service)
     if is_bare_request(sentence) {
+      if is_item and reading is :strict { continue }
       asked.append(sentence.filter_map(token => if token is :date(date) {
         some(date)
       } else {
@@ -79,6 +85,16 @@ fn dates_asked_for(written: [Token], service: Date, reading: Reading) -> List<Wr
 fn is_bare_request(sentence: [Token]) -> Bool {
   not has_word(sentence, word => not wording.is_form_word(word))
     and has_word(sentence, word => word is "week" | "summons" | "please")
+}
+
+// Whether a date that stands alone after this sentence may be in a list of the weeks when the juror
+// is away. It may after a refusal, an earlier item, or the "2." that numbers its own.
+fn may_lead_to_item(sentence: [Token], service: Date) -> Bool {
+  has_word(sentence, wording.is_obstacle)
+    or sentence.any(token => token is :date(date) and not is_original_week(date, service))
+    or (sentence is [.., :number(digits)]
+      and digits.size == 1
+      and sentence is not [.., :number(_), _])
 }
 
 // A clause carries on past the comma of "Monday, April 5", the "please" of "could I please", and an
