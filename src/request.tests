@@ -105,6 +105,8 @@ const days_away: List<Text> = [
   "Every day but 5 April works for me.",
   "Please no 2027-04-05",
   "No 4/19 please",
+  "I'm not sure if I could serve 5 April.",
+  "I doubt that\nI could serve: 5 April",
 ]
 
 test "a day when the juror can't come isn't taken for a request" {
