@@ -301,3 +301,32 @@ test "a week that stands alone is a request where it can't be part of such a lis
   )
   expect week_in(text) == "2027-04-05"
 }
+
+test "a doubt covers its date, whatever joins them and wherever the line breaks" {
+  doubt = each(
+    "I doubt",
+    "I'm not sure",
+    "I am unsure",
+    "I don't know",
+    "I don't know yet",
+    "I can't say",
+    "No idea",
+  )
+  words = "{doubt} {each("", "that", "whether", "if")} I could serve{each("", ":")} 5 April".words()
+    .list()
+  for at in 0..words.size {
+    expect week_in("{words[..at].join(" ")}\n{words[at..].join(" ")}") fails Unclear.no_week
+  }
+}
+
+test "an if or a field that follows no doubt starts afresh" {
+  text = each(
+    "It would help a lot if I could serve 5 April.",
+    "Let me know if I could serve 5 April.",
+    "Do you know if I could serve 5 April?",
+    "I'm not sure if it's allowed, but could I serve 5 April?",
+    "Name: Ann Lee\nI prefer: 5 April",
+    "Ann Lee\nPreferred week: 5 April",
+  )
+  expect week_in(text) == "2027-04-05"
+}
