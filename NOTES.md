@@ -25,8 +25,8 @@
 - A weekday stands for its own week, and a Saturday or a Sunday for the week after. A date in the original week is never a request.
 - A date with no year is taken to be from three calendar months before the service date to eight after. After a month's name, only 1900 to 2099 counts as a year, so "5 April 26" has none.
 - "5 April or 12 April" asks for the first. Two separate requests for different weeks are listed for the clerk.
-- A clause ends at a comma, a bracket, or a word such as "and", "but", "if" or "please". A dash, a colon or a single line break doesn't end one.
-- A blank line, or a line that begins like a form's field ("Preferred week: …"), starts a new sentence, unless the line before it ends in a colon.
+- A clause ends at a comma, a bracket, or a word such as "and", "but", "if" or "please". A dash, a colon or a single line break doesn't end one, and nor does the "if" of "not sure if" or "don't know if".
+- A blank line, or a line that begins like a form's field ("Preferred week: …"), starts a new sentence, unless the line before it ends in a colon. A line that begins with "I" is a field only after another field.
 - A week that stands alone, such as "Week of 5 April", is a request. But after a refusal, another date or a list's number it may be a week away, so there it needs "please", "instead" or "summons" beside it.
 - "No" or "no." before a number is read as "number". Before a date, it's the word "no".
 - A name, any number but the juror's summons number, and any date outside the original week aren't part of asking.

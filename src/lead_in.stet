@@ -104,8 +104,18 @@ fn starts_afresh(before: [Token], token: Token, after: [Token]) -> Bool {
     :pause if before is [.., :word(word)] and wording.is_weekday(word) => opens_request(after)
     :pause => not borders_aside(before, after)
     :word("please") => before is not [.., :word("i" | "you")]
+    :word("if") => not ends_in_doubt(before)
     :word(word) => wording.begins_clause(word)
     :number(_) | :date(_) => false
+  }
+}
+
+// Whether an "if" here means "whether", as in "I'm not sure if", but not "let me know if".
+fn ends_in_doubt(before: [Token]) -> Bool {
+  match before {
+    [.., :word("me" | "us" | "you"), :word("know")] => false
+    [.., :word(word), :word("yet")] | [.., :word(word)] => wording.is_about_certainty(word)
+    else => false
   }
 }
 

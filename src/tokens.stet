@@ -59,10 +59,13 @@ fn number_sign_size(pieces: [Piece]) -> Int? {
 }
 
 fn split_pieces(text: Str) -> List<Piece> {
-  var pieces = List<Piece>(), follows_colon = false
+  var pieces = List<Piece>(), follows_colon = false, is_in_form = false
   for line in text.lines() {
+    // "I" has its capital in mid-sentence too, so it can't begin a form.
+    is_in_form = is_field(line) and (is_in_form or not begins_with_i(line))
+
     // A paragraph ends a sentence, and so does a form's field, unless a colon led up to them.
-    if (line.is_blank() or is_field(line)) and not follows_colon { pieces.push(:mark('.')) }
+    if (line.is_blank() or is_in_form) and not follows_colon { pieces.push(:mark('.')) }
     if not line.is_blank() { follows_colon = line.trim().ends_with(":") }
     split_line(line, edit pieces)
   }
@@ -74,6 +77,10 @@ fn split_pieces(text: Str) -> List<Piece> {
 fn is_field(line: Str) -> Bool {
   (label, some(_)) = line.trim().cut(':') else return false
   label.get(0) is some('A'..='Z') and label.words().count() <= 3
+}
+
+fn begins_with_i(line: Str) -> Bool {
+  line.trim().strip_prefix("I") is some(rest) and rest.get(0) is not some('a'..='z' | 'A'..='Z')
 }
 
 fn split_line(line: Str, edit pieces: List<Piece>) {

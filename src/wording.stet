@@ -34,6 +34,11 @@ pub fn begins_clause(word: Str) -> Bool {
     or word is "although" | "though" | "however" | "please"
 }
 
+pub fn is_about_certainty(word: Str) -> Bool {
+  word is "sure" | "unsure" | "certain" | "uncertain" | "doubt" | "doubtful" | "clear" | "unclear"
+    or word is "know" | "knows" | "idea" | "say" | "tell"
+}
+
 // No date is asked for in a clause that has one of these.
 pub fn is_obstacle(word: Str) -> Bool {
   word is "no" | "not" | "never" | "nor" | "neither" | "cannot" | "cant" | "couldnt" | "wont"
