@@ -330,3 +330,9 @@ test "an if or a field that follows no doubt starts afresh" {
   )
   expect week_in(text) == "2027-04-05"
 }
+
+test "a date isn't read from just part of what was written" {
+  expect week_in(
+    "Please defer me to {each("5 April 26", "5-Apr-28", "7/14 June")}"
+  ) fails Unclear.unreadable_date
+}
