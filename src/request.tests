@@ -336,3 +336,42 @@ test "a date isn't read from just part of what was written" {
     "Please defer me to {each("5 April 26", "5-Apr-28", "7/14 June")}"
   ) fails Unclear.unreadable_date
 }
+
+type DayOfMonth = Int where 1 <= it <= 28
+type MonthToServe = Int where 4 <= it <= 8
+type ShortYear = Int where 24 <= it <= 30
+
+test "the week that's read has the month and the year that were written" (
+  day: DayOfMonth,
+  other_day: DayOfMonth,
+  month: MonthToServe,
+  year: ShortYear,
+) {
+  name = time.month_names[month - 1]
+  short_name = if name == "May" { "May" } else { "{name[..3]}." }
+  week = week_in("Defer to {day} {name} 2027")
+  for written in [
+    "{day} {name} {year}",
+    "{day}-{name[..3]}-{year}",
+    "{name} {day}, {year}",
+    "{day}th {name} '{year}",
+    "{day} {short_name} {year}",
+  ] {
+    expect (week_in("Defer to {written}") catch _ { "refused" })
+      == if year == 27 { week } else { "refused" }
+  }
+
+  expect (week_in("Defer to {day}/{other_day} {name}") catch _ { "refused" }) == "refused"
+
+  // None of these numbers is a year.
+  for more in [
+    " 10am",
+    ", 10:30",
+    ", {year} {name}",
+    ", {year}th",
+    ", {year} or 31",
+    ". {year} of us are away",
+  ] {
+    expect week_in("Defer to {name} {day}{more}") == week
+  }
+}
