@@ -17,13 +17,13 @@
 ## Other rules
 - A summons number is digits, the last of which is a Luhn check digit. Its length is taken from the roll.
 - The whole week has to be within six months: its Friday is no later than the same day of the month six months on, or that month's last day if it's shorter.
-- A reply that names no week is listed for the clerk, and so is a date that can be read two ways, such as 4/5/2027.
+- A reply that names no week is listed for the clerk, and so is a date that can be read two ways, such as 4/5/2027 or "7/14 June".
 - Of a juror's replies, the first in the mailbox that can be granted counts.
 - A reply needn't come from the juror's own address, since the number is enough. The confirmation goes to the address on the roll.
 - If the roll or the blackouts were corrected, a second run may grant more, to jurors who have no deferral yet.
 - Of two allowed weeks that are equally near, the later is granted.
 - A weekday stands for its own week, and a Saturday or a Sunday for the week after. A date in the original week is never a request.
-- A date with no year is taken to be from three calendar months before the service date to eight after. After a month's name, only 1900 to 2099 counts as a year, so "5 April 26" has none.
+- A date with no year is taken to be from three calendar months before the service date to eight after. After a month's name, 1900 to 2099 is a year. Two digits there, as in "5 April 26", send the reply to the clerk unless they agree with the year that's taken, or begin a time or another day.
 - "5 April or 12 April" asks for the first. Two separate requests for different weeks are listed for the clerk.
 - A clause ends at a comma, a bracket, or a word such as "and", "but", "if" or "please". A dash, a colon or a single line break doesn't end one, and nor does the "if" of "not sure if" or "don't know if".
 - A blank line, or a line that begins like a form's field ("Preferred week: …"), starts a new sentence, unless the line before it ends in a colon. A line that begins with "I" is a field only after another field.

@@ -221,6 +221,7 @@ fn possible_weeks(date: WrittenDate, service: Date) -> List<Date> {
   date.readings.filter_map(reading => {
     months_later = (reading.month - service.month + 3).floor_mod(12) - 3
     year = date.year else service.year + (service.month - 1 + months_later).floor_div(12)
+    if date.short_year is some(digits) and year.floor_mod(100) != digits { return none }
     week_of(try Date.of(year, reading.month, reading.day))
   })
 }
@@ -242,4 +243,5 @@ spec fn can_mean(date: WrittenDate, day: Date, service: Date) -> Bool {
   months_later = (day.year - service.year) * 12 + day.month - service.month
   (any reading in date.readings { reading.month == day.month and reading.day == day.day })
     and if date.year is some(year) { day.year == year } else { -3 <= months_later <= 8 }
+    and (date.short_year is none or date.short_year == day.year.floor_mod(100))
 }

@@ -10,7 +10,12 @@ pub type Token =
   | stop   // the end of a sentence
 
 // A date such as 4/5/2027 has two readings. A reading needn't be a day that exists.
-pub data WrittenDate { readings: List<MonthDay>, year: Int? }
+pub data WrittenDate {
+  readings: List<MonthDay>,
+  year: Int?,
+  short_year: Int? = none,  // the 26 of "5 April 26", which may just as well be a house number
+}
+
 pub data MonthDay { month: Int, day: Int }
 
 // A numeral is digits that may have hyphens, slashes or dots between them.
@@ -21,7 +26,8 @@ pub fn read(text: Str) -> List<Token> {
   var tokens = List<Token>(), at = 0
   while at < pieces.size {
     rest = pieces[at..]
-    if (read_day_first(rest) else read_month_first(rest)) is some((date, size)) {
+    if (read_day_first(rest) else read_month_first(rest) else read_two_days(rest))
+        is some((date, size)) {
       tokens.push(:date(date))
       at += size
       continue
@@ -171,7 +177,40 @@ fn read_month_first(pieces: [Piece]) -> (WrittenDate, Int)? {
 fn with_year(reading: MonthDay, pieces: [Piece], end: Int) -> (WrittenDate, Int) {
   at = if pieces[end..] is [:mark(',' | '.'), ..] { end + 1 } else { end }
   year = if pieces[at..] is [:numeral(numeral), ..] { read_year(numeral) } else { none }
-  (WrittenDate { readings: [reading], year }, if year is none { end } else { at + 1 })
+  if year is not none { return (WrittenDate { readings: [reading], year }, at + 1) }
+
+  ends_sentence = pieces[end..] is [:mark('.'), ..] and not is_abbreviation(pieces[end - 1])
+  short_year = if ends_sentence { none } else { read_short_year(pieces[at..]) }
+  (WrittenDate { readings: [reading], year, short_year }, end)
+}
+
+fn is_abbreviation(piece: Piece) -> Bool {
+  read_month(piece) is some(month)
+    and piece is :word(word)
+    and word.size < time.month_names[month - 1].size
+}
+
+// Reads two digits, unless they begin a time or another day.
+fn read_short_year(pieces: [Piece]) -> Int? {
+  [:numeral(digits), ..] = pieces else return none
+  is_time_or_day = match pieces[1..] {
+    [:numeral(minutes), ..] => minutes.size == 2
+    [:word("am" | "pm" | "st" | "nd" | "rd" | "th" | "or"), ..] => true
+    else => read_day_first(pieces[..min(pieces.size, 3)]) is not none
+  }
+
+  if digits.size == 2 and not is_time_or_day { digits.to_int() } else { none }
+}
+
+// "7/14 June" isn't 14 July. It names no single day, so it has no readings.
+fn read_two_days(pieces: [Piece]) -> (WrittenDate, Int)? {
+  [:numeral(numeral), month, ..] = pieces else return none
+  if read_month(month) is none
+      or read_numeric_date(numeral) is not some(WrittenDate { year: none, .. }) {
+    return none
+  }
+
+  (WrittenDate { readings: [], year: none }, 2)
 }
 
 fn read_ordinal(pieces: [Piece]) -> (Int, Int)? {
