@@ -181,6 +181,14 @@ test "no header hides a reply, or the one after it" with scenarios {
   })
 }
 
+test "a reply that's cut short is listed" with scenarios {
+  with_example(() => {
+    write_file("replies", "From -\n\nDefer 123456782 to April 26\n\n".trim_suffix("6\n\n"))
+    expect sort_replies().stdout.lines()[2] == "    it's damaged, so some of it may be missing"
+    expect recorded() == []
+  })
+}
+
 test "a misnamed record of deferrals is noticed" with scenarios {
   with_example(() => {
     _ = sort_replies()
