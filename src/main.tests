@@ -1,4 +1,5 @@
 // These tests run the real main on a simulated machine, which starts with the files in example/.
+import codec
 import tasks
 import extra/mime
 import ./samples { date }
@@ -379,6 +380,28 @@ test "a damaged mailbox doesn't hang or crash the program" (position: u16, new_b
       message => sorter.assess(replies.read(message, samples.office()), summoned, calendar)
     ).size,
   )
+}
+
+test "wherever a mailbox is cut inside a line, it gets no other week than it would whole" {
+  text = "Summons 123456782. Please defer me to April 26, 2027"
+  mailbox: Text = each(
+    "From -\n\n{text}\n\n",
+    "From -\r\nContent-Type: text/html\r\n\r\n<p>{text}</p>\r\n\r\n",
+    "From -\nContent-Transfer-Encoding: base64\n\n{codec.base64(text)}\n\n",
+  )
+  summoned = roll.parse(example_roll.utf8_lossy())
+  calendar = Calendar { today: date("2027-01-07"), blackouts: [] }
+  for size in "From -\r\n".size..=mailbox.size {
+    var weeks_granted = List<Date>()
+    for message in mbox.parse(mailbox[..size]) {
+      reply = replies.read(message, samples.office())
+      if sorter.assess(reply, summoned, calendar).finding is :grantable(grant) {
+        weeks_granted.push(grant.granted_week)
+      }
+    }
+
+    expect weeks_granted == [date("2027-04-26")] or (weeks_granted == [] and size < mailbox.size)
+  }
 }
 
 test "a reader that goes away ends the tool with 141" with scenarios {

@@ -72,3 +72,11 @@ test "a fingerprint covers the sender, the Message-ID, the subject and the text"
 test "a reply from two addresses has no sender to confirm to" {
   expect read_text("From: ann@example.com, eve@example.com\n\nHello").sender_address() is none
 }
+
+test "text that can't all be decoded is damage, but a flaw that loses nothing isn't" {
+  expect read_text(
+    "Content-Transfer-Encoding: base64\n\n{each("SGVsbG8gd", "SGVs#G8gdGhlcmUh")}\n"
+  ).doubt == :damaged
+  expect read_text("Content-Transfer-Encoding: quoted-printable\n\n1 = 1\n").doubt is none
+  expect read_text("Content-Type: text/plain; charset=unheard-of\n\nHello\n").doubt is none
+}
