@@ -36,6 +36,7 @@
 - A quotation is a blockquote, a line that begins with ">", or all that follows a header such as "From:", "De:", "Original message" or an unmarked "On … wrote:".
 - A reply with two numbers that are on the roll is listed. Any other number beside one that's on the roll is ignored.
 - Automatic replies, bounces, damaged messages, those marked as deleted and those from the office's own address are listed, and never granted.
+- A message is damaged if its parts or its base64 are broken, or the mailbox ends in the middle of one of its lines.
 - A mail server's "FOLDER INTERNAL DATA" message at the top of the mailbox isn't a reply, and isn't counted.
 - Any further reply from a juror who has a deferral is listed, in every run. The one that it was granted for is only counted.
 - If the roll has no address for a juror, the confirmation goes to the reply's sender.

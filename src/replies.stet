@@ -34,13 +34,15 @@ pub fn read(take message: mbox.Message, office: smtp.Address) -> Reply {
   is_deleted = message.take_flags().standard.has(:deleted)
   (mail, problems) = mime.parse(message.bytes, mime.Limits {})
   senders = mime.parse_mailboxes_lossy(mail.headers.get("from") else [])
+  parts = mail.body_parts("text/plain")
+  is_cut_short = not message.bytes.ends_with("\n")
   doubt: Doubt? = if is_deleted {
     :deleted
   } else if is_automatic(mail.headers) {
     :automatic
   } else if senders.any(sender => sender.address.equals_no_case_ascii(office.as_str())) {
     :from_office
-  } else if not problems.is_empty() {
+  } else if not problems.is_empty() or is_cut_short or parts.any(part => has_lost_bytes(part)) {
     :damaged
   } else {
     none
@@ -49,10 +51,18 @@ pub fn read(take message: mbox.Message, office: smtp.Address) -> Reply {
   Reply {
     sender: if senders is [only] { only.address } else { "" },
     subject: mail.headers.get_text("subject") else "",
-    body: body.split(mail.body_parts("text/plain").map(part => shown_text(part)).join("\n\n")),
+    body: body.split(parts.map(part => shown_text(part)).join("\n\n")),
     message_id: mime.parse_message_ids(mail.headers.get("message-id") else []).first(),
     doubt,
   }
+}
+
+// A flaw in quoted-printable or in a charset shows in the text, but one in base64 drops or shifts
+// it.
+fn has_lost_bytes(part: mime.Part) -> Bool {
+  if part.headers.transfer_encoding() is not :base64 { return false }
+  _ = part.decoded_body_strict() catch _ { return true }
+  false
 }
 
 fn shown_text(part: mime.Part) -> Text {

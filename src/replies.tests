@@ -1,7 +1,8 @@
 import ./samples
 
+// This ends the last line, as a mailbox does.
 fn read_text(text: Str) -> Reply {
-  read(mbox.Message { bytes: copy text.bytes }, samples.office())
+  read(mbox.Message { bytes: concat([text, "\n"]) }, samples.office())
 }
 
 test "headers and text are decoded" {
