@@ -81,3 +81,9 @@ test "text that can't all be decoded is damage, but a flaw that loses nothing is
   expect read_text("Content-Transfer-Encoding: quoted-printable\n\n1 = 1\n").doubt is none
   expect read_text("Content-Type: text/plain; charset=unheard-of\n\nHello\n").doubt is none
 }
+
+test "an out-of-office notice is doubted, though only its subject shows what it is" {
+  notice =
+    "Subject: Automatic reply: Summons 123456782\n\nI'm on leave, and available from 5 April."
+  expect read_text(notice).doubt == :automatic
+}
