@@ -87,3 +87,25 @@ test "an out-of-office notice is doubted, though only its subject shows what it 
     "Subject: Automatic reply: Summons 123456782\n\nI'm on leave, and available from 5 April."
   expect read_text(notice).doubt == :automatic
 }
+
+// A mail's header, and what it shows by itself.
+const marks: List<(Text, Doubt?)> = [
+  ("Subject: AUTO-REPLY: Your summons", :automatic),
+  ("Subject: Auto reply", :automatic),
+  ("Subject: =?utf-8?Q?Autoreply:_Summons?=", :automatic),
+  ("Subject: Out of Office: Your summons", :automatic),
+  ("Return-Path: <>", :automatic),
+  ("X-Autorespond: Your summons", :automatic),
+  ("From: Mail Delivery <MAILER-DAEMON@example.com>", :automatic),
+  ("X-Mozilla-Status: 0009", :deleted),
+  ("X-Gmail-Labels: Opened,Trash,Category Personal", :deleted),
+  ("Subject: Re: Automatic reply: Your summons", none),
+  ("Subject: I'll be out of office in March", none),
+  ("Return-Path: <ann@example.com>", none),
+  ("X-Gmail-Labels: Inbox,Trash talk", none),
+]
+
+test "each common mark of an automatic or deleted mail is enough, and a juror's mail has none" {
+  (header, doubt) = marks[each(0..marks.size)]
+  expect read_text("{header}\n\nDefer 123456782 to 5 April").doubt == doubt
+}
