@@ -35,7 +35,7 @@
 - The number and the week are read from the subject and the juror's own words. Quoted mail is searched only for the number, and only if those have none of the right length. Attachments aren't read.
 - A quotation is a blockquote, a line that begins with ">", or all that follows a header such as "From:", "De:", "Original message" or an unmarked "On … wrote:".
 - A reply with two numbers that are on the roll is listed. Any other number beside one that's on the roll is ignored.
-- Automatic replies, bounces, damaged messages, those marked as deleted and those from the office's own address are listed, and never granted.
+- Automatic replies, bounces, damaged messages, those marked as deleted and those from the office's own address are listed, and never granted. They're known by their headers, or by a subject that begins like "Automatic reply" or "Out of office:".
 - A message is damaged if its parts or its base64 are broken, or the mailbox ends in the middle of one of its lines.
 - A mail server's "FOLDER INTERNAL DATA" message at the top of the mailbox isn't a reply, and isn't counted.
 - Any further reply from a juror who has a deferral is listed, in every run. The one that it was granted for is only counted.

@@ -36,9 +36,10 @@ pub fn read(take message: mbox.Message, office: smtp.Address) -> Reply {
   senders = mime.parse_mailboxes_lossy(mail.headers.get("from") else [])
   parts = mail.body_parts("text/plain")
   is_cut_short = not message.bytes.ends_with("\n")
-  doubt: Doubt? = if is_deleted {
+  doubt: Doubt? = if is_deleted or is_in_trash(mail.headers) {
     :deleted
-  } else if is_automatic(mail.headers) {
+  } else if is_automatic(mail.headers)
+      or senders.any(sender => sender.address.lower_ascii().starts_with("mailer-daemon@")) {
     :automatic
   } else if senders.any(sender => sender.address.equals_no_case_ascii(office.as_str())) {
     :from_office
@@ -70,10 +71,23 @@ fn shown_text(part: mime.Part) -> Text {
   if part.headers.content_type() == "text/html" { body.html_to_text(text) } else { text }
 }
 
+// Gmail exports deleted mail with a label, and not a flag.
+fn is_in_trash(headers: mime.Headers) -> Bool {
+  (headers.get_text("x-gmail-labels") else "").split(',').any(label => label.trim() == "Trash")
+}
+
+const automatic_subjects: List<Text> = [
+  "automatic reply", "auto reply", "auto-reply", "autoreply", "out of office:",
+]
+
 // RFC 3834, and what some mail servers write instead.
 fn is_automatic(headers: mime.Headers) -> Bool {
   submitted = (headers.get_text("auto-submitted") else "no").lower_ascii()
+  subject = (headers.get_text("subject") else "").lower_ascii()
   not submitted.starts_with("no")
+    or automatic_subjects.any(start => subject.starts_with(start))
+    or headers.get_text("return-path") == "<>"
+    or headers.get("x-autorespond") is not none
     or headers.content_type() == "multipart/report"
     or headers.get("x-autoreply") is not none
     or (headers.get_text("precedence") else "").lower_ascii() == "auto_reply"
