@@ -53,6 +53,14 @@ test "the court's own words don't ask for a week, however they're quoted" {
   expect sort_alone(reply(text, "Summons 123456782")) is :not_granted(_, :unclear(:no_week))
 }
 
+test "an HTML reply gets the week that a reader would see" {
+  page =
+    each("Defer me to <s>3 May</s> April 1", "<h4>Defer me to April 1</h4><h4>2 Elm Street</h4>")
+  :granted(grant) =
+    sort_alone(reply(body.html_to_text(page), "123456782")) else panic("not granted")
+  expect grant.requested_week == date("2027-03-29")
+}
+
 test "only the juror's own number may come before the date" {
   expect sort_alone(reply("Defer 1234 5678 2 to 5 April")) is :granted(_)
   expect sort_alone(reply("Defer 555 0100 to 5 April", "Summons 123456782"))
