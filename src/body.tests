@@ -77,3 +77,17 @@ test "a quotation is found whatever space is around its mark, and whatever share
   expect split(text).own == "Mine"
   expect split(html_to_text("<pre>{text.replace(">", "&gt;")}</pre>")).own == "Mine"
 }
+
+// These are from the HTML standard's section on rendering.
+const block_elements = """
+  address article aside blockquote caption center dd details dir div dl dt fieldset figcaption
+  figure footer form h1 h2 h3 h4 h5 h6 header hr legend li main menu nav p pre section summary tr
+  """
+
+test "text that's shown apart is read apart, and text that's struck out isn't read" {
+  blocks = block_elements.words().list()
+  block = blocks[each(0..blocks.size)]
+  struck = each("s", "strike", "del")
+  page = "1<{block}><{struck}><b>9</b>9</{struck}>2<span>3</span></{block}>4"
+  expect html_to_text(page).replace(">", "").words().list() == ["1", "23", "4"]
+}
