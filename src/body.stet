@@ -50,22 +50,25 @@ fn is_sender_label(label: Str) -> Bool {
 // Returns the text that a page shows, with "> " before each line that's in a blockquote.
 pub fn html_to_text(source: Str) -> Text {
   var text = "", quote_depth = 0, is_hidden = false, keeps_lines = false
+  var struck_depth = 0
   var starts_line = true  // Nothing but the gaps between cells is on this line yet.
   for token in html.tokenizer(source) {
     match token {
       :start(tag) => {
         if tag.name == "blockquote" { quote_depth += 1 }
         if tag.name == "pre" { keeps_lines = true }
+        if strikes_out(tag.name) { struck_depth += 1 }
         is_hidden = tag.name is "style" | "script" | "title"
         text.add(if tag.name == "br" { "\n" } else { gap_around(tag.name) })
       }
       :end(name) => {
         if name == "blockquote" and quote_depth > 0 { quote_depth -= 1 }
         if name == "pre" { keeps_lines = false }
+        if strikes_out(name) and struck_depth > 0 { struck_depth -= 1 }
         is_hidden = false
         text.add(gap_around(name))
       }
-      :text(words) => if not is_hidden {
+      :text(words) => if not is_hidden and struck_depth == 0 {
         is_quoted = quote_depth > 0
         if is_quoted and starts_line { text.add("> ") }
         starts_line = false
@@ -81,8 +84,14 @@ pub fn html_to_text(source: Str) -> Text {
   text
 }
 
+fn strikes_out(tag: Str) -> Bool { tag is "s" | "strike" | "del" }
+
 table gap_around(tag: Str) -> Str {
   "p" or "div" or "blockquote" or "li" or "tr" or "hr" or "h1" or "h2" or "h3" => "\n"
-  "td" or "th" => " "
-  else         => ""
+  "h4" or "h5" or "h6" or "pre" or "dl" or "dt" or "dd" or "caption" or "center" => "\n"
+  "address" or "article" or "aside" or "section" or "header" or "footer" or "main" => "\n"
+  "nav" or "menu" or "dir" or "details" or "summary" or "figure" or "figcaption" => "\n"
+  "form" or "fieldset" or "legend" => "\n"
+  "td" or "th"                     => " "
+  else                             => ""
 }
