@@ -209,6 +209,23 @@ test "an input isn't taken for the outbox" with scenarios {
   })
 }
 
+test "a run that has no file of its own to save to is refused, and changes nothing" with scenarios {
+  with_example(() => {
+    write_file("blackouts", "")
+    write_file("folder/file", "")
+    files = ["replies", "roll", "blackouts", "grants", "outbox"]
+    before = files.map(file => read_file(file))
+    taken = each("replies", "./roll", "blackouts", "folder")
+    saves: Text = each(
+      "--grants {taken} --out outbox",
+      "--grants grants --out {taken}",
+      "--grants grants --out ./grants",
+    )
+    expect run_command("replies {inputs} {saves}").exit_code == 2
+    expect files.map(file => read_file(file)) == before
+  })
+}
+
 test "confirmations that couldn't be written are written by the next run" with scenarios {
   with_example(() => {
     failed = run_command("replies {inputs} --grants grants --out nowhere/outbox")
