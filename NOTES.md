@@ -42,6 +42,7 @@
 - If the roll has no address for a juror, the confirmation goes to the reply's sender.
 - A row of the roll whose check digit fails is left out, with a warning. Any other fault in the roll, the blackouts or the record stops the run before it grants anything.
 - A deferral counts both for the `juror_id` that the roll gave when it was granted, and for the one that its summons has on the roll now. Summons numbers that differ only in leading zeros count as one juror's.
+- The record and the outbox have to be two ordinary files, and neither may be an input. A pipe or a device is refused.
 - A run stops if the outbox confirms a summons that isn't in the record. So to undo a deferral, remove its row, its mail and the juror's reply.
 - If the outbox is moved away between an interrupted run and the next, a confirmation may be written again, with the same week and Message-ID.
 - If a granted week is blacked out later, the deferral stands, and each run warns of it until that week begins.

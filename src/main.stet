@@ -192,14 +192,30 @@ fn decode_ledger(file: cli.File, saved: [u8]?) -> Ledger {
   ledger.parse(text) catch e { fail bad_file(file, "{e}") }
 }
 
+// The record and the outbox are each read and then replaced, so each needs a file of its own.
+fn check_outputs(options: Options) {
+  for output in [options.grants, options.out] {
+    if io.stat(output.path()) is some(found) and found.kind is not :file {
+      fail bad_file(output, "it isn't an ordinary file")
+    }
+
+    for input in [options.mailbox, options.roll, options.blackouts] {
+      if io.is_same_file(input.path(), output.path()) {
+        fail bad_file(output, "it's one of the inputs, so it can't be saved to")
+      }
+    }
+  }
+
+  // Unlike is_same_file, this works before the first run has made them.
+  if io.is_within(options.out.path(), options.grants.path()) {
+    fail Failure.bad_input("--grants and --out name the same file")
+  }
+}
+
 fn run(options: Options) {
   office =
     smtp.Address.parse(options.office) else fail Failure.bad_input("--from isn't an email address")
-  is_overwritten = io.is_same_file(options.mailbox.path(), options.out.path()) catch e {
-    fail Failure.bad_input(e.unquoted())
-  }
-
-  if is_overwritten { fail Failure.bad_input("--out is the mailbox of replies") }
+  check_outputs(options) catch io.Error(e) { fail Failure.bad_input(e.unquoted()) }
 
   summoned = read_roll(options.roll)
   calendar = read_calendar(options)
