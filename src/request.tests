@@ -46,6 +46,13 @@ const ways_to_ask: List<Text> = [
   "I'm working all week but 5 April works for me.",
   "I can do any week but 8 March, so please defer me to 5 April.",
   "Please defer me to 5 April. My manager agrees I could serve on 6 April.",
+  "April 5 is fine with me.",
+  "5 April is OK by me then",
+  "Does April 5 work for you?",
+  "Would April 5 work for the court?",
+  "April 5 works great for my schedule.",
+  "5 April would be a good week for me",
+  "5 April is a better date for me",
 ]
 
 test "ways to ask for a week" {
@@ -120,6 +127,7 @@ const reasons_after: List<Text> = [
   "On 15 March work is sending me to Leeds. Please defer me.",
   "Please defer me. 26 March is Good Friday.",
   "8 March - work",
+  "The week of 8 March would be a work week for me",
   "5 April would be best left out",
   "If I have to serve on 8 March I could lose my job",
 ]

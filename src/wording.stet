@@ -76,7 +76,8 @@ pub fn is_part_of_approval(word: Str) -> Bool {
   is_approval(word)
     or word is "is" | "be" | "would" | "will" | "does" | "for" | "me" | "us" | "instead"
     or word is "much" | "very" | "really" | "just" | "well" | "perfectly" | "too" | "the"
-    or word is "maybe" | "perhaps"
+    or word is "maybe" | "perhaps" | "then" | "with" | "by" | "you" | "my" | "schedule" | "court"
+    or word is "a" | "week" | "date" | "time"
 }
 
 // What follows one of these is a signature.
