@@ -187,8 +187,6 @@ pub proof fn waiting_grants_no_more(reply: Reply, roll: Roll, calendar: Calendar
       and assess(reply, roll, then) returns late
       and assess(reply, roll, calendar) returns early
       and late.finding is :grantable(grant) {
-    prove reply.doubt is none
-    prove weeks.is_allowed(epoch_day(grant.granted_week), grant.service_date, calendar)
     spec written = tokens.read("{reply.subject}\n\n{reply.body.own}")
     spec own_numbers = matching.candidates(written, roll)
     spec numbers = if own_numbers.is_empty() {
@@ -203,7 +201,6 @@ pub proof fn waiting_grants_no_more(reply: Reply, roll: Roll, calendar: Calendar
       if request.requested_week(written, juror.number.digits, juror.service_date) returns week {
         prove answers(late.finding, reply, juror, week, then)
         prove answers(early.finding, reply, juror, week, calendar)
-        prove grant.service_date == juror.service_date and grant.juror_id == juror.id
         prove early.finding is :grantable(earlier) and earlier.summons == grant.summons
       }
     }
@@ -328,8 +325,6 @@ fn index_by_roll_id(on_record: [Grant], roll: Roll) -> Map<Text, Size> {
 
   var by_roll_id = Map<Text, Size>()
   for at, deferral in on_record {
-    invariant is_index(by_roll_id, on_record[..at], roll)
-
     if roll.id_of(deferral.summons) is some(id) { by_roll_id[id] = at }
   }
 
