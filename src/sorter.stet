@@ -174,36 +174,10 @@ fn numbers_in(written: [Token], quoted: Str, roll: Roll) -> List<Text> {
 // So with the claims of `settle`, sorting a mailbox again grants nothing new, whenever that's done.
 pub proof fn waiting_grants_no_more(reply: Reply, roll: Roll, calendar: Calendar, later: Date) {
   claim if later >= calendar.today
-      and assess(reply, roll, Calendar { ..calendar, today: later }) returns late
-      and assess(reply, roll, calendar) returns early
-      and late.finding is :grantable(grant) {
-    early.finding is :grantable(earlier)
+      and assess(reply, roll, Calendar { ..calendar, today: later }).finding is :grantable(grant) {
+    assess(reply, roll, calendar).finding is :grantable(earlier)
       and earlier.summons == grant.summons
       and earlier.juror_id == grant.juror_id
-  }
-
-  spec then = Calendar { ..calendar, today: later }
-  if later >= calendar.today
-      and assess(reply, roll, then) returns late
-      and assess(reply, roll, calendar) returns early
-      and late.finding is :grantable(grant) {
-    spec written = tokens.read("{reply.subject}\n\n{reply.body.own}")
-    spec own_numbers = matching.candidates(written, roll)
-    spec numbers = if own_numbers.is_empty() {
-      matching.candidates(tokens.read(reply.body.quoted), roll)
-    } else {
-      own_numbers
-    }
-
-    prove matching.find_juror(numbers, roll) returns _
-    if matching.find_juror(numbers, roll) returns juror {
-      prove request.requested_week(written, juror.number.digits, juror.service_date) returns _
-      if request.requested_week(written, juror.number.digits, juror.service_date) returns week {
-        prove answers(late.finding, reply, juror, week, then)
-        prove answers(early.finding, reply, juror, week, calendar)
-        prove early.finding is :grantable(earlier) and earlier.summons == grant.summons
-      }
-    }
   }
 }
 

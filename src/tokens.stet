@@ -195,8 +195,9 @@ fn read_short_year(pieces: [Piece]) -> Int? {
   [:numeral(digits), ..] = pieces else return none
   is_time_or_day = match pieces[1..] {
     [:numeral(minutes), ..] => minutes.size == 2
-    [:word("am" | "pm" | "st" | "nd" | "rd" | "th" | "or"), ..] => true
-    else => read_day_first(pieces[..min(pieces.size, 3)]) is not none
+    [:word("am" | "pm" | "st" | "nd" | "rd" | "th" | "or" | "of"), ..] => true
+    [next, ..] => read_month(next) is not none
+    [] => false
   }
 
   if digits.size == 2 and not is_time_or_day { digits.to_int() } else { none }
