@@ -1,7 +1,12 @@
 # Notes
 
 ## Open questions about the spec
-- **What if one clause clearly asks for a week, and another asks for the same week with other words before the date?** We grant it, since a clause of its own does no harm. So "Please defer me to 5 April. I doubt I could serve 5 April" is granted too.
+- **What if one clause clearly asks for a week, and another asks for the same week with other words before the date?** We grant it, since a clause of its own does no harm. So "Please defer me to 5 April. I doubt I could serve 5 April" is granted too. The alternative is to list any reply that also doubts or refuses its week.
+- **Should "I'm available from Thursday 8 April" get the week of 5 April?** It does, since a weekday stands for its own week, though the juror can't come on that Monday. "Defer me until Friday 9 April" does too. The alternative is the next Monday, or the clerk.
+- **Should a range of days go to the clerk?** "Deferral request: 1 March to 12 March" and "Deferral request: 8 March - 19 March" both get 8 March, though they may be the days when the juror is away. Listing them would also list "Deferral request 1 March to 5 April".
+- **Should the words after a date count, even if those before it ask for it?** They don't, unless one is a known refusal. So "I'd like the week of 5 April excluded" and "The proposed date of 5 April is inconvenient" are granted. Allowing only known words there would list "Please defer me to 5 April" with a name on the next line.
+- **Should a refusal reach past the end of its clause?** It doesn't. So "I am not, however, available on 5 April" and "Available on 5 April? No." are granted, and so is a subject of "Week of 8 March" above "I am away that week". In mail that has only HTML, each `<div>` ends a sentence too.
+- **Should a mistyped number beside a valid one go to the clerk?** It's ignored, as a phone number is. So "My number is 123456783 and my wife's is 234567899. Please defer me to 5 April" defers the wife. The alternative lists every reply that has a phone number of that length.
 
 ## Rules that must always hold
 1. A summons number whose check digit fails is never matched.

@@ -31,7 +31,7 @@ If the asking comes after the date, as in "5 April would suit me", the same goes
 
 A request for a week before the original one goes to the clerk too, since it may be a slip of the year.
 
-Wording can still be misread: "Deferral request: 1 March to 12 March" has only words of asking, though it may mean the days when the juror is away. Look over what was granted before you send the mails.
+Wording can still be misread: "Deferral request: 1 March to 12 March" has only words of asking, though it may mean the days when the juror is away. [NOTES.md](NOTES.md) has more such cases. Look over what was granted before you send the mails.
 
 ## What's proved
 
@@ -50,8 +50,8 @@ The proofs start once the roll and the blackouts have been read, and a reply has
 - A matched reply from which a later week was read can be granted, unless no week is allowed or there's no address to confirm it to.
 
 **The record**
-- It never holds two deferrals for one summons number or one recorded `juror_id`, and a run grants nothing to a juror whose `juror_id` the roll now gives to a deferred summons. A run never removes or alters a deferral that it read from there, except to mark its confirmation as written.
-- Every juror with a reply that can be granted gets a deferral, and it's the first such reply that counts.
+- It never holds two deferrals for one summons number or one recorded `juror_id`. If the roll links two summonses after one has been deferred, the other gets nothing. A run never removes or alters a deferral that it read from there, except to mark its confirmation as written.
+- Every juror with a reply that can be granted ends up with a deferral, and it's the first such reply that counts.
 - Each reply has one outcome. That's "granted" just when the reply added a deferral, and "granted before" only if it has the fingerprint of the reply that the juror's deferral was granted for. Every other outcome is one for the clerk.
 - Sorting the same replies again, against the same roll and blackouts, adds nothing to the record, on that day or a later one.
 
@@ -63,7 +63,8 @@ The proofs start once the roll and the blackouts have been read, and a reply has
 
 - Reading the roll, the blackouts, today's date and the mail, including that no message is skipped, and telling a juror's own words from a quotation.
 - Splitting a reply into words, numbers and dates, and which words are on the lists.
-- The rest of the rule about what comes before a date: other numbers and dates, "any week but", and a clause that carries on past an aside or a weekday's comma.
+- The rest of the rule about what comes before a date: other numbers and dates, "any week but", and a clause that carries on past an aside, a weekday's comma or the "if" of a doubt.
+- The rule about what comes after a date, and that a list of weeks away isn't a request.
 - Writing the record as CSV and reading it back, and so that a second run of the whole command grants nothing new.
 - The text of the report and of the confirmations, and finding the confirmations that an outbox has.
 - That each deferral is recorded first and confirmed once, despite a crash, a power cut, a failing disk or two runs at once.
@@ -72,4 +73,4 @@ The proofs start once the roll and the blackouts have been read, and a reply has
 
 ## What's checked at run time
 
-- A record with two deferrals for one juror, or an outbox that confirms a summons that isn't on record, stops the run before it grants anything.
+- A record with two deferrals for one juror, or an outbox that confirms a summons that isn't on record, stops the run before it grants anything. So does a record or an outbox that isn't an ordinary file of its own.
