@@ -93,6 +93,65 @@ test "a request for a week before the original one is listed" with scenarios {
   })
 }
 
+// What the report says of one reply, on a first run. A grant is cut off before its address.
+fn verdict_on(text: Str, subject: Str = "Summons 123456782") -> Text {
+  scenarios.remove_file("grants")
+  scenarios.remove_file("outbox")
+  write_file("replies", "From -\nSubject: {subject}\n\n{text}\n")
+  sort_replies().stdout.lines()[2].trim().trim_prefix("123456782 Ann Lee: ").cut_text(", conf").0
+}
+
+const unclear = "it doesn't clearly ask for a new week"
+
+test "a juror isn't called before the day that they're free from" with scenarios {
+  with_example(() => {
+    for text in [
+      "I'm available from Thursday 8 April.",
+      "Please defer me until April 9.",
+      "I am free starting on Tuesday, April 6.",
+      "I'm available from Saturday 10 April.",
+      "I'm available from Thursday 8 April. Please defer me to 12 April.",
+    ] {
+      expect verdict_on(text) == "week of 2027-04-12"
+    }
+
+    for text in [
+      "I'm available from 5 July.",
+      "Please postpone my service till Thursday 1 July.",
+      "Please defer me until the week of 7 July.",
+      "Please defer me to 5 July. I'm available from 5 July.",
+    ] {
+      expect verdict_on(text) == "week of 2027-08-16 (asked for 2027-07-05)"
+    }
+
+    expect verdict_on("I'm available from Tuesday 24 August.")
+      == "no week is left within six months of the service date"
+  })
+}
+
+test "an earliest day changes neither a named week nor which dates are requests" with scenarios {
+  with_example(() => {
+    for text in [
+      "I'm available from Monday 5 April.",
+      "Please defer me to Thursday 8 April.",
+      "I could serve the week starting 8 April.",
+      "Please defer me until the week of 8 April.",
+      "Please move me from Wednesday 3 March to 5 April.",
+    ] {
+      expect verdict_on(text) == "week of 2027-04-05"
+    }
+
+    for text in ["Please defer me to 5 July.", "I could serve the week commencing 5 July."] {
+      expect verdict_on(text) == "week of 2027-06-28 (asked for 2027-07-05)"
+    }
+
+    expect verdict_on("I'm available from Wednesday 3 March.") == unclear
+    expect verdict_on("I am only available until 8 April.") == unclear
+    expect verdict_on("I'm available from Wednesday 24 February.")
+      == "it asks for the week of 2027-02-22, which is before the service date"
+  })
+}
+
 test "a listed reply doesn't use up the juror's deferral" with scenarios {
   with_example(() => {
     write_replies([
