@@ -145,3 +145,61 @@ test "each person gets one deferral, and a later run grants nothing" (
   expect not sort(mailbox, edit reloaded, "{later}").any(outcome => outcome is :granted(_))
   expect reloaded.grants == deferrals.grants
 }
+
+// These count days from Monday 1 March 2027.
+type ServiceDay = Int where 0 <= it <= 6
+type FreeDay = Int where 12 <= it <= 200
+type Today = Int where -50 <= it <= 100
+type Terms = List<(FreeDay, u8)> where it.size <= 3
+
+fn day_at(days: Int) -> Date {
+  date("2027-03-01").plus_days(days) else panic("that's near 2027")
+}
+
+const earliest_wordings: List<Text> = [
+  "I'm available from DAY.",
+  "Please defer me until DAY",
+  "Could you postpone it till\nthe DAY?",
+  "I am free starting on Tuesday, DAY.",
+  "I could serve beginning Wed DAY.",
+  "Commencing on Friday the DAY, please",
+  "From DAY would suit me",
+  "Please defer me to the week of MONDAY. I'm available from DAY.",
+  "My boss says I'm free from DAY. Please defer me to MONDAY.",
+  "Please defer me until the week of MIDWEEK.",
+  "Please defer me until the week commencing Wednesday, MIDWEEK.",
+  "I'm available from w/c MIDWEEK.",
+]
+
+test "a juror gets the first allowed week on or after their earliest day" (
+  service: ServiceDay,
+  free: FreeDay,
+  today: Today,
+  terms: Terms,
+) {
+  summoned = roll.parse("summons,name,email,service_date\n123456782,Ann,,{day_at(service)}\n")
+  closed = terms.map(((first, days)) => "{day_at(first)} to {day_at(first + days / 4)}\n").join("")
+  calendar = Calendar { today: day_at(today), blackouts: blackouts.parse(closed) }
+
+  // Each service date here is in March, so its six months end 184 days later.
+  var first_allowed: Date? = none
+  for start in reverse max(free, today + 1)..=service + 180 {
+    is_open = terms.all(((first, days)) => start + 4 < first or first + days / 4 < start)
+    if start % 7 == 0 and is_open { first_allowed = day_at(start) }
+  }
+
+  monday = free.round_up(7)
+  for wording in earliest_wordings {
+    text = wording
+      .replace("MONDAY", "{day_at(monday)}")
+      .replace("MIDWEEK", "{day_at(monday + 2)}")
+      .replace("DAY", "{day_at(free)}")
+    finding = assess(reply(text, "Summons 123456782"), summoned, calendar).finding
+    if finding is :grantable(grant) {
+      expect grant.granted_week >= day_at(free)
+      expect grant.granted_week == first_allowed and grant.requested_week == day_at(monday)
+    } else {
+      expect first_allowed is none and finding is :ungrantable(_, :no_week_left)
+    }
+  }
+}
