@@ -2,7 +2,6 @@
 
 ## Open questions about the spec
 - **What if one clause clearly asks for a week, and another asks for the same week with other words before the date?** We grant it, since a clause of its own does no harm. So "Please defer me to 5 April. I doubt I could serve 5 April" is granted too. The alternative is to list any reply that also doubts or refuses its week.
-- **Should "I'm available from Thursday 8 April" get the week of 5 April?** It does, since a weekday stands for its own week, though the juror can't come on that Monday. "Defer me until Friday 9 April" does too. The alternative is the next Monday, or the clerk.
 - **Should a range of days go to the clerk?** "Deferral request: 1 March to 12 March" and "Deferral request: 8 March - 19 March" both get 8 March, though they may be the days when the juror is away. Listing them would also list "Deferral request 1 March to 5 April".
 - **Should the words after a date count, even if those before it ask for it?** They don't, unless one is a known refusal. So "I'd like the week of 5 April excluded" and "The proposed date of 5 April is inconvenient" are granted. Allowing only known words there would list "Please defer me to 5 April" with a name on the next line.
 - **Should a refusal reach past the end of its clause?** It doesn't. So "I am not, however, available on 5 April" and "Available on 5 April? No." are granted, and so is a subject of "Week of 8 March" above "I am away that week". In mail that has only HTML, each `<div>` ends a sentence too.
@@ -12,12 +11,13 @@
 1. A summons number whose check digit fails is never matched.
 2. No juror gets a second deferral, however many replies they send.
 3. A granted week starts on a Monday, is within six months after the original service date, isn't blacked out, and hasn't begun yet.
-4. A juror who asks for a later week gets it if it's allowed, and otherwise the nearest one that is. A request for a week before the original one is never granted.
+4. A juror who asks for a later week gets it if it's allowed, and otherwise the nearest one that is, or the first after it if they gave an earliest day. A request for a week before the original one is never granted.
 5. Running the tool again on the same mailbox grants nothing new.
 6. Every deferral gets one confirmation, and no confirmation is written for a deferral that isn't on record, even if a run is cut short.
 7. No reply is lost: each is granted, repeats what was granted, or is listed for the clerk.
 8. A date with words before it in its clause that aren't part of asking is never granted.
 9. A reply that's listed for the clerk doesn't use up the juror's deferral.
+10. No juror is granted a week that starts before their earliest day.
 
 ## Other rules
 - A summons number is digits, the last of which is a Luhn check digit. Its length is taken from the roll.
@@ -27,7 +27,8 @@
 - A reply needn't come from the juror's own address, since the number is enough. The confirmation goes to the address on the roll.
 - If the roll or the blackouts were corrected, a second run may grant more, to jurors who have no deferral yet.
 - Of two allowed weeks that are equally near, the later is granted.
-- A weekday stands for its own week, and a Saturday or a Sunday for the week after. A date in the original week is never a request.
+- Unless it's an earliest day, a weekday stands for its own week, and a Saturday or a Sunday for the week after. A date in the original week is never a request, and an earliest day before it is listed by its own week.
+- "Until the week commencing 8 April" and "from w/c 8 April" count as "until the week of 8 April".
 - A date with no year is taken to be from three calendar months before the service date to eight after. After a month's name, 1900 to 2099 is a year. Two digits there, as in "5 April 26", send the reply to the clerk unless they agree with the year that's taken, or begin a time or another day.
 - "5 April or 12 April" asks for the first. Two separate requests for different weeks are listed for the clerk.
 - A clause ends at a comma, a bracket, or a word such as "and", "but", "if" or "please". A dash, a colon or a single line break doesn't end one, and nor does the "if" of "not sure if" or "don't know if".

@@ -29,6 +29,8 @@ It's granted only if every word before it in its clause is one that the tool kno
 
 If the asking comes after the date, as in "5 April would suit me", the same goes for the words after it, up to the end of the clause or a sign-off such as "thanks". So "8 March is a work day" asks for nothing.
 
+A date that's asked for just after "from", "until", "till", "starting", "beginning" or "commencing" is the juror's earliest day, even if they also ask for that week in other words. "On", "the" and a weekday may come between. They get the first allowed week that starts on or after that day, so "I'm available from Thursday 8 April" gets 12 April, and the reply is listed if there's none. "The week starting 8 April" only names the week of 5 April, and in "until the week of 8 April" the earliest day is that Monday.
+
 A request for a week before the original one goes to the clerk too, since it may be a slip of the year.
 
 Wording can still be misread: "Deferral request: 1 March to 12 March" has only words of asking, though it may mean the days when the juror is away. [NOTES.md](NOTES.md) has more such cases. Look over what was granted before you send the mails.
@@ -46,8 +48,9 @@ The proofs start once the roll and the blackouts have been read, and a reply has
 - The week that's read from a reply is the only one that some date in its subject or its own words can mean, and isn't the original week. Each word before that date is on the list of asking words, back to the last comma, bracket, end of a sentence or word such as "and". Which date a reply asks for, and that a clear request is read at all, is only tested.
 - Nothing is granted unless that week starts after the original date. The juror gets that very week, unless it has begun, is blacked out or runs past the six months.
 - A granted week starts on a Monday. Each day from then to Friday is after the original date and after today, is within six months of the original date, and is in no blackout term.
-- No allowed week is nearer to the one that was read, and of two that are as near, the later is granted.
-- A matched reply from which a later week was read can be granted, unless no week is allowed or there's no address to confirm it to.
+- If a date that's asked for was marked as an earliest day, no week that starts before it is granted, whatever else the reply says. The juror gets the first allowed week from then on. Marking those dates is only tested.
+- Otherwise no allowed week is nearer to the one that was read, and of two that are as near, the later is granted.
+- A matched reply from which a later week was read can be granted, unless no week is allowed, or none from their earliest day on, or there's no address to confirm it to.
 
 **The record**
 - It never holds two deferrals for one summons number or one recorded `juror_id`. If the roll links two summonses after one has been deferred, the other gets nothing. A run never removes or alters a deferral that it read from there, except to mark its confirmation as written.

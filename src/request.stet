@@ -3,7 +3,8 @@
 // for it, and anything else is left to the clerk.
 import time { Date }
 import ./lead_in
-import ./tokens { Token, WrittenDate }
+import ./tokens { Role, Token, WrittenDate }
+import ./weeks { Wish }
 import ./wording
 
 pub type Unclear = no_week | unreadable_date | several_weeks(Date, Date)
@@ -12,25 +13,48 @@ pub type Unclear = no_week | unreadable_date | several_weeks(Date, Date)
 // are.
 type Reading = loose | strict
 
-// Returns the Monday of the week that's asked for.
-pub fn requested_week(written: [Token], summons: Str, service: Date) -> Date {
-  claim if succeeds { result.weekday() == 1 and result != week_of(service) }
+// Returns the Monday of the week that's asked for, and whether it's the juror's earliest.
+pub fn requested_week(written: [Token], summons: Str, service: Date) -> Wish {
+  claim if succeeds {
+    result.week.weekday() == 1 and result.week != week_of(service)
+  }
 
   // It's the only week that a date in the reply can mean, and only asking leads up to that date.
   claim if succeeds {
     any at, token in written {
       token is :date(date)
-        and possible_weeks(date, service) == [result]
+        and possible_weeks(date, service) == [result.week]
         and lead_in.only_asks_before(written, at)
     }
   }
 
-  var wanted: Date? = none
-  for date in dates_asked_for(written, service, :loose) {
+  // It's the earliest just when some request says so, whatever the others say.
+  claim if succeeds {
+    result.is_earliest == any date in dates_asked_for(written, service, :loose) {
+      date.role is not :names_week and not is_original_week(date, service)
+    }
+  }
+
+  // A later week doesn't start before any earliest day that's asked for.
+  claim if succeeds and result.week > service {
+    every date in dates_asked_for(written, service, :loose) {
+      is_original_week(date, service) or is_free_by(result.week, date, service)
+    }
+  }
+
+  var wanted: Date? = none, is_earliest = false
+  asked = dates_asked_for(written, service, :loose)
+  for done, date in asked {
+    invariant every earlier in asked[..done] {
+      is_original_week(earlier, service)
+        or (wanted is some(monday) and possible_weeks(earlier, service) == [monday])
+    }
+
     if is_original_week(date, service) { continue }
     [monday] = possible_weeks(date, service) else fail Unclear.unreadable_date
     if wanted is some(first) and first != monday { fail Unclear.several_weeks(first, monday) }
     wanted = monday
+    if date.role is not :names_week { is_earliest = true }
   }
 
   week = wanted else fail Unclear.no_week
@@ -42,7 +66,7 @@ pub fn requested_week(written: [Token], summons: Str, service: Date) -> Date {
     fail Unclear.no_week
   }
 
-  week
+  Wish { week, is_earliest }
 }
 
 fn dates_asked_for(written: [Token], service: Date, reading: Reading) -> List<WrittenDate> {
@@ -215,15 +239,47 @@ fn is_original_week(date: WrittenDate, service: Date) -> Bool {
 fn possible_weeks(date: WrittenDate, service: Date) -> List<Date> {
   claim result.size <= date.readings.size
   claim every monday in result {
-    any day: Date { can_mean(date, day, service) and stands_for(day, monday) }
+    any day: Date {
+      can_mean(date, day, service) and asks_for(day, date.role, monday, service)
+    }
+  }
+
+  claim every monday in result {
+    if monday > week_of(service) { is_free_by(monday, date, service) }
   }
 
   date.readings.filter_map(reading => {
     months_later = (reading.month - service.month + 3).floor_mod(12) - 3
     year = date.year else service.year + (service.month - 1 + months_later).floor_div(12)
     if date.short_year is some(digits) and year.floor_mod(100) != digits { return none }
-    week_of(try Date.of(year, reading.month, reading.day))
+    week_asked_for(try Date.of(year, reading.month, reading.day), date.role, service)
   })
+}
+
+// An earliest day in or before the original week keeps its own week, and so asks for no later one.
+fn week_asked_for(day: Date, role: Role, service: Date) -> Date? {
+  claim if result is some(monday) { asks_for(day, role, monday, service) }
+
+  week = week_of(day)
+  if role is :earliest_day and week_of(service) < week < day { week.plus_days(7) } else { week }
+}
+
+spec fn asks_for(day: Date, role: Role, monday: Date, service: Date) -> Bool {
+  if role is :earliest_day and time.days_between(week_of(service), day) > 4 {
+    monday.weekday() == 1 and 0 <= time.days_between(day, monday) <= 6
+  } else {
+    stands_for(day, monday)
+  }
+}
+
+// That Monday is no earlier than the date's own week, or than the day itself if it's an earliest
+// day.
+spec fn is_free_by(monday: Date, date: WrittenDate, service: Date) -> Bool {
+  opaque
+  any day: Date {
+    can_mean(date, day, service)
+      and time.days_between(monday, day) <= if date.role is :earliest_day { 0 } else { 4 }
+  }
 }
 
 // A Saturday or a Sunday stands for the week that follows it.

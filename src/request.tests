@@ -1,7 +1,7 @@
 import ./samples { date }
 
 fn week_in(text: Str, service: Str = "2027-03-01") -> Text {
-  "{requested_week(tokens.read(text), "123456782", date(service))}"
+  "{requested_week(tokens.read(text), "123456782", date(service)).week}"
 }
 
 const ways_to_ask: List<Text> = [
@@ -274,11 +274,11 @@ test "a missing year is taken from the service date" {
 }
 
 test "any tokens give a Monday or a refusal" (text: Text, service: Date) {
-  monday = requested_week(tokens.read("{text} I'd like 29 February {text}"), "", service) catch _ {
+  wish = requested_week(tokens.read("{text} I'd like 29 February {text}"), "", service) catch _ {
     return
   }
 
-  expect monday.weekday() == 1
+  expect wish.week.weekday() == 1
 }
 
 test "the second of the weeks when a juror is away isn't granted" {

@@ -9,7 +9,7 @@ import ./request
 import ./roll { Juror, Roll }
 import ./summons
 import ./tokens { Token }
-import ./weeks { Calendar }
+import ./weeks { Calendar, Wish }
 
 // What's kept of a reply once it has been read.
 pub data Assessment { sender: Text, subject: Text, fingerprint: Text, finding: Finding }
@@ -53,8 +53,8 @@ pub fn assess(reply: Reply, roll: Roll, calendar: Calendar) -> Assessment {
     }
 
     if matching.find_juror(numbers, roll) returns juror {
-      if request.requested_week(written, juror.number.digits, juror.service_date) returns week {
-        answers(result.finding, reply, juror, week, calendar)
+      if request.requested_week(written, juror.number.digits, juror.service_date) returns wish {
+        answers(result.finding, reply, juror, wish, calendar)
       } else {
         result.finding is :ungrantable(listed, :unclear(_)) and listed == juror
       }
@@ -72,15 +72,17 @@ pub fn assess(reply: Reply, roll: Roll, calendar: Calendar) -> Assessment {
 }
 
 // The grant is for a juror on the roll, whose check digit is right, and its week is the allowed one
-// that's nearest to the one that they asked for.
+// that's nearest to the one that they asked for, or the first from then on. `answers` says which.
 pub spec fn is_fair(grant: Grant, roll: Roll, calendar: Calendar) -> Bool {
   summons.passes_check(grant.summons.bytes)
     and roll.jurors.get(grant.summons) is some(juror)
     and grant.juror_id == juror.id
     and grant.service_date == juror.service_date
     and weeks.is_allowed(epoch_day(grant.granted_week), juror.service_date, calendar)
-    and weeks.nearest_allowed(grant.requested_week, juror.service_date, calendar)
-      == grant.granted_week
+    and any is_earliest: Bool {
+      wish = Wish { week: grant.requested_week, is_earliest }
+      weeks.nearest_allowed(wish, juror.service_date, calendar) == grant.granted_week
+    }
 }
 
 // The juror asked to serve later, and gets another week than they asked for only if that one has
@@ -99,12 +101,16 @@ spec fn answers(
   finding: Finding,
   reply: Reply,
   juror: Juror,
-  week: Date,
+  wish: Wish,
   calendar: Calendar,
 ) -> Bool {
   opaque
+  week = wish.week
   if week <= juror.service_date { return finding == :ungrantable(juror, :too_early(week)) }
-  if every start: Int { not weeks.is_allowed(start, juror.service_date, calendar) } {
+  if every start: Int {
+    not (weeks.is_allowed(start, juror.service_date, calendar)
+      and weeks.is_late_enough(start, wish))
+  } {
     return finding == :ungrantable(juror, :no_week_left)
   }
 
@@ -115,6 +121,8 @@ spec fn answers(
     and grant.name == juror.name
     and grant.email == address.as_str()
     and grant.requested_week == week
+    and weeks.nearest_allowed(wish, juror.service_date, calendar) == grant.granted_week
+    and (grant.granted_week >= week or not wish.is_earliest)
     and grant.reply == reply.fingerprint()
     and grant.confirmation == :pending
 }
@@ -129,26 +137,26 @@ fn examine(reply: Reply, roll: Roll, calendar: Calendar) -> Finding {
     return :unmatched(:mismatch(mismatch))
   }
 
-  requested_week = request.requested_week(
-    written, juror.number.digits, juror.service_date,
-  ) catch unclear {
+  wish = request.requested_week(written, juror.number.digits, juror.service_date) catch unclear {
     return :ungrantable(juror, :unclear(unclear))
   }
 
-  answer(reply, juror, requested_week, calendar)
+  answer(reply, juror, wish, calendar)
 }
 
-fn answer(reply: Reply, juror: Juror, requested_week: Date, calendar: Calendar) -> Finding {
-  proved require requested_week.weekday() == 1
-  claim answers(result, reply, juror, requested_week, calendar)
+fn answer(reply: Reply, juror: Juror, wish: Wish, calendar: Calendar) -> Finding {
+  proved require wish.week.weekday() == 1
+  claim answers(result, reply, juror, wish, calendar)
   claim if result is :grantable(grant) { is_wanted(grant, calendar) }
 
   // It may be a slip of the year, or a wish to come sooner. The nearest week would suit neither.
-  if requested_week <= juror.service_date { return :ungrantable(juror, :too_early(requested_week)) }
+  if wish.week <= juror.service_date { return :ungrantable(juror, :too_early(wish.week)) }
 
-  proof weeks.open_week_is_kept(requested_week, juror.service_date, calendar)
-  granted_week = weeks.nearest_allowed(requested_week, juror.service_date, calendar)
+  proof weeks.open_week_is_kept(wish, juror.service_date, calendar)
+  granted_week = weeks.nearest_allowed(wish, juror.service_date, calendar)
     else return :ungrantable(juror, :no_week_left)
+  prove weeks.is_allowed(epoch_day(granted_week), juror.service_date, calendar)
+    and weeks.is_late_enough(epoch_day(granted_week), wish)
   address = (juror.email else reply.sender_address()) else return :ungrantable(juror, :no_address)
 
   :grantable(Grant {
@@ -157,7 +165,7 @@ fn answer(reply: Reply, juror: Juror, requested_week: Date, calendar: Calendar) 
     name: juror.name,
     email: address.as_str(),
     service_date: juror.service_date,
-    requested_week,
+    requested_week: wish.week,
     granted_week,
     reply: reply.fingerprint(),
     confirmation: :pending,

@@ -1,4 +1,4 @@
-import ./blackouts
+import ./blackouts { Term }
 import ./body
 import ./samples { date }
 
@@ -178,8 +178,9 @@ test "a juror gets the first allowed week on or after their earliest day" (
   terms: Terms,
 ) {
   summoned = roll.parse("summons,name,email,service_date\n123456782,Ann,,{day_at(service)}\n")
-  closed = terms.map(((first, days)) => "{day_at(first)} to {day_at(first + days / 4)}\n").join("")
-  calendar = Calendar { today: day_at(today), blackouts: blackouts.parse(closed) }
+  closed =
+    terms.map(((first, days)) => Term { first: day_at(first), last: day_at(first + days / 4) })
+  calendar = Calendar { today: day_at(today), blackouts: closed }
 
   // Each service date here is in March, so its six months end 184 days later.
   var first_allowed: Date? = none

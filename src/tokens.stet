@@ -1,6 +1,7 @@
 // Splits what a juror wrote into words, numbers, dates and punctuation.
 import time
 import unicode
+import ./wording
 
 pub type Token =
   | word(Text)    // in lower case, without apostrophes
@@ -14,7 +15,14 @@ pub data WrittenDate {
   readings: List<MonthDay>,
   year: Int?,
   short_year: Int? = none,  // the 26 of "5 April 26", which may just as well be a house number
+  role: Role = :names_week,
 }
+
+// What a date means if it's asked for, going by the words just before it.
+pub type Role =
+  | names_week     // "to 8 April", or "the week starting 8 April"
+  | earliest_day   // "from Thursday 8 April"
+  | earliest_week  // "until the week of 8 April"
 
 pub data MonthDay { month: Int, day: Int }
 
@@ -47,7 +55,45 @@ pub fn read(text: Str) -> List<Token> {
     at += 1
   }
 
+  for index in 0..tokens.size {
+    if tokens[index] is not :date(_) { continue }
+    role = role_after(tokens[..index])
+    if edit tokens[index] is :date(date) { date.role = role }
+  }
+
   tokens
+}
+
+fn role_after(before: [Token]) -> Role {
+  lead = without_day_words(before)
+  if leads_to_earliest(lead) { return :earliest_day }
+  naming_size = match lead {
+    [.., :word("week"), :word(word)] if word == "of" or wording.marks_earliest(word) => 2
+    [.., :word("w"), :word("c")] => 2
+    [.., :word("week")] => 1
+    else => return :names_week
+  }
+
+  before_week = without_day_words(lead[..lead.size - naming_size])
+  if leads_to_earliest(before_week) { :earliest_week } else { :names_week }
+}
+
+fn leads_to_earliest(lead: [Token]) -> Bool {
+  lead is [.., :word(word)] and wording.marks_earliest(word) and lead is not [.., :word("week"), _]
+}
+
+// Drops the "on Tuesday, the" from the end of "starting on Tuesday, the".
+fn without_day_words(before: [Token]) -> [Token] {
+  var end = before.size
+  while match before[..end] {
+    [.., :word(word)] => word is "on" | "the" or wording.is_weekday(word)
+    [.., :word(word), :pause] => wording.is_weekday(word)
+    else => false
+  } {
+    end -= 1
+  }
+
+  before[..end]
 }
 
 // The "no." of "summons no. 18" is neither a refusal nor the end of a sentence.

@@ -5,6 +5,13 @@ import ./blackouts { Term }
 // What limits every juror's choice.
 pub data Calendar { today: Date, blackouts: List<Term> }
 
+// What a juror asks for. If the week is their earliest, none before it will do.
+pub data Wish { week: Date, is_earliest: Bool = false }
+
+pub spec fn is_late_enough(start: Int, wish: Wish) -> Bool {
+  not wish.is_earliest or start >= epoch_day(wish.week)
+}
+
 // Whether service on the date `service` may be put off to the week that starts on this day, which
 // is counted as `epoch_day` counts.
 pub spec fn is_allowed(start: Int, service: Date, calendar: Calendar) -> Bool {
@@ -25,23 +32,27 @@ pub spec fn is_as_good(start: Int, other: Int, wanted: Int) -> Bool {
   distance < other_distance or (distance == other_distance and start >= other)
 }
 
-// Returns the Monday of the allowed week that's nearest to the one that starts on `wanted`. Of two
-// that are as near, it's the later.
-pub fn nearest_allowed(wanted: Date, service: Date, calendar: Calendar) -> Date? {
-  claim if result is some(monday) { is_allowed(epoch_day(monday), service, calendar) }
+// Returns the Monday of the allowed week that's nearest to the one that's wished for. Of two that
+// are as near, it's the later. For an earliest week, it's the first allowed one from then on.
+pub fn nearest_allowed(wish: Wish, service: Date, calendar: Calendar) -> Date? {
+  claim if result is some(monday) {
+    is_allowed(epoch_day(monday), service, calendar) and is_late_enough(epoch_day(monday), wish)
+  }
+
   claim every other: Int {
-    if is_allowed(other, service, calendar) {
-      result is some(monday) and is_as_good(epoch_day(monday), other, epoch_day(wanted))
+    if is_allowed(other, service, calendar) and is_late_enough(other, wish) {
+      result is some(monday) and is_as_good(epoch_day(monday), other, epoch_day(wish.week))
     }
   }
 
   limit = try service.plus_months(6)
   after: Int = max(service.day_number(), calendar.today.day_number())
-  target: Int = wanted.day_number()
+  target: Int = wish.week.day_number()
+  first = if wish.is_earliest { max(after + 1, target) } else { after + 1 }
   var best: Int? = none
-  for start in after + 1..limit.day_number() - 3 {
-    invariant if best is some(day) { day < start and is_allowed(day, service, calendar) }
-    invariant every other in after + 1..start {
+  for start in first..limit.day_number() - 3 {
+    invariant if best is some(day) { first <= day < start and is_allowed(day, service, calendar) }
+    invariant every other in first..start {
       if is_allowed(other, service, calendar) {
         best is some(day) and is_as_good(day, other, target)
       }
@@ -68,8 +79,8 @@ pub fn Calendar.is_blacked_out(self, monday: Date) -> Bool {
 }
 
 // The court's rule once more, in the calendar's own terms, and for each day that the juror serves.
-pub proof fn every_day_served_is_fair(wanted: Date, service: Date, calendar: Calendar, day: Date) {
-  claim if nearest_allowed(wanted, service, calendar) is some(monday) {
+pub proof fn every_day_served_is_fair(wish: Wish, service: Date, calendar: Calendar, day: Date) {
+  claim if nearest_allowed(wish, service, calendar) is some(monday) {
     monday.weekday() == 1
       and if 0 <= time.days_between(monday, day) <= 4 {
         spec months_later = (day.year - service.year) * 12 + day.month - service.month
@@ -82,21 +93,22 @@ pub proof fn every_day_served_is_fair(wanted: Date, service: Date, calendar: Cal
 }
 
 // A later week that nothing rules out is its own nearest.
-pub proof fn open_week_is_kept(wanted: Date, service: Date, calendar: Calendar) {
+pub proof fn open_week_is_kept(wish: Wish, service: Date, calendar: Calendar) {
+  spec wanted = wish.week
   spec is_open = wanted.weekday() == 1
     and wanted > service
     and wanted > calendar.today
     and not calendar.is_blacked_out(wanted)
     and service.plus_months(6) is some(limit)
     and time.days_between(wanted, limit) >= 4
-  claim if is_open { nearest_allowed(wanted, service, calendar) == wanted }
+  claim if is_open { nearest_allowed(wish, service, calendar) == wanted }
 
   prove if is_open { is_allowed(epoch_day(wanted), service, calendar) }
 }
 
 // Waiting never opens a week, so a later run has none for a juror who was told that none was left.
-pub proof fn waiting_opens_no_week(wanted: Date, service: Date, calendar: Calendar, later: Date) {
-  claim if later >= calendar.today and nearest_allowed(wanted, service, calendar) is none {
-    nearest_allowed(wanted, service, Calendar { ..calendar, today: later }) is none
+pub proof fn waiting_opens_no_week(wish: Wish, service: Date, calendar: Calendar, later: Date) {
+  claim if later >= calendar.today and nearest_allowed(wish, service, calendar) is none {
+    nearest_allowed(wish, service, Calendar { ..calendar, today: later }) is none
   }
 }

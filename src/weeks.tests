@@ -7,7 +7,7 @@ fn granted(
   terms: Str = "",
 ) -> Text {
   calendar = Calendar { today: date(today), blackouts: blackouts.parse(terms) }
-  monday = nearest_allowed(date(wanted), date(service), calendar) else return "none"
+  monday = nearest_allowed(Wish { week: date(wanted) }, date(service), calendar) else return "none"
   "{monday}"
 }
 

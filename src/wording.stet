@@ -24,6 +24,11 @@ pub fn is_filler(word: Str) -> Bool {
     or word is "is" | "be" | "would" | "will" | "does" | "much" | "maybe" | "perhaps"
 }
 
+// A date that's asked for just after one of these is the first day when the juror is free.
+pub fn marks_earliest(word: Str) -> Bool {
+  word is "from" | "until" | "till" | "starting" | "beginning" | "commencing"
+}
+
 pub fn is_weekday(word: Str) -> Bool {
   word is "monday" | "tuesday" | "wednesday" | "thursday" | "friday" | "saturday" | "sunday"
     or word is "mon" | "tue" | "wed" | "thu" | "fri" | "sat" | "sun"
