@@ -502,6 +502,7 @@ type Week = Int where -2 <= it <= 32
 
 type Step =
   | ask(Summons, Week)
+  | ask_from(Summons, Week)
   | doubt(Summons, Week)
   | wait_until(Week)
   | sort
@@ -510,7 +511,14 @@ type Step =
 
 type Steps = List<Step> where it.size <= 16
 
-data ModelReply { summons: Summons, week: Week, is_asking: Bool }
+// The day that's written is so many days after the Monday of the week that's meant.
+table Wording | words: Str              | days: Int {
+  asks        | "Please defer me to"    | 0
+  asks_from   | "I'm available from"    | -4
+  doubts      | "I doubt I could serve" | 0
+}
+
+data ModelReply { summons: Summons, week: Week, wording: Wording }
 data ModelDeferral { summons: Summons, week: Int, reply: Int }
 
 fn monday_of(week: Int) -> Date {
@@ -518,12 +526,14 @@ fn monday_of(week: Int) -> Date {
 }
 
 fn model_week(reply: ModelReply, this_week: Int) -> Int? {
-  if not reply.is_asking or reply.week <= reply.summons.own_week { return none }
+  written_week = if reply.wording is :asks_from { reply.week - 1 } else { reply.week }
+  if reply.wording is :doubts or written_week <= reply.summons.own_week { return none }
   var allowed = List<Int>()
   for week in max(this_week, reply.summons.own_week) + 1..=reply.summons.last_week {
     if week is not 4 | 18..=23 { allowed.push(week) }
   }
 
+  if reply.wording is :asks_from { return allowed.first_where(week => week >= reply.week) }
   allowed.min_by(week => ((week - reply.week).abs(), -week))
 }
 
@@ -561,9 +571,9 @@ fn under(heading: Text, lines: List<Text>) -> List<Text> {
 fn write_model_replies(mailbox: [ModelReply]) {
   var text = ""
   for index, reply in mailbox {
-    wording: Str = if reply.is_asking { "Please defer me to" } else { "I doubt I could serve" }
+    day = monday_of(reply.week).plus_days(reply.wording.days) else panic("that's in 2027")
     text.add("From -\nFrom: home@example.com\nSubject: Number {index + 1}\n\n")
-    text.add("Summons {reply.summons.digits}. {wording} {monday_of(reply.week)}.\n\n")
+    text.add("Summons {reply.summons.digits}. {reply.wording.words} {day}.\n\n")
   }
 
   write_file("replies", text)
@@ -594,8 +604,9 @@ test "the command agrees with a plain model, run after run" (steps: Steps) with 
     var sent = List<Text>()
     for step in steps + [:sort, :send, :sort] {
       match step {
-        :ask(summons, week) => mailbox.push(ModelReply { summons, week, is_asking: true })
-        :doubt(summons, week) => mailbox.push(ModelReply { summons, week, is_asking: false })
+        :ask(summons, week) => mailbox.push(ModelReply { summons, week, wording: :asks })
+        :ask_from(summons, week) => mailbox.push(ModelReply { summons, week, wording: :asks_from })
+        :doubt(summons, week) => mailbox.push(ModelReply { summons, week, wording: :doubts })
         :wait_until(week) => this_week = max(this_week, week)
         :send => {
           sent.append(outgoing())

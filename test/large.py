@@ -66,13 +66,16 @@ with open("replies.mbox", "wb") as file:
         service = roll[number]
         wanted = service + timedelta(7 * rng.randrange(-8, 36) - service.weekday())
         is_asking = rng.random() < 0.9
+        is_earliest = is_asking and rng.random() < 0.3
         wording = "Please defer me to" if is_asking else "I doubt I could serve"
+        if is_earliest:
+            wording = "I'm available from"
         # A service date at a weekend belongs to the week after it.
         is_later = wanted > service + timedelta(2 if service.weekday() > 4 else 0)
         if rng.random() < 0.1:
             number = number[:-1] + str((int(number[-1]) + rng.randrange(1, 10)) % 10)
         elif is_asking and is_later and number not in expected:
-            if weeks := list(allowed_mondays(service)):
+            if weeks := [w for w in allowed_mondays(service) if w >= wanted or not is_earliest]:
                 expected[number] = str(min(reversed(weeks), key=lambda week: abs(week - wanted)))
         file.write(reply(number, wording, wanted))
 
