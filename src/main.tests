@@ -152,6 +152,24 @@ test "an earliest day changes neither a named week nor which dates are requests"
   })
 }
 
+test "a mistyped number doesn't defer whoever else is named" with scenarios {
+  with_example(() => {
+    request = "Please defer me to 5 April."
+    expect verdict_on("My number is 123456783 and my wife's is 234567899. {request}", "Jury duty")
+      == "it has two summons numbers, 123456783 and 234567899"
+    expect verdict_on("Mine is 410000004. {request}")
+      == "it has two summons numbers, 123456782 and 410000004"
+    expect recorded() == [] and confirmed() == []
+
+    for text in [
+      "{request}\n\nAnn Lee\nSpringfield, IL 62704-1234\nPhone 2175550100",
+      "My summons number is 123456782. {request}\n\n> Our reference is 987654321.",
+    ] {
+      expect verdict_on(text) == "week of 2027-04-05"
+    }
+  })
+}
+
 test "a listed reply doesn't use up the juror's deferral" with scenarios {
   with_example(() => {
     write_replies([
