@@ -204,3 +204,47 @@ test "a juror gets the first allowed week on or after their earliest day" (
     }
   }
 }
+
+type NineDigits = Int where 0 <= it <= 999_999_999
+
+// The two numbers that a reply is listed for.
+fn clash_in(text: Str, subject: Str) -> Text? {
+  :not_matched(:mismatch(:several_jurors(first, second))) =
+    sort_alone(reply(text, subject)) else return none
+  "{first} {second}"
+}
+
+test "a second unbroken number defers nobody, wherever it's written" (drawn: NineDigits) {
+  other = drawn.zero_pad(9)
+  if other == "123456782" { return }
+  request = "Please defer me to 5 April.\n\n> Summons 123456782"
+  for own in ["123456782", "1234-5678-2", "123 456 782"] {
+    for (first, second, in_order) in [
+      ("{own}", other, "123456782 {other}"),
+      (other, "{own}", "{other} 123456782"),
+    ] {
+      expect clash_in("{second}. {request}", first) == in_order
+      expect clash_in(request, "{first} and {second}") == in_order
+      expect clash_in("{request}\n\n{first}, J{second}, {first}", "") == in_order
+    }
+  }
+
+  for joint in [" ", "\n", "/", ".", "-", " 1 ", "x", ", +44 "] {
+    expect clash_in("123456782{joint}{other}. {request}", "Summons 123456782")
+      == "123456782 {other}"
+  }
+}
+
+test "a number that's broken up, quoted or of another length doesn't get in the way" {
+  other = each(
+    "62704-1234",
+    "555 010 011",
+    "555.010.011",
+    "987654321-01",
+    "98765432",
+    "2175550100",
+    "123456782",
+    "> 987654321",
+  )
+  expect sort_alone(reply("Please defer me to 5 April.\n\n{other}", "123456782")) is :granted(_)
+}
