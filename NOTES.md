@@ -5,7 +5,6 @@
 - **Should a range of days go to the clerk?** "Deferral request: 1 March to 12 March" and "Deferral request: 8 March - 19 March" both get 8 March, though they may be the days when the juror is away. Listing them would also list "Deferral request 1 March to 5 April".
 - **Should the words after a date count, even if those before it ask for it?** They don't, unless one is a known refusal. So "I'd like the week of 5 April excluded" and "The proposed date of 5 April is inconvenient" are granted. Allowing only known words there would list "Please defer me to 5 April" with a name on the next line.
 - **Should a refusal reach past the end of its clause?** It doesn't. So "I am not, however, available on 5 April" and "Available on 5 April? No." are granted, and so is a subject of "Week of 8 March" above "I am away that week". In mail that has only HTML, each `<div>` ends a sentence too.
-- **Should a mistyped number beside a valid one go to the clerk?** It's ignored, as a phone number is. So "My number is 123456783 and my wife's is 234567899. Please defer me to 5 April" defers the wife. The alternative lists every reply that has a phone number of that length.
 
 ## Rules that must always hold
 1. A summons number whose check digit fails is never matched.
@@ -18,6 +17,7 @@
 8. A date with words before it in its clause that aren't part of asking is never granted.
 9. A reply that's listed for the clerk doesn't use up the juror's deferral.
 10. No juror is granted a week that starts before their earliest day.
+11. A reply with two different unbroken numbers of a summons's length, outside its quotations, defers nobody.
 
 ## Other rules
 - A summons number is digits, the last of which is a Luhn check digit. Its length is taken from the roll.
@@ -40,7 +40,9 @@
 - A request with other words before its date still counts as a second week.
 - The number and the week are read from the subject and the juror's own words. Quoted mail is searched only for the number, and only if those have none of the right length. Attachments aren't read, and nor is text that's struck out in HTML.
 - A quotation is a blockquote, a line that begins with ">", or all that follows a header such as "From:", "De:", "Original message" or an unmarked "On … wrote:".
-- A reply with two numbers that are on the roll is listed. Any other number beside one that's on the roll is ignored.
+- A reply with two numbers that are on the roll is listed, however they're typed.
+- A hyphen that only joins numbers of a summons's length, as in "123456782-234567899", leaves each of them unbroken. The digits of a date are never a second number.
+- A reply with two numbers is listed as not matched in every run, even if a deferral is on record for it. That deferral stands.
 - Automatic replies, bounces, damaged messages, those marked as deleted and those from the office's own address are listed, and never granted. They're known by their headers, or by a subject that begins like "Automatic reply" or "Out of office:".
 - A message is damaged if its parts or its base64 are broken, or the mailbox ends in the middle of one of its lines.
 - A mail server's "FOLDER INTERNAL DATA" message at the top of the mailbox isn't a reply, and isn't counted.

@@ -23,6 +23,8 @@ That prints [this report](test/report.txt).
 
 The exit code is 0 even if some replies need a clerk, 2 for a bad option or input, and 3 if something couldn't be saved or printed. If a run is cut short, run it again, and it finishes the work.
 
+A reply is listed if its subject and the juror's own words have a number that's on the roll, and a different unbroken number as long as a summons number, since that may be the sender's own, mistyped. A second number that's only quoted is ignored. So is one that's in groups or has a hyphen, unless it's on the roll too.
+
 A date counts as a request only if the English around it asks for it, as in "please defer me to 5 April" or "could I serve the week of April 5?", and not "I'm away on 5 April".
 
 It's granted only if every word before it in its clause is one that the tool knows as part of asking: a greeting or courtesy, a way to ask, or what is to be moved (me, it, my jury service, the summons number, the original date). Any other word there, such as a reason, a place or a doubt, sends the reply to the clerk, and so does "any week but" or "anything but" before the date. A reason in a clause or sentence of its own does no harm. The words are listed in [src/wording.stet](src/wording.stet).
@@ -41,7 +43,8 @@ The proofs start once the roll and the blackouts have been read, and a reply has
 
 **Whose reply it is**
 - A deferral is granted only under a summons number that's written in the reply, that's on the roll and whose check digit is right. It has the roll's name and address, or the sender's address if the roll has none.
-- A juror's number is found, whole or in groups, if no other number is next to it. A quotation is searched only if the juror's own words have no number of the right length. A reply is matched if just one of the numbers that were found is on the roll.
+- A juror's number is found, whole or in groups, if no other number is next to it. A quotation is searched only if the juror's own words have no number of the right length. A reply is matched if just one of the numbers that were found is on the roll, and its subject and own words have no other unbroken number of that length.
+- A reply whose subject and own words have two different unbroken numbers of a summons's length defers nobody. Telling which numbers are unbroken is only tested.
 - A reply that was taken for automatic, damaged, deleted or the office's own gets nothing. Telling those apart is only tested.
 
 **Which week it gets**

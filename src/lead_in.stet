@@ -57,8 +57,8 @@ pub fn blank_doubtful_dates(
         only_asks = only_asks and is_asking(word, before, after)
         if only_asks and not wording.is_filler(word) { lists_exceptions = false }
       }
-      :number(digits) => {
-        other_digits.add(digits)
+      :number(number) => {
+        other_digits.add(number.digits)
         if other_digits == summons { other_digits.clear() }
       }
       :date(date) => {

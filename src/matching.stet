@@ -11,14 +11,15 @@ pub type Mismatch =
 
 // The digits of the numbers among these tokens.
 spec fn groups_in(run: [Token]) -> [Text] {
-  run.filter_map(token => if token is :number(digits) { some(digits) } else { none })
+  run.filter_map(token => if token is :number(number) { some(number.digits) } else { none })
 }
 
 // The number was typed by itself, or is all of a run of groups with nothing else between them.
 pub spec fn is_written(number: Text, written: [Token]) -> Bool {
-  written.has(:number(number)) or any run in written.split_where(token => token is not :number(_)) {
-    groups_in(run).join("") == number
-  }
+  (any token in written { token is :number(typed) and typed.digits == number })
+    or any run in written.split_where(token => token is not :number(_)) {
+      groups_in(run).join("") == number
+    }
 }
 
 // Returns the numbers that are as long as one on the roll. A number may be typed in groups.
@@ -36,7 +37,8 @@ pub fn candidates(written: [Token], roll: Roll) -> List<Text> {
 
   var found = List<Text>()
   for run in written.split_where(token => token is not :number(_)) {
-    groups = run.filter_map(token => if token is :number(digits) { some(digits) } else { none })
+    groups =
+      run.filter_map(token => if token is :number(number) { some(number.digits) } else { none })
     whole = groups.join("")
     if roll.number_lengths.has(whole.size) {
       found.push(whole)
@@ -48,7 +50,7 @@ pub fn candidates(written: [Token], roll: Roll) -> List<Text> {
   found
 }
 
-// Numbers that aren't on the roll, such as phone numbers, don't get in the way of one that is.
+// Returns the one juror whose number is among these. A reply's own words need `check_sole` too.
 pub fn find_juror(numbers: [Text], roll: Roll) -> Juror {
   claim if succeeds {
     summons.passes_check(result.number.digits.bytes)
@@ -67,6 +69,32 @@ pub fn find_juror(numbers: [Text], roll: Roll) -> Juror {
   }
 
   roll.jurors[listed]
+}
+
+// No other number of a summons's length was typed unbroken.
+pub spec fn is_sole(digits: Str, written: [Token], roll: Roll) -> Bool {
+  every token in written {
+    if token is :number(number) and every run in number.runs { roll.number_lengths.has(run.size) } {
+      every run in number.runs { run == digits }
+    }
+  }
+}
+
+// Another unbroken number may be the sender's own, mistyped, and then these digits are someone
+// else's. One with a hyphen is likelier to be a ZIP code, unless the hyphen joins whole numbers.
+pub fn check_sole(digits: Str, written: [Token], roll: Roll) {
+  claim succeeds == is_sole(digits, written, roll)
+
+  for at, token in written {
+    :number(number) = token else continue
+    if not number.runs.all(run => roll.number_lengths.has(run.size)) { continue }
+    other = number.runs.first_where(run => run != digits) else continue
+    if number.runs[0] == digits or candidates(written[..at], roll).any(found => found == digits) {
+      fail Mismatch.several_jurors(digits, other)
+    }
+
+    fail Mismatch.several_jurors(other, digits)
+  }
 }
 
 fn why_unlisted(numbers: [Text]) -> Mismatch {

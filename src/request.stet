@@ -116,8 +116,8 @@ fn is_bare_request(sentence: [Token]) -> Bool {
 fn may_lead_to_item(sentence: [Token], service: Date) -> Bool {
   has_word(sentence, wording.is_obstacle)
     or sentence.any(token => token is :date(date) and not is_original_week(date, service))
-    or (sentence is [.., :number(digits)]
-      and digits.size == 1
+    or (sentence is [.., :number(number)]
+      and number.digits.size == 1
       and sentence is not [.., :number(_), _])
 }
 

@@ -8,7 +8,7 @@ import ./replies { Reply }
 import ./request
 import ./roll { Juror, Roll }
 import ./summons
-import ./tokens { Token }
+import ./tokens { Token, WrittenNumber }
 import ./weeks { Calendar, Wish }
 
 // What's kept of a reply once it has been read.
@@ -39,6 +39,22 @@ pub fn assess(reply: Reply, roll: Roll, calendar: Calendar) -> Assessment {
       or matching.is_written(grant.summons, tokens.read(reply.body.quoted))
   }
 
+  // Nor by one that has two different unbroken numbers of a summons's length, outside its
+  // quotations.
+  claim if result.finding is :grantable(_) {
+    spec written = tokens.read("{reply.subject}\n\n{reply.body.own}")
+    every one in written {
+      every other in written {
+        if one is :number(WrittenNumber { runs: [a], .. })
+            and other is :number(WrittenNumber { runs: [b], .. })
+            and roll.number_lengths.has(a.size)
+            and roll.number_lengths.has(b.size) {
+          a == b
+        }
+      }
+    }
+  }
+
   // A doubted reply is listed, whatever it says.
   claim if reply.doubt is some(doubt) { result.finding == :unmatched(:doubted(doubt)) }
 
@@ -52,7 +68,8 @@ pub fn assess(reply: Reply, roll: Roll, calendar: Calendar) -> Assessment {
       own_numbers
     }
 
-    if matching.find_juror(numbers, roll) returns juror {
+    if matching.find_juror(numbers, roll) returns juror
+        and matching.is_sole(juror.number.digits, written, roll) {
       if request.requested_week(written, juror.number.digits, juror.service_date) returns wish {
         answers(result.finding, reply, juror, wish, calendar)
       } else {
@@ -134,6 +151,10 @@ fn examine(reply: Reply, roll: Roll, calendar: Calendar) -> Finding {
   if reply.doubt is some(doubt) { return :unmatched(:doubted(doubt)) }
   written = tokens.read("{reply.subject}\n\n{reply.body.own}")
   juror = matching.find_juror(numbers_in(written, reply.body.quoted, roll), roll) catch mismatch {
+    return :unmatched(:mismatch(mismatch))
+  }
+
+  matching.check_sole(juror.number.digits, written, roll) catch mismatch {
     return :unmatched(:mismatch(mismatch))
   }
 

@@ -4,11 +4,14 @@ import unicode
 import ./wording
 
 pub type Token =
-  | word(Text)    // in lower case, without apostrophes
-  | number(Text)  // just its digits
+  | word(Text)  // in lower case, without apostrophes
+  | number(WrittenNumber)
   | date(WrittenDate)
   | pause  // a comma or a bracket
   | stop   // the end of a sentence
+
+// 62704-1234 has nine digits, in two runs.
+pub data WrittenNumber { digits: Text, runs: List<Text> }
 
 // A date such as 4/5/2027 has two readings. A reading needn't be a day that exists.
 pub data WrittenDate {
@@ -176,7 +179,10 @@ fn continues_numeral(rest: [Char]) -> Bool {
 
 fn read_numeral(numeral: Str) -> List<Token> {
   if read_numeric_date(numeral) is some(date) { return [:date(date)] }
-  numeral.replace("-", "").split_in(ascii_set("/.")).map(digits => Token.number(digits))
+  numeral.split_in(ascii_set("/.")).map(typed => {
+    runs = typed.split('-').map(run => "{run}")
+    Token.number(WrittenNumber { digits: runs.join(""), runs })
+  })
 }
 
 // Reads 2027-04-05, 5.4.2027, 4/5/27 or 4/5.

@@ -3,7 +3,7 @@ fn shown(text: Str) -> Text {
   read(text)
     .map(token => match token {
       :word(word) => "{word}"
-      :number(digits) => "#{digits}"
+      :number(number) => "#{number.digits}"
       :date(date) =>
         "{date.year else 0}:" + date.readings.map(it => "{it.month}/{it.day}").join("|")
       :pause => ","
