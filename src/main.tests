@@ -97,7 +97,10 @@ test "a request for a week before the original one is listed" with scenarios {
 fn verdict_on(text: Str, subject: Str = "Summons 123456782") -> Text {
   scenarios.remove_file("grants")
   scenarios.remove_file("outbox")
-  write_file("replies", "From -\nSubject: {subject}\n\n{text}\n")
+  write_file(
+    "replies",
+    "From -\nSubject: {subject}\nContent-Type: text/plain; charset=utf-8\n\n{text}\n",
+  )
   sort_replies().stdout.lines()[2].trim().trim_prefix("123456782 Ann Lee: ").cut_text(", conf").0
 }
 
@@ -167,6 +170,23 @@ test "a mistyped number doesn't defer whoever else is named" with scenarios {
     ] {
       expect verdict_on(text) == "week of 2027-04-05"
     }
+  })
+}
+
+test "a date isn't made up from the numbers near it" with scenarios {
+  with_example(() => {
+    for wanted in ["5 April.\n2028 Elm Street", "April 5.\n1950 Elm Street", "Apr. 5 '27."] {
+      expect verdict_on("Please defer me to {wanted}") == "week of 2027-04-05"
+    }
+
+    for wanted in ["May.\n12 Elm Street", "May '27.", "May ’27."] {
+      expect verdict_on("Please defer me to {wanted}") == unclear
+    }
+
+    expect verdict_on("Please defer me to 5 Apr. 2028.")
+      == "week of 2027-08-23 (asked for 2028-04-03)"
+    expect verdict_on("Please defer me to April 5,\n2026.")
+      == "it asks for the week of 2026-04-06, which is before the service date"
   })
 }
 
