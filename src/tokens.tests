@@ -59,3 +59,72 @@ test "a paragraph or a field ends a sentence, but a wrapped line doesn't" {
 }
 
 test "any text can be read" (text: Text) { _ = read(text) }
+
+type Day = Int where 1 <= it <= 31
+type Month = Int where 0 <= it <= 11
+type TwoDigits = Int where 0 <= it <= 99
+type Year = Int where 1900 <= it <= 2099
+
+fn dates_in(text: Str) -> List<WrittenDate> {
+  read(text).filter_map(token => if token is :date(date) { some(date) } else { none })
+}
+
+test "nothing after the end of a sentence is part of a date in it" (
+  day: Day,
+  month: Month,
+  digits: TwoDigits,
+  year: Year,
+) {
+  name = time.month_names[month]
+  short_name = "{name[..3]}"
+  for number in ["{day}", digits.zero_pad(2), "{year}"] {
+    for written in [
+      "{name}",
+      "{day} {name}",
+      "{day}th of {name}",
+      "{name} {day}",
+      "{short_name}. {day}th",
+    ] {
+      if written.starts_with("May.") { continue }  // That's the whole name.
+      for end in [". ", ".\n", "\n\n"] {
+        expect dates_in("{written}{end}{number} Elm Street") == dates_in(written)
+      }
+    }
+
+    for written in [short_name, "{day} {short_name}"] {
+      expect dates_in("{written}\n\n{number} Elm Street") == dates_in(written)
+    }
+  }
+}
+
+test "neither an abbreviation's full stop nor a line break ends a date" (day: Day, year: Year) {
+  for written in ["{day} Apr. {year}", "Apr.\n{day},\n{year}", "{day}\nApril\n{year}"] {
+    expect shown(written) == "{year}:4/{day}"
+  }
+}
+
+test "two digits after an apostrophe are never a day" (day: Day, month: Month) {
+  name = time.month_names[month]
+  for apostrophe in ["'", "’", "‘"] {
+    digits = "{apostrophe}{day.zero_pad(2)}"
+    for written in [
+      "{name} {digits}",
+      "{name}{digits}",
+      "{name[..3]}. {digits}",
+      "{name} the {digits}",
+      "{digits} {name}",
+      "{month + 1}/{digits}",
+    ] {
+      expect dates_in(written) == []
+    }
+
+    // They can still be a year or a month.
+    for more in ["", " or so", " May I"] {
+      expect dates_in("5 {name} {digits}{more}").map(date => date.short_year) == [some(day)]
+    }
+
+    expect shown("19/4/{digits}") == "{2000 + day}:4/19"
+    expect shown("{apostrophe}04/19/2027{apostrophe}") == "2027:4/19"
+    expect shown("{apostrophe}5 April {apostrophe}2027") == "2027:4/5"
+  }
+}
