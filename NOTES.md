@@ -29,7 +29,8 @@
 - Of two allowed weeks that are equally near, the later is granted.
 - Unless it's an earliest day, a weekday stands for its own week, and a Saturday or a Sunday for the week after. A date in the original week is never a request, and an earliest day before it is listed by its own week.
 - "Until the week commencing 8 April" and "from w/c 8 April" count as "until the week of 8 April".
-- A date with no year is taken to be from three calendar months before the service date to eight after. After a month's name, 1900 to 2099 is a year. Two digits there, as in "5 April 26", send the reply to the clerk unless they agree with the year that's taken, or begin a time or another day.
+- A date with no year is taken to be from three calendar months before the service date to eight after. After a month's name, 1900 to 2099 is a year. Two digits there, as in "5 April 26", send the reply to the clerk unless they agree with the year that's taken, or have no apostrophe and begin a time or another day.
+- A blank line or a form's field ends a date, even after "Apr".
 - "5 April or 12 April" asks for the first. Two separate requests for different weeks are listed for the clerk.
 - A clause ends at a comma, a bracket, or a word such as "and", "but", "if" or "please". A dash, a colon or a single line break doesn't end one, and nor does the "if" of "not sure if" or "don't know if".
 - A blank line, or a line that begins like a form's field ("Preferred week: …"), starts a new sentence, unless the line before it ends in a colon. A line that begins with "I" is a field only after another field.

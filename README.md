@@ -33,6 +33,8 @@ If the asking comes after the date, as in "5 April would suit me", the same goes
 
 A date that's asked for just after "from", "until", "till", "starting", "beginning" or "commencing" is the juror's earliest day, even if they also ask for that week in other words. "On", "the" and a weekday may come between. They get the first allowed week that starts on or after that day, so "I'm available from Thursday 8 April" gets 12 April, and the reply is listed if there's none. "The week starting 8 April" only names the week of 5 April, and in "until the week of 8 April" the earliest day is that Monday.
 
+A full stop after a day's number or a month's whole name ends the date, but "5 Apr. 2028" keeps its year. Two digits after an apostrophe are never a day, so "May '27" asks for no week.
+
 A request for a week before the original one goes to the clerk too, since it may be a slip of the year.
 
 Wording can still be misread: "Deferral request: 1 March to 12 March" has only words of asking, though it may mean the days when the juror is away. [NOTES.md](NOTES.md) has more such cases. Look over what was granted before you send the mails.

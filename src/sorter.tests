@@ -240,6 +240,7 @@ test "a number that's broken up, quoted or of another length doesn't get in the 
     "62704-1234",
     "555 010 011",
     "555.010.011",
+    "555'010'011",
     "987654321-01",
     "98765432",
     "2175550100",

@@ -29,8 +29,9 @@ pub type Role =
 
 pub data MonthDay { month: Int, day: Int }
 
-// A numeral is digits that may have hyphens, slashes or dots between them.
-type Piece = word(Text) | numeral(Text) | mark(Char)
+// A numeral is digits that may have hyphens, slashes, dots or apostrophes between them. It keeps
+// the apostrophe of "'27" too. A gap is a blank line, or the start of a form's field.
+type Piece = word(Text) | numeral(Text) | mark(Char) | gap
 
 pub fn read(text: Str) -> List<Token> {
   pieces = split_pieces(text)
@@ -53,6 +54,7 @@ pub fn read(text: Str) -> List<Token> {
       :word(word) => tokens.push(:word(word))
       :numeral(numeral) => tokens.append(read_numeral(numeral))
       :mark(mark) => tokens.push(if mark is ',' | '(' | ')' { :pause } else { :stop })
+      :gap => tokens.push(:stop)
     }
 
     at += 1
@@ -102,7 +104,7 @@ fn without_day_words(before: [Token]) -> [Token] {
 // The "no." of "summons no. 18" is neither a refusal nor the end of a sentence.
 fn number_sign_size(pieces: [Piece]) -> Int? {
   [:word("no"), ..] = pieces else return none
-  size = if pieces[1..] is [:mark('.'), ..] { 2 } else { 1 }
+  size = if pieces[1..] is [:mark('.') | :gap, ..] { 2 } else { 1 }
   [:numeral(numeral), ..] = pieces[size..] else return none
 
   // Before a date, as in "no 5 April" or "no 19/4", it's a refusal.
@@ -120,7 +122,7 @@ fn split_pieces(text: Str) -> List<Piece> {
     is_in_form = is_field(line) and (is_in_form or not begins_with_i(line))
 
     // A paragraph ends a sentence, and so does a form's field, unless a colon led up to them.
-    if (line.is_blank() or is_in_form) and not follows_colon { pieces.push(:mark('.')) }
+    if (line.is_blank() or is_in_form) and not follows_colon { pieces.push(:gap) }
     if not line.is_blank() { follows_colon = line.trim().ends_with(":") }
     split_line(line, edit pieces)
   }
@@ -139,11 +141,11 @@ fn begins_with_i(line: Str) -> Bool {
 }
 
 fn split_line(line: Str, edit pieces: List<Piece>) {
-  chars = line.char_list().filter_map(c => plain_char(c))
+  chars = plain_chars(line)
   var at = 0
   while at < chars.size {
     var run = ""
-    if chars[at].is_digit() {
+    if chars[at] is '0'..='9' | '\'' {
       while at < chars.size and continues_numeral(chars[at..]) {
         run.push_char(chars[at])
         at += 1
@@ -164,23 +166,46 @@ fn split_line(line: Str, edit pieces: List<Piece>) {
   }
 }
 
-// Drops apostrophes and invisible characters, and turns each kind of dash into a hyphen.
+// Drops each apostrophe, unless it's between digits or just before two.
+fn plain_chars(line: Str) -> List<Char> {
+  chars = line.char_list().filter_map(c => plain_char(c))
+  var kept = List<Char>()
+  for at, c in chars {
+    if c is not '\'' | '‘' {
+      kept.push(c)
+    } else if starts_with_two_digits(chars[at + 1..])
+        or (kept is [.., '0'..='9'] and chars[at + 1..] is ['0'..='9', ..]) {
+      kept.push('\'')
+    } else if c == '‘' {
+      kept.push(' ')  // It opens a quotation, and so isn't part of a word.
+    }
+  }
+
+  kept
+}
+
+// Drops invisible characters, straightens an apostrophe, and turns each kind of dash into a hyphen.
 fn plain_char(c: Char) -> Char? {
   match c {
-    '\'' | '’' | '\u{ad}' | '\u{200b}'..='\u{200f}' => none
+    '\u{ad}' | '\u{200b}'..='\u{200f}' => none
+    '’' => some('\'')
     '\u{2010}'..='\u{2013}' => some('-')
     else => c
   }
 }
 
+fn starts_with_two_digits(rest: [Char]) -> Bool {
+  rest is ['0'..='9', '0'..='9', ..] and rest is not [_, _, '0'..='9', ..]
+}
+
 fn continues_numeral(rest: [Char]) -> Bool {
-  rest is ['0'..='9', ..] | ['-' | '/' | '.', '0'..='9', ..]
+  rest is ['0'..='9' | '\'', ..] | ['-' | '/' | '.', '0'..='9' | '\'', ..]
 }
 
 fn read_numeral(numeral: Str) -> List<Token> {
   if read_numeric_date(numeral) is some(date) { return [:date(date)] }
   numeral.split_in(ascii_set("/.")).map(typed => {
-    runs = typed.split('-').map(run => "{run}")
+    runs = typed.split_in(ascii_set("-'")).map(run => "{run}")
     Token.number(WrittenNumber { digits: runs.join(""), runs })
   })
 }
@@ -197,15 +222,19 @@ fn read_numeric_date(numeral: Str) -> WrittenDate? {
 
   year: Int? = match parts {
     [_, _] if numeral.has('/') => none
-    [_, _, last] if last.size == 2 and numeral.has('/') => some(try read_year("20{last}"))
+    [_, _, last] if last.trim_prefix("'").size == 2 and numeral.has('/') =>
+      some(try read_year("20{last.trim_prefix("'")}"))
     [_, _, last] => some(try read_year(last))
     else => return none
   }
 
-  (a, b) = (try read_day(parts[0]), try read_day(parts[1]))
+  (a, b) = (try read_day(parts[0].trim_prefix("'")), try read_day(parts[1]))
   var readings = List<MonthDay>()
   if a <= 12 { readings.push(MonthDay { month: a, day: b }) }
-  if b <= 12 and a != b { readings.push(MonthDay { month: b, day: a }) }
+  if b <= 12 and a != b {
+    readings.push(MonthDay { month: b, day: try read_day(parts[0]) })
+  }
+
   if readings.is_empty() { none } else { WrittenDate { readings, year } }
 }
 
@@ -220,31 +249,36 @@ fn read_day_first(pieces: [Piece]) -> (WrittenDate, Int)? {
 // Reads "April 5" or "Apr. 5th, 2027".
 fn read_month_first(pieces: [Piece]) -> (WrittenDate, Int)? {
   month = try read_month(try pieces.first())
-  at = if pieces[1..] is [:mark('.') | :word("the"), ..] { 2 } else { 1 }
-  if read_day_first(pieces[at..]) is not none { return none }  // "…in March. 5 April would do."
+  at = if pieces[1..] is [:word("the"), ..] or is_abbreviated(pieces) { 2 } else { 1 }
+  if read_day_first(pieces[at..]) is not none { return none }  // "…in Mar. 5 April would do."
   (day, day_size) = try read_ordinal(pieces[at..])
   with_year(MonthDay { month, day }, pieces, at + day_size)
 }
 
 fn with_year(reading: MonthDay, pieces: [Piece], end: Int) -> (WrittenDate, Int) {
-  at = if pieces[end..] is [:mark(',' | '.'), ..] { end + 1 } else { end }
+  at = if pieces[end..] is [:mark(','), ..] or is_abbreviated(pieces[end - 1..]) {
+    end + 1
+  } else {
+    end
+  }
+
   year = if pieces[at..] is [:numeral(numeral), ..] { read_year(numeral) } else { none }
   if year is not none { return (WrittenDate { readings: [reading], year }, at + 1) }
 
-  ends_sentence = pieces[end..] is [:mark('.'), ..] and not is_abbreviation(pieces[end - 1])
-  short_year = if ends_sentence { none } else { read_short_year(pieces[at..]) }
-  (WrittenDate { readings: [reading], year, short_year }, end)
+  (WrittenDate { readings: [reading], year, short_year: read_short_year(pieces[at..]) }, end)
 }
 
-fn is_abbreviation(piece: Piece) -> Bool {
-  read_month(piece) is some(month)
-    and piece is :word(word)
+// Whether these begin like "Apr.". Any other full stop ends a date.
+fn is_abbreviated(pieces: [Piece]) -> Bool {
+  pieces is [:word(word), :mark('.'), ..]
+    and read_month(pieces[0]) is some(month)
     and word.size < time.month_names[month - 1].size
 }
 
 // Reads two digits, unless they begin a time or another day.
 fn read_short_year(pieces: [Piece]) -> Int? {
   [:numeral(digits), ..] = pieces else return none
+  if digits.strip_prefix("'") is some(year) { return year.to_int() }
   is_time_or_day = match pieces[1..] {
     [:numeral(minutes), ..] => minutes.size == 2
     [:word("am" | "pm" | "st" | "nd" | "rd" | "th" | "or" | "of"), ..] => true
