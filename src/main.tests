@@ -190,6 +190,39 @@ test "a date isn't made up from the numbers near it" with scenarios {
   })
 }
 
+test "a greeting doesn't block a plain request" with scenarios {
+  with_example(() => {
+    request = "I would like to defer my jury service to 5 April."
+    for text in [
+      "Dear Ms Smith:\n\n{request}",
+      "Dear Jury Commissioner:\nCan I serve the week of April 5 instead?",
+      "\nDear Clerk of Court:\n\n{request}",
+      "Your Honor:\n{request}",
+      "Hi Sarah\nWould it be possible to move my service to April 5?",
+      "Good morning Mrs. O'Neil -\n{request}",
+    ] {
+      expect verdict_on(text) == "week of 2027-04-05"
+    }
+  })
+}
+
+test "a line that isn't a greeting still holds a date back" with scenarios {
+  with_example(() => {
+    for text in [
+      "Dates I cannot do:\nWeek of 5 April",
+      "Dear Ms Smith:\n\nDates I cannot do:\nWeek of 5 April",
+      "Hi Sarah I doubt\nI could serve 5 April",
+      "Hello my employer doubts\nI could serve 5 April",
+      "Dear Ms Smith:\n\nI doubt I could serve 5 April.",
+    ] {
+      expect verdict_on(text) == unclear
+    }
+
+    expect verdict_on("Dear Ms. Smith:\nWeek of 5 April", "123456782, dates I cannot do:")
+      == unclear
+  })
+}
+
 test "a listed reply doesn't use up the juror's deferral" with scenarios {
   with_example(() => {
     write_replies([
