@@ -249,3 +249,77 @@ test "a number that's broken up, quoted or of another length doesn't get in the 
   )
   expect sort_alone(reply("Please defer me to 5 April.\n\n{other}", "123456782")) is :granted(_)
 }
+
+table Salutation | words: Str {
+  dear           | "Dear"
+  hi             | "Hi"
+  hello          | "hello,"
+  morning        | "Good morning"
+  afternoon      | "Good Afternoon,"
+  evening        | "GOOD EVENING"
+  honor          | "Your Honor"
+}
+
+table NameWord | word: Str {
+  title        | "Ms"
+  dotted       | "Dr."
+  initials     | "U.S."
+  of           | "of"
+  irish        | "O’Neil"
+  hyphenated   | "Ki-moon"
+  accented     | "Émile"
+  combining    | "Nu\u{301}n\u{303}ez"
+  month        | "May"
+  like_i       | "Ian"
+}
+
+type Name = List<NameWord> where it.size <= 4
+
+fn greeting_of(salutation: Salutation, name: Name) -> Text {
+  salutation.words + name.map(part => " {part.word}").join("")
+}
+
+// The week that the text gets by itself, if it gets one.
+fn week_for(text: Str) -> Date? {
+  if sort_alone(reply(text, "Summons 123456782")) is :granted(grant) {
+    grant.granted_week
+  } else {
+    none
+  }
+}
+
+test "a reply gets the same week with a greeting as without" (salutation: Salutation, name: Name) {
+  for text in [
+    "I would like to defer my jury service to 5 April.",
+    "Week of 5 April",
+    "5 April would suit me",
+    "19 would suit me",
+    "I doubt\nI could serve 5 April",
+    "Dates I cannot do:\nWeek of 5 April",
+  ] {
+    for ending in ["", ":", ",", " -", "—", "!", "...", ":\n", ":\u{a0}\r"] {
+      above = each("", "\u{a0}\n", "> Your summons\n\n")
+      expect week_for("{above}{greeting_of(salutation, name)}{ending}\n{text}") == week_for(text)
+    }
+  }
+}
+
+test "no other line is taken for a greeting" (salutation: Salutation, name: Name) {
+  greeting = "{greeting_of(salutation, name.first_items(2))} Smith"
+  for line in [
+    "{greeting} I",
+    "{greeting}/I'm",
+    "{greeting} I’D",
+    "{greeting} I've",
+    "{greeting} doubts",
+    "{greeting}—unsure",
+    "{greeting} 77",
+    "{greeting} Smith Smith Smith Smith",
+    "Oh {greeting}",
+    "Dearest Smith",
+    "Good Smith",
+    "Thanks.\n{greeting}",
+  ] {
+    expect week_for("{line}\nI could serve 5 April") is none
+  }
+}
