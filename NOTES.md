@@ -34,6 +34,8 @@
 - "5 April or 12 April" asks for the first. Two separate requests for different weeks are listed for the clerk.
 - A clause ends at a comma, a bracket, or a word such as "and", "but", "if" or "please". A dash, a colon or a single line break doesn't end one, and nor does the "if" of "not sure if" or "don't know if".
 - A blank line, or a line that begins like a form's field ("Preferred week: …"), starts a new sentence, unless the line before it ends in a colon. A line that begins with "I" is a field only after another field.
+- A greeting's first words may be in any case. In its name, "Smith-Jones" and "U.S." are one word each, and "Im", "Id", "Ill" and "Ive" count as contractions of "I".
+- A subject that ends in a colon runs on into a greeting. So "Dates I cannot do:" there still holds back a lone "Week of 5 April" under the greeting.
 - A week that stands alone, such as "Week of 5 April", is a request. But after a refusal, another date or a list's number it may be a week away, so there it needs "please", "instead" or "summons" beside it.
 - "No" or "no." before a number is read as "number". Before a date, it's the word "no".
 - A name, any number but the juror's summons number, and any date outside the original week aren't part of asking.

@@ -29,6 +29,8 @@ A date counts as a request only if the English around it asks for it, as in "ple
 
 It's granted only if every word before it in its clause is one that the tool knows as part of asking: a greeting or courtesy, a way to ask, or what is to be moved (me, it, my jury service, the summons number, the original date). Any other word there, such as a reason, a place or a doubt, sends the reply to the clerk, and so does "any week but" or "anything but" before the date. A reason in a clause or sentence of its own does no harm. The words are listed in [src/wording.stet](src/wording.stet).
 
+A greeting on the first line of the juror's own words is a sentence of its own, however it's punctuated. It's "Dear", "Hi", "Hello", "Good morning", "Good afternoon", "Good evening" or "Your Honor", and then at most four words of a name or title. Each of those is "of" or begins with a capital, and isn't "I" or a contraction of it.
+
 If the asking comes after the date, as in "5 April would suit me", the same goes for the words after it, up to the end of the clause or a sign-off such as "thanks". So "8 March is a work day" asks for nothing.
 
 A date that's asked for just after "from", "until", "till", "starting", "beginning" or "commencing" is the juror's earliest day, even if they also ask for that week in other words. "On", "the" and a weekday may come between. They get the first allowed week that starts on or after that day, so "I'm available from Thursday 8 April" gets 12 April, and the reply is listed if there's none. "The week starting 8 April" only names the week of 5 April, and in "until the week of 8 April" the earliest day is that Monday.
@@ -70,7 +72,7 @@ The proofs start once the roll and the blackouts have been read, and a reply has
 ## What's only tested
 
 - Reading the roll, the blackouts, today's date and the mail, including that no message is skipped, and telling a juror's own words from a quotation.
-- Splitting a reply into words, numbers and dates, and which words are on the lists.
+- Splitting a reply into words, numbers and dates, finding its greeting, and which words are on the lists.
 - The rest of the rule about what comes before a date: other numbers and dates, "any week but", and a clause that carries on past an aside, a weekday's comma or the "if" of a doubt.
 - The rule about what comes after a date, and that a list of weeks away isn't a request.
 - Writing the record as CSV and reading it back, and so that a second run of the whole command grants nothing new.

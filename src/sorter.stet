@@ -2,6 +2,7 @@
 // holds all of them against the ledger.
 import smtp
 import time { Date, epoch_day }
+import ./greeting
 import ./ledger { Grant, Ledger }
 import ./matching
 import ./replies { Reply }
@@ -35,14 +36,14 @@ pub fn assess(reply: Reply, roll: Roll, calendar: Calendar) -> Assessment {
 
   // Nobody is deferred by a reply that doesn't have their number.
   claim if result.finding is :grantable(grant) {
-    matching.is_written(grant.summons, tokens.read("{reply.subject}\n\n{reply.body.own}"))
+    matching.is_written(grant.summons, own_tokens(reply))
       or matching.is_written(grant.summons, tokens.read(reply.body.quoted))
   }
 
   // Nor by one that has two different unbroken numbers of a summons's length, outside its
   // quotations.
   claim if result.finding is :grantable(_) {
-    spec written = tokens.read("{reply.subject}\n\n{reply.body.own}")
+    spec written = own_tokens(reply)
     every one in written {
       every other in written {
         if one is :number(WrittenNumber { runs: [a], .. })
@@ -60,7 +61,7 @@ pub fn assess(reply: Reply, roll: Roll, calendar: Calendar) -> Assessment {
 
   // Any other is about the one juror whose number it has, and gets the week in its own words.
   claim if reply.doubt is none {
-    spec written = tokens.read("{reply.subject}\n\n{reply.body.own}")
+    spec written = own_tokens(reply)
     spec own_numbers = matching.candidates(written, roll)
     spec numbers = if own_numbers.is_empty() {
       matching.candidates(tokens.read(reply.body.quoted), roll)
@@ -149,7 +150,7 @@ fn examine(reply: Reply, roll: Roll, calendar: Calendar) -> Finding {
   claim if result is :grantable(grant) { is_wanted(grant, calendar) }
 
   if reply.doubt is some(doubt) { return :unmatched(:doubted(doubt)) }
-  written = tokens.read("{reply.subject}\n\n{reply.body.own}")
+  written = own_tokens(reply)
   juror = matching.find_juror(numbers_in(written, reply.body.quoted, roll), roll) catch mismatch {
     return :unmatched(:mismatch(mismatch))
   }
@@ -163,6 +164,11 @@ fn examine(reply: Reply, roll: Roll, calendar: Calendar) -> Finding {
   }
 
   answer(reply, juror, wish, calendar)
+}
+
+// The subject, and then the juror's own words.
+fn own_tokens(reply: Reply) -> List<Token> {
+  tokens.read("{reply.subject}\n\n{greeting.set_apart(reply.body.own)}")
 }
 
 fn answer(reply: Reply, juror: Juror, wish: Wish, calendar: Calendar) -> Finding {

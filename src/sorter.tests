@@ -289,6 +289,7 @@ fn week_for(text: Str) -> Date? {
 }
 
 test "a reply gets the same week with a greeting as without" (salutation: Salutation, name: Name) {
+  above = each("", "\u{a0}\n", "> Your summons\n\n")
   for text in [
     "I would like to defer my jury service to 5 April.",
     "Week of 5 April",
@@ -298,7 +299,6 @@ test "a reply gets the same week with a greeting as without" (salutation: Saluta
     "Dates I cannot do:\nWeek of 5 April",
   ] {
     for ending in ["", ":", ",", " -", "—", "!", "...", ":\n", ":\u{a0}\r"] {
-      above = each("", "\u{a0}\n", "> Your summons\n\n")
       expect week_for("{above}{greeting_of(salutation, name)}{ending}\n{text}") == week_for(text)
     }
   }
