@@ -237,6 +237,41 @@ test "a listed reply doesn't use up the juror's deferral" with scenarios {
   })
 }
 
+// An earlier version wrote this, when it read the first and the last of its replies otherwise.
+const earlier_record = """
+  summons,juror_id,name,email,service_date,requested_week,granted_week,reply,confirmation
+  410000004,,Ann Lee,ann@example.com,2027-03-01,2027-04-05,2027-04-05,a68091d7f65d1656,written
+  410001374,,Bo Diaz,bo@example.com,2027-03-01,2027-04-05,2027-04-05,7d49c9f2fdffc5a5,written
+  410002745,,Cy Park,cy@example.com,2027-03-01,2027-05-24,2027-05-24,78810869265bfec7,written
+  """
+
+test "deferrals that an earlier version granted stand, and aren't confirmed again" with scenarios {
+  with_example(() => {
+    var mailbox = ""
+    for index, (name, number, text) in [
+      ("ann", "410000004", "I'm available from Thursday 8 April."),
+      ("bo", "410001374", "Hi Sarah\nPlease defer me to 5 April."),
+      ("cy", "410002745", "Please defer me to May '27."),
+      ("ann", "410000004", "I'm available from 12 April."),
+    ] {
+      mailbox.add("From -\nFrom: {name}@example.com\nSubject: Summons {number}\n")
+      mailbox.add("Message-ID: <r{index + 1}@example.com>\n\n{text}\n\n")
+    }
+
+    on_record = ledger.parse(earlier_record).grants
+    rows = on_record.map(it => "{it.summons},{it.name},{it.email},{it.service_date}\n")
+    write_file("roll", "summons,name,email,service_date\n{rows.join("")}")
+    write_file("grants", earlier_record)
+    write_file("replies", mailbox)
+    expect sort_replies().stdout.lines()[2..] == [
+      "    410000004 Ann Lee: already deferred to the week of 2027-04-05",
+      "",
+      "4 replies: 0 granted, 3 granted before, 0 not matched, 1 matched but not granted",
+    ]
+    expect recorded() == on_record and confirmed() == []
+  })
+}
+
 test "a juror_id that's added to the roll covers a deferral from before" with scenarios {
   with_example(() => {
     write_file("roll", samples.roll_text.replace("J1", ""))
