@@ -71,11 +71,14 @@ pub fn find_juror(numbers: [Text], roll: Roll) -> Juror {
   roll.jurors[listed]
 }
 
-// No other number of a summons's length was typed unbroken.
+// No other number of a summons's length was typed unbroken, or joined just to others like it.
 pub spec fn is_sole(digits: Str, written: [Token], roll: Roll) -> Bool {
   every token in written {
-    if token is :number(number) and every run in number.runs { roll.number_lengths.has(run.size) } {
-      every run in number.runs { run == digits }
+    if token is :number(number) {
+      runs = if number.parts.is_empty() { [number.digits] } else { number.parts }
+      if every run in runs { roll.number_lengths.has(run.size) } {
+        every run in runs { run == digits }
+      }
     }
   }
 }
@@ -87,9 +90,10 @@ pub fn check_sole(digits: Str, written: [Token], roll: Roll) {
 
   for at, token in written {
     :number(number) = token else continue
-    if not number.runs.all(run => roll.number_lengths.has(run.size)) { continue }
-    other = number.runs.first_where(run => run != digits) else continue
-    if number.runs[0] == digits or candidates(written[..at], roll).any(found => found == digits) {
+    runs: List<Text> = if number.parts.is_empty() { [number.digits] } else { number.parts }
+    if not runs.all(run => roll.number_lengths.has(run.size)) { continue }
+    other = runs.first_where(run => run != digits) else continue
+    if runs[0] == digits or candidates(written[..at], roll).any(found => found == digits) {
       fail Mismatch.several_jurors(digits, other)
     }
 

@@ -46,8 +46,8 @@ pub fn assess(reply: Reply, roll: Roll, calendar: Calendar) -> Assessment {
     spec written = own_tokens(reply)
     every one in written {
       every other in written {
-        if one is :number(WrittenNumber { runs: [a], .. })
-            and other is :number(WrittenNumber { runs: [b], .. })
+        if one is :number(WrittenNumber { digits: a, parts: [] })
+            and other is :number(WrittenNumber { digits: b, parts: [] })
             and roll.number_lengths.has(a.size)
             and roll.number_lengths.has(b.size) {
           a == b

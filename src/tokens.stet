@@ -10,8 +10,8 @@ pub type Token =
   | pause  // a comma or a bracket
   | stop   // the end of a sentence
 
-// 62704-1234 has nine digits, in two runs.
-pub data WrittenNumber { digits: Text, runs: List<Text> }
+// 62704-1234 has nine digits, in two parts. An unbroken number has no parts.
+pub data WrittenNumber { digits: Text, parts: List<Text> = [] }
 
 // A date such as 4/5/2027 has two readings. A reading needn't be a day that exists.
 pub data WrittenDate {
@@ -204,10 +204,13 @@ fn continues_numeral(rest: [Char]) -> Bool {
 
 fn read_numeral(numeral: Str) -> List<Token> {
   if read_numeric_date(numeral) is some(date) { return [:date(date)] }
-  numeral.split_in(ascii_set("/.")).map(typed => {
-    runs = typed.split_in(ascii_set("-'")).map(run => "{run}")
-    Token.number(WrittenNumber { digits: runs.join(""), runs })
-  })
+  numeral.split_in(ascii_set("/.")).map(typed => Token.number(read_number(typed)))
+}
+
+fn read_number(typed: Str) -> WrittenNumber {
+  if typed.bytes.all(byte => byte.is_digit()) { return WrittenNumber { digits: typed } }
+  parts = typed.split_in(ascii_set("-'")).map(part => "{part}")
+  WrittenNumber { digits: parts.join(""), parts }
 }
 
 // Reads 2027-04-05, 5.4.2027, 4/5/27 or 4/5.
