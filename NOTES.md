@@ -1,10 +1,9 @@
 # Notes
 
 ## Open questions about the spec
-- **What if one clause clearly asks for a week, and another asks for the same week with other words before the date?** We grant it, since a clause of its own does no harm. So "Please defer me to 5 April. I doubt I could serve 5 April" is granted too. The alternative is to list any reply that also doubts or refuses its week.
-- **Should a range of days go to the clerk?** "Deferral request: 1 March to 12 March" and "Deferral request: 8 March - 19 March" both get 8 March, though they may be the days when the juror is away. Listing them would also list "Deferral request 1 March to 5 April".
-- **Should the words after a date count, even if those before it ask for it?** They don't, unless one is a known refusal. So "I'd like the week of 5 April excluded" and "The proposed date of 5 April is inconvenient" are granted. Allowing only known words there would list "Please defer me to 5 April" with a name on the next line.
-- **Should a refusal reach past the end of its clause?** It doesn't. So "I am not, however, available on 5 April" and "Available on 5 April? No." are granted, and so is a subject of "Week of 8 March" above "I am away that week". In mail that has only HTML, each `<div>` ends a sentence too.
+- **What if a juror asks for the week of 5 April, and also says "I'm available from Thursday 8 April"?** The reply is listed as asking for two weeks, 5 and 12 April, and so is "Please defer me to 8 April. I'm available from 8 April". The alternative is to grant 12 April.
+- **Should an earliest day count if it isn't a request?** It doesn't, so "I'm not free until 5 July. Please defer me to 5 July" gets the nearest week, which is 28 June if July is blacked out. Nor does one with other words before it, as in "until maybe 8 April". The alternative is to list those replies.
+- **Should the confirmation explain an earliest day?** It's worded as any other. So a juror who is free from a blackout week reads that theirs is "the nearest week that we can" offer, though an earlier one may be nearer. Telling the two apart would add a column to the record.
 
 ## Rules that must always hold
 1. A summons number whose check digit fails is never matched.
@@ -28,7 +27,7 @@
 - If the roll or the blackouts were corrected, a second run may grant more, to jurors who have no deferral yet.
 - Of two allowed weeks that are equally near, the later is granted.
 - Unless it's an earliest day, a weekday stands for its own week, and a Saturday or a Sunday for the week after. A date in the original week is never a request, and an earliest day before it is listed by its own week.
-- "Until the week commencing 8 April" and "from w/c 8 April" count as "until the week of 8 April".
+- "Until the week commencing 8 April" and "from w/c 8 April" count as "until the week of 8 April". In "the week starting from 8 April", that's the earliest day.
 - A date with no year is taken to be from three calendar months before the service date to eight after. After a month's name, 1900 to 2099 is a year. Two digits there, as in "5 April 26", send the reply to the clerk unless they agree with the year that's taken, or have no apostrophe and begin a time or another day.
 - A blank line or a form's field ends a date, even after "Apr".
 - "5 April or 12 April" asks for the first. Two separate requests for different weeks are listed for the clerk.

@@ -39,7 +39,22 @@ A full stop after a day's number or a month's whole name ends the date, but "5 A
 
 A request for a week before the original one goes to the clerk too, since it may be a slip of the year.
 
-Wording can still be misread: "Deferral request: 1 March to 12 March" has only words of asking, though it may mean the days when the juror is away. [NOTES.md](NOTES.md) has more such cases. Look over what was granted before you send the mails.
+## Limits
+
+Wording can still be misread, so look over what was granted before you send the mails. Each of these is granted:
+
+- **A doubt in another clause:** "Please defer me to 5 April. I doubt I could serve 5 April."
+- **A range of days,** which may be when the juror is away. "Deferral request: 1 March to 12 March" and "Deferral request: 8 March - 19 March" both get 8 March.
+- **Words after a date** that the words before it ask for, unless one is a known refusal: "I'd like the week of 5 April excluded", or "The proposed date of 5 April is inconvenient".
+- **A refusal past its clause:** "I am not, however, available on 5 April", "Available on 5 April? No.", or a subject of "Week of 8 March" above "I am away that week". In mail that has only HTML, each `<div>` ends a sentence too.
+- **A mistyped number that's in groups, has a hyphen or has the wrong length,** beside someone else's valid one. "My number is 1234-5678-3 and my wife's is 234567899. Please defer me to 5 April" defers the wife.
+- **A number on the line after a date,** if there's no full stop or only an abbreviation's. "5 April" or "5 Apr." above "2028 Elm Street" is read as 2028, and "May" above "12 Elm Street" as 12 May.
+- **A heading that looks like a greeting:** "Hi, Out Of Town:" above "Week of 5 April".
+
+These go to the clerk, though they may be plain requests:
+
+- A reply with an unbroken phone or reference number that's as long as a summons number.
+- A date in single quotes that begins with a two-digit day, as in '12 April'.
 
 ## What's proved
 
@@ -55,7 +70,7 @@ The proofs start once the roll and the blackouts have been read, and a reply has
 - The week that's read from a reply is the only one that some date in its subject or its own words can mean, and isn't the original week. Each word before that date is on the list of asking words, back to the last comma, bracket, end of a sentence or word such as "and". Which date a reply asks for, and that a clear request is read at all, is only tested.
 - Nothing is granted unless that week starts after the original date. The juror gets that very week, unless it has begun, is blacked out or runs past the six months.
 - A granted week starts on a Monday. Each day from then to Friday is after the original date and after today, is within six months of the original date, and is in no blackout term.
-- If a date that's asked for was marked as an earliest day, no week that starts before it is granted, whatever else the reply says. The juror gets the first allowed week from then on. Marking those dates is only tested.
+- If a date that's asked for, outside the original week, was marked as an earliest day, no week that starts before it is granted, whatever else the reply says. The juror gets the first allowed week from then on. Marking those dates is only tested.
 - Otherwise no allowed week is nearer to the one that was read, and of two that are as near, the later is granted.
 - A matched reply from which a later week was read can be granted, unless no week is allowed, or none from their earliest day on, or there's no address to confirm it to.
 
@@ -72,7 +87,7 @@ The proofs start once the roll and the blackouts have been read, and a reply has
 ## What's only tested
 
 - Reading the roll, the blackouts, today's date and the mail, including that no message is skipped, and telling a juror's own words from a quotation.
-- Splitting a reply into words, numbers and dates, finding its greeting, and which words are on the lists.
+- Splitting a reply into words, numbers and dates, including where a date ends, finding its greeting, and which words are on the lists.
 - The rest of the rule about what comes before a date: other numbers and dates, "any week but", and a clause that carries on past an aside, a weekday's comma or the "if" of a doubt.
 - The rule about what comes after a date, and that a list of weeks away isn't a request.
 - Writing the record as CSV and reading it back, and so that a second run of the whole command grants nothing new.
