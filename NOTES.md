@@ -1,22 +1,25 @@
 # Notes
 
 ## Open questions about the spec
-- **What if a juror asks for the week of 5 April, and also says "I'm available from Thursday 8 April"?** The reply is listed as asking for two weeks, 5 and 12 April, and so is "Please defer me to 8 April. I'm available from 8 April". The alternative is to grant 12 April.
-- **Should an earliest day count if it isn't a request?** It doesn't, so "I'm not free until 5 July. Please defer me to 5 July" gets the nearest week, which is 28 June if July is blacked out. Nor does one with other words before it, as in "until maybe 8 April". The alternative is to list those replies.
-- **Should the confirmation explain an earliest day?** It's worded as any other. So a juror who is free from a blackout week reads that theirs is "the nearest week that we can" offer, though an earlier one may be nearer. Telling the two apart would add a column to the record.
+- **If a week is moved before its own confirmation was written, should that mail still go?** It does, just before the move's, since each grant and each move gets one. That takes a run that was cut short. The alternative is to send only the move's, which would replace a week that the juror never heard of.
+- **Should a grant use the sender of a reply that was taken for a bounce, or for the office's own?** It does, if the roll has no address and the line names that reply, and the report shows the address. The alternative is to call the line bad.
 
 ## Rules that must always hold
 1. A summons number whose check digit fails is never matched.
-2. No juror gets a second deferral, however many replies they send.
-3. A granted week starts on a Monday, is within six months after the original service date, isn't blacked out, and hasn't begun yet.
-4. A juror who asks for a later week gets it if it's allowed, and otherwise the nearest one that is, or the first after it if they gave an earliest day. A request for a week before the original one is never granted.
-5. Running the tool again on the same mailbox grants nothing new.
-6. Every deferral gets one confirmation, and no confirmation is written for a deferral that isn't on record, even if a run is cut short.
-7. No reply is lost: each is granted, repeats what was granted, or is listed for the clerk.
+2. No juror gets a second deferral, however many replies they send, and whatever the clerk decides.
+3. A week that's granted or moved to starts on a Monday, is within six months after the original service date, isn't blacked out, and hasn't begun yet.
+4. Unless the clerk decides otherwise, a juror who asks for a later week gets it if it's allowed, and otherwise the nearest one that is, or the first after it if they gave an earliest day. A request for a week before the original one is never granted.
+5. Running the tool again with the same files grants nothing new, and changes nothing.
+6. Every grant and every move gets one confirmation, with a Message-ID of its own, and none is written for one that isn't on record, even if a run is cut short.
+7. No reply is lost: each is granted, repeats what was granted, is listed for the clerk, or was dismissed by the clerk.
 8. A date with words before it in its clause that aren't part of asking is never granted.
 9. A reply that's listed for the clerk doesn't use up the juror's deferral.
-10. No juror is granted a week that starts before their earliest day.
+10. No reply is granted a week that starts before its earliest day. The clerk's decisions hold whatever the replies say.
 11. A reply with two different unbroken numbers of a summons's length, outside its quotations, defers nobody.
+12. Once a run has finished, each juror's last confirmation gives the week on record, even after a move back, or an earlier run that was cut short.
+13. Only a `move` changes a week on record.
+14. A dismissed reply is never granted or listed.
+15. If any line of the decisions is bad, nothing is saved or reported.
 
 ## Other rules
 - A summons number is digits, the last of which is a Luhn check digit. Its length is taken from the roll.
@@ -44,15 +47,18 @@
 - A quotation is a blockquote, a line that begins with ">", or all that follows a header such as "From:", "De:", "Original message" or an unmarked "On … wrote:".
 - A reply with two numbers that are on the roll is listed, however they're typed.
 - A hyphen that only joins numbers of a summons's length, as in "123456782-234567899", leaves each of them unbroken. The digits of a date are never a second number.
-- A reply with two numbers is listed as not matched in every run, even if a deferral is on record for it. That deferral stands.
+- A reply with two numbers is listed as not matched in every run until it's dismissed, even if a deferral is on record for it. That deferral stands.
 - Automatic replies, bounces, damaged messages, those marked as deleted and those from the office's own address are listed, and never granted. They're known by their headers, or by a subject that begins like "Automatic reply" or "Out of office:".
 - A message is damaged if its parts or its base64 are broken, or the mailbox ends in the middle of one of its lines.
 - A mail server's "FOLDER INTERNAL DATA" message at the top of the mailbox isn't a reply, and isn't counted.
-- Any further reply from a juror who has a deferral is listed, in every run. The one that it was granted for is only counted.
+- Any further reply from a juror who has a deferral is listed, in every run until it's dismissed. The one that it was granted for is only counted, even after a move. A clerk's grant is for no reply, so the one that its line named is listed once the line is removed.
 - If the roll has no address for a juror, the confirmation goes to the reply's sender.
 - A row of the roll whose check digit fails is left out, with a warning. Any other fault in the roll, the blackouts or the record stops the run before it grants anything.
 - A deferral counts both for the `juror_id` that the roll gave when it was granted, and for the one that its summons has on the roll now. Summons numbers that differ only in leading zeros count as one juror's.
 - The record and the outbox have to be two ordinary files, and neither may be an input. A pipe or a device is refused.
-- A run stops if the outbox confirms a summons that isn't in the record. So to undo a deferral, remove its row, its mail and the juror's reply.
+- A run stops if the outbox confirms a summons that isn't in the record. So to undo a deferral, remove its row, its mails, and the juror's reply or the clerk's line.
 - If the outbox is moved away between an interrupted run and the next, a confirmation may be written again, with the same week and Message-ID.
-- If a granted week is blacked out later, the deferral stands, and each run warns of it until that week begins.
+- If a granted week is blacked out later, the deferral stands, and each run warns of it until that week begins or is moved.
+- In the decisions, `grant`, `move`, `dismiss` and a code's hex digits are in lower case, and a summons may have hyphens. Anything else can't be read.
+- A line repeats an earlier line's summons even if that line is bad, or the two differ in hyphens or leading zeros. A bad line defers nobody, so it doesn't make a later grant to the same `juror_id` bad. A code may be on any number of lines.
+- A grant needs the summons as the roll has it, with its leading zeros. A move takes the name, the address and the original date from the record, so its summons needn't be on the roll.
