@@ -12,6 +12,7 @@ import zone
 import extra/mbox
 import ./blackouts
 import ./confirmations
+import ./decisions { BadLine, Decisions }
 import ./ledger { Grant, Ledger }
 import ./replies
 import ./report
@@ -24,7 +25,7 @@ claim never uses files except [files.read, record_grants, add_mails, record_as_w
 
 // Mails are written for just the deferrals that this run has saved as pending.
 claim before add_mails(_, confirmed, _) {
-  any record_grants(_, _, _) returned saved {
+  any record_grants(_, _, _, _) returned saved {
     confirmed == saved.1.filter(grant => grant.confirmation is :pending)
   }
 }
@@ -33,21 +34,23 @@ claim before add_mails(_, confirmed, _) {
 claim before record_as_written(_, marked) { add_mails(_, marked, _) returned _ }
 
 // The report is of the replies that were read, and of what was recorded for them.
-claim before report.write(listed, outcomes) {
-  assess_mailbox(_, _, _, _) returned listed and any record_grants(_, settled, _) returned saved {
-    settled == listed and outcomes == saved.0
-  }
+claim before report.write(listed, outcomes, _) {
+  assess_mailbox(_, _, _, _) returned listed
+    and any record_grants(_, settled, _, _) returned saved {
+      settled == listed and outcomes == saved.0
+    }
 }
 
 // Grants jurors' emailed requests to defer their service, and lists the replies that need a clerk.
 data Options {
-  mailbox: cli.File,    // the jurors' replies, as an mbox file
-  roll: cli.File,       // CSV with the columns summons, name, email and service_date
-  blackouts: cli.File,  // a date, or DATE to DATE, on each line
-  grants: cli.File,     // the record of deferrals; use the same one for every run
-  out: cli.File,        // the mbox file that confirmations are added to
-  office: Text,         // the jury office's address, which confirmations come from
-  today: Date?,         // grant only weeks that start after this date (default: today)
+  mailbox: cli.File,     // the jurors' replies, as an mbox file
+  roll: cli.File,        // CSV with the columns summons, name, email and service_date
+  blackouts: cli.File,   // a date, or DATE to DATE, on each line
+  decisions: cli.File?,  // the clerk's own decisions, one on each line
+  grants: cli.File,      // the record of deferrals; use the same one for every run
+  out: cli.File,         // the mbox file that confirmations are added to
+  office: Text,          // the jury office's address, which confirmations come from
+  today: Date?,          // grant only weeks that start after this date (default: today)
 }
 
 Options is cli.Cli {
@@ -55,7 +58,7 @@ Options is cli.Cli {
 }
 
 // Why a run stopped, with the message for the clerk.
-type Failure = bad_input(Text) | write_failed(Text)
+type Failure = bad_input(Text) | bad_decisions(List<BadLine>) | write_failed(Text)
 
 fn bad_file(file: cli.File, reason: Str) -> Failure { :bad_input("{file.text()}: {reason}") }
 
@@ -77,6 +80,10 @@ fn read_calendar(options: Options) -> Calendar {
   text = read_text(options.blackouts)
   terms = blackouts.parse(text) catch e { fail bad_file(options.blackouts, "{e}") }
   Calendar { today: options.today else local_date(), blackouts: terms }
+}
+
+fn read_decisions(options: Options) -> Decisions {
+  decisions.parse(if options.decisions is some(file) { read_text(file) } else { "" })
 }
 
 fn local_date() -> Date {
@@ -106,6 +113,7 @@ fn assess_mailbox(
 fn record_grants(
   options: Options,
   assessments: [Assessment],
+  decided: Decisions,
   summoned: Roll,
 ) -> (List<Outcome>, List<Grant>) {
   claim if succeeds { io.update returned _ }
@@ -114,8 +122,9 @@ fn record_grants(
   }
 
   claim if succeeds {
-    last sorter.settle(settled, used, _) returned due
+    last sorter.settle(settled, dismissed, used, _) returned due
       and settled == assessments
+      and dismissed == decided.dismissed
       and used == summoned
       and due == result.0
   }
@@ -128,7 +137,8 @@ fn record_grants(
   io.update(options.grants.path(), saved => {
     var deferrals = decode_ledger(options.grants, saved)
     check_outbox(options, deferrals)
-    outcomes = sorter.settle(assessments, summoned, edit deferrals)
+    if not decided.bad_lines.is_empty() { fail Failure.bad_decisions(decided.bad_lines) }
+    outcomes = sorter.settle(assessments, decided.dismissed, summoned, edit deferrals)
     grants = deferrals.grants
     deferrals.to_csv().into_bytes()
   }) catch io.Error(e) {
@@ -194,12 +204,14 @@ fn decode_ledger(file: cli.File, saved: [u8]?) -> Ledger {
 
 // The record and the outbox are each read and then replaced, so each needs a file of its own.
 fn check_outputs(options: Options) {
+  var inputs: List<cli.File> = [options.mailbox, options.roll, options.blackouts]
+  if options.decisions is some(file) { inputs.push(file) }
   for output in [options.grants, options.out] {
     if io.stat(output.path()) is some(found) and found.kind is not :file {
       fail bad_file(output, "it isn't an ordinary file")
     }
 
-    for input in [options.mailbox, options.roll, options.blackouts] {
+    for input in inputs {
       if io.is_same_file(input.path(), output.path()) {
         fail bad_file(output, "it's one of the inputs, so it can't be saved to")
       }
@@ -219,6 +231,7 @@ fn run(options: Options) {
 
   summoned = read_roll(options.roll)
   calendar = read_calendar(options)
+  decided = read_decisions(options)
   assessments = assess_mailbox(options.mailbox, office, summoned, calendar) catch e {
     fail match e {
       io.Error(reason) => Failure.bad_input(reason.unquoted())
@@ -226,7 +239,7 @@ fn run(options: Options) {
     }
   }
 
-  (outcomes, grants) = record_grants(options, assessments, summoned)
+  (outcomes, grants) = record_grants(options, assessments, decided, summoned)
   warn_of_new_blackouts(grants, calendar)
   pending = grants.filter(grant => grant.confirmation is :pending)
   var unfinished: Text? = none
@@ -238,7 +251,8 @@ fn run(options: Options) {
   }
 
   // The grants stand even if their mails failed, and only this run lists them.
-  io.with_stdout(print => print(report.write(assessments, outcomes))) catch e {
+  has_decisions = options.decisions is not none
+  io.with_stdout(print => print(report.write(assessments, outcomes, has_decisions))) catch e {
     fail Failure.write_failed("the report is incomplete: {e.text()}")
   }
 
@@ -263,6 +277,13 @@ fn main() -> u8 {
   run(options) catch failure {
     return match failure {
       :bad_input(message) => io.report(2, "deferrals: {system.unquoted_line(message)}")
+      :bad_decisions(lines) => {
+        for line in lines {
+          warn("{options.decisions?.text() else "--decisions"}: {line}")
+        }
+
+        2
+      }
       :write_failed(message) => io.report(3, "deferrals: {system.unquoted_line(message)}")
     }
   }

@@ -594,6 +594,51 @@ test "a reader that goes away ends the tool with 141" with scenarios {
   })
 }
 
+fn decide(lines: Str, today: Str = "2027-01-07", out: Str = "outbox") -> CommandResult {
+  write_file("decisions", lines)
+  run_command(
+    "replies {inputs.replace("2027-01-07", today)} --grants grants --out {out} --decisions decisions"
+  )
+}
+
+// The code that a report gives for this reply.
+fn code_in(printed: Str, number: Int) -> Text {
+  (printed.cut_text("  Reply {number} [").1 else panic("it's listed")).cut(']').0
+}
+
+test "a dismissed reply is only counted, until its line is removed" with scenarios {
+  with_example(() => {
+    first = decide("").stdout
+    expect first.ends_with("2 matched but not granted, 0 dismissed\n")
+    expect recorded()[0].reply == code_in(first, 1)
+
+    codes = [1, 3, 4, 5].map(number => code_in(first, number)) + ["0123456789abcdef"]
+    expect decide(codes.map(code => "dismiss {code}\n").join("")) == CommandResult {
+      stdout: "5 replies: 0 granted, 1 granted before, 0 not matched, 0 matched but not granted, 4 dismissed\n",
+    }
+
+    expect decide("").stdout
+      .ends_with("2 granted before, 1 not matched, 2 matched but not granted, 0 dismissed\n")
+    expect confirmed() == example_stamps
+  })
+}
+
+test "decisions that can't be read, or that would be saved over, stop the run" with scenarios {
+  with_example(() => {
+    expect decide("dismiss 12345\n\ndismiss 12345") == CommandResult {
+      exit_code: 2,
+      stderr: [1, 3]
+        .map(line => "deferrals: decisions: line {line}: {decisions.Problem.bad_code.message}\n")
+        .join(""),
+    }
+
+    expect run_command("replies {options} --decisions missing").exit_code == 2
+    expect decide("", out: "decisions")
+      == refusal("decisions: it's one of the inputs, so it can't be saved to")
+    expect read_file("grants") is none and read_file("outbox") is none
+  })
+}
+
 // A plain model of the whole command, for the sample roll and the example's blackouts. It counts
 // weeks from the one of 1 March 2027, and its last week is the last that's within six months.
 table Summons | digits: Str | person: Str | address: Str       | own_week: Int | last_week: Int {

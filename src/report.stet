@@ -3,38 +3,43 @@ import printf
 import ./ledger { Grant }
 import ./sorter { Assessment, Outcome, WhyUngrantable, WhyUnmatched }
 
-// There's one outcome for each assessment, in the order of the mailbox.
-pub fn write(assessments: [Assessment], outcomes: [Outcome]) -> Text {
+// There's one outcome for each assessment, in the order of the mailbox. A clerk who keeps
+// decisions is also given each reply's code, and the number dismissed.
+pub fn write(assessments: [Assessment], outcomes: [Outcome], has_decisions: Bool = false) -> Text {
   require outcomes.size == assessments.size
 
   var granted = List<Text>()
   var not_matched = List<Text>()
   var not_granted = List<Text>()
-  var seen_before = 0
+  var seen_before = 0, dismissed = 0
   for index, outcome in outcomes {
     reply = assessments[index]
     match outcome {
-      :granted(grant) => granted.push(entry(index, reply, describe_grant(grant)))
+      :granted(grant) => granted.push(entry(index, reply, has_decisions, describe_grant(grant)))
       :seen_before => seen_before += 1
-      :not_matched(why) => not_matched.push(entry(index, reply, explain_unmatched(why)))
+      :dismissed => dismissed += 1
+      :not_matched(why) =>
+        not_matched.push(entry(index, reply, has_decisions, explain_unmatched(why)))
       :not_granted(juror, why) => {
         reason = "{juror.number.digits} {juror.name}: {explain_ungrantable(why)}"
-        not_granted.push(entry(index, reply, reason))
+        not_granted.push(entry(index, reply, has_decisions, reason))
       }
       :already_deferred(grant) => {
         reason =
           "{grant.summons} {grant.name}: already deferred to the week of {grant.granted_week}"
-        not_granted.push(entry(index, reply, reason))
+        not_granted.push(entry(index, reply, has_decisions, reason))
       }
     }
   }
 
-  totals = [
+  var totals: List<Text> = [
     "{granted.size.with_commas()} granted",
     "{seen_before.with_commas()} granted before",
     "{not_matched.size.with_commas()} not matched",
     "{not_granted.size.with_commas()} matched but not granted",
   ]
+  if has_decisions { totals.push("{dismissed.with_commas()} dismissed") }
+
   section("Granted", granted)
     + section("Not matched", not_matched)
     + section("Matched, but not granted", not_granted)
@@ -46,9 +51,11 @@ fn section(title: Str, entries: [Text]) -> Text {
 }
 
 // The sender chose the address and the subject, so they mustn't start a line or drive the terminal.
-fn entry(index: Int, reply: Assessment, verdict: Str) -> Text {
+fn entry(index: Int, reply: Assessment, has_code: Bool, verdict: Str) -> Text {
   sender: Str = if reply.sender.is_empty() { "an unknown sender" } else { reply.sender }
-  heading = printf.replace_control_chars("Reply {index + 1} from {sender}, \"{reply.subject}\"")
+  code = if has_code { " [{reply.fingerprint}]" } else { "" }
+  heading =
+    printf.replace_control_chars("Reply {index + 1}{code} from {sender}, \"{reply.subject}\"")
   "  {heading}\n    {verdict}\n"
 }
 

@@ -26,6 +26,7 @@ pub type Outcome =
   | already_deferred(Grant)  // it's another reply from a juror who has one
   | not_matched(WhyUnmatched)
   | not_granted(Juror, WhyUngrantable)
+  | dismissed  // the clerk has dealt with it
 
 pub fn assess(reply: Reply, roll: Roll, calendar: Calendar) -> Assessment {
   claim if result.finding is :grantable(grant) { is_fair(grant, roll, calendar) }
@@ -227,10 +228,15 @@ spec fn is_deferred(digits: Str, id: Text?, on_record: [Grant], roll: Roll) -> B
   any deferral in on_record { belongs_to(deferral, digits, id, roll) }
 }
 
-// Every juror with a reply that can be granted has a deferral.
-spec fn is_settled(assessments: [Assessment], on_record: [Grant], roll: Roll) -> Bool {
+// Every juror with a reply that can be granted, and that isn't dismissed, has a deferral.
+spec fn is_settled(
+  assessments: [Assessment],
+  dismissed: Set<Text>,
+  on_record: [Grant],
+  roll: Roll,
+) -> Bool {
   every assessment in assessments {
-    if assessment.finding is :grantable(grant) {
+    if assessment.finding is :grantable(grant) and not dismissed.has(assessment.fingerprint) {
       is_deferred(grant.summons, grant.juror_id, on_record, roll)
     }
   }
@@ -263,23 +269,32 @@ spec fn points_to(outcome: Outcome, deferral: Grant, assessment: Assessment) -> 
   match outcome {
     :seen_before => deferral.reply == assessment.fingerprint
     :already_deferred(shown) => shown == deferral and deferral.reply != assessment.fingerprint
-    :granted(_) | :not_matched(_) | :not_granted(_, _) => false
+    :granted(_) | :not_matched(_) | :not_granted(_, _) | :dismissed => false
   }
 }
 
-// Grants each juror's first reply that can be granted, and returns each reply's outcome.
-pub fn settle(assessments: [Assessment], roll: Roll, edit ledger: Ledger) -> List<Outcome> {
+// Grants each juror's first reply that can be granted, and returns each reply's outcome. It passes
+// over the replies whose fingerprints are `dismissed`.
+pub fn settle(
+  assessments: [Assessment],
+  dismissed: Set<Text>,
+  roll: Roll,
+  edit ledger: Ledger,
+) -> List<Outcome> {
   claim result.size == assessments.size
-  claim is_settled(assessments, ledger.grants, roll)
+  claim is_settled(assessments, dismissed, ledger.grants, roll)
 
   // What was granted before stays as it was, and all that's added comes from these replies.
   claim ledger.grants.size >= (old ledger).grants.size
     and ledger.grants[..(old ledger).grants.size] == (old ledger).grants
   claim every at in (old ledger).grants.size..ledger.grants.size {
-    any assessment in assessments { assessment.finding == :grantable(ledger.grants[at]) }
+    any assessment in assessments {
+      assessment.finding == :grantable(ledger.grants[at])
+        and not dismissed.has(assessment.fingerprint)
+    }
   }
 
-  claim if is_settled(assessments, (old ledger).grants, roll) {
+  claim if is_settled(assessments, dismissed, (old ledger).grants, roll) {
     ledger.grants == (old ledger).grants
   }
 
@@ -288,14 +303,18 @@ pub fn settle(assessments: [Assessment], roll: Roll, edit ledger: Ledger) -> Lis
 
   // Each reply is held against the record as the replies before it left it.
   claim every at, outcome in result {
-    is_due(outcome, assessments[at], (old ledger).grants + grants_in(result[..at]), roll)
+    if dismissed.has(assessments[at].fingerprint) {
+      outcome is :dismissed
+    } else {
+      is_due(outcome, assessments[at], (old ledger).grants + grants_in(result[..at]), roll)
+    }
   }
 
   // No juror's earlier request is passed over for a later one.
   claim every at, outcome in result {
     if outcome is :granted(grant) {
       every earlier in assessments[..at] {
-        if earlier.finding is :grantable(asked) {
+        if earlier.finding is :grantable(asked) and not dismissed.has(earlier.fingerprint) {
           asked.summons != grant.summons or asked.juror_id != grant.juror_id
         }
       }
@@ -304,10 +323,16 @@ pub fn settle(assessments: [Assessment], roll: Roll, edit ledger: Ledger) -> Lis
 
   var outcomes = List<Outcome>(), by_roll_id = index_by_roll_id(ledger.grants, roll)
   for done, assessment in assessments {
-    invariant outcomes.size == done and is_settled(assessments[..done], ledger.grants, roll)
+    invariant outcomes.size == done
+      and is_settled(assessments[..done], dismissed, ledger.grants, roll)
     invariant is_index(by_roll_id, ledger.grants, roll)
 
-    outcome = outcome_of(assessment, ledger, by_roll_id, roll)
+    outcome: Outcome = if dismissed.has(assessment.fingerprint) {
+      :dismissed
+    } else {
+      outcome_of(assessment, ledger, by_roll_id, roll)
+    }
+
     if outcome is :granted(grant) {
       if roll.id_of(grant.summons) is some(id) { by_roll_id[id] = ledger.grants.size }
       ledger.add(grant)

@@ -6,10 +6,16 @@ fn reply(text: Str, subject: Str = "", sender: Str = "home@example.com") -> Repl
   Reply { sender, subject, body: body.split(text) }
 }
 
-fn sort(mailbox: [Reply], edit deferrals: Ledger, today: Str = "2027-01-07") -> List<Outcome> {
+fn sort(
+  mailbox: [Reply],
+  edit deferrals: Ledger,
+  today: Str = "2027-01-07",
+  dismissed: [Reply] = [],
+) -> List<Outcome> {
   sample = roll.parse(samples.roll_text)
   calendar = Calendar { today: date(today), blackouts: blackouts.parse("2027-04-12") }
-  settle(mailbox.map(it => assess(it, sample, calendar)), sample, edit deferrals)
+  codes = Set.of(dismissed.map(it => it.fingerprint()))
+  settle(mailbox.map(it => assess(it, sample, calendar)), codes, sample, edit deferrals)
 }
 
 fn sort_alone(only: Reply, today: Str = "2027-01-07") -> Outcome {
@@ -114,6 +120,16 @@ test "a juror's first clear request wins, even over one under another summons" {
     :already_deferred(_),
   ]
   expect deferrals.grants.map(grant => grant.granted_week) == [date("2027-04-05")]
+}
+
+test "a dismissed reply gives way to the juror's next, and undoes no deferral" {
+  var deferrals = Ledger()
+  mailbox = [reply("Defer 123456782 to 5 April"), reply("Defer 123456782 to 3 May"), reply("Hi")]
+  expect sort(mailbox, edit deferrals, dismissed: mailbox[..1])
+    is [:dismissed, :granted(_), :not_matched(_)]
+  expect sort(mailbox, edit deferrals, dismissed: mailbox[1..])
+    is [:already_deferred(_), :dismissed, :dismissed]
+  expect deferrals.grants.map(grant => grant.granted_week) == [date("2027-05-03")]
 }
 
 table Summons | digits: Str | person: Str {
