@@ -85,13 +85,13 @@ fn compose(grant: Grant, office: smtp.Address, now: Moment) -> mbox.Message {
   }
 }
 
-fn letter(grant: Grant) -> Text {
-  explanation = if grant.granted_week == grant.requested_week {
-    "This is the week that you asked for."
-  } else {
-    "We can't offer the week of {long_date(grant.requested_week)},\nso this is the nearest week that we can."
-  }
+fn explain_week(grant: Grant) -> Text {
+  asked = grant.requested_week else return "The jury office has set this week."
+  if asked == grant.granted_week { return "This is the week that you asked for." }
+  "We can't offer the week of {long_date(asked)},\nso this is the nearest week that we can."
+}
 
+fn letter(grant: Grant) -> Text {
   """
     Dear {grant.name},
 
@@ -101,7 +101,7 @@ fn letter(grant: Grant) -> Text {
       Original date:  {long_date(grant.service_date)}
       New week:       starts on {long_date(grant.granted_week)}
 
-    {explanation}
+    {explain_week(grant)}
     Service can be deferred only once.
 
     Jury Office

@@ -52,6 +52,13 @@ test "a juror who gets the week that they asked for is told so" {
   expect outbox.contains("This is the week that you asked for.") and not outbox.contains("nearest")
 }
 
+test "a juror whose week the clerk set is told so" {
+  outbox = add([], [Grant { ..grant_for("18", "Bo"), requested_week: none, reply: "" }])
+  expect outbox.contains(
+    "28 June 2027\n\nThe jury office has set this week.\nService can be deferred only once.\n"
+  )
+}
+
 fn headers_of(grant: Grant, day: Str) -> mime.Headers {
   outbox = add_missing([], [grant], samples.office(), date(day).start_of_day())
   mime.Headers.parse(mbox.parse(outbox)[0].bytes)

@@ -8,9 +8,9 @@ pub data Grant {
   name: Text,
   email: Text,  // where the confirmation goes
   service_date: Date,
-  requested_week: Date,
+  requested_week: Date?,  // none if the clerk granted it
   granted_week: Date,
-  reply: Text,  // the fingerprint of the reply that asked for it
+  reply: Text,  // the fingerprint of the reply that asked for it, or "" if the clerk granted it
   confirmation: Confirmation,
 }
 

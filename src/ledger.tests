@@ -21,6 +21,11 @@ test "a juror is found by their summons, with or without its zeros, or by their 
   expect ledger.find("18", "J4") is none and ledger.find("123456740", none) is none
 }
 
+test "a deferral that no reply asked for survives a save" {
+  grant = Grant { ..parse(header + cy).grants[0], requested_week: none, reply: "" }
+  expect reloaded([grant]) == [grant]
+}
+
 test "any name and address survive a save" (name: Text, email: Text) {
   var ledger = Ledger {}
   ledger.add(Grant { ..parse(header + cy).grants[0], name, email })

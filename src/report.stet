@@ -60,10 +60,10 @@ fn entry(index: Int, reply: Assessment, has_code: Bool, verdict: Str) -> Text {
 }
 
 fn describe_grant(grant: Grant) -> Text {
-  instead = if grant.granted_week == grant.requested_week {
-    ""
+  instead = if grant.requested_week is some(asked) and asked != grant.granted_week {
+    " (asked for {asked})"
   } else {
-    " (asked for {grant.requested_week})"
+    ""
   }
 
   "{grant.summons} {grant.name}: week of {grant.granted_week}{instead}, confirmation to {grant.email}"

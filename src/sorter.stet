@@ -98,8 +98,9 @@ pub spec fn is_fair(grant: Grant, roll: Roll, calendar: Calendar) -> Bool {
     and grant.juror_id == juror.id
     and grant.service_date == juror.service_date
     and weeks.is_allowed(epoch_day(grant.granted_week), juror.service_date, calendar)
+    and grant.requested_week is some(week)
     and any is_earliest: Bool {
-      wish = Wish { week: grant.requested_week, is_earliest }
+      wish = Wish { week, is_earliest }
       weeks.nearest_allowed(wish, juror.service_date, calendar) == grant.granted_week
     }
 }
@@ -107,7 +108,7 @@ pub spec fn is_fair(grant: Grant, roll: Roll, calendar: Calendar) -> Bool {
 // The juror asked to serve later, and gets another week than they asked for only if that one has
 // begun, is blacked out or runs past the six months.
 pub spec fn is_wanted(grant: Grant, calendar: Calendar) -> Bool {
-  asked = grant.requested_week
+  asked = grant.requested_week else return false
   asked > grant.service_date
     and (grant.granted_week == asked
       or asked <= calendar.today
