@@ -68,6 +68,26 @@ pub fn nearest_allowed(wish: Wish, service: Date, calendar: Calendar) -> Date? {
   Date.from_day_number(chosen)
 }
 
+pub table Objection | message: Str {
+  not_monday        | "that date isn't a Monday"
+  not_later         | "that week doesn't start after the original date"
+  begun             | "that week has begun"
+  too_late          | "that week isn't all within six months of the original date"
+  blacked_out       | "that week is blacked out"
+}
+
+// Why the date `start` isn't the Monday of an allowed week, or none if it is.
+pub fn objection_to(start: Date, service: Date, calendar: Calendar) -> Objection? {
+  claim (result is none) == is_allowed(epoch_day(start), service, calendar)
+
+  if start.weekday() != 1 { return :not_monday }
+  if start <= service { return :not_later }
+  if start <= calendar.today { return :begun }
+  limit = service.plus_months(6) else return :too_late
+  if time.days_between(start, limit) < 4 { return :too_late }
+  if calendar.is_blacked_out(start) { :blacked_out } else { none }
+}
+
 pub fn Calendar.is_blacked_out(self, monday: Date) -> Bool {
   claim result == any term in @blackouts {
     epoch_day(term.first) <= epoch_day(monday) + 4 and epoch_day(monday) <= epoch_day(term.last)

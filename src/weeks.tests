@@ -34,3 +34,10 @@ test "there may be no week left" {
   expect granted("2027-04-05", terms: "2027-03-08 to 2027-08-23") == "none"
   expect granted("2027-04-05", today: "2027-08-23") == "none"
 }
+
+test "a date that isn't the Monday of an allowed week has its reason" {
+  calendar = Calendar { today: date("2027-03-08"), blackouts: blackouts.parse("2027-04-09") }
+  starts = ["03-15", "08-23", "03-16", "03-01", "03-08", "08-30", "04-05"]
+  expect starts.map(start => objection_to(date("2027-{start}"), date("2027-03-01"), calendar))
+    == [none, none, :not_monday, :not_later, :begun, :too_late, :blacked_out]
+}
