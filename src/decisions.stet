@@ -1,28 +1,60 @@
 // What the clerk has decided by hand, and the file that lists it.
+import time { Date }
+import ./ledger { summons_key }
+import ./summons
+import ./weeks
+
+// A line that gives a summons a week.
+pub data Order { line_number: Int, summons: Text, week: Date, code: Text? }
 
 pub type Decisions {
+  pub readonly orders: List<Order> = [],
   pub readonly dismissed: Set<Text> = Set(),  // the codes of the replies that are dealt with
   pub readonly bad_lines: List<BadLine> = [],
 }
 
-pub table Problem | message: Str {
-  bad_form        | "expected dismiss CODE"
-  bad_code        | "a reply's code is 16 characters, each 0 to 9 or a to f"
+// The first five show in the file itself, and the rest only as an order is carried out.
+pub type Problem =
+  | bad_form
+  | bad_summons
+  | bad_date
+  | bad_code
+  | repeated_summons
+  | not_allowed(weeks.Objection)
+  | not_on_roll
+  | already_deferred(summons: Text, week: Date)
+  | no_address
+
+pub Problem is Shown {
+  fn text(self) -> Text {
+    match self {
+      :bad_form => "expected grant SUMMONS YYYY-MM-DD [CODE], or dismiss CODE"
+      :bad_summons => "a summons number has to be digits"
+      :bad_date => "expected a date such as 2027-04-05"
+      :bad_code => "a reply's code is 16 characters, each 0 to 9 or a to f"
+      :repeated_summons => "an earlier line has the same summons number"
+      :not_allowed(objection) => objection.message
+      :not_on_roll => "that summons isn't on the roll"
+      :already_deferred(digits, week) =>
+        "this juror is already deferred to the week of {week}, under summons {digits}"
+      :no_address => "there's no address to send a confirmation to"
+    }
+  }
 }
 
 pub data BadLine { line_number: Int, problem: Problem }
 
 pub BadLine is Shown {
-  fn text(self) -> Text { "line {@line_number}: {@problem.message}" }
+  fn text(self) -> Text { "line {@line_number}: {@problem}" }
 }
 
 // A # begins a comment. This goes on past a bad line, so that the clerk hears of them all at once.
 pub fn parse(text: Str) -> Decisions {
-  var decided = Decisions {}
+  var decided = Decisions {}, named = Set<Text>()
   for index, line in text.trim_prefix("\u{feff}").lines() {
     (entry, _) = line.cut('#')
     if entry.is_blank() { continue }
-    decided.add(entry.words().list()) catch problem {
+    decided.add(entry.words().list(), index + 1, edit named) catch problem {
       decided.bad_lines.push(BadLine { line_number: index + 1, problem })
     }
   }
@@ -30,9 +62,32 @@ pub fn parse(text: Str) -> Decisions {
   decided
 }
 
-fn Decisions.add(edit self, words: [Str]) {
-  ["dismiss", code] = words else fail Problem.bad_form
-  @dismissed.add(parse_code(code))
+// `named` has the summonses of the earlier lines, even the bad ones.
+fn Decisions.add(edit self, words: [Str], line_number: Int, edit named: Set<Text>) {
+  if words is ["dismiss", code] {
+    @dismissed.add(parse_code(code))
+    return
+  }
+
+  ["grant", number, ..] = words else fail Problem.bad_form
+  digits = parse_summons(number)
+  if named.has(summons_key(digits)) { fail Problem.repeated_summons }
+  named.add(summons_key(digits))
+
+  if words.size is not 3 | 4 { fail Problem.bad_form }
+  week = Date.parse(words[2]) else fail Problem.bad_date
+  code: Text? = if words.get(3) is some(word) { parse_code(word) } else { none }
+  if code is some(dealt_with) { @dismissed.add(dealt_with) }
+  @orders.push(Order { line_number, summons: digits, week, code })
+}
+
+fn parse_summons(word: Str) -> Text {
+  digits = summons.without_separators(word)
+  if digits.is_empty() or not digits.bytes.all(digit => digit.is_digit()) {
+    fail Problem.bad_summons
+  }
+
+  digits
 }
 
 // A reply's code is its fingerprint.

@@ -11,6 +11,7 @@ import time { Date }
 import zone
 import extra/mbox
 import ./blackouts
+import ./clerk { Change }
 import ./confirmations
 import ./decisions { BadLine, Decisions }
 import ./ledger { Grant, Ledger }
@@ -25,8 +26,8 @@ claim never uses files except [files.read, record_grants, add_mails, record_as_w
 
 // Mails are written for just the deferrals that this run has saved as pending.
 claim before add_mails(_, confirmed, _) {
-  any record_grants(_, _, _, _) returned saved {
-    confirmed == saved.1.filter(grant => grant.confirmation is :pending)
+  any record_grants(_, _, _, _, _) returned saved {
+    confirmed == saved.grants.filter(grant => grant.confirmation is :pending)
   }
 }
 
@@ -34,10 +35,10 @@ claim before add_mails(_, confirmed, _) {
 claim before record_as_written(_, marked) { add_mails(_, marked, _) returned _ }
 
 // The report is of the replies that were read, and of what was recorded for them.
-claim before report.write(listed, outcomes, _) {
+claim before report.write(listed, outcomes, changes, _) {
   assess_mailbox(_, _, _, _) returned listed
-    and any record_grants(_, settled, _, _) returned saved {
-      settled == listed and outcomes == saved.0
+    and any record_grants(_, settled, _, _, _) returned saved {
+      settled == listed and outcomes == saved.outcomes and changes == saved.changes
     }
 }
 
@@ -109,16 +110,19 @@ fn assess_mailbox(
   assessments
 }
 
-// Returns each reply's outcome, and all the grants that are now on record.
+// What the clerk's lines changed, each reply's outcome, and all the grants that are now on record.
+data Recorded { changes: List<Change>, outcomes: List<Outcome>, grants: List<Grant> }
+
 fn record_grants(
   options: Options,
   assessments: [Assessment],
   decided: Decisions,
   summoned: Roll,
-) -> (List<Outcome>, List<Grant>) {
+  calendar: Calendar,
+) -> Recorded {
   claim if succeeds { io.update returned _ }
   claim if succeeds {
-    last ledger.Ledger.to_csv(saved) returned _ and saved.grants == result.1
+    last ledger.Ledger.to_csv(saved) returned _ and saved.grants == result.grants
   }
 
   claim if succeeds {
@@ -126,18 +130,21 @@ fn record_grants(
       and settled == assessments
       and dismissed == decided.dismissed
       and used == summoned
-      and due == result.0
+      and due == result.outcomes
   }
 
   claim before ledger.Ledger.to_csv(saving) {
     last decode_ledger returned was and ledger.keeps(was.grants, saving.grants)
   }
 
-  var outcomes = List<Outcome>(), grants = List<Grant>()
+  var changes = List<Change>(), outcomes = List<Outcome>(), grants = List<Grant>()
   io.update(options.grants.path(), saved => {
     var deferrals = decode_ledger(options.grants, saved)
     check_outbox(options, deferrals)
-    if not decided.bad_lines.is_empty() { fail Failure.bad_decisions(decided.bad_lines) }
+    changes = clerk.carry_out(decided, assessments, summoned, calendar, edit deferrals) catch e {
+      fail Failure.bad_decisions(e.bad_lines)
+    }
+
     outcomes = sorter.settle(assessments, decided.dismissed, summoned, edit deferrals)
     grants = deferrals.grants
     deferrals.to_csv().into_bytes()
@@ -145,7 +152,7 @@ fn record_grants(
     fail Failure.write_failed(e.unquoted())
   }
 
-  (outcomes, grants)
+  Recorded { changes, outcomes, grants }
 }
 
 // A lost or misnamed ledger would give every juror a second deferral. The outbox may show that.
@@ -239,7 +246,8 @@ fn run(options: Options) {
     }
   }
 
-  (outcomes, grants) = record_grants(options, assessments, decided, summoned)
+  Recorded { changes, outcomes, grants } =
+    record_grants(options, assessments, decided, summoned, calendar)
   warn_of_new_blackouts(grants, calendar)
   pending = grants.filter(grant => grant.confirmation is :pending)
   var unfinished: Text? = none
@@ -252,7 +260,9 @@ fn run(options: Options) {
 
   // The grants stand even if their mails failed, and only this run lists them.
   has_decisions = options.decisions is not none
-  io.with_stdout(print => print(report.write(assessments, outcomes, has_decisions))) catch e {
+  io.with_stdout(
+    print => print(report.write(assessments, outcomes, changes, has_decisions))
+  ) catch e {
     fail Failure.write_failed("the report is incomplete: {e.text()}")
   }
 

@@ -623,12 +623,28 @@ test "a dismissed reply is only counted, until its line is removed" with scenari
   })
 }
 
+test "the clerk's grant comes before any reply, and is confirmed once" with scenarios {
+  with_example(() => {
+    line = "# By phone\ngrant 123456782 2027-06-07"
+    printed = decide(line).stdout
+    expect printed.lines()[..4] == [
+      "Decided by the clerk:",
+      "  Line 2: 123456782 Ann Lee: week of 2027-06-07, confirmation to ann@example.com",
+      "",
+      "Granted:",
+    ]
+    expect printed.count("Ann Lee: already deferred to the week of 2027-06-07") == 2
+    expect not decide(line).stdout.contains("Decided")
+    expect confirmed() == ["123456782 2027-06-07", "234567899 2027-06-28"]
+  })
+}
+
 test "decisions that can't be read, or that would be saved over, stop the run" with scenarios {
   with_example(() => {
     expect decide("dismiss 12345\n\ndismiss 12345") == CommandResult {
       exit_code: 2,
       stderr: [1, 3]
-        .map(line => "deferrals: decisions: line {line}: {decisions.Problem.bad_code.message}\n")
+        .map(line => "deferrals: decisions: line {line}: {decisions.Problem.bad_code}\n")
         .join(""),
     }
 

@@ -1,11 +1,17 @@
 // Tells the clerk what was granted, and which replies need a person.
 import printf
+import ./clerk { Change }
 import ./ledger { Grant }
 import ./sorter { Assessment, Outcome, WhyUngrantable, WhyUnmatched }
 
 // There's one outcome for each assessment, in the order of the mailbox. A clerk who keeps
 // decisions is also given each reply's code, and the number dismissed.
-pub fn write(assessments: [Assessment], outcomes: [Outcome], has_decisions: Bool = false) -> Text {
+pub fn write(
+  assessments: [Assessment],
+  outcomes: [Outcome],
+  changes: [Change] = [],
+  has_decisions: Bool = false,
+) -> Text {
   require outcomes.size == assessments.size
 
   var granted = List<Text>()
@@ -40,7 +46,9 @@ pub fn write(assessments: [Assessment], outcomes: [Outcome], has_decisions: Bool
   ]
   if has_decisions { totals.push("{dismissed.with_commas()} dismissed") }
 
-  section("Granted", granted)
+  decided = changes.map(it => "  Line {it.line_number}: {describe_grant(it.grant)}\n")
+  section("Decided by the clerk", decided)
+    + section("Granted", granted)
     + section("Not matched", not_matched)
     + section("Matched, but not granted", not_granted)
     + "{outcomes.size.with_noun("reply", "replies")}: {totals.join(", ")}\n"

@@ -334,11 +334,7 @@ pub fn settle(
       outcome_of(assessment, ledger, by_roll_id, roll)
     }
 
-    if outcome is :granted(grant) {
-      if roll.id_of(grant.summons) is some(id) { by_roll_id[id] = ledger.grants.size }
-      ledger.add(grant)
-    }
-
+    if outcome is :granted(grant) { add_deferral(grant, roll, edit ledger, edit by_roll_id) }
     outcomes.push(outcome)
   }
 
@@ -346,7 +342,7 @@ pub fn settle(
 }
 
 // For each id that a deferred summons has on the roll, this has the position of such a deferral.
-spec fn is_index(by_roll_id: Map<Text, Size>, on_record: [Grant], roll: Roll) -> Bool {
+pub spec fn is_index(by_roll_id: Map<Text, Size>, on_record: [Grant], roll: Roll) -> Bool {
   (every deferral in on_record {
     if roll.id_of(deferral.summons) is some(id) { by_roll_id.has(id) }
   })
@@ -355,7 +351,7 @@ spec fn is_index(by_roll_id: Map<Text, Size>, on_record: [Grant], roll: Roll) ->
     }
 }
 
-fn index_by_roll_id(on_record: [Grant], roll: Roll) -> Map<Text, Size> {
+pub fn index_by_roll_id(on_record: [Grant], roll: Roll) -> Map<Text, Size> {
   claim is_index(result, on_record, roll)
 
   var by_roll_id = Map<Text, Size>()
@@ -364,6 +360,18 @@ fn index_by_roll_id(on_record: [Grant], roll: Roll) -> Map<Text, Size> {
   }
 
   by_roll_id
+}
+
+pub fn add_deferral(
+  grant: Grant,
+  roll: Roll,
+  edit ledger: Ledger,
+  edit by_roll_id: Map<Text, Size>,
+) {
+  proved require not ledger.has(grant.summons, grant.juror_id)
+
+  if roll.id_of(grant.summons) is some(id) { by_roll_id[id] = ledger.grants.size }
+  ledger.add(grant)
 }
 
 fn outcome_of(
@@ -396,7 +404,12 @@ fn outcome_of(
   }
 }
 
-fn find_deferral(digits: Str, id: Text?, ledger: Ledger, by_roll_id: Map<Text, Size>) -> Grant? {
+pub fn find_deferral(
+  digits: Str,
+  id: Text?,
+  ledger: Ledger,
+  by_roll_id: Map<Text, Size>,
+) -> Grant? {
   ledger.find(digits, id) else ledger.grants[try by_roll_id.get(try id)]
 }
 

@@ -1,0 +1,79 @@
+import ./samples { date }
+import ./blackouts
+
+const cy_code = "00000000000000c1"
+const anonymous_code = "00000000000000c2"
+
+fn reply_from(sender: Str, fingerprint: Str) -> Assessment {
+  Assessment { sender, subject: "", fingerprint, finding: :unmatched(:mismatch(:no_number)) }
+}
+
+// The week of 12 April is blacked out.
+fn decide(
+  lines: Str,
+  edit deferrals: Ledger,
+  today: Str = "2027-01-07",
+  roll_text: Str = samples.roll_text,
+) -> List<Change> {
+  mailbox = [reply_from("", anonymous_code), reply_from("home@example.com", cy_code)]
+  calendar = Calendar { today: date(today), blackouts: blackouts.parse("2027-04-12") }
+  carry_out(decisions.parse(lines), mailbox, roll.parse(roll_text), calendar, edit deferrals)
+}
+
+fn problems_in(
+  lines: Str,
+  take deferrals: Ledger = Ledger(),
+  today: Str = "2027-01-07",
+) -> List<(Int, Problem)> {
+  _ = decide(lines, edit deferrals, today) catch Refused(refused) {
+    return refused.bad_lines.map(line => (line.line_number, line.problem))
+  }
+
+  []
+}
+
+const empty_roll = "summons,name,email,service_date"
+
+test "a grant goes to the roll's address, or else to the named reply's sender" {
+  var deferrals = Ledger()
+  lines = "grant 1234-5678-2 2027-04-05 {cy_code}\n\ngrant 012345674 2027-05-03 {cy_code}"
+  changes = decide(lines, edit deferrals)
+  expect changes.map(it => (it.line_number, it.grant.email, it.grant.granted_week))
+    == [(1, "ann@example.com", date("2027-04-05")), (3, "home@example.com", date("2027-05-03"))]
+  expect deferrals.grants == changes.map(it => it.grant)
+}
+
+test "a grant that can't be made has its reason" {
+  (line, problem) = each(
+    ("123456782 2027-04-06", Problem.not_allowed(:not_monday)),
+    ("123456782 2027-04-12", Problem.not_allowed(:blacked_out)),
+    ("123456783 2027-04-05", Problem.not_on_roll),
+    ("12345674 2027-04-05 {cy_code}", Problem.not_on_roll),
+    ("012345674 2027-04-05", Problem.no_address),
+    ("012345674 2027-04-05 {anonymous_code}", Problem.no_address),
+    ("012345674 2027-04-05 0123456789abcdef", Problem.no_address),
+  )
+  expect problems_in("dismiss {cy_code}\ngrant {line}\nnonsense") == [(2, problem), (3, :bad_form)]
+}
+
+test "no grant gives a juror a second deferral, under any summons" {
+  first = "grant 123456782 2027-05-03"
+  problem = Problem.already_deferred("123456782", date("2027-05-03"))
+  expect problems_in("{first}\ngrant 345678908 2027-05-03") == [(2, problem)]
+  expect problems_in("grant 123456782 2027-05-04\ngrant 345678908 2027-05-03")
+    == [(1, :not_allowed(:not_monday))]
+
+  // The roll may have linked the two summonses only since the first was deferred.
+  var deferrals = Ledger()
+  _ = decide(first, edit deferrals, roll_text: samples.roll_text.replace("J1", each("J1", "")))
+  expect problems_in("grant {each("123456782", "345678908")} 2027-05-10", deferrals)
+    == [(1, problem)]
+}
+
+test "a line whose week is on record changes nothing, whatever the roll and the date now say" {
+  var deferrals = Ledger()
+  granted = decide("grant 012345674 2027-04-05 {cy_code}", edit deferrals)[0].grant
+  line = "grant {each("012345674", "12345674")} 2027-04-05"
+  expect decide(line, edit deferrals, "2028-01-01", empty_roll) == []
+  expect deferrals.grants == [granted]
+}
