@@ -12,18 +12,27 @@ import ./ledger { Grant }
 // interrupted one stopped.
 const stamp_header = "X-Deferral"
 
-pub data Stamp { summons: Text, week: Date }
+// A move's also says which move it is, since a juror may be moved back to a week that they had.
+const move_header = "X-Deferral-Move"
+
+pub data Stamp { summons: Text, week: Date, move_count: Int }
 
 pub fn stamp_of(grant: Grant) -> Stamp {
-  Stamp { summons: ledger.summons_key(grant.summons), week: grant.granted_week }
+  Stamp {
+    summons: ledger.summons_key(grant.summons),
+    week: grant.granted_week,
+    move_count: grant.move_count(),
+  }
 }
 
 // The outbox may hold other mail too.
 pub fn stamps_in(outbox: [u8]) -> List<Stamp> {
   mbox.parse(outbox).filter_map(message => {
-    value = try mime.Headers.parse(message.bytes).get_text(stamp_header)
+    headers = mime.Headers.parse(message.bytes)
+    value = try headers.get_text(stamp_header)
     (summons, week) = value.cut(' ')
-    Stamp { summons: ledger.summons_key(summons), week: try Date.parse(try week) }
+    move_count = try (headers.get_text(move_header) else "0").to_int()
+    Stamp { summons: ledger.summons_key(summons), week: try Date.parse(try week), move_count }
   })
 }
 
@@ -63,7 +72,7 @@ pub fn add_missing(outbox: [u8], grants: [Grant], office: smtp.Address, now: Mom
 fn compose(grant: Grant, office: smtp.Address, now: Moment) -> mbox.Message {
   address = smtp.Address.parse(grant.email) else fail Unaddressable { summons: grant.summons }
   stamp = "{grant.summons} {grant.granted_week}"
-  mail = smtp.Mail {
+  var mail = smtp.Mail {
     sender: smtp.Mailbox { name: "Jury Office", address: office },
     to: [smtp.Mailbox { name: grant.name, address }],
     subject: "Your jury service has been deferred (summons {grant.summons})",
@@ -75,7 +84,13 @@ fn compose(grant: Grant, office: smtp.Address, now: Moment) -> mbox.Message {
   }
 
   // The Message-ID depends only on the grant, so a mail server can tell a copy that's sent again.
-  unique_id = codec.hex(sha256.sha256("{stamp} {grant.reply}")[..16])
+  var identity = "{stamp} {grant.reply}"
+  if grant.move_count() > 0 {
+    mail.headers.push(smtp.Header { name: move_header, value: "{grant.move_count()}" })
+    identity.add(" move {grant.move_count()}")
+  }
+
+  unique_id = codec.hex(sha256.sha256(identity)[..16])
   var text = ""
   mail.write(now, unique_id, edit text) catch _ { fail Unaddressable { summons: grant.summons } }
   mbox.Message {
@@ -86,6 +101,7 @@ fn compose(grant: Grant, office: smtp.Address, now: Moment) -> mbox.Message {
 }
 
 fn explain_week(grant: Grant) -> Text {
+  if grant.week_before() is some(before) { return "This replaces the week of {long_date(before)}." }
   asked = grant.requested_week else return "The jury office has set this week."
   if asked == grant.granted_week { return "This is the week that you asked for." }
   "We can't offer the week of {long_date(asked)},\nso this is the nearest week that we can."

@@ -74,6 +74,20 @@ test "a confirmation is from the office, and keeps its Message-ID if it's writte
     != headers_of(grant_for("26"), "2027-01-07").get_text("message-id")
 }
 
+test "each move gets a mail of its own, even a move back" {
+  var versions: List<Grant> = [grant_for("18", "Bo")]
+  for at, week in ["2027-08-16", "2027-06-28", "2027-08-16"] {
+    versions.push(versions[at].moved_to(date(week)))
+  }
+
+  outbox = add(add([], versions[..2]), versions)
+  expect stamps_in(outbox) == versions.map(it => stamp_of(it)) and add(outbox, versions) == outbox
+  expect Set.of(versions.map(it => headers_of(it, "2027-01-07").get_text("message-id"))).size == 4
+  expect mbox.parse(outbox)[1].bytes.contains(
+    "Monday 16 August 2027\n\nThis replaces the week of Monday 28 June 2027.\nService can"
+  )
+}
+
 test "only the missing confirmations are added" {
   grants = [grant_for("018"), grant_for("26")]
   first = add([], grants[..1])

@@ -11,12 +11,60 @@ pub data Grant {
   requested_week: Date?,  // none if the clerk granted it
   granted_week: Date,
   reply: Text,  // the fingerprint of the reply that asked for it, or "" if the clerk granted it
-  confirmation: Confirmation,
+  confirmation: Confirmation,  // of the granted week
+  moved_from: History = History {},
 }
 
 pub Grant is csv.Csv { is_saved = true }
 
 pub type Confirmation = pending | written
+
+// The weeks that a deferral had before, oldest first. Each keeps its own confirmation, since a week
+// may be moved before its mail has been written.
+pub data History { weeks: List<Week> = [] }
+pub data Week { start: Date, confirmation: Confirmation }
+
+pub History is Shown {
+  fn text(self) -> Text {
+    @weeks.map(it => "{it.start} {it.confirmation.name}").join("; ")
+  }
+}
+
+pub History is FromText {
+  misfit = "must be weeks such as 2027-04-05 written; 2027-04-12 pending"
+
+  fn read(text: Str) -> History? {
+    var history = History {}
+    if text.is_empty() { return history }
+    for entry in text.split(';') {
+      (start, confirmation) = entry.trim().cut(' ')
+      history.weeks.push(Week {
+        start: try Date.parse(start),
+        confirmation: try Confirmation.from_name(try confirmation),
+      })
+    }
+
+    history
+  }
+}
+
+pub fn Grant.move_count(self) -> Size { @moved_from.weeks.size }
+
+// The week that the last move replaced.
+pub fn Grant.week_before(self) -> Date? { @moved_from.weeks.last()?.start }
+
+// The deferral as it stood at each of its weeks that has yet to be confirmed, oldest first.
+pub fn Grant.unconfirmed(self) -> List<Grant> {
+  var versions = List<Grant>()
+  for at, earlier in @moved_from.weeks {
+    if earlier.confirmation is :written { continue }
+    moved_from = History { weeks: @moved_from.weeks[..at] }
+    versions.push(Grant { ..self, granted_week: earlier.start, confirmation: :pending, moved_from })
+  }
+
+  if @confirmation is :pending { versions.push(self) }
+  versions
+}
 
 pub type Ledger {
   pub readonly grants: List<Grant> = [],
@@ -35,12 +83,37 @@ pub type Ledger {
     at < @grants.size and summons_key(@grants[at].summons) == key
   }
   claim every id, at in @by_juror_id { at < @grants.size and @grants[at].juror_id == id }
-  claim every method { keeps(old @grants, @grants) }
+  claim every method { continues(old @grants, @grants) }
 
-// No deferral is removed or altered, and one that has been confirmed stays so.
+// The week that the deferral had after so many moves.
+pub spec fn Grant.week_after(self, move_count: Int) -> Week {
+  @moved_from.weeks.get(move_count) else Week { start: @granted_week, confirmation: @confirmation }
+}
+
+// It's the same deferral, with every week that it had, and one that has been confirmed stays so.
+pub spec fn Grant.follows(self, was: Grant) -> Bool {
+  self == Grant {
+    ..was,
+    granted_week: @granted_week,
+    confirmation: @confirmation,
+    moved_from: @moved_from,
+  }
+    and @move_count() >= was.move_count()
+    and every count in 0..=was.move_count() {
+      had = was.week_after(count)
+      @week_after(count) == had or @week_after(count) == Week { ..had, confirmation: :written }
+    }
+}
+
+// No deferral is removed or altered, except that it may be moved.
+pub spec fn continues(earlier: [Grant], later: [Grant]) -> Bool {
+  earlier.size <= later.size and every at, was in earlier { later[at].follows(was) }
+}
+
+// Nor is any moved.
 pub spec fn keeps(earlier: [Grant], later: [Grant]) -> Bool {
-  earlier.size <= later.size and every at, was in earlier {
-    later[at] == was or later[at] == Grant { ..was, confirmation: :written }
+  continues(earlier, later) and every at, was in earlier {
+    later[at].granted_week == was.granted_week and later[at].move_count() == was.move_count()
   }
 }
 
@@ -80,14 +153,39 @@ pub fn Ledger.add(edit self, take grant: Grant) {
   @grants.push(grant)
 }
 
-pub fn Ledger.mark_written(edit self, summons: Str) {
+pub fn Grant.moved_to(self, week: Date) -> Grant {
+  earlier = Week { start: @granted_week, confirmation: @confirmation }
+  moved_from = History { weeks: @moved_from.weeks + [earlier] }
+  Grant { ..self, granted_week: week, confirmation: :pending, moved_from }
+}
+
+pub fn Ledger.move(edit self, summons: Str, week: Date) {
+  proved require @has(summons, none)
   claim @grants.size == (old @grants).size
   claim every at, was in old @grants {
-    @grants[at]
-      == if was.is_for(summons, none) { Grant { ..was, confirmation: :written } } else { was }
+    @grants[at] == if was.is_for(summons, none) { was.moved_to(week) } else { was }
   }
 
-  if @by_summons.get(summons_key(summons)) is some(at) { @grants[at].confirmation = :written }
+  at = @by_summons[summons_key(summons)]
+  @grants[at] = @grants[at].moved_to(week)
+}
+
+fn Grant.marked_written(self, move_count: Size) -> Grant {
+  var marked = self
+  if move_count == @move_count() { marked.confirmation = :written }
+  if move_count < @move_count() { marked.moved_from.weeks[move_count].confirmation = :written }
+  marked
+}
+
+// Marks the week that the deferral had after so many moves. Another run may have moved it since.
+pub fn Ledger.mark_written(edit self, summons: Str, move_count: Size) {
+  claim @grants.size == (old @grants).size
+  claim every at, was in old @grants {
+    @grants[at] == if was.is_for(summons, none) { was.marked_written(move_count) } else { was }
+  }
+
+  at = @by_summons.get(summons_key(summons)) else return
+  @grants[at] = @grants[at].marked_written(move_count)
 }
 
 pub type Damaged = other_columns | second_deferral(line_number: Int)
@@ -104,12 +202,19 @@ Damaged is Shown {
 pub fn parse(text: Str) -> Ledger {
   var reader = csv.named_reader(text, ',')
 
-  // A column that somebody added would be lost at the next save.
-  if reader.names != csv.column_names<Grant>() { fail Damaged.other_columns }
+  // A column that somebody added would be lost at the next save. Older records lack the last one.
+  columns = csv.column_names<Grant>()
+  if reader.names != columns and reader.names + ["moved_from"] != columns {
+    fail Damaged.other_columns
+  }
 
   var ledger = Ledger {}
   while reader.next() {
-    grant = reader.decode<Grant>(csv.RecordOptions { unescape_formulas: true })
+    grant = reader.decode<Grant>(csv.RecordOptions {
+      allow_missing: ["moved_from"],
+      unescape_formulas: true,
+    })
+
     if ledger.find(grant.summons, grant.juror_id) is not none {
       fail Damaged.second_deferral(reader.line)
     }

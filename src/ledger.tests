@@ -1,7 +1,10 @@
 import ./samples { date }
 
+// A record has these columns if it was saved before weeks could be moved.
 const header =
   "summons,juror_id,name,email,service_date,requested_week,granted_week,reply,confirmation\r\n"
+
+const new_header = header.replace("\r", ",moved_from\r")
 
 const cy = "012345674,J3,Cy Park,cy@example.com,2027-03-08,2027-04-05,2027-04-12,f1,written\r\n"
 
@@ -9,7 +12,7 @@ test "a ledger is read, and saved so that a spreadsheet keeps its zeros" {
   ledger = parse(header + cy)
   expect ledger.grants[0].granted_week == date("2027-04-12")
   saved = `"'012345674","J3","Cy Park","cy@example.com","2027-03-08","2027-04-05","2027-04-12",`
-  expect ledger.to_csv() == header + saved + `"f1","written"` + "\r\n"
+  expect ledger.to_csv() == new_header + saved + `"f1","written",""` + "\r\n"
   expect parse(ledger.to_csv()).grants == ledger.grants
   expect parse(Ledger {}.to_csv()).grants.is_empty()
 }
@@ -83,4 +86,27 @@ test "a damaged ledger is refused" {
   expect parse(header + cy + cy.replace("012345674", "18")) fails Damaged.second_deferral(3)
   expect parse(each("", "summons,name\n", "note,{header}")) fails Damaged.other_columns
   expect parse(header + cy.replace("2027-04-12", "4/12/2027")) fails csv.RecordError { line: 2, .. }
+}
+
+test "a record with a damaged list of earlier weeks is refused" {
+  cell = each("2027-04-05", "2027-04-05 sent", "5 April written", "2027-04-05 written;")
+  expect parse(new_header + cy.replace("\r", ",{cell}\r")) fails csv.RecordError { line: 2, .. }
+}
+
+test "each week of a deferral that's moved is pending until it's marked itself" {
+  var ledger = parse(header + cy)
+  var versions = List<Grant>()
+  for week in ["2027-05-03", "2027-04-12", "2027-05-03"] {
+    ledger.move("12345674", date(week))
+    versions.push(ledger.grants[0])
+  }
+
+  expect ledger.to_csv()
+    .ends_with(`"pending","2027-04-12 written; 2027-05-03 pending; 2027-04-12 pending"` + "\r\n")
+  expect reloaded(ledger.grants)[0].unconfirmed() == versions
+  for marked in 1..=3 {
+    ledger.mark_written("012345674", marked)
+    expect ledger.grants[0].unconfirmed().map(it => (it.granted_week, it.week_before()))
+      == versions[marked..].map(it => (it.granted_week, it.week_before()))
+  }
 }

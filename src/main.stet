@@ -24,14 +24,14 @@ import ./weeks { Calendar }
 // Nothing else writes a file.
 claim never uses files except [files.read, record_grants, add_mails, record_as_written]
 
-// Mails are written for just the deferrals that this run has saved as pending.
+// Mails are written for just the weeks that this run has saved as pending.
 claim before add_mails(_, confirmed, _) {
   any record_grants(_, _, _, _, _) returned saved {
-    confirmed == saved.grants.filter(grant => grant.confirmation is :pending)
+    confirmed == saved.grants.flat_map(grant => grant.unconfirmed())
   }
 }
 
-// A deferral stays pending until its mail has been saved.
+// A week stays pending until its mail has been saved.
 claim before record_as_written(_, marked) { add_mails(_, marked, _) returned _ }
 
 // The report is of the replies that were read, and of what was recorded for them.
@@ -187,8 +187,8 @@ fn add_mails(options: Options, pending: [Grant], office: smtp.Address) {
 
 fn record_as_written(options: Options, pending: [Grant]) {
   claim before decode_ledger(_, saved) { saved is not none }  // A lost record isn't begun again.
-  claim before ledger.Ledger.mark_written(_, marked) {
-    pending.any(grant => grant.summons == marked)
+  claim before ledger.Ledger.mark_written(_, marked, move_count) {
+    pending.any(grant => grant.summons == marked and grant.move_count() == move_count)
   }
 
   claim before ledger.Ledger.to_csv(saving) {
@@ -198,7 +198,7 @@ fn record_as_written(options: Options, pending: [Grant]) {
   io.update(options.grants.path(), saved => {
     if saved is none { fail io.error(options.grants.path(), :missing) }
     var deferrals = decode_ledger(options.grants, saved)
-    for grant in pending { deferrals.mark_written(grant.summons) }
+    for grant in pending { deferrals.mark_written(grant.summons, grant.move_count()) }
     deferrals.to_csv().into_bytes()
   })
 }
@@ -249,7 +249,7 @@ fn run(options: Options) {
   Recorded { changes, outcomes, grants } =
     record_grants(options, assessments, decided, summoned, calendar)
   warn_of_new_blackouts(grants, calendar)
-  pending = grants.filter(grant => grant.confirmation is :pending)
+  pending = grants.flat_map(grant => grant.unconfirmed())
   var unfinished: Text? = none
   write_confirmations(options, pending, office) catch e {
     unfinished = match e {
