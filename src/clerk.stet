@@ -28,12 +28,19 @@ pub fn carry_out(
     // The clerk leaves a line in the file, long after the roll and the calendar have moved on.
     if ledger.find(order.summons, none)?.granted_week == order.week { continue }
 
-    grant = new_grant(order, senders, roll, calendar, ledger, by_roll_id) catch problem {
+    grant = match order.action {
+      :grant => new_grant(order, senders, roll, calendar, ledger, by_roll_id)
+      :move => moved_grant(order, calendar, ledger)
+    } catch problem {
       bad_lines.push(BadLine { line_number: order.line_number, problem })
       continue
     }
 
-    sorter.add_deferral(grant, roll, edit ledger, edit by_roll_id)
+    match order.action {
+      :grant => sorter.add_deferral(grant, roll, edit ledger, edit by_roll_id)
+      :move => ledger.move(order.summons, order.week)
+    }
+
     changes.push(Change { line_number: order.line_number, grant })
   }
 
@@ -87,4 +94,15 @@ fn new_grant(
     reply: "",
     confirmation: :pending,
   }
+}
+
+// This goes by the record alone, since the juror may have been taken off the roll.
+fn moved_grant(order: Order, calendar: Calendar, ledger: Ledger) -> Grant {
+  was = ledger.find(order.summons, none) else fail Problem.not_on_record
+  if was.granted_week <= calendar.today { fail Problem.has_begun(was.granted_week) }
+  if weeks.objection_to(order.week, was.service_date, calendar) is some(objection) {
+    fail Problem.not_allowed(objection)
+  }
+
+  was.moved_to(order.week)
 }

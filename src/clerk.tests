@@ -73,7 +73,31 @@ test "no grant gives a juror a second deferral, under any summons" {
 test "a line whose week is on record changes nothing, whatever the roll and the date now say" {
   var deferrals = Ledger()
   granted = decide("grant 012345674 2027-04-05 {cy_code}", edit deferrals)[0].grant
-  line = "grant {each("012345674", "12345674")} 2027-04-05"
+  line = "{each("grant", "move")} {each("012345674", "12345674")} 2027-04-05"
   expect decide(line, edit deferrals, "2028-01-01", empty_roll) == []
   expect deferrals.grants == [granted]
+}
+
+test "a move goes by the record, whatever the roll now says" {
+  var deferrals = Ledger()
+  granted = decide("grant 123456782 2027-04-05", edit deferrals)[0].grant
+  roll_text: Text = each(empty_roll, "{empty_roll}\n123456782,A,a@example.com,2027-06-07")
+  changes = decide("move 123456782 2027-03-08", edit deferrals, roll_text: roll_text)
+  expect changes == [Change { line_number: 1, grant: granted.moved_to(date("2027-03-08")) }]
+  expect deferrals.grants == [changes[0].grant]
+}
+
+test "a move that can't be made has its reason" {
+  var deferrals = Ledger()
+  _ = decide("grant 123456782 2027-04-05", edit deferrals)
+  (line, today, problem) = each(
+    ("123456782 2027-08-30", "2027-01-07", Problem.not_allowed(:too_late)),
+    ("123456782 2027-04-12", "2027-01-07", Problem.not_allowed(:blacked_out)),
+    ("123456782 2027-03-29", "2027-03-29", Problem.not_allowed(:begun)),
+    ("123456782 2027-05-03", "2027-04-05", Problem.has_begun(date("2027-04-05"))),
+    ("234567899 2027-05-03", "2027-01-07", Problem.not_on_record),
+    ("345678908 2027-05-03", "2027-01-07", Problem.not_on_record),
+  )
+  expect problems_in("move {line}", deferrals, today) == [(1, problem)]
+  expect problems_in("move 123456782 2027-05-03", deferrals, "2027-04-04") == []
 }

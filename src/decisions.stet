@@ -5,7 +5,8 @@ import ./summons
 import ./weeks
 
 // A line that gives a summons a week.
-pub data Order { line_number: Int, summons: Text, week: Date, code: Text? }
+pub data Order { line_number: Int, action: Action, summons: Text, week: Date, code: Text? }
+pub type Action = grant | move
 
 pub type Decisions {
   pub readonly orders: List<Order> = [],
@@ -24,11 +25,13 @@ pub type Problem =
   | not_on_roll
   | already_deferred(summons: Text, week: Date)
   | no_address
+  | not_on_record
+  | has_begun(Date)
 
 pub Problem is Shown {
   fn text(self) -> Text {
     match self {
-      :bad_form => "expected grant SUMMONS YYYY-MM-DD [CODE], or dismiss CODE"
+      :bad_form => "expected grant or move, then SUMMONS YYYY-MM-DD [CODE]; or dismiss CODE"
       :bad_summons => "a summons number has to be digits"
       :bad_date => "expected a date such as 2027-04-05"
       :bad_code => "a reply's code is 16 characters, each 0 to 9 or a to f"
@@ -38,6 +41,8 @@ pub Problem is Shown {
       :already_deferred(digits, week) =>
         "this juror is already deferred to the week of {week}, under summons {digits}"
       :no_address => "there's no address to send a confirmation to"
+      :not_on_record => "that summons has no deferral on record"
+      :has_begun(week) => "the week on record, {week}, has begun"
     }
   }
 }
@@ -69,7 +74,8 @@ fn Decisions.add(edit self, words: [Str], line_number: Int, edit named: Set<Text
     return
   }
 
-  ["grant", number, ..] = words else fail Problem.bad_form
+  [verb, number, ..] = words else fail Problem.bad_form
+  action = Action.from_name(verb) else fail Problem.bad_form
   digits = parse_summons(number)
   if named.has(summons_key(digits)) { fail Problem.repeated_summons }
   named.add(summons_key(digits))
@@ -78,7 +84,7 @@ fn Decisions.add(edit self, words: [Str], line_number: Int, edit named: Set<Text
   week = Date.parse(words[2]) else fail Problem.bad_date
   code: Text? = if words.get(3) is some(word) { parse_code(word) } else { none }
   if code is some(dealt_with) { @dismissed.add(dealt_with) }
-  @orders.push(Order { line_number, summons: digits, week, code })
+  @orders.push(Order { line_number, action, summons: digits, week, code })
 }
 
 fn parse_summons(word: Str) -> Text {

@@ -31,14 +31,16 @@ test "a line that can't be read is bad, and the next is still read" {
 }
 
 test "a code on an order dismisses its reply" {
-  decided = parse("grant 0-18 2027-04-05 {code}")
-  expect decided.orders
-    == [Order { line_number: 1, summons: "018", week: date("2027-04-05"), code: some(code) }]
+  action = each(Action.all)
+  decided = parse("{action.name} 0-18 2027-04-05 {code}")
+  expect decided.orders == [
+    Order { line_number: 1, action, summons: "018", week: date("2027-04-05"), code: some(code) },
+  ]
   expect decided.dismissed.keys() == [code]
 }
 
 test "a line is bad if an earlier one has its summons, however that's written" {
-  first = each("grant 18 2027-04-05", "grant 0-18 2027-04-12", "grant 18 April")
-  expect parse("{first}\ngrant 18 2027-04-05").bad_lines.last()
+  first = each("grant 18 2027-04-05", "move 0-18 2027-04-12", "grant 18 April")
+  expect parse("{first}\n{each("grant", "move")} 18 2027-04-05").bad_lines.last()
     == BadLine { line_number: 2, problem: :repeated_summons }
 }

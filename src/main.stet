@@ -134,7 +134,7 @@ fn record_grants(
   }
 
   claim before ledger.Ledger.to_csv(saving) {
-    last decode_ledger returned was and ledger.keeps(was.grants, saving.grants)
+    last decode_ledger returned was and ledger.continues(was.grants, saving.grants)
   }
 
   var changes = List<Change>(), outcomes = List<Outcome>(), grants = List<Grant>()

@@ -639,6 +639,22 @@ test "the clerk's grant comes before any reply, and is confirmed once" with scen
   })
 }
 
+test "a week that's moved before it was confirmed gets its mail first" with scenarios {
+  with_example(() => {
+    expect decide("", out: "nowhere/outbox").exit_code == 3
+    moved = decide("move 234567899 2027-08-16", out: "nowhere/outbox")
+    expect moved.exit_code == 3
+      and moved.stdout.lines()[1]
+        == "  Line 1: 234567899 Bo Núñez: week of 2027-08-16 (moved from 2027-06-28), confirmation to bo@example.com"
+    expect decide("move 234567899 2027-06-28").exit_code == 0
+    expect confirmed() == example_stamps + ["234567899 2027-08-16", "234567899 2027-06-28"]
+
+    scenarios.remove_file("outbox")
+    expect decide("move 234567899 2027-08-16").exit_code == 0
+    expect confirmed() == ["234567899 2027-08-16"]
+  })
+}
+
 test "decisions that can't be read, or that would be saved over, stop the run" with scenarios {
   with_example(() => {
     expect decide("dismiss 12345\n\ndismiss 12345") == CommandResult {

@@ -68,7 +68,9 @@ fn entry(index: Int, reply: Assessment, has_code: Bool, verdict: Str) -> Text {
 }
 
 fn describe_grant(grant: Grant) -> Text {
-  instead = if grant.requested_week is some(asked) and asked != grant.granted_week {
+  instead = if grant.week_before() is some(before) {
+    " (moved from {before})"
+  } else if grant.requested_week is some(asked) and asked != grant.granted_week {
     " (asked for {asked})"
   } else {
     ""
