@@ -940,32 +940,91 @@ table Wording | words: Str              | days: Int {
 }
 
 data ModelReply { summons: Summons, week: Week, wording: Wording }
-data ModelDeferral { summons: Summons, week: Int, reply: Int }
+data ModelDeferral { summons: Summons, week: Int, reply: Int?, unmailed: List<Int> }
+
+// A line of the decisions names a reply by its place in the mailbox.
+type Place = Int where 0 <= it <= 3
+type ModelLine = grant(Summons, Week, Place?) | move(Summons, Week, Place?) | dismiss(Place)
+
+fn ModelLine.reply(self) -> Int? {
+  match self {
+    :grant(_, _, place) | :move(_, _, place) => place.map(at => Int(at))
+    :dismiss(place) => Int(place)
+  }
+}
 
 fn monday_of(week: Int) -> Date {
   date("2027-03-01").plus_days(7 * week) else panic("that's in 2027")
 }
 
-fn model_week(reply: ModelReply, this_week: Int) -> Int? {
-  written_week = if reply.wording is :asks_from { reply.week - 1 } else { reply.week }
-  if reply.wording is :doubts or written_week <= reply.summons.own_week { return none }
+fn model_allowed(summons: Summons, this_week: Int) -> List<Int> {
   var allowed = List<Int>()
-  for week in max(this_week, reply.summons.own_week) + 1..=reply.summons.last_week {
+  for week in max(this_week, summons.own_week) + 1..=summons.last_week {
     if week is not 4 | 18..=23 { allowed.push(week) }
   }
 
+  allowed
+}
+
+fn model_week(reply: ModelReply, this_week: Int) -> Int? {
+  written_week = if reply.wording is :asks_from { reply.week - 1 } else { reply.week }
+  if reply.wording is :doubts or written_week <= reply.summons.own_week { return none }
+  allowed = model_allowed(reply.summons, this_week)
   if reply.wording is :asks_from { return allowed.first_where(week => week >= reply.week) }
   allowed.min_by(week => ((week - reply.week).abs(), -week))
+}
+
+// Returns the lines that the report gives as decided, and the positions of the bad ones.
+fn model_decide(
+  lines: [ModelLine],
+  reply_count: Int,
+  this_week: Int,
+  edit deferrals: List<ModelDeferral>,
+) -> (List<Text>, List<Int>) {
+  var decided = List<Text>(), bad = List<Int>(), named = List<Summons>()
+  for at, line in lines {
+    (summons, week) = match line {
+      :grant(summons, week, _) | :move(summons, week, _) => (summons, Int(week))
+      :dismiss(_) => continue
+    }
+
+    is_repeated = named.has(summons)
+    named.push(summons)
+    if not is_repeated and deferrals.any(it => it.summons == summons and it.week == week) {
+      continue
+    }
+
+    has_address = summons != :cy or (line.reply() is some(place) and place < reply_count)
+    if is_repeated or not model_allowed(summons, this_week).has(week) {
+      bad.push(at)
+    } else if line is :grant(_, _, _)
+        and has_address
+        and not deferrals.any(it => it.summons.person == summons.person) {
+      deferrals.push(ModelDeferral { summons, week, reply: none, unmailed: [week] })
+      decided.push("  Line {at + 1}")
+    } else if line is :move(_, _, _)
+        and deferrals.find_where(it => it.summons == summons and it.week > this_week) is some(row) {
+      deferrals[row].week = week
+      deferrals[row].unmailed.push(week)
+      decided.push("  Line {at + 1}")
+    } else {
+      bad.push(at)
+    }
+  }
+
+  (decided, bad)
 }
 
 // Returns the report's headings, each followed by the replies that it lists.
 fn model_run(
   mailbox: [ModelReply],
+  dismissed: [Int],
   this_week: Int,
   edit deferrals: List<ModelDeferral>,
 ) -> List<Text> {
   var granted = List<Text>(), not_matched = List<Text>(), not_granted = List<Text>()
   for index, reply in mailbox {
+    if dismissed.has(index) { continue }
     line = "  Reply {index + 1} from home@example.com, \"Number {index + 1}\""
     if reply.summons == :mistyped {
       not_matched.push(line)
@@ -973,7 +1032,7 @@ fn model_run(
         is some(earlier) {
       if earlier.reply != index { not_granted.push(line) }
     } else if model_week(reply, this_week) is some(week) {
-      deferrals.push(ModelDeferral { summons: reply.summons, week, reply: index })
+      deferrals.push(ModelDeferral { summons: reply.summons, week, reply: index, unmailed: [week] })
       granted.push(line)
     } else {
       not_granted.push(line)
@@ -1000,12 +1059,17 @@ fn write_model_replies(mailbox: [ModelReply]) {
   write_file("replies", text)
 }
 
+// The report's headings, its replies without their codes, and the numbers of the clerk's lines.
 fn listed_in(printed: Str) -> List<Text> {
-  printed.lines().filter_map(line => if line.ends_with(":") or line.starts_with("  Reply") {
-    some("{line}")
-  } else {
-    none
-  })
+  var listed = List<Text>()
+  for line in printed.lines() {
+    if line.starts_with("  Line") { listed.push(line.cut(':').0) }
+    if line.ends_with(":") or line.starts_with("  Reply") {
+      listed.push(line.cut_text(" [").0 + (line.cut(']').1 else ""))
+    }
+  }
+
+  listed
 }
 
 // Whom each mail in the outbox goes to, and what it confirms.
@@ -1017,39 +1081,127 @@ fn outgoing() -> List<Text> {
   })
 }
 
+// The decisions file, where a reply that hasn't come yet has a code that no reply has.
+fn model_decisions(lines: [ModelLine]) -> Text {
+  codes = mbox.parse(read_file("replies") else "")
+    .map(message => replies.read(message, samples.office()).fingerprint())
+  var text = ""
+  for line in lines {
+    code = line.reply().map(at => "{codes.get(at) else "0123456789abcdef"}") else ""
+    text.add(match line {
+      :grant(summons, week, _) => "grant {summons.digits} {monday_of(week)} {code}\n"
+      :move(summons, week, _) => "move {summons.digits} {monday_of(week)} {code}\n"
+      :dismiss(_) => "dismiss {code}\n"
+    })
+  }
+
+  text
+}
+
+data Model {
+  mailbox: List<ModelReply> = [],
+  lines: List<ModelLine>? = none,  // none if the clerk keeps no decisions
+  deferrals: List<ModelDeferral> = [],
+  this_week: Int = -8,
+  due: List<Text> = [],   // the mails that there should have been so far
+  sent: List<Text> = [],  // those that were taken from the outbox
+}
+
+fn Model.play(edit self, step: Step) {
+  match step {
+    :ask(summons, week) => @mailbox.push(ModelReply { summons, week, wording: :asks })
+    :ask_from(summons, week) => @mailbox.push(ModelReply { summons, week, wording: :asks_from })
+    :doubt(summons, week) => @mailbox.push(ModelReply { summons, week, wording: :doubts })
+    :wait_until(week) => @this_week = max(@this_week, week)
+    :send => {
+      @sent.append(outgoing())
+      scenarios.remove_file("outbox")
+    }
+    :sort => @check_run(has_outbox: true)
+    :sort_without_outbox => @check_run(has_outbox: false)
+  }
+}
+
+fn Model.run_command(self, has_outbox: Bool) -> CommandResult {
+  write_model_replies(@mailbox)
+  today = "{monday_of(@this_week)}"
+  out: Str = if has_outbox { "outbox" } else { "nowhere/outbox" }
+  if @lines is some(lines) { return decide(model_decisions(lines), today, out) }
+  run_command("replies {inputs.replace("2027-01-07", today)} --grants grants --out {out}")
+}
+
+fn Model.check_run(edit self, has_outbox: Bool) {
+  before = (read_file("grants"), read_file("outbox"))
+  run = @run_command(has_outbox)
+  lines = @lines else []
+  var deferrals = @deferrals
+  (decided, bad) = model_decide(lines, @mailbox.size, @this_week, edit deferrals)
+  if not bad.is_empty() {
+    expect run.exit_code == 2 and run.stdout == ""
+    expect run.stderr.lines().map(line => "{line.split(':').get(2) else ""}")
+      == bad.map(at => " line {at + 1}")
+    expect (read_file("grants"), read_file("outbox")) == before
+
+    // The clerk takes those lines out, and tries again.
+    var kept = copy lines
+    for at in reverse bad { _ = kept.remove(at) }
+    @lines = kept
+    @check_run(has_outbox)
+    return
+  }
+
+  expect run.exit_code == if has_outbox { 0 } else { 3 }
+  dismissed = lines.filter_map(line => line.reply())
+  expect listed_in(run.stdout)
+    == under("Decided by the clerk:", decided)
+      + model_run(@mailbox, dismissed, @this_week, edit deferrals)
+  expect recorded().map(grant => (grant.summons, grant.granted_week))
+    == deferrals.map(it => ("{it.summons.digits}", monday_of(it.week)))
+  if has_outbox {
+    for edit it in deferrals {
+      for week in replace(edit it.unmailed, []) {
+        @due.push("{it.summons.address}: {it.summons.digits} {monday_of(week)}")
+      }
+    }
+
+    mails = @sent + outgoing()
+    expect mails == @due
+    for grant in recorded() {
+      expect mails.last_where(mail => mail.contains(grant.summons))
+        == "{grant.email}: {grant.summons} {grant.granted_week}"
+    }
+  }
+
+  @deferrals = deferrals
+}
+
 test "the command agrees with a plain model, run after run" (steps: Steps) with scenarios {
   set_time_limit(120s)
   with_example(() => {
     write_file("roll", samples.roll_text)
-    var mailbox = List<ModelReply>(), deferrals = List<ModelDeferral>(), this_week = -8
-    var sent = List<Text>()
-    for step in steps + [:sort, :send, :sort] {
-      match step {
-        :ask(summons, week) => mailbox.push(ModelReply { summons, week, wording: :asks })
-        :ask_from(summons, week) => mailbox.push(ModelReply { summons, week, wording: :asks_from })
-        :doubt(summons, week) => mailbox.push(ModelReply { summons, week, wording: :doubts })
-        :wait_until(week) => this_week = max(this_week, week)
-        :send => {
-          sent.append(outgoing())
-          scenarios.remove_file("outbox")
-        }
-        :sort | :sort_without_outbox => {
-          write_model_replies(mailbox)
-          out: Str = if step is :sort { "outbox" } else { "nowhere/outbox" }
-          run = run_command(
-            "replies {inputs.replace("2027-01-07", "{monday_of(this_week)}")} --grants grants --out {out}"
-          )
-          expect run.exit_code == if step is :sort { 0 } else { 3 }
-          expect listed_in(run.stdout) == model_run(mailbox, this_week, edit deferrals)
-          expect recorded().map(grant => (grant.summons, grant.granted_week))
-            == deferrals.map(it => ("{it.summons.digits}", monday_of(it.week)))
-          if step is :sort {
-            expect sent + outgoing() == deferrals.map(
-              it => "{it.summons.address}: {it.summons.digits} {monday_of(it.week)}"
-            )
-          }
-        }
-      }
+    var model = Model {}
+    for step in steps + [:sort, :send, :sort] { model.play(step) }
+  })
+}
+
+// In each round something happens, and then the clerk writes the decisions anew and runs the tool.
+type ModelLines = List<ModelLine> where it.size <= 4
+data Round { step: Step, lines: ModelLines, has_outbox: Bool }
+type Rounds = List<Round> where it.size <= 6
+
+test "the command agrees with the model as the clerk decides" (rounds: Rounds) with scenarios {
+  set_time_limit(120s)
+  with_example(() => {
+    write_file("roll", samples.roll_text)
+    var model = Model {}
+    model.play(:ask(:bo, 7))
+    model.play(:sort_without_outbox)
+    for round in rounds {
+      model.play(round.step)
+      model.lines = round.lines
+      model.check_run(round.has_outbox)
     }
+
+    for step in [Step.sort, :send, :sort] { model.play(step) }
   })
 }
