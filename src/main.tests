@@ -655,6 +655,60 @@ test "a week that's moved before it was confirmed gets its mail first" with scen
   })
 }
 
+// What Bo's mails in the outbox confirm, in order.
+fn weeks_told_to_bo() -> List<Text> {
+  confirmed().filter_map(stamp => stamp.strip_prefix("234567899 2027-").map(day => "{day}"))
+}
+
+test "whatever fails during a move, the last mail gives the week on record" with scenarios {
+  set_time_limit(120s)
+  with_example(() => {
+    _ = decide("", out: each("outbox", "nowhere/outbox"))
+    write_file("decisions", "move 234567899 2027-08-16\ngrant 345678908 2027-05-03")
+    simulate(() => {
+      if run_command("replies {options} --decisions decisions").exit_code == 0 {
+        expect weeks_told_to_bo() == ["06-28", "08-16"]
+      }
+    })
+
+    scenarios.power_loss()
+    was_moved = recorded()[1].granted_week == date("2027-08-16")
+    expect was_moved or not weeks_told_to_bo().has("08-16")
+
+    expect decide("move 234567899 2027-06-28\ngrant 345678908 2027-05-03").exit_code == 0
+    expected: List<Text> = if was_moved { ["06-28", "08-16", "06-28"] } else { ["06-28"] }
+    expect weeks_told_to_bo() == expected and confirmed().size == expected.size + 2
+    expect recorded().all(grant => grant.unconfirmed() == [])
+  })
+}
+
+test "two clerks at once act as if one ran after the other" with scenarios {
+  set_time_limit(120s)
+  with_example(() => {
+    _ = sort_replies()
+    (ours, theirs) = each(
+      ("move 234567899 2027-08-16", "move 234567899 2027-06-28"),
+      ("grant 345678908 2027-05-03", "grant 345678908 2027-05-10"),
+      ("grant 345678908 2027-05-03", "move 345678908 2027-05-10"),
+    )
+    write_file("ours", ours)
+    write_file("theirs", theirs)
+    check_concurrent("replies {options} --decisions ours", "replies {options} --decisions theirs")
+  })
+}
+
+test "a run doesn't mark a move as confirmed that another has made meanwhile" with scenarios {
+  with_example(() => {
+    _ = sort_replies()
+    write_file("ours", "move 234567899 2027-08-16")
+    write_file("theirs", "move 234567899 2027-06-28")
+    check_concurrent(
+      "replies {options} --decisions ours",
+      "replies {inputs} --grants grants --out nowhere/outbox --decisions theirs",
+    )
+  })
+}
+
 test "decisions that can't be read, or that would be saved over, stop the run" with scenarios {
   with_example(() => {
     expect decide("dismiss 12345\n\ndismiss 12345") == CommandResult {

@@ -8,6 +8,7 @@ import email.utils
 import mailbox
 import os
 import random
+import re
 import subprocess
 from datetime import date, timedelta
 
@@ -45,9 +46,9 @@ def reply(number, wording, wanted):
     return b"From home@example.com Mon Jan  4 09:00:00 2027\n" + bytes(message) + b"\n"
 
 
-def run():
+def run(options=""):
     command = "replies.mbox --roll roll.csv --blackouts blackouts.txt --grants grants.csv"
-    command += f" --out outbox.mbox --from jury@court.example --today {TODAY}"
+    command += f" --out outbox.mbox --from jury@court.example --today {TODAY} {options}"
     done = subprocess.run([os.environ["PROGRAM"], *command.split()], capture_output=True, check=True)
     return done.stdout.decode()
 
@@ -96,3 +97,30 @@ for mail, (number, week) in zip(mails, granted):
     assert email.utils.parseaddr(mail["To"]) == (f"Juror {number}", f"{number}@example.com")
     monday = date.fromisoformat(week)
     assert f"starts on Monday {monday.day} {monday:%B %Y}" in mail.get_payload(decode=True).decode()
+
+# The clerk gives a week to every juror who can have one, and dismisses every listed reply. Then
+# the deferrals that were moved are moved back.
+open("decisions.txt", "w").close()
+codes = re.findall(r"^  Reply \d+ \[(\w{16})\]", run("--decisions decisions.txt"), re.MULTILINE)
+chosen = {n: str(rng.choice(weeks)) for n in numbers if (weeks := list(allowed_mondays(roll[n])))}
+told = {number: [week] for number, week in granted}
+for orders in [chosen, expected, expected]:
+    with open("decisions.txt", "w") as file:
+        file.writelines(f"{'move' if n in told else 'grant'} {n} {w}\n" for n, w in orders.items())
+        file.writelines(f"dismiss {code}\n" for code in codes)
+    changed = [n for n, week in orders.items() if told.get(n, [])[-1:] != [week]]
+    for number in changed:
+        told.setdefault(number, []).append(orders[number])
+    report = run("--decisions decisions.txt")
+    assert re.findall(r"^  Line \d+: (\d+)", report, re.MULTILINE) == changed
+    assert report.endswith(f" 0 not matched, 0 matched but not granted, {len(codes):,} dismissed\n")
+
+with open("grants.csv", newline="") as file:
+    granted = [(row["summons"], row["granted_week"]) for row in csv.DictReader(file)]
+assert granted == [(number, weeks[-1]) for number, weeks in told.items()]
+mails = list(mailbox.mbox("outbox.mbox"))
+assert len({mail["Message-ID"] for mail in mails}) == len(mails)
+for mail in mails:
+    monday = date.fromisoformat(told[email.utils.parseaddr(mail["To"])[1].split("@")[0]].pop(0))
+    assert f"starts on Monday {monday.day} {monday:%B %Y}" in mail.get_payload(decode=True).decode()
+assert not any(told.values())
