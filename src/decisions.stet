@@ -12,7 +12,19 @@ pub type Decisions {
   pub readonly orders: List<Order> = [],
   pub readonly dismissed: Set<Text> = Set(),  // the codes of the replies that are dealt with
   pub readonly bad_lines: List<BadLine> = [],
+  named: Set<Text> = Set(),  // the summonses of all the lines, even the bad ones
 }
+  // No summons has two orders.
+  claim every at, order in @orders {
+    every earlier in 0..at {
+      summons_key(@orders[earlier].summons) != summons_key(order.summons)
+    }
+  }
+  claim every order in @orders { @named.has(summons_key(order.summons)) }
+  // An order's code dismisses its reply.
+  claim every order in @orders {
+    if order.code is some(code) { @dismissed.has(code) }
+  }
 
 // The first five show in the file itself, and the rest only as an order is carried out.
 pub type Problem =
@@ -55,11 +67,11 @@ pub BadLine is Shown {
 
 // A # begins a comment. This goes on past a bad line, so that the clerk hears of them all at once.
 pub fn parse(text: Str) -> Decisions {
-  var decided = Decisions {}, named = Set<Text>()
+  var decided = Decisions {}
   for index, line in text.trim_prefix("\u{feff}").lines() {
     (entry, _) = line.cut('#')
     if entry.is_blank() { continue }
-    decided.add(entry.words().list(), index + 1, edit named) catch problem {
+    decided.add(entry.words().list(), index + 1) catch problem {
       decided.bad_lines.push(BadLine { line_number: index + 1, problem })
     }
   }
@@ -67,8 +79,7 @@ pub fn parse(text: Str) -> Decisions {
   decided
 }
 
-// `named` has the summonses of the earlier lines, even the bad ones.
-fn Decisions.add(edit self, words: [Str], line_number: Int, edit named: Set<Text>) {
+fn Decisions.add(edit self, words: [Str], line_number: Int) {
   if words is ["dismiss", code] {
     @dismissed.add(parse_code(code))
     return
@@ -77,8 +88,8 @@ fn Decisions.add(edit self, words: [Str], line_number: Int, edit named: Set<Text
   [verb, number, ..] = words else fail Problem.bad_form
   action = Action.from_name(verb) else fail Problem.bad_form
   digits = parse_summons(number)
-  if named.has(summons_key(digits)) { fail Problem.repeated_summons }
-  named.add(summons_key(digits))
+  if @named.has(summons_key(digits)) { fail Problem.repeated_summons }
+  @named.add(summons_key(digits))
 
   if words.size is not 3 | 4 { fail Problem.bad_form }
   week = Date.parse(words[2]) else fail Problem.bad_date

@@ -53,10 +53,49 @@ pub fn Grant.move_count(self) -> Size { @moved_from.weeks.size }
 // The week that the last move replaced.
 pub fn Grant.week_before(self) -> Date? { @moved_from.weeks.last()?.start }
 
+// That's this deferral, as it stood at a week which has yet to be confirmed.
+spec fn Grant.had_pending(self, version: Grant) -> Bool {
+  count = version.move_count()
+  count <= @move_count()
+    and @week_after(count) == Week { start: version.granted_week, confirmation: :pending }
+    and version.moved_from.weeks == @moved_from.weeks[..count]
+    and version == Grant {
+      ..self,
+      granted_week: version.granted_week,
+      confirmation: :pending,
+      moved_from: version.moved_from,
+    }
+}
+
 // The deferral as it stood at each of its weeks that has yet to be confirmed, oldest first.
 pub fn Grant.unconfirmed(self) -> List<Grant> {
+  claim every count in 0..=@move_count() {
+    if @week_after(count).confirmation is :pending {
+      any version in result { version.move_count() == count }
+    }
+  }
+
+  claim every at, version in result {
+    @had_pending(version)
+      and every earlier in result[..at] { earlier.move_count() < version.move_count() }
+  }
+
+  claim if @confirmation is :pending { result.last() == self }
+
   var versions = List<Grant>()
   for at, earlier in @moved_from.weeks {
+    invariant every count in 0..at {
+      if @week_after(count).confirmation is :pending {
+        any version in versions { version.move_count() == count }
+      }
+    }
+
+    invariant every place, version in versions {
+      version.move_count() < at
+        and @had_pending(version)
+        and every before in versions[..place] { before.move_count() < version.move_count() }
+    }
+
     if earlier.confirmation is :written { continue }
     moved_from = History { weeks: @moved_from.weeks[..at] }
     versions.push(Grant { ..self, granted_week: earlier.start, confirmation: :pending, moved_from })
@@ -153,7 +192,16 @@ pub fn Ledger.add(edit self, take grant: Grant) {
   @grants.push(grant)
 }
 
+// It's the same deferral with a new week to confirm, and it remembers the one that it had.
+pub spec fn Grant.is_moved(self, was: Grant, week: Date) -> Bool {
+  self == Grant { ..was, granted_week: week, confirmation: :pending, moved_from: @moved_from }
+    and @moved_from.weeks
+      == was.moved_from.weeks + [Week { start: was.granted_week, confirmation: was.confirmation }]
+}
+
 pub fn Grant.moved_to(self, week: Date) -> Grant {
+  claim result.is_moved(self, week)
+
   earlier = Week { start: @granted_week, confirmation: @confirmation }
   moved_from = History { weeks: @moved_from.weeks + [earlier] }
   Grant { ..self, granted_week: week, confirmation: :pending, moved_from }

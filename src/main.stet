@@ -134,7 +134,18 @@ fn record_grants(
   }
 
   claim before ledger.Ledger.to_csv(saving) {
-    last decode_ledger returned was and ledger.continues(was.grants, saving.grants)
+    last decode_ledger returned was
+      and clerk.changes_only_by_moves(was.grants, saving.grants, decided.orders, calendar)
+  }
+
+  // Decisions come before any reply, and a bad one stops the run before anything is saved.
+  claim before sorter.settle(_, _, _, _) {
+    clerk.carry_out(decided, _, summoned, calendar, _) returned _
+  }
+
+  claim before ledger.Ledger.to_csv(_) { sorter.settle returned _ }
+  claim if succeeds {
+    last clerk.carry_out returned made and made == result.changes
   }
 
   var changes = List<Change>(), outcomes = List<Outcome>(), grants = List<Grant>()

@@ -225,7 +225,7 @@ spec fn belongs_to(deferral: Grant, digits: Str, id: Text?, roll: Roll) -> Bool 
     or (id is not none and roll.jurors.get(deferral.summons) is some(juror) and juror.id == id)
 }
 
-spec fn is_deferred(digits: Str, id: Text?, on_record: [Grant], roll: Roll) -> Bool {
+pub spec fn is_deferred(digits: Str, id: Text?, on_record: [Grant], roll: Roll) -> Bool {
   any deferral in on_record { belongs_to(deferral, digits, id, roll) }
 }
 
@@ -369,6 +369,8 @@ pub fn add_deferral(
   edit by_roll_id: Map<Text, Size>,
 ) {
   proved require not ledger.has(grant.summons, grant.juror_id)
+  proved require is_index(by_roll_id, ledger.grants, roll)
+  claim ledger.grants == (old ledger).grants + [grant] and is_index(by_roll_id, ledger.grants, roll)
 
   if roll.id_of(grant.summons) is some(id) { by_roll_id[id] = ledger.grants.size }
   ledger.add(grant)
