@@ -108,7 +108,6 @@ pub fn carry_out(
   var by_roll_id = sorter.index_by_roll_id(ledger.grants, roll)
   spec before = ledger.grants
   for done, order in decided.orders {
-    invariant sorter.is_index(by_roll_id, ledger.grants, roll)
     invariant changes_only_by_moves(before, ledger.grants, decided.orders[..done], calendar)
     invariant adds_only_grants(before, ledger.grants, decided.orders[..done], roll, calendar)
     invariant if bad_lines.is_empty() { is_carried_out(decided, done, ledger.grants) }

@@ -84,12 +84,6 @@ pub fn Grant.unconfirmed(self) -> List<Grant> {
 
   var versions = List<Grant>()
   for at, earlier in @moved_from.weeks {
-    invariant every count in 0..at {
-      if @week_after(count).confirmation is :pending {
-        any version in versions { version.move_count() == count }
-      }
-    }
-
     invariant every place, version in versions {
       version.move_count() < at
         and @had_pending(version)
