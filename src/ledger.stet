@@ -213,6 +213,12 @@ pub fn Ledger.move(edit self, summons: Str, week: Date) {
 }
 
 fn Grant.marked_written(self, move_count: Size) -> Grant {
+  claim result.follows(self) and result.move_count() == @move_count()
+  claim every count in 0..=@move_count() {
+    (result.week_after(count).confirmation is :written)
+      == (count == move_count or @week_after(count).confirmation is :written)
+  }
+
   var marked = self
   if move_count == @move_count() { marked.confirmation = :written }
   if move_count < @move_count() { marked.moved_from.weeks[move_count].confirmation = :written }

@@ -47,7 +47,7 @@ data Options {
   mailbox: cli.File,     // the jurors' replies, as an mbox file
   roll: cli.File,        // CSV with the columns summons, name, email and service_date
   blackouts: cli.File,   // a date, or DATE to DATE, on each line
-  decisions: cli.File?,  // the clerk's own decisions, one on each line
+  decisions: cli.File?,  // the clerk's grant, move and dismiss lines
   grants: cli.File,      // the record of deferrals; use the same one for every run
   out: cli.File,         // the mbox file that confirmations are added to
   office: Text,          // the jury office's address, which confirmations come from
