@@ -57,7 +57,7 @@
 - A deferral counts both for the `juror_id` that the roll gave when it was granted, and for the one that its summons has on the roll now. Summons numbers that differ only in leading zeros count as one juror's.
 - The record and the outbox have to be two ordinary files, and neither may be an input. A pipe or a device is refused.
 - A run stops if the outbox confirms a summons that isn't in the record. So to undo a deferral, remove its row, its mails, and the juror's reply or the clerk's line.
-- If the outbox is moved away between an interrupted run and the next, a confirmation may be written again, with the same week and Message-ID.
+- If the outbox is moved away between an interrupted run and the next, a confirmation may be written again, with the same week and Message-ID. So may one if it's moved away while two runs overlap, and then it may follow a later move's.
 - If a granted week is blacked out later, the deferral stands, and each run warns of it until that week begins or is moved.
 - In the decisions, `grant`, `move`, `dismiss` and a code's hex digits are in lower case, and a summons may have hyphens. Anything else can't be read.
 - A line repeats an earlier line's summons even if that line is bad, or the two differ in hyphens or leading zeros. A bad line defers nobody, so it doesn't make a later grant to the same `juror_id` bad. A code may be on any number of lines.

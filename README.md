@@ -1,6 +1,6 @@
 # Deferral Reply Sorter
 
-Reads an mbox of jurors' emailed replies, matches each to a summons number, and grants the week that it asks for or the nearest allowed one. It adds a confirmation for each deferral to an outgoing mbox, and lists the replies that need a clerk. It sends nothing itself.
+Reads an mbox of jurors' emailed replies, matches each to a summons number, and grants the week that it asks for or the nearest allowed one. It adds a confirmation for each deferral to an outgoing mbox, and lists the replies that need a clerk, who can settle them in a file of decisions. It sends nothing itself.
 
 ## Running it
 
@@ -16,8 +16,9 @@ That prints [this report](test/report.txt).
 |-|-|
 | `--roll` | UTF-8 CSV with the columns `summons`, `name`, `email` (which may be blank) and `service_date` (YYYY-MM-DD). A summons number is digits, and ends in a Luhn check digit. If one person may have several summonses, give them the same value in a `juror_id` column. |
 | `--blackouts` | A date, or `DATE to DATE`, on each line. A week is blacked out if any day from its Monday to its Friday is listed. `#` begins a comment. |
+| `--decisions` | Optional. The clerk's own grants, moves and dismissals, as [below](#the-clerks-decisions). Once you keep one, **name it in every run,** or its dismissed replies come back, and may be granted. |
 | `--grants` | The tool's record of every deferral, as CSV, which the first run creates. **Keep it, and name the same file in every run.** It's what stops a second deferral. |
-| `--out` | The mbox that confirmations are added to. **Move it away once you've sent them,** so that the next one has only new mail. |
+| `--out` | The mbox that confirmations are added to. **Move it away once you've sent them,** so that the next one has only new mail, but not while a run is going. |
 | `--from` | The jury office's address. |
 | `--today` | Only weeks that start after this date are granted. Leave it out to use today's. |
 
@@ -39,9 +40,34 @@ A full stop after a day's number or a month's whole name ends the date, but "5 A
 
 A request for a week before the original one goes to the clerk too, since it may be a slip of the year.
 
+## The clerk's decisions
+
+The file may be empty. Blank lines are skipped, and `#` begins a comment.
+
+    grant 345678908 2027-05-03                   # by phone
+    grant 012345674 2027-05-03 0123456789abcdef  # and this reply is dealt with
+    move  234567899 2027-08-16
+    dismiss fedcba9876543210
+
+- `grant SUMMONS YYYY-MM-DD [CODE]` defers a juror to the week of that Monday. The confirmation goes to the roll's address, or else to the sender of the reply with that code.
+- `move SUMMONS YYYY-MM-DD [CODE]` changes the week on record, and confirms it to the address on record. It's still the juror's one deferral, and six months still count from the original date. A summons may have only one line, so replace any that it has.
+- `dismiss CODE` marks a reply as dealt with, and so does a code on a grant or a move. The reply is then only counted, and a deferral that was granted for it stands. A code that no reply has is ignored.
+
+With this option, the report gives each reply's code in brackets. It begins with the grants and moves that the run made, and ends with the number of replies dismissed.
+
+Decisions are carried out in order, before any reply, and whatever the replies say. Removing a line brings its reply back, and undoes no grant or move.
+
+A bad line stops the run with exit code 2, before anything is saved or reported, and every one is named with its reason. A line is bad if it can't be read, or an earlier line has its summons. Otherwise a line whose week is already on record for its summons can stay for good. Any other is bad if:
+
+- its date isn't the Monday of an allowed week. No nearer week is tried.
+- it grants to a summons that isn't on the roll, to a juror who has a deferral under any summons, or with no address to confirm to.
+- it moves a deferral that isn't on record, or whose week has begun.
+
+In the record, a clerk's grant has no `requested_week` or `reply`, and the last column, `moved_from`, has the weeks that a deferral had before. A record without that column gains it in the next run, and earlier versions of the tool then refuse it.
+
 ## Limits
 
-Wording can still be misread, so look over what was granted before you send the mails. Each of these is granted:
+Wording can still be misread, so look over what was granted before you send the mails, and correct it with a `move`. Each of these is granted:
 
 - **A doubt in another clause:** "Please defer me to 5 April. I doubt I could serve 5 April."
 - **A range of days,** which may be when the juror is away. "Deferral request: 1 March to 12 March" and "Deferral request: 8 March - 19 March" both get 8 March.
@@ -50,15 +76,19 @@ Wording can still be misread, so look over what was granted before you send the 
 - **A mistyped number that's in groups, has a hyphen or has the wrong length,** beside someone else's valid one. "My number is 1234-5678-3 and my wife's is 234567899. Please defer me to 5 April" defers the wife.
 - **A number on the line after a date,** if there's no full stop or only an abbreviation's. "5 April" or "5 Apr." above "2028 Elm Street" is read as 2028, and "May" above "12 Elm Street" as 12 May.
 - **A heading that looks like a greeting:** "Hi, Out Of Town:" above "Week of 5 April".
+- **An earliest day that isn't a request,** or that has other words before it, as in "until maybe 8 April". It doesn't count, so "I'm not free until 5 July. Please defer me to 5 July" gets the nearest week, which is 28 June if July is blacked out.
 
 These go to the clerk, though they may be plain requests:
 
 - A reply with an unbroken phone or reference number that's as long as a summons number.
 - A date in single quotes that begins with a two-digit day, as in '12 April'.
+- A week and an earliest day inside it, which count as two weeks: "Please defer me to 5 April. I'm available from Thursday 8 April", or "Please defer me to 8 April. I'm available from 8 April".
+
+A confirmation doesn't explain an earliest day. A juror who is free from a blackout week reads that theirs is "the nearest week that we can" offer, though an earlier one may be nearer.
 
 ## What's proved
 
-The proofs start once the roll and the blackouts have been read, and a reply has been split into words, numbers and dates. They stop at what's handed over to be saved, mailed or printed. They don't rule out a crash.
+The proofs start once the roll, the blackouts and the decisions have been read, and a reply has been split into words, numbers and dates. They stop at what's handed over to be saved, mailed or printed. They don't rule out a crash. The first two lists are about the deferrals that replies get.
 
 **Whose reply it is**
 - A deferral is granted only under a summons number that's written in the reply, that's on the roll and whose check digit is right. It has the roll's name and address, or the sender's address if the roll has none.
@@ -74,27 +104,34 @@ The proofs start once the roll and the blackouts have been read, and a reply has
 - Otherwise no allowed week is nearer to the one that was read, and of two that are as near, the later is granted.
 - A matched reply from which a later week was read can be granted, unless no week is allowed, or none from their earliest day on, or there's no address to confirm it to.
 
+**The clerk's decisions**
+- A grant is made just when its summons is on the roll, the juror has no deferral under any summons, its date is the Monday of an allowed week, and there's an address. It's for that very week. Which address is used is only tested.
+- A move is made just when its summons is on record with another week that hasn't begun, and its date is the Monday of a week that's allowed for the original date on record.
+- A run gets to the replies, and saves, only if no line was found unreadable and every grant and move is then on record. If they all were already, they change nothing, whatever the roll, the blackouts or the date now say.
+- A reply is counted as dismissed just when its code is among those that were read, and then it's never granted.
+
 **The record**
-- It never holds two deferrals for one summons number or one recorded `juror_id`. If the roll links two summonses after one has been deferred, the other gets nothing. A run never removes or alters a deferral that it read from there, except to mark its confirmation as written.
-- Every juror with a reply that can be granted ends up with a deferral, and it's the first such reply that counts.
-- Each reply has one outcome. That's "granted" just when the reply added a deferral, and "granted before" only if it has the fingerprint of the reply that the juror's deferral was granted for. Every other outcome is one for the clerk.
-- Sorting the same replies again, against the same roll and blackouts, adds nothing to the record, on that day or a later one.
+- It never holds two deferrals for one summons number or one recorded `juror_id`. If the roll links two summonses after one has been deferred, the other gets nothing. A run never removes or alters a deferral that it read from there, except to mark a confirmation as written, or to change its week as a `move` line says. It keeps the weeks that it had before.
+- Every juror with a reply that can be granted, and isn't dismissed, ends up with a deferral. If they had none, it's the first such reply that counts.
+- Each reply has one outcome. That's "granted" just when the reply added a deferral, and "granted before" only if it has the fingerprint of the reply that the juror's deferral was granted for. Every other outcome is "dismissed", or one for the clerk.
+- Sorting the same replies again, against the same roll, blackouts and dismissals, adds nothing to the record, on that day or a later one.
 
 **The order of a run**
-- It saves the record, then composes a mail for each pending deferral that the outbox wasn't found to confirm, and for no other. It marks them as written only once the outbox has been saved. What the outbox had is kept.
-- The report is made from the outcomes of the replies that were read, as they were recorded.
+- It saves the record, then composes a mail for each pending week that the outbox wasn't found to confirm, and for no other. That includes a week that was moved before its mail was written. It marks them as written only once the outbox has been saved. What the outbox had is kept.
+- The report is made from the outcomes of the replies that were read and the clerk's changes, as they were recorded.
 
 ## What's only tested
 
-- Reading the roll, the blackouts, today's date and the mail, including that no message is skipped, and telling a juror's own words from a quotation.
+- Reading the roll, the blackouts, the decisions, today's date and the mail, including that no message is skipped, and telling a juror's own words from a quotation.
 - Splitting a reply into words, numbers and dates, including where a date ends, finding its greeting, and which words are on the lists.
 - The rest of the rule about what comes before a date: other numbers and dates, "any week but", and a clause that carries on past an aside, a weekday's comma or the "if" of a doubt.
 - The rule about what comes after a date, and that a list of weeks away isn't a request.
 - Writing the record as CSV and reading it back, and so that a second run of the whole command grants nothing new.
 - The text of the report and of the confirmations, and finding the confirmations that an outbox has.
-- That each deferral is recorded first and confirmed once, despite a crash, a power cut, a failing disk or two runs at once.
-- That the command agrees with a plain model on what's listed, recorded and mailed, as replies arrive and weeks pass between runs.
-- That 4,000 generated replies get the weeks that a plain model gives them, and none if they ask for an earlier week or only doubt a date.
+- That every bad line is named, with the right reason, and that the report lists each grant and move that the clerk made.
+- That each grant and move is recorded first and confirmed once, and that a juror's last mail gives the week on record, despite a crash, a power cut, a failing disk or two runs at once.
+- That the command agrees with a plain model on what's listed, recorded and mailed, as replies arrive, the clerk decides and weeks pass between runs.
+- That 4,000 generated replies get the weeks that a plain model gives them, and none if they ask for an earlier week or only doubt a date. The clerk then grants, moves and moves back their weeks, and each mail has a Message-ID of its own.
 
 ## What's checked at run time
 
