@@ -105,9 +105,9 @@ The proofs start once the roll, the blackouts and the decisions have been read, 
 - A matched reply from which a later week was read can be granted, unless no week is allowed, or none from their earliest day on, or there's no address to confirm it to.
 
 **The clerk's decisions**
-- A grant is made just when its summons is on the roll, the juror has no deferral under any summons, its date is the Monday of an allowed week, and there's an address. It's for that very week. Which address is used is only tested.
-- A move is made just when its summons is on record with another week that hasn't begun, and its date is the Monday of a week that's allowed for the original date on record.
-- A run gets to the replies, and saves, only if no line was found unreadable and every grant and move is then on record. If they all were already, they change nothing, whatever the roll, the blackouts or the date now say.
+- A grant is made only if its summons is on the roll, the juror has no deferral under any summons, and its date is the Monday of an allowed week. It's for that very week. Which address is used is only tested.
+- A move is made only if its summons is on record with a week that hasn't begun, and its date is the Monday of a week that's allowed for the original date on record.
+- A run grants replies, and saves, only if no line was found unreadable and every grant and move is then on record. If they all were already, they change nothing, whatever the roll, the blackouts or the date now say. That a run accepts new lines that are good is only tested.
 - A reply is counted as dismissed just when its code is among those that were read, and then it's never granted.
 
 **The record**
