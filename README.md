@@ -86,6 +86,10 @@ These go to the clerk, though they may be plain requests:
 
 A confirmation doesn't explain an earliest day. A juror who is free from a blackout week reads that theirs is "the nearest week that we can" offer, though an earlier one may be nearer.
 
+If a run was cut short, and a week is moved before its own confirmation was written, that mail still goes, just before the move's.
+
+If the roll has no address for a juror, a `grant` is confirmed to the sender of the reply that it names, even if that reply was taken for a bounce or for the office's own. The report shows the address.
+
 ## What's proved
 
 The proofs start once the roll, the blackouts and the decisions have been read, and a reply has been split into words, numbers and dates. They stop at what's handed over to be saved, mailed or printed. They don't rule out a crash. The first two lists are about the deferrals that replies get.
