@@ -17,12 +17,23 @@ pub type Roll {
   pub readonly jurors: Map<Text, Juror> = Map(),  // by the digits of the summons number
   pub readonly number_lengths: Set<Int> = Set(),
   pub readonly lines_left_out: List<Int> = [],  // because their check digit fails
+  pub readonly addresses_left_out: Set<Text> = Set(),  // those lines' addresses, in lower case
+  by_address: Map<Text, Text?> = Map(),  // each address's summons, or none if it has several
 }
   claim every digits, juror in @jurors { juror.number.digits == digits }
   claim every digits, _ in @jurors { @number_lengths.has(digits.size) }
 
 // The `juror_id` that this summons has, if it's on the roll.
 pub fn Roll.id_of(self, digits: Str) -> Text? { (try @jurors.get(digits)).id }
+
+// The juror with this address, in capitals or not, if no other row has it. A row that was left out
+// counts too, since mail from its address may be that juror's.
+pub fn Roll.sole_juror_at(self, address: Str) -> Juror? {
+  key = address.lower_ascii()
+  if @addresses_left_out.has(key) { return none }
+  digits = try @by_address.get(key)
+  @jurors[try digits]
+}
 
 data Row { summons: Text, juror_id: Text?, name: Text, email: Text?, service_date: Date }
 Row is csv.Csv
@@ -74,10 +85,16 @@ fn Roll.add(edit self, row: Row, line_number: Int) {
     email = smtp.Address.parse(written) else fail Problem.bad_email
   }
 
+  address = email.map(it => it.as_str().lower_ascii())
   @number_lengths.add(digits.size)
   number = summons.Number.parse(digits) else {
     @lines_left_out.push(line_number)
+    if address is some(key) { @addresses_left_out.add(key) }
     return
+  }
+
+  if address is some(key) {
+    @by_address[key] = if @by_address.has(key) { none } else { some(digits) }
   }
 
   @jurors[digits] = Juror {

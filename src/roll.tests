@@ -35,3 +35,38 @@ test "any other fault refuses the roll" {
     problem: :repeated_number,
   }
 }
+
+test "an address has to be the same whole, but may be in capitals" {
+  roll = parse("{header}18,Kim,Kim@example.com,2027-03-01\n26,Cy,,2027-03-01\n")
+  expect roll.sole_juror_at(each("kim@example.com", "KIM@Example.COM"))?.name == "Kim"
+  for other in ["", "kim", "im@example.com", "kim+jury@example.com", "kim@example.com.au"] {
+    expect roll.sole_juror_at(other) is none
+  }
+
+  // Unicode's lower case of the Kelvin sign is k.
+  expect roll.sole_juror_at("\u{212a}im@example.com") is none
+}
+
+type Home = u8 where it <= 2
+type Rows = List<(Home?, Bool, Bool)> where it.size <= 6
+
+test "an address finds a juror only if no other row has it, even one that's left out" (rows: Rows) {
+  var text = copy header
+  for at, (home, is_valid, in_capitals) in rows {
+    number = if is_valid { ["18", "26", "34", "42", "59", "67"][at] } else { "19" }
+    address = home.map(it => "home{it}@example.com") else ""
+    text.add(
+      "{number},Row {at},{if in_capitals { address.upper_ascii() } else { address }},2027-03-01\n"
+    )
+  }
+
+  roll = parse(text)
+  for home in 0..=2 {
+    found = roll.sole_juror_at("home{home}@example.com")
+    if rows.filter(row => row.0 == u8(home)) is [(_, true, _)] {
+      expect found?.name == rows.find_where(row => row.0 == u8(home)).map(at => "Row {at}")
+    } else {
+      expect found is none
+    }
+  }
+}
