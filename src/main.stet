@@ -36,7 +36,7 @@ claim before record_as_written(_, marked) { add_mails(_, marked, _) returned _ }
 
 // The report is of the replies that were read, and of what was recorded for them.
 claim before report.write(listed, outcomes, changes, _) {
-  assess_mailbox(_, _, _, _) returned listed
+  assess_mailbox(_, _, _, _, _) returned listed
     and any record_grants(_, settled, _, _, _) returned saved {
       settled == listed and outcomes == saved.outcomes and changes == saved.changes
     }
@@ -52,6 +52,7 @@ data Options {
   out: cli.File,         // the mbox file that confirmations are added to
   office: Text,          // the jury office's address, which confirmations come from
   today: Date?,          // grant only weeks that start after this date (default: today)
+  by_sender: Bool,       // match a reply by its sender's address if its numbers match no juror
 }
 
 Options is cli.Cli {
@@ -98,13 +99,14 @@ fn assess_mailbox(
   office: smtp.Address,
   summoned: Roll,
   calendar: Calendar,
+  by_sender: Bool,
 ) -> List<Assessment> {
   var input = io.reader(file.path()), reader = mbox.Reader.new(), assessments = List<Assessment>()
   reader.max_message_bytes = system.no_limit
   reader.trusts_content_length = false  // A sender could use it to swallow the next reply.
   while reader.next(() => input.next()) is some(message) {
     if assessments.is_empty() and replies.is_folder_data(message) { continue }
-    assessments.push(sorter.assess(replies.read(message, office), summoned, calendar))
+    assessments.push(sorter.assess(replies.read(message, office), summoned, calendar, by_sender))
   }
 
   assessments
@@ -250,7 +252,9 @@ fn run(options: Options) {
   summoned = read_roll(options.roll)
   calendar = read_calendar(options)
   decided = read_decisions(options)
-  assessments = assess_mailbox(options.mailbox, office, summoned, calendar) catch e {
+  assessments = assess_mailbox(
+    options.mailbox, office, summoned, calendar, options.by_sender,
+  ) catch e {
     fail match e {
       io.Error(reason) => Failure.bad_input(reason.unquoted())
       else => bad_file(options.mailbox, "{e}")

@@ -963,6 +963,190 @@ test "deferrals that an earlier version granted can be moved" with scenarios {
   })
 }
 
+// The cases from the ticket that added --by-sender.
+fn printed_by_sender(more_options: Str = "") -> Text {
+  run = run_command("replies {options} {more_options} --by-sender")
+  expect run.exit_code == 0
+  run.stdout.trim_suffix("\n")
+}
+
+const unnumbered_replies: List<(Str, Str, Str)> = [
+  ("ann@example.com", "Jury duty", "Please defer me to 5 April."),
+  ("Bo Diaz <Bo@Example.COM>", "Summons 390000008", "Please defer me to 12 July."),
+  ("cy@example.com", "Jury duty", "Any week in April would be fine."),
+  ("di@example.net", "Jury duty", "Please defer me to 3 May."),
+  ("ann@example.com", "Jury duty", "Please defer me to 19 April."),
+]
+
+test "a reply is matched by its sender, and the deferral stands without the option" with scenarios {
+  with_office(() => {
+    write_office_replies(unnumbered_replies[..4])
+    expect printed_by_sender() == """
+      Granted:
+        Reply 1 from ann@example.com, "Jury duty"
+          410000004 Ann Lee: week of 2027-04-05, confirmation to ann@example.com (matched by sender)
+        Reply 2 from Bo@Example.COM, "Summons 390000008"
+          410001374 Bo Diaz: week of 2027-06-28 (asked for 2027-07-12), confirmation to bo@example.com (matched by sender)
+
+      Not matched:
+        Reply 4 from di@example.net, "Jury duty"
+          it has no summons number
+
+      Matched, but not granted:
+        Reply 3 from cy@example.com, "Jury duty"
+          410002745 Cy Park: it doesn't clearly ask for a new week (matched by sender)
+
+      4 replies: 2 granted, 0 granted before, 1 not matched, 1 matched but not granted
+      """
+
+    write_office_replies(unnumbered_replies)
+    expect printed_by_sender() == """
+      Not matched:
+        Reply 4 from di@example.net, "Jury duty"
+          it has no summons number
+
+      Matched, but not granted:
+        Reply 3 from cy@example.com, "Jury duty"
+          410002745 Cy Park: it doesn't clearly ask for a new week (matched by sender)
+        Reply 5 from ann@example.com, "Jury duty"
+          410000004 Ann Lee: already deferred to the week of 2027-04-05 (matched by sender)
+
+      5 replies: 0 granted, 2 granted before, 1 not matched, 2 matched but not granted
+      """
+
+    write_office_replies(
+      unnumbered_replies[..3]
+        + [("bo@example.com", "Summons 410001374", "Please defer me to 3 May.")]
+    )
+    expect sort_replies().stdout.trim_suffix("\n") == """
+      Not matched:
+        Reply 1 from ann@example.com, "Jury duty"
+          it has no summons number
+        Reply 2 from Bo@Example.COM, "Summons 390000008"
+          390000008 isn't on the roll
+        Reply 3 from cy@example.com, "Jury duty"
+          it has no summons number
+
+      Matched, but not granted:
+        Reply 4 from bo@example.com, "Summons 410001374"
+          410001374 Bo Diaz: already deferred to the week of 2027-06-28
+
+      4 replies: 0 granted, 0 granted before, 3 not matched, 1 matched but not granted
+      """
+
+    expect recorded().size == 2
+    expect outgoing()
+      == ["ann@example.com: 410000004 2027-04-05", "bo@example.com: 410001374 2027-06-28"]
+  })
+}
+
+test "an address that has several summonses matches nobody" with scenarios {
+  with_office(() => {
+    write_file(
+      "roll",
+      """
+        summons,juror_id,name,email,service_date
+        410000004,,Ann Lee,home@example.com,2027-03-01
+        410001374,,Bo Diaz,Home@example.com,2027-03-01
+        410002745,J7,Cy Park,cy@example.com,2027-03-01
+        410004113,J7,Cy Park,cy@example.com,2027-03-01
+        410005482,,Ed Ray,ed@example.com,2027-03-01
+        """,
+    )
+    write_office_replies([
+      ("home@example.com", "Summons 410000004", "Please defer me to 5 April."),
+      ("home@example.com", "Jury duty", "Please defer me to 12 April."),
+      ("cy@example.com", "Jury duty", "Please defer me to 3 May."),
+      ("ed@example.com", "Jury duty", "I'm available from Thursday 8 April."),
+    ])
+    expect printed_by_sender() == """
+      Granted:
+        Reply 1 from home@example.com, "Summons 410000004"
+          410000004 Ann Lee: week of 2027-04-05, confirmation to home@example.com
+        Reply 4 from ed@example.com, "Jury duty"
+          410005482 Ed Ray: week of 2027-04-12, confirmation to ed@example.com (matched by sender)
+
+      Not matched:
+        Reply 2 from home@example.com, "Jury duty"
+          it has no summons number
+        Reply 3 from cy@example.com, "Jury duty"
+          it has no summons number
+
+      4 replies: 2 granted, 0 granted before, 2 not matched, 0 matched but not granted
+      """
+  })
+}
+
+test "a number comes before the sender, and only the address in From counts" with scenarios {
+  with_office(() => {
+    write_office_replies([
+      ("ann@example.com", "Summons 410001374", "Please defer me to 5 April."),
+      (
+        "ann@example.com",
+        "Jury duty",
+        "Please defer me to 12 April.\n\n> Your summons number is 410002745.",
+      ),
+      ("di@example.com", "Automatic reply: Jury duty", "Please defer me to 3 May."),
+      (
+        "\"di@example.com\" <other@example.net>\nReply-To: di@example.com",
+        "Jury duty",
+        "Please defer me to 3 May.",
+      ),
+      ("di+jury@example.com", "Jury duty", "Please defer me to 3 May."),
+      ("ann@example.com", "Jury duty", "Please defer me to 15 February."),
+      ("ann@example.com", "Jury duty", "Please defer me to 10 May."),
+    ])
+    expect printed_by_sender() == """
+      Granted:
+        Reply 1 from ann@example.com, "Summons 410001374"
+          410001374 Bo Diaz: week of 2027-04-05, confirmation to bo@example.com
+        Reply 2 from ann@example.com, "Jury duty"
+          410002745 Cy Park: week of 2027-04-12, confirmation to cy@example.com
+        Reply 7 from ann@example.com, "Jury duty"
+          410000004 Ann Lee: week of 2027-05-10, confirmation to ann@example.com (matched by sender)
+
+      Not matched:
+        Reply 3 from di@example.com, "Automatic reply: Jury duty"
+          it's an automatic reply or a bounce
+        Reply 4 from other@example.net, "Jury duty"
+          it has no summons number
+        Reply 5 from di+jury@example.com, "Jury duty"
+          it has no summons number
+
+      Matched, but not granted:
+        Reply 6 from ann@example.com, "Jury duty"
+          410000004 Ann Lee: it asks for the week of 2027-02-15, which is before the service date (matched by sender)
+
+      7 replies: 3 granted, 0 granted before, 3 not matched, 1 matched but not granted
+      """
+  })
+}
+
+test "the clerk's decisions hold for a reply that's matched by its sender" with scenarios {
+  with_office(() => {
+    write_office_replies([
+      ("ann@example.com", "Jury duty", "Please defer me to 5 April."),
+      ("bo@example.com", "Jury duty", "Please defer me to 12 April."),
+      ("cy@example.com", "Jury duty", "Please defer me to 3 May."),
+    ])
+    write_file("decisions", "dismiss 5131a103a6cf48da\ngrant 410001374 2027-06-07\n")
+    expect printed_by_sender("--decisions decisions") == """
+      Decided by the clerk:
+        Line 2: 410001374 Bo Diaz: week of 2027-06-07, confirmation to bo@example.com
+
+      Granted:
+        Reply 3 [4ab8f154d8a8de19] from cy@example.com, "Jury duty"
+          410002745 Cy Park: week of 2027-05-03, confirmation to cy@example.com (matched by sender)
+
+      Matched, but not granted:
+        Reply 2 [a11bdd379c0cd933] from bo@example.com, "Jury duty"
+          410001374 Bo Diaz: already deferred to the week of 2027-06-07 (matched by sender)
+
+      3 replies: 1 granted, 0 granted before, 0 not matched, 1 matched but not granted, 1 dismissed
+      """
+  })
+}
+
 // A plain model of the whole command, for the sample roll and the example's blackouts. It counts
 // weeks from the one of 1 March 2027, and its last week is the last that's within six months.
 table Summons | digits: Str | person: Str | address: Str       | own_week: Int | last_week: Int {

@@ -89,9 +89,7 @@ pub fn check_sole(digits: Str, written: [Token], roll: Roll) {
   claim succeeds == is_sole(digits, written, roll)
 
   for at, token in written {
-    :number(number) = token else continue
-    runs: List<Text> = if number.parts.is_empty() { [number.digits] } else { number.parts }
-    if not runs.all(run => roll.number_lengths.has(run.size)) { continue }
+    runs = unbroken_in(token, roll)
     other = runs.first_where(run => run != digits) else continue
     if runs[0] == digits or candidates(written[..at], roll).any(found => found == digits) {
       fail Mismatch.several_jurors(digits, other)
@@ -99,6 +97,18 @@ pub fn check_sole(digits: Str, written: [Token], roll: Roll) {
 
     fail Mismatch.several_jurors(other, digits)
   }
+}
+
+// Whether two different numbers of a summons's length were typed unbroken, on the roll or not.
+pub fn has_two_unbroken(written: [Token], roll: Roll) -> Bool {
+  numbers = written.flat_map(token => unbroken_in(token, roll))
+  numbers.any(number => number != numbers[0])
+}
+
+fn unbroken_in(token: Token, roll: Roll) -> List<Text> {
+  :number(number) = token else return []
+  runs: List<Text> = if number.parts.is_empty() { [number.digits] } else { number.parts }
+  if runs.all(run => roll.number_lengths.has(run.size)) { runs } else { [] }
 }
 
 fn why_unlisted(numbers: [Text]) -> Mismatch {

@@ -64,7 +64,8 @@ fn entry(index: Int, reply: Assessment, has_code: Bool, verdict: Str) -> Text {
   code = if has_code { " [{reply.fingerprint}]" } else { "" }
   heading =
     printf.replace_control_chars("Reply {index + 1}{code} from {sender}, \"{reply.subject}\"")
-  "  {heading}\n    {verdict}\n"
+  note: Str = if reply.is_by_sender { " (matched by sender)" } else { "" }
+  "  {heading}\n    {verdict}{note}\n"
 }
 
 fn describe_grant(grant: Grant) -> Text {

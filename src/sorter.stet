@@ -13,7 +13,13 @@ import ./tokens { Token, WrittenNumber }
 import ./weeks { Calendar, Wish }
 
 // What's kept of a reply once it has been read.
-pub data Assessment { sender: Text, subject: Text, fingerprint: Text, finding: Finding }
+pub data Assessment {
+  sender: Text,
+  subject: Text,
+  fingerprint: Text,
+  finding: Finding,
+  is_by_sender: Bool = false,
+}
 
 pub type Finding = unmatched(WhyUnmatched) | ungrantable(Juror, WhyUngrantable) | grantable(Grant)
 
@@ -28,15 +34,16 @@ pub type Outcome =
   | not_granted(Juror, WhyUngrantable)
   | dismissed  // the clerk has dealt with it
 
-pub fn assess(reply: Reply, roll: Roll, calendar: Calendar) -> Assessment {
+// With `by_sender`, a reply whose numbers match no juror may be matched by its sender's address.
+pub fn assess(reply: Reply, roll: Roll, calendar: Calendar, by_sender: Bool = false) -> Assessment {
   claim if result.finding is :grantable(grant) { is_fair(grant, roll, calendar) }
   claim if result.finding is :grantable(grant) { is_wanted(grant, calendar) }
   claim result.sender == reply.sender
     and result.subject == reply.subject
     and result.fingerprint == reply.fingerprint()
 
-  // Nobody is deferred by a reply that doesn't have their number.
-  claim if result.finding is :grantable(grant) {
+  // Nobody is deferred by a reply that doesn't have their number, unless it's matched by sender.
+  claim if result.finding is :grantable(grant) and not result.is_by_sender {
     matching.is_written(grant.summons, own_tokens(reply))
       or matching.is_written(grant.summons, tokens.read(reply.body.quoted))
   }
@@ -61,7 +68,7 @@ pub fn assess(reply: Reply, roll: Roll, calendar: Calendar) -> Assessment {
   claim if reply.doubt is some(doubt) { result.finding == :unmatched(:doubted(doubt)) }
 
   // Any other is about the one juror whose number it has, and gets the week in its own words.
-  claim if reply.doubt is none {
+  claim if reply.doubt is none and not result.is_by_sender {
     spec written = own_tokens(reply)
     spec own_numbers = matching.candidates(written, roll)
     spec numbers = if own_numbers.is_empty() {
@@ -82,11 +89,13 @@ pub fn assess(reply: Reply, roll: Roll, calendar: Calendar) -> Assessment {
     }
   }
 
+  (finding, is_by_sender) = examine(reply, roll, calendar, by_sender)
   Assessment {
     sender: reply.sender,
     subject: reply.subject,
     fingerprint: reply.fingerprint(),
-    finding: examine(reply, roll, calendar),
+    finding,
+    is_by_sender,
   }
 }
 
@@ -147,25 +156,36 @@ spec fn answers(
     and grant.confirmation == :pending
 }
 
-fn examine(reply: Reply, roll: Roll, calendar: Calendar) -> Finding {
-  claim if result is :grantable(grant) { is_fair(grant, roll, calendar) }
-  claim if result is :grantable(grant) { is_wanted(grant, calendar) }
+// Also returns whether the reply was matched by its sender.
+fn examine(reply: Reply, roll: Roll, calendar: Calendar, by_sender: Bool) -> (Finding, Bool) {
+  claim if result.0 is :grantable(grant) { is_fair(grant, roll, calendar) }
+  claim if result.0 is :grantable(grant) { is_wanted(grant, calendar) }
 
-  if reply.doubt is some(doubt) { return :unmatched(:doubted(doubt)) }
+  if reply.doubt is some(doubt) { return (:unmatched(:doubted(doubt)), false) }
   written = own_tokens(reply)
-  juror = matching.find_juror(numbers_in(written, reply.body.quoted, roll), roll) catch mismatch {
-    return :unmatched(:mismatch(mismatch))
-  }
-
-  matching.check_sole(juror.number.digits, written, roll) catch mismatch {
-    return :unmatched(:mismatch(mismatch))
+  var is_by_sender = false
+  juror = match_by_number(written, reply.body.quoted, roll) catch mismatch {
+    sender = if by_sender { match_by_sender(written, reply.sender, roll) } else { none }
+    is_by_sender = true
+    sender else return (:unmatched(:mismatch(mismatch)), false)
   }
 
   wish = request.requested_week(written, juror.number.digits, juror.service_date) catch unclear {
-    return :ungrantable(juror, :unclear(unclear))
+    return (:ungrantable(juror, :unclear(unclear)), is_by_sender)
   }
 
-  answer(reply, juror, wish, calendar)
+  (answer(reply, juror, wish, calendar), is_by_sender)
+}
+
+fn match_by_number(written: [Token], quoted: Str, roll: Roll) -> Juror {
+  juror = matching.find_juror(numbers_in(written, quoted, roll), roll)
+  matching.check_sole(juror.number.digits, written, roll)
+  juror
+}
+
+// A reply with two numbers may ask on someone else's behalf, so it defers nobody, whoever sent it.
+fn match_by_sender(written: [Token], sender: Str, roll: Roll) -> Juror? {
+  if matching.has_two_unbroken(written, roll) { none } else { roll.sole_juror_at(sender) }
 }
 
 // The subject, and then the juror's own words.
@@ -209,10 +229,17 @@ fn numbers_in(written: [Token], quoted: Str, roll: Roll) -> List<Text> {
 
 // A reply that can be granted on a later day could have been on an earlier one, for the same juror.
 // So with the claims of `settle`, sorting a mailbox again grants nothing new, whenever that's done.
-pub proof fn waiting_grants_no_more(reply: Reply, roll: Roll, calendar: Calendar, later: Date) {
+pub proof fn waiting_grants_no_more(
+  reply: Reply,
+  roll: Roll,
+  calendar: Calendar,
+  by_sender: Bool,
+  later: Date,
+) {
   claim if later >= calendar.today
-      and assess(reply, roll, Calendar { ..calendar, today: later }).finding is :grantable(grant) {
-    assess(reply, roll, calendar).finding is :grantable(earlier)
+      and assess(reply, roll, Calendar { ..calendar, today: later }, by_sender).finding
+        is :grantable(grant) {
+    assess(reply, roll, calendar, by_sender).finding is :grantable(earlier)
       and earlier.summons == grant.summons
       and earlier.juror_id == grant.juror_id
   }

@@ -266,6 +266,54 @@ test "a number that's broken up, quoted or of another length doesn't get in the 
   expect sort_alone(reply("Please defer me to 5 April.\n\n{other}", "123456782")) is :granted(_)
 }
 
+// What becomes of a reply from Bo's address, with --by-sender and without.
+fn from_bo(text: Str, subject: Str = "") -> (Assessment, Assessment) {
+  sample = roll.parse(samples.roll_text)
+  calendar = Calendar { today: date("2027-01-07"), blackouts: [] }
+  sent = reply(text, subject, "bo@example.com")
+  (assess(sent, sample, calendar, by_sender: true), assess(sent, sample, calendar))
+}
+
+test "two unbroken numbers defer nobody, whoever sent them" (drawn: NineDigits) {
+  other = drawn.zero_pad(9)
+  request = "Please defer me to 5 April."
+  for first in ["234567899", "123456782", "123456783", "456789015"] {
+    if first == other { continue }
+    for (text, subject) in [
+      ("{request} {other}", "{first}"),
+      ("{other} and {first}. {request}", ""),
+      (request, "{first}-{other}"),
+      (request, "{first} {first} {other}"),
+    ] {
+      (with_option, without) = from_bo(text, subject)
+      expect with_option.finding is :unmatched(why)
+        and without.finding is :unmatched(usual)
+        and why == usual
+      expect not with_option.is_by_sender
+    }
+  }
+}
+
+test "the sender decides whenever other numbers match nobody" {
+  numbers = each(
+    "234567890",
+    "456789015, I repeat, 456789015",
+    "456789015\nSpringfield, IL 62704-1234",
+    "456789015\n> 123456782",
+    "234567890 and 1234-5678-2",
+    "2345-6789-9 and 1234-5678-2",
+    "> 234567899 and 123456782",
+  )
+  (with_option, without) = from_bo("Please defer me to 5 April.\n\n{numbers}")
+  expect without.finding is :unmatched(:mismatch(_)) and with_option.is_by_sender
+  expect with_option.finding is :grantable(Grant { summons: "234567899", .. })
+}
+
+test "an old number before the date isn't part of asking, even from the juror's address" {
+  (with_option, _) = from_bo("Please defer summons 456789015 to 5 April.")
+  expect with_option.finding is :ungrantable(_, :unclear(:no_week)) and with_option.is_by_sender
+}
+
 table Salutation | words: Str {
   dear           | "Dear"
   hi             | "Hi"
