@@ -1147,14 +1147,38 @@ test "the clerk's decisions hold for a reply that's matched by its sender" with 
   })
 }
 
+test "a run by sender and one by number at once give the juror one deferral" with scenarios {
+  set_time_limit(120s)
+  with_office(() => {
+    write_office_replies(unnumbered_replies[..1])
+    write_file("more", "From -\n\nDefer 410000004 to 7 June\n")
+    check_concurrent("replies {options} --by-sender", "more {options}")
+  })
+}
+
+test "a bounce, or a damaged, deleted or office's message, isn't matched by sender" with scenarios {
+  with_office(() => {
+    write_file("roll", "{office_roll}\n123456782,Jo Clerk,jury@court.example,2027-03-01\n")
+    request = "\n\nPlease defer me to 5 April.\n"
+    (mail, doubt) = each(
+      ("From: ann@example.com\nReturn-Path: <>{request}", replies.Doubt.automatic),
+      ("From: ann@example.com{request}Ann", replies.Doubt.damaged),
+      ("From: ann@example.com\nX-Status: D{request}", replies.Doubt.deleted),
+      ("From: jury@court.example{request}", replies.Doubt.from_office),
+    )
+    write_file("replies", "From -\n{mail}")
+    expect printed_by_sender().lines()[2] == "    {doubt.message}" and recorded() == []
+  })
+}
+
 // A plain model of the whole command, for the sample roll and the example's blackouts. It counts
 // weeks from the one of 1 March 2027, and its last week is the last that's within six months.
-table Summons | digits: Str | person: Str | address: Str       | own_week: Int | last_week: Int {
-  ann         | "123456782" | "Ann"       | "ann@example.com"  | 0             | 25
-  ann_anew    | "345678908" | "Ann"       | "ann@example.com"  | 5             | 30
-  bo          | "234567899" | "Bo"        | "bo@example.com"   | 0             | 26
-  cy          | "012345674" | "Cy"        | "home@example.com" | 1             | 26
-  mistyped    | "123456783" | ""          | ""                 | 0             | 0
+table Summons | digits: Str | person: Str | address: Str      | own_week: Int | last_week: Int {
+  ann         | "123456782" | "Ann"       | "ann@example.com" | 0             | 25
+  ann_anew    | "345678908" | "Ann"       | "ann@example.com" | 5             | 30
+  bo          | "234567899" | "Bo"        | "bo@example.com"  | 0             | 26
+  cy          | "012345674" | "Cy"        | ""                | 1             | 26
+  mistyped    | "123456783" | ""          | ""                | 0             | 0
 }
 
 type Week = Int where -2 <= it <= 32
@@ -1177,8 +1201,26 @@ table Wording | words: Str              | days: Int {
   doubts      | "I doubt I could serve" | 0
 }
 
-data ModelReply { summons: Summons, week: Week, wording: Wording }
-data ModelDeferral { summons: Summons, week: Int, reply: Int?, unmailed: List<Int> }
+// The roll has Ann's address for both of her summonses, and so only Bo's for exactly one.
+table Sender | address: Str {
+  home       | "home@example.com"
+  ann        | "ann@example.com"
+  bo         | "bo@example.com"
+  bo_shouted | "BO@Example.com"
+}
+
+data ModelReply { summons: Summons?, week: Week, wording: Wording, sender: Sender = :home }
+data ModelDeferral { summons: Summons, address: Text, week: Int, reply: Int?, unmailed: List<Int> }
+
+// Whose reply it is, and whether that goes by its sender.
+fn model_match(reply: ModelReply, by_sender: Bool) -> (Summons, Bool)? {
+  if reply.summons is some(summons) and summons != :mistyped { return (summons, false) }
+  if by_sender and reply.sender is :bo | :bo_shouted { (Summons.bo, true) } else { none }
+}
+
+fn model_address(summons: Summons, reply: ModelReply?) -> Text? {
+  if summons.address != "" { "{summons.address}" } else { "{(try reply).sender.address}" }
+}
 
 // A line of the decisions names a reply by its place in the mailbox.
 type Place = Int where 0 <= it <= 3
@@ -1204,10 +1246,10 @@ fn model_allowed(summons: Summons, this_week: Int) -> List<Int> {
   allowed
 }
 
-fn model_week(reply: ModelReply, this_week: Int) -> Int? {
+fn model_week(reply: ModelReply, summons: Summons, this_week: Int) -> Int? {
   written_week = if reply.wording is :asks_from { reply.week - 1 } else { reply.week }
-  if reply.wording is :doubts or written_week <= reply.summons.own_week { return none }
-  allowed = model_allowed(reply.summons, this_week)
+  if reply.wording is :doubts or written_week <= summons.own_week { return none }
+  allowed = model_allowed(summons, this_week)
   if reply.wording is :asks_from { return allowed.first_where(week => week >= reply.week) }
   allowed.min_by(week => ((week - reply.week).abs(), -week))
 }
@@ -1215,7 +1257,7 @@ fn model_week(reply: ModelReply, this_week: Int) -> Int? {
 // Returns the lines that the report gives as decided, and the positions of the bad ones.
 fn model_decide(
   lines: [ModelLine],
-  reply_count: Int,
+  mailbox: [ModelReply],
   this_week: Int,
   edit deferrals: List<ModelDeferral>,
 ) -> (List<Text>, List<Int>) {
@@ -1232,13 +1274,18 @@ fn model_decide(
       continue
     }
 
-    has_address = summons != :cy or (line.reply() is some(place) and place < reply_count)
+    named_reply = if line.reply() is some(place) and place < mailbox.size {
+      some(mailbox[place])
+    } else {
+      none
+    }
+
     if is_repeated or not model_allowed(summons, this_week).has(week) {
       bad.push(at)
     } else if line is :grant(_, _, _)
-        and has_address
+        and model_address(summons, named_reply) is some(address)
         and not deferrals.any(it => it.summons.person == summons.person) {
-      deferrals.push(ModelDeferral { summons, week, reply: none, unmailed: [week] })
+      deferrals.push(ModelDeferral { summons, address, week, reply: none, unmailed: [week] })
       decided.push("  Line {at + 1}")
     } else if line is :move(_, _, _)
         and deferrals.find_where(it => it.summons == summons and it.week > this_week) is some(row) {
@@ -1257,20 +1304,25 @@ fn model_decide(
 fn model_run(
   mailbox: [ModelReply],
   dismissed: [Int],
+  by_sender: Bool,
   this_week: Int,
   edit deferrals: List<ModelDeferral>,
 ) -> List<Text> {
   var granted = List<Text>(), not_matched = List<Text>(), not_granted = List<Text>()
   for index, reply in mailbox {
     if dismissed.has(index) { continue }
-    line = "  Reply {index + 1} from home@example.com, \"Number {index + 1}\""
-    if reply.summons == :mistyped {
+    var line = "  Reply {index + 1} from {reply.sender.address}, \"Number {index + 1}\""
+    (summons, is_by_sender) = model_match(reply, by_sender) else {
       not_matched.push(line)
-    } else if deferrals.first_where(it => it.summons.person == reply.summons.person)
-        is some(earlier) {
+      continue
+    }
+
+    if is_by_sender { line.add(sender_note) }
+    if deferrals.first_where(it => it.summons.person == summons.person) is some(earlier) {
       if earlier.reply != index { not_granted.push(line) }
-    } else if model_week(reply, this_week) is some(week) {
-      deferrals.push(ModelDeferral { summons: reply.summons, week, reply: index, unmailed: [week] })
+    } else if model_week(reply, summons, this_week) is some(week) {
+      address = model_address(summons, reply) else panic("every reply has a sender")
+      deferrals.push(ModelDeferral { summons, address, week, reply: index, unmailed: [week] })
       granted.push(line)
     } else {
       not_granted.push(line)
@@ -1290,17 +1342,22 @@ fn write_model_replies(mailbox: [ModelReply]) {
   var text = ""
   for index, reply in mailbox {
     day = monday_of(reply.week).plus_days(reply.wording.days) else panic("that's in 2027")
-    text.add("From -\nFrom: home@example.com\nSubject: Number {index + 1}\n\n")
-    text.add("Summons {reply.summons.digits}. {reply.wording.words} {day}.\n\n")
+    text.add("From -\nFrom: {reply.sender.address}\nSubject: Number {index + 1}\n\n")
+    if reply.summons is some(summons) { text.add("Summons {summons.digits}. ") }
+    text.add("{reply.wording.words} {day}.\n\n")
   }
 
   write_file("replies", text)
 }
 
-// The report's headings, its replies without their codes, and the numbers of the clerk's lines.
+const sender_note = " (matched by sender)"
+
+// The report's headings, its replies without their codes, and the numbers of the clerk's lines. A
+// reply's heading is given the note from the line under it.
 fn listed_in(printed: Str) -> List<Text> {
   var listed = List<Text>()
   for line in printed.lines() {
+    if line.ends_with(sender_note) { listed[listed.size - 1].add(sender_note) }
     if line.starts_with("  Line") { listed.push(line.cut(':').0) }
     if line.ends_with(":") or line.starts_with("  Reply") {
       listed.push(line.cut_text(" [").0 + (line.cut(']').1 else ""))
@@ -1340,6 +1397,7 @@ data Model {
   mailbox: List<ModelReply> = [],
   lines: List<ModelLine>? = none,  // none if the clerk keeps no decisions
   deferrals: List<ModelDeferral> = [],
+  by_sender: Bool = false,
   this_week: Int = -8,
   due: List<Text> = [],   // the mails that there should have been so far
   sent: List<Text> = [],  // those that were taken from the outbox
@@ -1364,8 +1422,14 @@ fn Model.run_command(self, has_outbox: Bool) -> CommandResult {
   write_model_replies(@mailbox)
   today = "{monday_of(@this_week)}"
   out: Str = if has_outbox { "outbox" } else { "nowhere/outbox" }
-  if @lines is some(lines) { return decide(model_decisions(lines), today, out) }
-  run_command("replies {inputs.replace("2027-01-07", today)} --grants grants --out {out}")
+  var command = "replies {inputs.replace("2027-01-07", today)} --grants grants --out {out}"
+  if @by_sender { command.add(" --by-sender") }
+  if @lines is some(lines) {
+    write_file("decisions", model_decisions(lines))
+    command.add(" --decisions decisions")
+  }
+
+  run_command(command)
 }
 
 fn Model.check_run(edit self, has_outbox: Bool) {
@@ -1373,7 +1437,7 @@ fn Model.check_run(edit self, has_outbox: Bool) {
   run = @run_command(has_outbox)
   lines = @lines else []
   var deferrals = @deferrals
-  (decided, bad) = model_decide(lines, @mailbox.size, @this_week, edit deferrals)
+  (decided, bad) = model_decide(lines, @mailbox, @this_week, edit deferrals)
   if not bad.is_empty() {
     expect run.exit_code == 2 and run.stdout == ""
     expect run.stderr.lines().map(line => "{line.split(':').get(2) else ""}")
@@ -1392,13 +1456,13 @@ fn Model.check_run(edit self, has_outbox: Bool) {
   dismissed = lines.filter_map(line => line.reply())
   expect listed_in(run.stdout)
     == under("Decided by the clerk:", decided)
-      + model_run(@mailbox, dismissed, @this_week, edit deferrals)
+      + model_run(@mailbox, dismissed, @by_sender, @this_week, edit deferrals)
   expect recorded().map(grant => (grant.summons, grant.granted_week))
     == deferrals.map(it => ("{it.summons.digits}", monday_of(it.week)))
   if has_outbox {
     for edit it in deferrals {
       for week in replace(edit it.unmailed, []) {
-        @due.push("{it.summons.address}: {it.summons.digits} {monday_of(week)}")
+        @due.push("{it.address}: {it.summons.digits} {monday_of(week)}")
       }
     }
 
@@ -1441,5 +1505,28 @@ test "the command agrees with the model as the clerk decides" (rounds: Rounds) w
     }
 
     for step in [Step.sort, :send, :sort] { model.play(step) }
+  })
+}
+
+// In each round a reply comes from any address, and the office may or may not use --by-sender.
+data SenderRound { reply: ModelReply, by_sender: Bool, lines: ModelLines?, has_outbox: Bool }
+type SenderRounds = List<SenderRound> where it.size <= 6
+
+test "the command agrees with the model by sender" (rounds: SenderRounds) with scenarios {
+  set_time_limit(120s)
+  with_example(() => {
+    write_file("roll", samples.roll_text)
+    var model = Model {}
+    for round in rounds {
+      model.mailbox.push(round.reply)
+      model.by_sender = round.by_sender
+      model.lines = round.lines
+      model.check_run(round.has_outbox)
+    }
+
+    for by_sender in [true, false] {
+      model.by_sender = by_sender
+      model.play(:sort)
+    }
   })
 }

@@ -2,6 +2,7 @@
 """Runs the built program on a mailbox far larger than a court's, and holds its grants and mails
 against a plain model of the spec. Python's own libraries write the replies and read the mails."""
 import calendar
+import collections
 import csv
 import email.message
 import email.utils
@@ -124,3 +125,32 @@ for mail in mails:
     monday = date.fromisoformat(told[email.utils.parseaddr(mail["To"])[1].split("@")[0]].pop(0))
     assert f"starts on Monday {monday.day} {monday:%B %Y}" in mail.get_payload(decode=True).decode()
 assert not any(told.values())
+
+# A new roll gives some jurors one address between them. Each writes from their address, and the
+# replies are sorted once with their numbers, and once by sender with an old number or none.
+homes = {number: f"home{rng.randrange(2 * JURORS)}@example.com" for number in numbers}
+sharing = collections.Counter(homes.values())
+with open("roll.csv", "w") as file:
+    file.write("summons,name,email,service_date\n")
+    file.writelines(f"{n},Juror {n},{homes[n]},{service}\n" for n, service in roll.items())
+
+
+def sort_afresh(subject_for, options=""):
+    os.remove("grants.csv")
+    os.remove("outbox.mbox")
+    with open("replies.mbox", "w") as file:
+        for number, service in roll.items():
+            file.write(f"From -\nFrom: {homes[number].title()}\nSubject: {subject_for(number)}\n\n")
+            file.write(f"Please defer me to {service + timedelta(60)}.\n\n")
+    report = run(options)
+    with open("grants.csv", newline="") as file:
+        rows = [dict(row, reply="") for row in csv.DictReader(file)]
+    mails = [(mail["To"], mail["Subject"], mail.get_payload()) for mail in mailbox.mbox("outbox.mbox")]
+    assert len(rows) == len(mails)
+    return report, list(zip(rows, mails))
+
+
+_, by_number = sort_afresh(lambda number: f"Summons {number}")
+report, by_sender = sort_afresh(lambda _: rng.choice(["Jury duty", "390000008"]), "--by-sender")
+assert by_sender and by_sender == [it for it in by_number if sharing[it[0]["email"]] == 1]
+assert report.count(" (matched by sender)\n") == list(sharing.values()).count(1)
