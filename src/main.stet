@@ -245,6 +245,8 @@ fn check_outputs(options: Options) {
 }
 
 fn run(options: Options) {
+  claim before sorter.assess(_, _, _, by_sender) { by_sender == options.by_sender }
+
   office =
     smtp.Address.parse(options.office) else fail Failure.bad_input("--from isn't an email address")
   check_outputs(options) catch io.Error(e) { fail Failure.bad_input(e.unquoted()) }

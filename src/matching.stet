@@ -101,7 +101,13 @@ pub fn check_sole(digits: Str, written: [Token], roll: Roll) {
 
 // Whether two different numbers of a summons's length were typed unbroken, on the roll or not.
 pub fn has_two_unbroken(written: [Token], roll: Roll) -> Bool {
+  claim result == every digits: Text { not is_sole(digits, written, roll) }
+
   numbers = written.flat_map(token => unbroken_in(token, roll))
+  prove if numbers.all(number => number == numbers[0]) {
+    is_sole(numbers.first() else "", written, roll)
+  }
+
   numbers.any(number => number != numbers[0])
 }
 

@@ -22,6 +22,32 @@ pub type Roll {
 }
   claim every digits, juror in @jurors { juror.number.digits == digits }
   claim every digits, _ in @jurors { @number_lengths.has(digits.size) }
+  claim every digits, juror in @jurors {
+    if juror.address_key() is some(key) {
+      @by_address.get(key) is some(sole) and (sole is none or sole == digits)
+    }
+  }
+  claim every key, sole in @by_address {
+    if sole is some(digits) {
+      @jurors.get(digits) is some(juror) and juror.address_key() == key
+    } else {
+      any one, first in @jurors {
+        any other, second in @jurors {
+          one != other and first.address_key() == key and second.address_key() == key
+        }
+      }
+    }
+  }
+
+pub spec fn Juror.address_key(self) -> Text? { (try @email).as_str().lower_ascii() }
+
+// The roll has the address for this summons, and for no other.
+pub spec fn Roll.has_only_for(self, address: Str, digits: Str) -> Bool {
+  key = address.lower_ascii()
+  @jurors.has(digits)
+    and not @addresses_left_out.has(key)
+    and every other, juror in @jurors { (juror.address_key() == key) == (other == digits) }
+}
 
 // The `juror_id` that this summons has, if it's on the roll.
 pub fn Roll.id_of(self, digits: Str) -> Text? { (try @jurors.get(digits)).id }
@@ -29,6 +55,12 @@ pub fn Roll.id_of(self, digits: Str) -> Text? { (try @jurors.get(digits)).id }
 // The juror with this address, in capitals or not, if no other row has it. A row that was left out
 // counts too, since mail from its address may be that juror's.
 pub fn Roll.sole_juror_at(self, address: Str) -> Juror? {
+  claim if result is some(juror) {
+    @jurors.get(juror.number.digits) == juror and @has_only_for(address, juror.number.digits)
+  } else {
+    every digits, _ in @jurors { not @has_only_for(address, digits) }
+  }
+
   key = address.lower_ascii()
   if @addresses_left_out.has(key) { return none }
   digits = try @by_address.get(key)

@@ -67,8 +67,16 @@ pub fn assess(reply: Reply, roll: Roll, calendar: Calendar, by_sender: Bool = fa
   // A doubted reply is listed, whatever it says.
   claim if reply.doubt is some(doubt) { result.finding == :unmatched(:doubted(doubt)) }
 
-  // Any other is about the one juror whose number it has, and gets the week in its own words.
-  claim if reply.doubt is none and not result.is_by_sender {
+  // Nobody is matched by their address without the option, or by one that another summons has too.
+  claim if result.is_by_sender {
+    by_sender
+      and summons_of(result.finding) is some(digits)
+      and roll.has_only_for(reply.sender, digits)
+  }
+
+  // Any other is about the one juror whose number it has, or else the one who sent it, and gets the
+  // week in its own words.
+  claim if reply.doubt is none {
     spec written = own_tokens(reply)
     spec own_numbers = matching.candidates(written, roll)
     spec numbers = if own_numbers.is_empty() {
@@ -79,11 +87,11 @@ pub fn assess(reply: Reply, roll: Roll, calendar: Calendar, by_sender: Bool = fa
 
     if matching.find_juror(numbers, roll) returns juror
         and matching.is_sole(juror.number.digits, written, roll) {
-      if request.requested_week(written, juror.number.digits, juror.service_date) returns wish {
-        answers(result.finding, reply, juror, wish, calendar)
-      } else {
-        result.finding is :ungrantable(listed, :unclear(_)) and listed == juror
-      }
+      not result.is_by_sender and is_read_for(juror, result.finding, reply, written, calendar)
+    } else if by_sender
+        and not matching.has_two_unbroken(written, roll)
+        and roll.sole_juror_at(reply.sender) is some(sender) {
+      result.is_by_sender and is_read_for(sender, result.finding, reply, written, calendar)
     } else {
       result.finding is :unmatched(:mismatch(_))
     }
@@ -96,6 +104,29 @@ pub fn assess(reply: Reply, roll: Roll, calendar: Calendar, by_sender: Bool = fa
     fingerprint: reply.fingerprint(),
     finding,
     is_by_sender,
+  }
+}
+
+spec fn summons_of(finding: Finding) -> Text? {
+  match finding {
+    :unmatched(_) => none
+    :ungrantable(juror, _) => juror.number.digits
+    :grantable(grant) => grant.summons
+  }
+}
+
+// The finding is what these words ask for, if they're this juror's.
+spec fn is_read_for(
+  juror: Juror,
+  finding: Finding,
+  reply: Reply,
+  written: [Token],
+  calendar: Calendar,
+) -> Bool {
+  if request.requested_week(written, juror.number.digits, juror.service_date) returns wish {
+    answers(finding, reply, juror, wish, calendar)
+  } else {
+    finding is :ungrantable(listed, :unclear(_)) and listed == juror
   }
 }
 
@@ -170,6 +201,7 @@ fn examine(reply: Reply, roll: Roll, calendar: Calendar, by_sender: Bool) -> (Fi
     sender else return (:unmatched(:mismatch(mismatch)), false)
   }
 
+  prove roll.jurors.get(juror.number.digits) == juror
   wish = request.requested_week(written, juror.number.digits, juror.service_date) catch unclear {
     return (:ungrantable(juror, :unclear(unclear)), is_by_sender)
   }
@@ -242,6 +274,13 @@ pub proof fn waiting_grants_no_more(
     assess(reply, roll, calendar, by_sender).finding is :grantable(earlier)
       and earlier.summons == grant.summons
       and earlier.juror_id == grant.juror_id
+  }
+}
+
+// The option changes nothing for a reply that isn't matched by its sender, even why it's listed.
+pub proof fn by_sender_changes_no_other(reply: Reply, roll: Roll, calendar: Calendar) {
+  claim if not assess(reply, roll, calendar, true).is_by_sender {
+    assess(reply, roll, calendar, true) == assess(reply, roll, calendar, false)
   }
 }
 
