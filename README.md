@@ -21,10 +21,11 @@ That prints [this report](test/report.txt).
 | `--out` | The mbox that confirmations are added to. **Move it away once you've sent them,** so that the next one has only new mail, but not while a run is going. |
 | `--from` | The jury office's address. |
 | `--today` | Only weeks that start after this date are granted. Leave it out to use today's. |
+| `--by-sender` | Optional, and takes no value. A reply whose numbers match no juror is matched by its sender's address, as [below](#matching-by-sender). |
 
 The exit code is 0 even if some replies need a clerk, 2 for a bad option or input, and 3 if something couldn't be saved or printed. If a run is cut short, run it again, and it finishes the work.
 
-A reply is listed if its subject and the juror's own words have a number that's on the roll, and a different unbroken number as long as a summons number, since that may be the sender's own, mistyped. A second number that's only quoted is ignored. So is one that's in groups or has a hyphen, unless it's on the roll too.
+A reply's numbers match nobody if its subject and the juror's own words have a number that's on the roll, and a different unbroken number as long as a summons number, since that may be the sender's own, mistyped. A second number that's only quoted is ignored. So is one that's in groups or has a hyphen, unless it's on the roll too.
 
 A date counts as a request only if the English around it asks for it, as in "please defer me to 5 April" or "could I serve the week of April 5?", and not "I'm away on 5 April".
 
@@ -39,6 +40,20 @@ A date that's asked for just after "from", "until", "till", "starting", "beginni
 A full stop after a day's number or a month's whole name ends the date, but "5 Apr. 2028" keeps its year. Two digits after an apostrophe are never a day, so "May '27" asks for no week.
 
 A request for a week before the original one goes to the clerk too, since it may be a slip of the year.
+
+## Matching by sender
+
+With `--by-sender`, a reply whose number is missing, old or mistyped is matched to a summons if the roll has the address in its From for that summons and no other. The whole address has to be the same, but capitals and small letters count alike. A reply that its number matches is that juror's, whoever sent it.
+
+Such a reply is then treated like any other. In the report, the line under its heading ends with "(matched by sender)", whether it's granted or not.
+
+These are listed just as they are without the option:
+
+- A reply from an address that the roll doesn't have, or has for several summonses, even one juror's. A row that's left out for its check digit counts as one of them.
+- A reply whose subject and own words have two different unbroken numbers of a summons's length.
+- Automatic replies, bounces, and damaged, deleted or the office's own messages.
+
+Leave the option out if you don't trust the roll's addresses. Deferrals that were granted with it still stand, though their replies are then listed as not matched.
 
 ## The clerk's decisions
 
@@ -77,9 +92,11 @@ Wording can still be misread, so look over what was granted before you send the 
 - **A number on the line after a date,** if there's no full stop or only an abbreviation's. "5 April" or "5 Apr." above "2028 Elm Street" is read as 2028, and "May" above "12 Elm Street" as 12 May.
 - **A heading that looks like a greeting:** "Hi, Out Of Town:" above "Week of 5 April".
 - **An earliest day that isn't a request,** or that has other words before it, as in "until maybe 8 April". It doesn't count, so "I'm not free until 5 July. Please defer me to 5 July" gets the nearest week, which is 28 June if July is blacked out.
+- **With `--by-sender`, a request on someone else's behalf** that their number doesn't match. It defers the juror whose address it came from, and From isn't checked for forgery. If the roll is then corrected so that the reply matches the other juror, it defers them too.
 
 These go to the clerk, though they may be plain requests:
 
+- With `--by-sender`, an old or mistyped number just before the date, as in "Please defer summons 390000008 to 5 April".
 - A reply with an unbroken phone or reference number that's as long as a summons number.
 - A date in single quotes that begins with a two-digit day, as in '12 April'.
 - A week and an earliest day inside it, which count as two weeks: "Please defer me to 5 April. I'm available from Thursday 8 April", or "Please defer me to 8 April. I'm available from 8 April".
@@ -95,9 +112,10 @@ If the roll has no address for a juror, a `grant` is confirmed to the sender of 
 The proofs start once the roll, the blackouts and the decisions have been read, and a reply has been split into words, numbers and dates. They stop at what's handed over to be saved, mailed or printed. They don't rule out a crash. The first two lists are about the deferrals that replies get.
 
 **Whose reply it is**
-- A deferral is granted only under a summons number that's written in the reply, that's on the roll and whose check digit is right. It has the roll's name and address, or the sender's address if the roll has none.
+- A deferral is granted only under a summons number that's on the roll and whose check digit is right. Unless the reply was matched by its sender, that number is written in it. The deferral has the roll's name and address, or the sender's address if the roll has none.
 - A juror's number is found, whole or in groups, if no other number is next to it. A quotation is searched only if the juror's own words have no number of the right length. A reply is matched if just one of the numbers that were found is on the roll, and its subject and own words have no other unbroken number of that length.
-- A reply whose subject and own words have two different unbroken numbers of a summons's length defers nobody. Telling which numbers are unbroken is only tested.
+- A reply is matched by its sender only with `--by-sender`, only if its numbers match nobody, and only to the one summons that the roll has that address for. It then always is, unless one of the next two rules stops it. The option changes nothing in how any other reply is read or matched. Finding the address in From, and noting those of rows that are left out, is only tested.
+- A reply whose subject and own words have two different unbroken numbers of a summons's length defers nobody, whoever sent it. Telling which numbers are unbroken is only tested.
 - A reply that was taken for automatic, damaged, deleted or the office's own gets nothing. Telling those apart is only tested.
 
 **Which week it gets**
@@ -118,7 +136,7 @@ The proofs start once the roll, the blackouts and the decisions have been read, 
 - It never holds two deferrals for one summons number or one recorded `juror_id`. If the roll links two summonses after one has been deferred, the other gets nothing. A run never removes or alters a deferral that it read from there, except to mark a confirmation as written, or to change its week as a `move` line says. It keeps the weeks that it had before.
 - Every juror with a reply that can be granted, and isn't dismissed, ends up with a deferral. If they had none, it's the first such reply that counts.
 - Each reply has one outcome. That's "granted" just when the reply added a deferral, and "granted before" only if it has the fingerprint of the reply that the juror's deferral was granted for. Every other outcome is "dismissed", or one for the clerk.
-- Sorting the same replies again, against the same roll, blackouts and dismissals, adds nothing to the record, on that day or a later one.
+- Sorting the same replies again, against the same roll, blackouts and dismissals, and with `--by-sender` both times or neither, adds nothing to the record, on that day or a later one.
 
 **The order of a run**
 - It saves the record, then composes a mail for each pending week that the outbox wasn't found to confirm, and for no other. That includes a week that was moved before its mail was written. It marks them as written only once the outbox has been saved. What the outbox had is kept.
@@ -134,8 +152,9 @@ The proofs start once the roll, the blackouts and the decisions have been read, 
 - The text of the report and of the confirmations, and finding the confirmations that an outbox has.
 - That every bad line is named, with the right reason, and that the report lists each grant and move that the clerk made.
 - That each grant and move is recorded first and confirmed once, and that a juror's last mail gives the week on record, despite a crash, a power cut, a failing disk or two runs at once.
-- That the command agrees with a plain model on what's listed, recorded and mailed, as replies arrive, the clerk decides and weeks pass between runs.
+- That the command agrees with a plain model on what's listed, recorded and mailed, as replies arrive, the clerk decides, weeks pass and `--by-sender` comes and goes between runs.
 - That 4,000 generated replies get the weeks that a plain model gives them, and none if they ask for an earlier week or only doubt a date. The clerk then grants, moves and moves back their weeks, and each mail has a Message-ID of its own.
+- That among 2,000 jurors, those with an address of their own get the same record and mail by sender as by number, apart from the reply's code, and the rest get none.
 
 ## What's checked at run time
 
