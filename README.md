@@ -97,7 +97,7 @@ Wording can still be misread, so look over what was granted before you send the 
 These go to the clerk, though they may be plain requests:
 
 - With `--by-sender`, an old or mistyped number just before the date, as in "Please defer summons 390000008 to 5 April".
-- A reply with an unbroken phone or reference number that's as long as a summons number.
+- A reply with an unbroken phone or reference number that's as long as a summons number, unless it's matched by its sender.
 - A date in single quotes that begins with a two-digit day, as in '12 April'.
 - A week and an earliest day inside it, which count as two weeks: "Please defer me to 5 April. I'm available from Thursday 8 April", or "Please defer me to 8 April. I'm available from 8 April".
 
