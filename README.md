@@ -109,20 +109,24 @@ If the roll has no address for a juror, a `grant` is confirmed to the sender of 
 
 ## What's proved
 
-The proofs start once the roll, the blackouts and the decisions have been read, and a reply has been split into words, numbers and dates. They stop at what's handed over to be saved, mailed or printed. They don't rule out a crash. The first two lists are about the deferrals that replies get.
+The proofs start once the roll, the blackouts and the decisions have been read, and a reply has been split into words, numbers and dates. They stop at what's handed over to be saved, mailed or printed. They don't rule out a crash.
+
+Each rule is proved of one step of a run, such as judging a reply or adding to the record. How the steps are joined is mostly only tested: that replies are judged by the roll, the blackouts and the date that were read, and that every new grant and move is in the record that's saved.
+
+The first two lists are about the deferrals that replies get.
 
 **Whose reply it is**
 - A deferral is granted only under a summons number that's on the roll and whose check digit is right. Unless the reply was matched by its sender, that number is written in it. The deferral has the roll's name and address, or the sender's address if the roll has none.
-- A juror's number is found, whole or in groups, if no other number is next to it. A quotation is searched only if the juror's own words have no number of the right length. A reply is matched if just one of the numbers that were found is on the roll, and its subject and own words have no other unbroken number of that length.
-- A reply is matched by its sender only with `--by-sender`, only if its numbers match nobody, and only to the one summons that the roll has that address for. It then always is, unless one of the next two rules stops it. The option changes nothing in how any other reply is read or matched. Finding the address in From, and noting those of rows that are left out, is only tested.
+- A juror's number is found, whole or in groups, if no other number is next to it and none of it was taken for a date. A quotation is searched only if the juror's own words have no number of the right length. A reply is matched if just one of the numbers that were found is on the roll, and its subject and own words have no other unbroken number of that length.
+- With `--by-sender`, a reply whose numbers match nobody is matched by its sender if the roll has that address for exactly one summons, unless one of the next two rules stops it. No other reply is matched by its sender, or is read or matched differently because of the option. Finding the address in From, and counting the addresses of rows with a wrong check digit, is only tested.
 - A reply whose subject and own words have two different unbroken numbers of a summons's length defers nobody, whoever sent it. Telling which numbers are unbroken is only tested.
 - A reply that was taken for automatic, damaged, deleted or the office's own gets nothing. Telling those apart is only tested.
 
 **Which week it gets**
-- The week that's read from a reply is the only one that some date in its subject or its own words can mean, and isn't the original week. Each word before that date is on the list of asking words, back to the last comma, bracket, end of a sentence or word such as "and". Which date a reply asks for, and that a clear request is read at all, is only tested.
+- The week that's read from a reply comes from a date in its subject or its own words, and isn't the original week. Each word before that date is on the list of asking words, back to the last comma, bracket, end of a sentence or word such as "and". It's only tested that this is the date which the juror asks for, that a clear request is read at all, and that a date like 4/5/2027, which can be read two ways, goes to the clerk.
 - Nothing is granted unless that week starts after the original date. The juror gets that very week, unless it has begun, is blacked out or runs past the six months.
 - A granted week starts on a Monday. Each day from then to Friday is after the original date and after today, is within six months of the original date, and is in no blackout term.
-- If a date that's asked for, outside the original week, was marked as an earliest day, no week that starts before it is granted, whatever else the reply says. The juror gets the first allowed week from then on. Marking those dates is only tested.
+- If a date was taken for the juror's earliest day, they get the first allowed week from then on, and never an earlier one. Finding that day is only tested, and a date that could be in the original week doesn't count.
 - Otherwise no allowed week is nearer to the one that was read, and of two that are as near, the later is granted.
 - A matched reply from which a later week was read can be granted, unless no week is allowed, or none from their earliest day on, or there's no address to confirm it to.
 
@@ -135,12 +139,12 @@ The proofs start once the roll, the blackouts and the decisions have been read, 
 **The record**
 - It never holds two deferrals for one summons number or one recorded `juror_id`. If the roll links two summonses after one has been deferred, the other gets nothing. A run never removes or alters a deferral that it read from there, except to mark a confirmation as written, or to change its week as a `move` line says. It keeps the weeks that it had before.
 - Every juror with a reply that can be granted, and isn't dismissed, ends up with a deferral. If they had none, it's the first such reply that counts.
-- Each reply has one outcome. That's "granted" just when the reply added a deferral, and "granted before" only if it has the fingerprint of the reply that the juror's deferral was granted for. Every other outcome is "dismissed", or one for the clerk.
+- Each reply has one outcome. That's "granted" just when the reply added a deferral, and "granted before" only if it has the same code as the reply that the juror's deferral was granted for. Every other outcome is "dismissed", or one for the clerk.
 - Sorting the same replies again, against the same roll, blackouts and dismissals, and with `--by-sender` both times or neither, adds nothing to the record, on that day or a later one.
 
 **The order of a run**
-- It saves the record, then composes a mail for each pending week that the outbox wasn't found to confirm, and for no other. That includes a week that was moved before its mail was written. It marks them as written only once the outbox has been saved. What the outbox had is kept.
-- The report is made from the outcomes of the replies that were read and the clerk's changes, as they were recorded.
+- It saves the record before it writes any mail, and writes mail only for weeks that the record has as waiting for a confirmation. It marks them as confirmed only once the outbox has been saved. It's only tested that each of those weeks gets one mail, and that the outbox keeps what it had.
+- The report is made from this run's outcomes for the replies, and the clerk's changes.
 
 ## What's only tested
 
