@@ -84,3 +84,100 @@ README.md or NOTES.md names or allows each of these. I saw each one happen.
   23 August.
 - **A record that has lost whole rows isn't noticed once the outbox is moved away.** Those jurors can
   then be deferred again, to another week.
+
+## 7 January 2027, second review, at 09245ee
+
+The code is as it was for the review above, so its bugs still stand, and aren't repeated here.
+
+**Tried,** on the built program: repeated options; rolls and records that were edited by hand or by
+a spreadsheet; replies laid out as forms, lists and tables; attachments, charsets and other mail
+programs' quotations; joined mailboxes; pipes, time zones and a full disk under the report. Runs of
+6,000 grants that were killed at different moments each ended with one mail for each juror. 19 odd
+senders' addresses blocked no mail, and 30,000 moves went through. 90,000 mangled replies and service
+dates in the years 0 and 9999 caused no panic.
+
+The cases use the same files, date, sender and subject as above.
+
+### Bugs, worst first
+
+1. **If `--blackouts` is given twice, the first file is dropped without a word.**
+   - Input: `--blackouts example/blackouts.txt --blackouts winter.txt`, where winter.txt has
+     `2027-12-27`, and "Please defer me to 12 July."
+   - Right: 28 June, or exit code 2. SPEC.md rules out a blackout week, and the clerk named this one.
+   - Did: granted and confirmed 12 July, in the summer recess. With `--decisions` twice, it granted a
+     reply that the first file dismisses.
+2. **A form's field number is granted as the day.**
+   - Input: "Preference 1: June 14th" above "Preference 2: June 21st". Or "Preferred week 1: June 7,
+     2027". Or "Preferred date 1: May 24th, 2027".
+   - Right: the week that's written, or listed. "Preference: June 14th" gets 14 June.
+   - Did: granted 31 May, 31 May and 3 May, each as the week that was asked for. "Please defer me to
+     May - 2 of my staff are off in March" likewise got 3 May.
+3. **A mistyped row of the roll changes how other jurors' replies are matched.**
+   - Input: add `4567890155,Ed Fox,ed@example.com,2027-03-01`, which has a digit too many. Ann
+     writes "Please move it to 5 April.", signs it "Ann" and "217-555-0123", and quotes "> Your summons
+     number is 234567899". The subject is "Re: Your jury summons".
+   - Right: Bo is deferred, as he is without that row. NOTES.md and the warning say that the row is
+     left out, and the ticket says that a reply which its number matches is that juror's.
+   - Did: with `--by-sender`, deferred Ann. Without it, listed the reply because "the check digit of
+     2175550123 is wrong". Ann's own plain request, signed "2175550123", was listed as having two
+     summons numbers.
+4. **A record with a summons that isn't plain digits gives that juror a second deferral.**
+   - Input: add a deferral that was made by hand to the record, with the hyphens that the roll and
+     the decisions allow: `1234-5678-2,,Ann Lee,ann@example.com,2027-03-01,,2027-04-05,,written,`.
+     Then run on "Please defer me to 3 May."
+   - Right: already deferred, as it is with `123456782`, or exit code 2. NOTES.md says that any fault
+     in the record stops the run, and README.md that it never holds two deferrals for one number.
+   - Did: granted and confirmed 3 May, and saved both rows. Once the outbox has been moved away, a
+     row whose summons was changed to `1.23457E+08`, or gained a trailing space, does the same.
+5. **The option that isn't ticked is granted.**
+   - Input: the lines "Preferred week:", "[ ] 5 April" and "[x] 12 April". Or the same with ☐ and ☒,
+     or with HTML checkboxes. Or "Available:", "5 April ❌" and "12 April ✅".
+   - Right: 12 April, or listed, as it is with "( )" and "(x)".
+   - Did: granted 5 April.
+6. **"A week from 12 July onwards" gets a week before 12 July.**
+   - Input: "Please defer me to a week from 12 July onwards."
+   - Right: 16 August, as with "a date from 12 July onwards" or "a week starting from 12 July", or
+     listed. README.md says that a date just after "from" is the earliest day, and see rule 10.
+   - Did: granted 28 June. "A week from 8 April onwards" got 5 April.
+7. **Once leading zeros are lost, a `juror_id` that's added later doesn't stop a second deferral.**
+   - Input: a roll with Cy Park as both 012345674 and 345678908, and no ids. Defer the first. Change
+     its summons in the record to `12345674`, and give both rows of the roll the id J7. Then run on
+     "Please defer me to 3 May.", with the subject "Summons 345678908".
+   - Right: already deferred, as it is when the zero is kept. NOTES.md says that a deferral counts
+     for the id that its summons has now, and that numbers which differ only in zeros are one juror's.
+   - Did: granted it. The same happens if it's the roll that loses the zero.
+8. **A reply is lost without warning after a separator that isn't recognized.** Such files are rare.
+   - Input: Ann's request and then Bo's, where his begins with `From MAILER-DAEMON` alone, or with
+     `From bo@example.com 1/4/2027 9:00:00 AM`. Or two mailboxes joined by `cat`, of which the second
+     has a byte order mark, or the first has no final line end.
+   - Right: two replies, one listed as damaged, or exit code 2, which a mailbox with that mark gets
+     by itself. Rule 7 says that no reply is lost.
+   - Did: exited with 0 and "1 reply: 1 granted". Bo's is nowhere in the report.
+
+### Known gaps that could hurt a juror, for the owner to decide
+
+README.md or NOTES.md names or allows each of these. I saw each one happen.
+
+- **A withdrawal is granted by its subject.** "Please cancel my request. I will attend on 1 March.",
+  under "Re: Please defer summons 123456782 to 5 April", gets 5 April, even if the clerk has
+  dismissed the first reply.
+- **After a run that's cut short, its grants may never be shown.** If the report couldn't be printed,
+  or the run was killed after saving, the next one only counts them as "granted before". The mails
+  are ready to send, and nothing shows which were matched by sender.
+- **The nearest week may be one that the juror ruled out.** "26 July at the latest" gets 16 August.
+  "12 July. I'm away all of June" gets 28 June. So does "12 July or 3 May", though 3 May is open.
+- **With `--by-sender`, two numbers that are on the roll can defer a third juror.** "I write for my
+  parents, 1234-5678-2 and 2345-6789-9. Please defer to 5 April", from di@example.com, defers Di.
+- **The court's own words can be granted** if they're quoted with no ">", under "---- On … wrote ---",
+  "El … escribió:" or ">>> Jury Office … >>>". A sample "Preferred week: 5 April" there defers a
+  juror who wrote "I will attend as summoned".
+- **Corrections and regrets are granted:** "5 April, sorry, I mean 12 April" gets 5 April, and "I wish
+  I could attend on 8 March, but I am away" gets 8 March.
+- **A column named `JurorID` or `juror-id` is ignored,** though `Juror ID` is read. So a juror with
+  two summonses is deferred twice, with no warning. So are they if the ids are `007` and `7`.
+- **A move ignores a corrected roll.** After Ann's row is changed to 3 May and a new address, a move
+  to 12 April is accepted, and confirmed to the old address.
+- **With no address on the roll, a confirmation may miss the juror.** It goes to a web form's
+  no-reply From in spite of Reply-To, or to another juror if a `grant` names their reply's code.
+- **Two replies with no Message-ID can share a code,** if they differ only in the summons that they
+  quote. Dismissing one then dismisses the other juror's too.
