@@ -1171,6 +1171,65 @@ test "a bounce, or a damaged, deleted or office's message, isn't matched by send
   })
 }
 
+test "a reply about someone else doesn't defer its sender" with scenarios {
+  with_office(() => {
+    write_file("roll", "{office_roll}\n410010962,Ida Fox,ida@example.com,2027-03-01\n")
+    request = "Please move it to 5 April."
+    signed = "{request}\n\nSpringfield, IL 62704-1234"
+    quoting = "\n\n> Your summons number is"
+    write_office_replies([
+      ("ann@example.com", "Jury duty", "I write for my husband. {signed}{quoting} 410001374."),
+      (
+        "cy@example.com",
+        "Jury duty",
+        "I write for my parents, 4100-0000-4 and 4100-0137-4. {request}",
+      ),
+      ("ann@example.com", "Jury duty", "{request}{quoting} 410000004.{quoting} 410001374."),
+      (
+        "di@example.com",
+        "Summons 410001375",
+        "I am writing for my father, Bo Diaz. Could it be moved to 5 April?",
+      ),
+      ("cy@example.com", "Summons 410002746", request),
+      ("ed@example.com", "Jury duty", "{request}\n\n4100 0137 4\n555 0100"),
+      ("ed@example.com", "Jury duty", "{request}{quoting} 410010962."),
+      ("flo@example.com", "Jury duty", "{signed}{quoting} 410006852."),
+      ("gus@example.com", "Jury duty", signed),
+      ("hal@example.com", "Summons 390000008", request),
+      ("ann@example.com", "Jury duty", "I write for my husband. {request}{quoting} 410001374."),
+    ])
+    expect printed_by_sender() == """
+      Granted:
+        Reply 8 from flo@example.com, "Jury duty"
+          410006852 Flo Kent: week of 2027-04-05, confirmation to flo@example.com (matched by sender)
+        Reply 9 from gus@example.com, "Jury duty"
+          410008221 Gus Hall: week of 2027-04-05, confirmation to gus@example.com (matched by sender)
+        Reply 10 from hal@example.com, "Summons 390000008"
+          410009591 Hal Moss: week of 2027-04-05, confirmation to hal@example.com (matched by sender)
+        Reply 11 from ann@example.com, "Jury duty"
+          410001374 Bo Diaz: week of 2027-04-05, confirmation to bo@example.com
+
+      Not matched:
+        Reply 1 from ann@example.com, "Jury duty"
+          the check digit of 627041234 is wrong
+        Reply 2 from cy@example.com, "Jury duty"
+          it has two summons numbers, 410000004 and 410001374
+        Reply 3 from ann@example.com, "Jury duty"
+          it has two summons numbers, 410000004 and 410001374
+        Reply 4 from di@example.com, "Summons 410001375"
+          the check digit of 410001375 is wrong
+        Reply 5 from cy@example.com, "Summons 410002746"
+          the check digit of 410002746 is wrong
+        Reply 6 from ed@example.com, "Jury duty"
+          it has no summons number
+        Reply 7 from ed@example.com, "Jury duty"
+          the check digit of 410010962 is wrong
+
+      11 replies: 4 granted, 0 granted before, 7 not matched, 0 matched but not granted
+      """
+  })
+}
+
 // A plain model of the whole command, for the sample roll and the example's blackouts. It counts
 // weeks from the one of 1 March 2027, and its last week is the last that's within six months.
 table Summons | digits: Str | person: Str | address: Str      | own_week: Int | last_week: Int {
