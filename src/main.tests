@@ -1273,7 +1273,10 @@ data ModelDeferral { summons: Summons, address: Text, week: Int, reply: Int?, un
 
 // Whose reply it is, and whether that goes by its sender.
 fn model_match(reply: ModelReply, by_sender: Bool) -> (Summons, Bool)? {
-  if reply.summons is some(summons) and summons != :mistyped { return (summons, false) }
+  if reply.summons is some(summons) {
+    return if summons is :mistyped { none } else { (summons, false) }
+  }
+
   if by_sender and reply.sender is :bo | :bo_shouted { (Summons.bo, true) } else { none }
 }
 
