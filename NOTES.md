@@ -1,8 +1,7 @@
 # Notes
 
 ## Open questions about the spec
-- **Should `--by-sender` match a reply that has two different unbroken numbers?** It doesn't, and the reply is listed as it is without the option. The ticket would go by its sender, but rule 11 says that it defers nobody, and the ticket doesn't name that rule. The alternative is to make an exception to rule 11.
-- **Does a row that's left out for its check digit count among an address's summonses?** It does, so nobody is matched by that address, since the reply may be from that row's juror. The alternative is to ignore the row, and defer whoever shares its address.
+- **Does another juror's number stop a match by sender if it's typed without its leading zeros?** It doesn't, since a reply's number has to be as the roll has it. The alternative is to ignore zeros, but then a day, a house number or a ZIP code could pass for a number such as 000062703.
 
 ## Rules that must always hold
 1. A summons number whose check digit fails is never matched.
@@ -22,6 +21,7 @@
 15. If any line of the decisions is bad, nothing is saved or reported.
 16. No reply is matched by a sender's address that the roll has for more than one summons.
 17. Without `--by-sender`, a reply is matched only by its number, and every answer is as it was before that option.
+18. No reply that has another juror's number is matched by its sender.
 
 ## Other rules
 - A summons number is digits, the last of which is a Luhn check digit. Its length is taken from the roll.
@@ -48,9 +48,9 @@
 - The number and the week are read from the subject and the juror's own words. Quoted mail is searched only for the number, and only if those have none of the right length. Attachments aren't read, and nor is text that's struck out in HTML.
 - A quotation is a blockquote, a line that begins with ">", or all that follows a header such as "From:", "De:", "Original message" or an unmarked "On … wrote:".
 - Two numbers that are on the roll match nobody, however they're typed.
-- With `--by-sender`, the sender decides whenever the numbers match nobody, unless rule 11 applies. So it does for a number whose check digit fails, which itself matches nothing, and for two numbers that are quoted, or of which at most one is unbroken.
+- For rule 18, a number's groups may have anything but a word between them, and may be a date's digits too. Part of a longer unbroken number doesn't count.
 - Only the letters A to Z count alike in either case, as the roll's addresses have no others. A From with several addresses matches nobody.
-- A hyphen that only joins numbers of a summons's length, as in "123456782-234567899", leaves each of them unbroken. The digits of a date are never a second number.
+- A hyphen that only joins numbers of a summons's length, as in "123456782-234567899", leaves each of them unbroken. For rule 11, the digits of a date are never a second number.
 - A reply that isn't matched is listed in every run until it's dismissed, even if a deferral is on record for it, as when it has two numbers or `--by-sender` is now left out. That deferral stands.
 - Automatic replies, bounces, damaged messages, those marked as deleted and those from the office's own address are listed, and never granted. They're known by their headers, or by a subject that begins like "Automatic reply" or "Out of office:".
 - A message is damaged if its parts or its base64 are broken, or the mailbox ends in the middle of one of its lines.

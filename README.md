@@ -43,15 +43,18 @@ A request for a week before the original one goes to the clerk too, since it may
 
 ## Matching by sender
 
-With `--by-sender`, a reply whose number is missing, old or mistyped is matched to a summons if the roll has the address in its From for that summons and no other. The whole address has to be the same, but capitals and small letters count alike. A reply that its number matches is that juror's, whoever sent it.
+With `--by-sender`, a reply whose number is missing or old is matched to a summons if the roll has the address in its From for that summons and no other. The whole address has to be the same, but capitals and small letters count alike. A reply that its number matches is that juror's, whoever sent it.
 
 Such a reply is then treated like any other. In the report, the line under its heading ends with "(matched by sender)", whether it's granted or not.
 
 These are listed just as they are without the option:
 
 - A reply from an address that the roll doesn't have, or has for several summonses, even one juror's. A row that's left out for its check digit counts as one of them.
-- A reply whose subject and own words have two different unbroken numbers of a summons's length.
+- A reply whose subject, own words or quotations have the number of any other row of the roll, even one that's left out. That's whole or in groups, whatever other numbers are beside it.
+- A reply whose subject and own words have two different unbroken numbers of a summons's length, or one whose check digit fails.
 - Automatic replies, bounces, and damaged, deleted or the office's own messages.
+
+An old number, a ZIP code such as 62704-1234, or the sender's own quoted number doesn't stop the match.
 
 Leave the option out if you don't trust the roll's addresses. Deferrals that were granted with it still stand, though their replies are then listed as not matched.
 
@@ -92,11 +95,12 @@ Wording can still be misread, so look over what was granted before you send the 
 - **A number on the line after a date,** if there's no full stop or only an abbreviation's. "5 April" or "5 Apr." above "2028 Elm Street" is read as 2028, and "May" above "12 Elm Street" as 12 May.
 - **A heading that looks like a greeting:** "Hi, Out Of Town:" above "Week of 5 April".
 - **An earliest day that isn't a request,** or that has other words before it, as in "until maybe 8 April". It doesn't count, so "I'm not free until 5 July. Please defer me to 5 July" gets the nearest week, which is 28 June if July is blacked out.
-- **With `--by-sender`, a request on someone else's behalf** that their number doesn't match. It defers the juror whose address it came from, and From isn't checked for forgery. If the roll is then corrected so that the reply matches the other juror, it defers them too.
+- **With `--by-sender`, a request on someone else's behalf** that doesn't have their number as the roll has it. If that's missing or old, or is mistyped in groups, in a quotation or at the wrong length, the reply defers the juror whose address it came from, and From isn't checked for forgery. If the roll is then corrected so that the reply matches the other juror, it defers them too.
 
 These go to the clerk, though they may be plain requests:
 
-- With `--by-sender`, an old or mistyped number just before the date, as in "Please defer summons 390000008 to 5 April".
+- With `--by-sender`, a reply whose subject or own words have an unbroken number of a summons's length whose check digit fails. It may be the sender's own, mistyped, or a ZIP code with no hyphen, but nobody can tell.
+- With `--by-sender`, an old number just before the date, as in "Please defer summons 390000008 to 5 April".
 - A reply with an unbroken phone or reference number that's as long as a summons number, unless it's matched by its sender.
 - A date in single quotes that begins with a two-digit day, as in '12 April'.
 - A week and an earliest day inside it, which count as two weeks: "Please defer me to 5 April. I'm available from Thursday 8 April", or "Please defer me to 8 April. I'm available from 8 April".
@@ -118,7 +122,8 @@ The first two lists are about the deferrals that replies get.
 **Whose reply it is**
 - A deferral is granted only under a summons number that's on the roll and whose check digit is right. Unless the reply was matched by its sender, that number is written in it. The deferral has the roll's name and address, or the sender's address if the roll has none.
 - A juror's number is found, whole or in groups, if no other number is next to it and none of it was taken for a date. A quotation is searched only if the juror's own words have no number of the right length. A reply is matched if just one of the numbers that were found is on the roll, and its subject and own words have no other unbroken number of that length.
-- With `--by-sender`, a reply whose numbers match nobody is matched by its sender if the roll has that address for exactly one summons, unless one of the next two rules stops it. No other reply is matched by its sender, or is read or matched differently because of the option. Finding the address in From, and counting the addresses of rows with a wrong check digit, is only tested.
+- With `--by-sender`, a reply whose numbers match nobody is matched by its sender if the roll has that address for exactly one summons, unless one of the next three rules stops it. No other reply is matched by its sender, or is read or matched differently because of the option. Finding the address in From, and counting the addresses of rows with a wrong check digit, is only tested.
+- No reply is matched by its sender if its subject, own words or quotations have another row's number, whole or in groups, or if its subject or own words have an unbroken number of a summons's length whose check digit fails. Finding the groups of digits, and keeping the numbers of rows that are left out, is only tested.
 - A reply whose subject and own words have two different unbroken numbers of a summons's length defers nobody, whoever sent it. Telling which numbers are unbroken is only tested.
 - A reply that was taken for automatic, damaged, deleted or the office's own gets nothing. Telling those apart is only tested.
 

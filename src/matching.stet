@@ -111,6 +111,61 @@ pub fn has_two_unbroken(written: [Token], roll: Roll) -> Bool {
   numbers.any(number => number != numbers[0])
 }
 
+// Whether a number of a summons's length was typed unbroken, and its check digit fails.
+pub fn has_mistyped(written: [Token], roll: Roll) -> Bool {
+  written.any(token => unbroken_in(token, roll).any(run => summons.Number.parse(run) is none))
+}
+
+// The text has the number whole or in groups, whatever other numbers are beside it.
+pub spec fn mentions(text: Str, number: Str) -> Bool {
+  any run in tokens.digit_runs(text) {
+    any first in 0..run.size { begins_with(run[first..], number) }
+  }
+}
+
+spec fn begins_with(groups: [Text], number: Str) -> Bool {
+  any last in 0..groups.size { groups[..last + 1].join("") == number }
+}
+
+// Whether the text has the number of any row of the roll but this one.
+pub fn mentions_another(text: Str, own: Str, roll: Roll) -> Bool {
+  claim result == any number: Text {
+    number != own and roll.has_row(number) and mentions(text, number)
+  }
+
+  for run in tokens.digit_runs(text) {
+    for first in 0..run.size {
+      if begins_with_another(run[first..], own, roll) { return true }
+    }
+  }
+
+  false
+}
+
+fn begins_with_another(groups: [Text], own: Str, roll: Roll) -> Bool {
+  claim result == any number: Text {
+    number != own and roll.has_row(number) and begins_with(groups, number)
+  }
+
+  var number = ""
+  for last, group in groups {
+    invariant number == groups[..last].join("")
+    invariant every earlier in 0..last {
+      groups[..earlier + 1].join("") == own or not roll.has_row(groups[..earlier + 1].join(""))
+    }
+
+    number.add(group)
+    if roll.number_lengths.all(length => length < number.size) {
+      prove every later in last..groups.size { groups[..later + 1].join("").size >= number.size }
+      break
+    }
+
+    if number != own and roll.has_row(number) { return true }
+  }
+
+  false
+}
+
 fn unbroken_in(token: Token, roll: Roll) -> List<Text> {
   :number(number) = token else return []
   runs: List<Text> = if number.parts.is_empty() { [number.digits] } else { number.parts }

@@ -17,11 +17,13 @@ pub type Roll {
   pub readonly jurors: Map<Text, Juror> = Map(),  // by the digits of the summons number
   pub readonly number_lengths: Set<Int> = Set(),
   pub readonly lines_left_out: List<Int> = [],  // because their check digit fails
+  pub readonly numbers_left_out: Set<Text> = Set(),  // those lines' numbers
   pub readonly addresses_left_out: Set<Text> = Set(),  // those lines' addresses, in lower case
   by_address: Map<Text, Text?> = Map(),  // each address's summons, or none if it has several
 }
   claim every digits, juror in @jurors { juror.number.digits == digits }
   claim every digits, _ in @jurors { @number_lengths.has(digits.size) }
+  claim every digits in @numbers_left_out { @number_lengths.has(digits.size) }
   claim every digits, juror in @jurors {
     if juror.address_key() is some(key) {
       @by_address.get(key) is some(sole) and (sole is none or sole == digits)
@@ -47,6 +49,11 @@ pub spec fn Roll.has_only_for(self, address: Str, digits: Str) -> Bool {
   @jurors.has(digits)
     and not @addresses_left_out.has(key)
     and every other, juror in @jurors { (juror.address_key() == key) == (other == digits) }
+}
+
+// Whether a row has this number, even one that was left out.
+pub fn Roll.has_row(self, digits: Str) -> Bool {
+  @jurors.has(digits) or @numbers_left_out.has(digits)
 }
 
 // The `juror_id` that this summons has, if it's on the roll.
@@ -121,6 +128,7 @@ fn Roll.add(edit self, row: Row, line_number: Int) {
   @number_lengths.add(digits.size)
   number = summons.Number.parse(digits) else {
     @lines_left_out.push(line_number)
+    @numbers_left_out.add(digits)
     if address is some(key) { @addresses_left_out.add(key) }
     return
   }

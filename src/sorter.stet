@@ -74,6 +74,27 @@ pub fn assess(reply: Reply, roll: Roll, calendar: Calendar, by_sender: Bool = fa
       and roll.has_only_for(reply.sender, digits)
   }
 
+  // Nor by a reply that has any other row's number, wherever it is.
+  claim if result.is_by_sender {
+    every number: Text {
+      if roll.has_row(number) and summons_of(result.finding) != number {
+        not matching.mentions(reply.subject, number)
+          and not matching.mentions(reply.body.own, number)
+          and not matching.mentions(reply.body.quoted, number)
+      }
+    }
+  }
+
+  // Nor by one that has an unbroken number with a wrong check digit, outside its quotations.
+  claim if result.is_by_sender {
+    every token in own_tokens(reply) {
+      if token is :number(WrittenNumber { digits, parts: [] })
+          and roll.number_lengths.has(digits.size) {
+        summons.passes_check(digits.bytes)
+      }
+    }
+  }
+
   // Any other is about the one juror whose number it has, or else the one who sent it, and gets the
   // week in its own words.
   claim if reply.doubt is none {
@@ -89,8 +110,8 @@ pub fn assess(reply: Reply, roll: Roll, calendar: Calendar, by_sender: Bool = fa
         and matching.is_sole(juror.number.digits, written, roll) {
       not result.is_by_sender and is_read_for(juror, result.finding, reply, written, calendar)
     } else if by_sender
-        and not matching.has_two_unbroken(written, roll)
-        and roll.sole_juror_at(reply.sender) is some(sender) {
+        and roll.sole_juror_at(reply.sender) is some(sender)
+        and not may_be_for_another(reply, written, sender, roll) {
       result.is_by_sender and is_read_for(sender, result.finding, reply, written, calendar)
     } else {
       result.finding is :unmatched(:mismatch(_))
@@ -196,7 +217,7 @@ fn examine(reply: Reply, roll: Roll, calendar: Calendar, by_sender: Bool) -> (Fi
   written = own_tokens(reply)
   var is_by_sender = false
   juror = match_by_number(written, reply.body.quoted, roll) catch mismatch {
-    sender = if by_sender { match_by_sender(written, reply.sender, roll) } else { none }
+    sender = if by_sender { match_by_sender(reply, written, roll) } else { none }
     is_by_sender = true
     sender else return (:unmatched(:mismatch(mismatch)), false)
   }
@@ -215,9 +236,19 @@ fn match_by_number(written: [Token], quoted: Str, roll: Roll) -> Juror {
   juror
 }
 
-// A reply with two numbers may ask on someone else's behalf, so it defers nobody, whoever sent it.
-fn match_by_sender(written: [Token], sender: Str, roll: Roll) -> Juror? {
-  if matching.has_two_unbroken(written, roll) { none } else { roll.sole_juror_at(sender) }
+fn match_by_sender(reply: Reply, written: [Token], roll: Roll) -> Juror? {
+  sender = try roll.sole_juror_at(reply.sender)
+  if may_be_for_another(reply, written, sender, roll) { none } else { sender }
+}
+
+// Whether the reply's numbers suggest that its sender asks on someone else's behalf.
+fn may_be_for_another(reply: Reply, written: [Token], sender: Juror, roll: Roll) -> Bool {
+  own = sender.number.digits
+  matching.has_two_unbroken(written, roll)
+    or matching.has_mistyped(written, roll)
+    or matching.mentions_another(reply.subject, own, roll)
+    or matching.mentions_another(reply.body.own, own, roll)
+    or matching.mentions_another(reply.body.quoted, own, roll)
 }
 
 // The subject, and then the juror's own words.

@@ -69,6 +69,24 @@ pub fn read(text: Str) -> List<Token> {
   tokens
 }
 
+// Returns the text's groups of digits, in runs that have no word between them. Unlike `read`, it
+// doesn't choose where a number ends, or take the 4 of "1234 5678 4 May" for a day.
+pub fn digit_runs(text: Str) -> List<List<Text>> {
+  var runs = List<List<Text>>(), run = List<Text>()
+  for piece in split_pieces(text) {
+    if piece is :numeral(numeral) {
+      for group in numeral.split_in(ascii_set("-/.'")) {
+        if not group.is_empty() { run.push(group) }
+      }
+    } else if piece is :word(_) and not run.is_empty() {
+      runs.push(replace(edit run, []))
+    }
+  }
+
+  runs.push(run)
+  runs
+}
+
 fn role_after(before: [Token]) -> Role {
   lead = without_day_words(before)
   if leads_to_earliest(lead) { return :earliest_day }
