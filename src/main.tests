@@ -1230,6 +1230,58 @@ test "a reply about someone else doesn't defer its sender" with scenarios {
   })
 }
 
+test "a reply that was granted doesn't defer whoever has its address later" with scenarios {
+  with_office(() => {
+    mailbox: List<(Str, Str, Str)> = [
+      ("home@example.com", "Summons 410000004", "Please defer me to 5 April."),
+      ("bo@example.com", "Jury duty", "Please defer me to 12 April."),
+      ("home@example.com", "Jury duty", "Please defer me to 3 May."),
+    ]
+    write_file(
+      "roll",
+      """
+        summons,name,email,service_date
+        410000004,Ann Lee,home@example.com,2027-03-01
+        410001374,Bo Diaz,bo@example.com,2027-03-01
+        410002745,Cy Park,home@example.com,2027-03-01
+        """,
+    )
+    write_office_replies(mailbox[..2])
+    expect printed_by_sender() == """
+      Granted:
+        Reply 1 from home@example.com, "Summons 410000004"
+          410000004 Ann Lee: week of 2027-04-05, confirmation to home@example.com
+        Reply 2 from bo@example.com, "Jury duty"
+          410001374 Bo Diaz: week of 2027-04-12, confirmation to bo@example.com (matched by sender)
+
+      2 replies: 2 granted, 0 granted before, 0 not matched, 0 matched but not granted
+      """
+
+    write_file(
+      "roll",
+      """
+        summons,name,email,service_date
+        410002745,Cy Park,home@example.com,2027-03-01
+        410004113,Bo Diaz,bo@example.com,2027-03-01
+        """,
+    )
+    write_office_replies(mailbox)
+    expect printed_by_sender() == """
+      Granted:
+        Reply 3 from home@example.com, "Jury duty"
+          410002745 Cy Park: week of 2027-05-03, confirmation to home@example.com (matched by sender)
+
+      Not matched:
+        Reply 1 from home@example.com, "Summons 410000004"
+          410000004 isn't on the roll
+        Reply 2 from bo@example.com, "Jury duty"
+          it has no summons number
+
+      3 replies: 1 granted, 0 granted before, 2 not matched, 0 matched but not granted
+      """
+  })
+}
+
 // A plain model of the whole command, for the sample roll and the example's blackouts. It counts
 // weeks from the one of 1 March 2027, and its last week is the last that's within six months.
 table Summons | digits: Str | person: Str | address: Str      | own_week: Int | last_week: Int {
