@@ -399,6 +399,15 @@ pub fn settle(
   // A reply is reported as granted just when it added a deferral, so a listed one uses up none.
   claim ledger.grants == (old ledger).grants + grants_in(result)
 
+  // A reply that a deferral on record was granted for never gets another by its sender.
+  claim every at, outcome in result {
+    if outcome is :granted(_) and assessments[at].is_by_sender {
+      every deferral in (old ledger).grants + grants_in(result[..at]) {
+        deferral.reply != assessments[at].fingerprint
+      }
+    }
+  }
+
   // Each reply is held against the record as the replies before it left it.
   claim every at, outcome in result {
     if dismissed.has(assessments[at].fingerprint) {

@@ -391,6 +391,44 @@ test "an old number before the date isn't part of asking, even from the juror's 
   expect with_option.finding is :ungrantable(_, :unclear(:no_week)) and with_option.is_by_sender
 }
 
+// One run's roll has each of three summonses at one of two addresses, or not at all. A new reply
+// comes from one of those, with one of the numbers or none.
+type Row = u8 where it <= 2
+data Run { homes: [Bool?; 3], from: Bool, number: Row? }
+type Runs = List<Run> where it.size <= 6
+
+test "no reply gets a second deferral by its sender, however the roll changes" (runs: Runs) {
+  numbers = ["123456782", "234567899", "345678908"]
+  calendar = Calendar { today: date("2027-01-07"), blackouts: [] }
+  var mailbox = List<Reply>(), deferrals = Ledger()
+  for run in runs {
+    var text = "summons,name,email,service_date\n"
+    for row, home in run.homes {
+      if home is some(at) { text.add("{numbers[row]},Kim,{at}@example.com,2027-03-01\n") }
+    }
+
+    summoned = roll.parse(text)
+    subject = "Reply {mailbox.size}. {run.number.map(row => "{numbers[row]}") else ""}"
+    mailbox.push(reply("Please defer me to 5 April.", subject, "{run.from}@example.com"))
+    assessments = mailbox.map(it => assess(it, summoned, calendar, by_sender: true))
+    deferrals = ledger.parse(deferrals.to_csv())
+    granted_before = deferrals.grants.map(grant => grant.reply)
+    for at, outcome in settle(assessments, Set(), summoned, edit deferrals) {
+      assessment = assessments[at]
+      :grantable(grant) = assessment.finding else continue
+      if deferrals.find(grant.summons, none) is some(deferral) {
+        expect outcome is not :granted(_)
+          or not (assessment.is_by_sender and granted_before.has(deferral.reply))
+      } else {
+        expect assessment.is_by_sender and granted_before.has(grant.reply)
+        expect outcome is :not_matched(why)
+          and assess(mailbox[at], summoned, calendar).finding is :unmatched(usual)
+          and why == usual
+      }
+    }
+  }
+}
+
 table Salutation | words: Str {
   dear           | "Dear"
   hi             | "Hi"
