@@ -22,6 +22,7 @@
 16. No reply is matched by a sender's address that the roll has for more than one summons.
 17. Without `--by-sender`, a reply is matched only by its number, and every answer is as it was before that option.
 18. No reply that has another juror's number is matched by its sender.
+19. A reply that has been granted never gets a second deferral by its sender.
 
 ## Other rules
 - A summons number is digits, the last of which is a Luhn check digit. Its length is taken from the roll.
@@ -49,6 +50,7 @@
 - A quotation is a blockquote, a line that begins with ">", or all that follows a header such as "From:", "De:", "Original message" or an unmarked "On … wrote:".
 - Two numbers that are on the roll match nobody, however they're typed.
 - For rule 18, a number's groups may have anything but a word between them, and may be a date's digits too. Part of a longer unbroken number doesn't count.
+- A reply that was granted before is listed as not matched only while its sender would get a deferral by it. If that juror has one by now, or the reply can't be granted to them, it's listed under their name.
 - Only the letters A to Z count alike in either case, as the roll's addresses have no others. A From with several addresses matches nobody.
 - A hyphen that only joins numbers of a summons's length, as in "123456782-234567899", leaves each of them unbroken. For rule 11, the digits of a date are never a second number.
 - A reply that isn't matched is listed in every run until it's dismissed, even if a deferral is on record for it, as when it has two numbers or `--by-sender` is now left out. That deferral stands.

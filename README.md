@@ -52,6 +52,7 @@ These are listed just as they are without the option:
 - A reply from an address that the roll doesn't have, or has for several summonses, even one juror's. A row that's left out for its check digit counts as one of them.
 - A reply whose subject, own words or quotations have the number of any other row of the roll, even one that's left out. That's whole or in groups, whatever other numbers are beside it.
 - A reply whose subject and own words have two different unbroken numbers of a summons's length, or one whose check digit fails.
+- A reply that a deferral on record was granted for, where it would get another by its sender, as when its juror has been taken off the roll. A new reply from that address is matched as usual.
 - Automatic replies, bounces, and damaged, deleted or the office's own messages.
 
 An old number, a ZIP code such as 62704-1234, or the sender's own quoted number doesn't stop the match.
@@ -143,7 +144,8 @@ The first two lists are about the deferrals that replies get.
 
 **The record**
 - It never holds two deferrals for one summons number or one recorded `juror_id`. If the roll links two summonses after one has been deferred, the other gets nothing. A run never removes or alters a deferral that it read from there, except to mark a confirmation as written, or to change its week as a `move` line says. It keeps the weeks that it had before.
-- Every juror with a reply that can be granted, and isn't dismissed, ends up with a deferral. If they had none, it's the first such reply that counts.
+- Every juror with a reply that can be granted, and isn't dismissed, ends up with a deferral, unless the next rule stops it. If they had none, it's the first such reply that counts.
+- A reply never gets a deferral by its sender if one on record was granted for a reply with its code. Where it would have, it's listed for the same reason as without the option.
 - Each reply has one outcome. That's "granted" just when the reply added a deferral, and "granted before" only if it has the same code as the reply that the juror's deferral was granted for. Every other outcome is "dismissed", or one for the clerk.
 - Sorting the same replies again, against the same roll, blackouts and dismissals, and with `--by-sender` both times or neither, adds nothing to the record, on that day or a later one.
 

@@ -103,6 +103,7 @@ pub type Ledger {
   pub readonly grants: List<Grant> = [],
   by_summons: Map<Text, Size> = Map(),
   by_juror_id: Map<Text, Size> = Map(),
+  by_reply: Map<Text, Size> = Map(),  // one of the deferrals that each reply was granted
 }
   // No juror has two deferrals.
   claim every at, grant in @grants {
@@ -116,6 +117,8 @@ pub type Ledger {
     at < @grants.size and summons_key(@grants[at].summons) == key
   }
   claim every id, at in @by_juror_id { at < @grants.size and @grants[at].juror_id == id }
+  claim every grant in @grants { @by_reply.has(grant.reply) }
+  claim every reply, at in @by_reply { at < @grants.size and @grants[at].reply == reply }
   claim every method { continues(old @grants, @grants) }
 
 // The week that the deferral had after so many moves.
@@ -177,12 +180,20 @@ pub fn Ledger.find(self, summons: Str, juror_id: Text?) -> Grant? {
   @grants[try @by_juror_id.get(try juror_id)]
 }
 
+// Whether a deferral was granted for the reply with this fingerprint.
+pub fn Ledger.has_reply(self, fingerprint: Str) -> Bool {
+  claim result == any grant in @grants { grant.reply == fingerprint }
+
+  @by_reply.has(fingerprint)
+}
+
 pub fn Ledger.add(edit self, take grant: Grant) {
   proved require not @has(grant.summons, grant.juror_id)
   claim @grants == old @grants + [old grant]
 
   @by_summons[summons_key(grant.summons)] = @grants.size
   if grant.juror_id is some(id) { @by_juror_id[id] = @grants.size }
+  @by_reply[grant.reply] = @grants.size
   @grants.push(grant)
 }
 

@@ -20,20 +20,22 @@ pub fn write(
   var seen_before = 0, dismissed = 0
   for index, outcome in outcomes {
     reply = assessments[index]
+    note: Str = if reply.is_by_sender() { " (matched by sender)" } else { "" }
     match outcome {
-      :granted(grant) => granted.push(entry(index, reply, has_decisions, describe_grant(grant)))
+      :granted(grant) =>
+        granted.push(entry(index, reply, has_decisions, describe_grant(grant) + note))
       :seen_before => seen_before += 1
       :dismissed => dismissed += 1
       :not_matched(why) =>
         not_matched.push(entry(index, reply, has_decisions, explain_unmatched(why)))
       :not_granted(juror, why) => {
         reason = "{juror.number.digits} {juror.name}: {explain_ungrantable(why)}"
-        not_granted.push(entry(index, reply, has_decisions, reason))
+        not_granted.push(entry(index, reply, has_decisions, reason + note))
       }
       :already_deferred(grant) => {
         reason =
           "{grant.summons} {grant.name}: already deferred to the week of {grant.granted_week}"
-        not_granted.push(entry(index, reply, has_decisions, reason))
+        not_granted.push(entry(index, reply, has_decisions, reason + note))
       }
     }
   }
@@ -64,8 +66,7 @@ fn entry(index: Int, reply: Assessment, has_code: Bool, verdict: Str) -> Text {
   code = if has_code { " [{reply.fingerprint}]" } else { "" }
   heading =
     printf.replace_control_chars("Reply {index + 1}{code} from {sender}, \"{reply.subject}\"")
-  note: Str = if reply.is_by_sender { " (matched by sender)" } else { "" }
-  "  {heading}\n    {verdict}{note}\n"
+  "  {heading}\n    {verdict}\n"
 }
 
 fn describe_grant(grant: Grant) -> Text {

@@ -18,8 +18,10 @@ pub data Assessment {
   subject: Text,
   fingerprint: Text,
   finding: Finding,
-  is_by_sender: Bool = false,
+  number_mismatch: matching.Mismatch? = none,  // only if it was matched by its sender instead
 }
+
+pub fn Assessment.is_by_sender(self) -> Bool { @number_mismatch is not none }
 
 pub type Finding = unmatched(WhyUnmatched) | ungrantable(Juror, WhyUngrantable) | grantable(Grant)
 
@@ -43,7 +45,7 @@ pub fn assess(reply: Reply, roll: Roll, calendar: Calendar, by_sender: Bool = fa
     and result.fingerprint == reply.fingerprint()
 
   // Nobody is deferred by a reply that doesn't have their number, unless it's matched by sender.
-  claim if result.finding is :grantable(grant) and not result.is_by_sender {
+  claim if result.finding is :grantable(grant) and not result.is_by_sender() {
     matching.is_written(grant.summons, own_tokens(reply))
       or matching.is_written(grant.summons, tokens.read(reply.body.quoted))
   }
@@ -68,14 +70,14 @@ pub fn assess(reply: Reply, roll: Roll, calendar: Calendar, by_sender: Bool = fa
   claim if reply.doubt is some(doubt) { result.finding == :unmatched(:doubted(doubt)) }
 
   // Nobody is matched by their address without the option, or by one that another summons has too.
-  claim if result.is_by_sender {
+  claim if result.is_by_sender() {
     by_sender
       and summons_of(result.finding) is some(digits)
       and roll.has_only_for(reply.sender, digits)
   }
 
   // Nor by a reply that has any other row's number, wherever it is.
-  claim if result.is_by_sender {
+  claim if result.is_by_sender() {
     every number: Text {
       if roll.has_row(number) and summons_of(result.finding) != number {
         not matching.mentions(reply.subject, number)
@@ -86,7 +88,7 @@ pub fn assess(reply: Reply, roll: Roll, calendar: Calendar, by_sender: Bool = fa
   }
 
   // Nor by one that has an unbroken number with a wrong check digit, outside its quotations.
-  claim if result.is_by_sender {
+  claim if result.is_by_sender() {
     every token in own_tokens(reply) {
       if token is :number(WrittenNumber { digits, parts: [] })
           and roll.number_lengths.has(digits.size) {
@@ -108,23 +110,23 @@ pub fn assess(reply: Reply, roll: Roll, calendar: Calendar, by_sender: Bool = fa
 
     if matching.find_juror(numbers, roll) returns juror
         and matching.is_sole(juror.number.digits, written, roll) {
-      not result.is_by_sender and is_read_for(juror, result.finding, reply, written, calendar)
+      not result.is_by_sender() and is_read_for(juror, result.finding, reply, written, calendar)
     } else if by_sender
         and roll.sole_juror_at(reply.sender) is some(sender)
         and not may_be_for_another(reply, written, sender, roll) {
-      result.is_by_sender and is_read_for(sender, result.finding, reply, written, calendar)
+      result.is_by_sender() and is_read_for(sender, result.finding, reply, written, calendar)
     } else {
       result.finding is :unmatched(:mismatch(_))
     }
   }
 
-  (finding, is_by_sender) = examine(reply, roll, calendar, by_sender)
+  (finding, number_mismatch) = examine(reply, roll, calendar, by_sender)
   Assessment {
     sender: reply.sender,
     subject: reply.subject,
     fingerprint: reply.fingerprint(),
     finding,
-    is_by_sender,
+    number_mismatch,
   }
 }
 
@@ -208,26 +210,31 @@ spec fn answers(
     and grant.confirmation == :pending
 }
 
-// Also returns whether the reply was matched by its sender.
-fn examine(reply: Reply, roll: Roll, calendar: Calendar, by_sender: Bool) -> (Finding, Bool) {
+// If the reply was matched by its sender, this also returns why its numbers matched nobody.
+fn examine(
+  reply: Reply,
+  roll: Roll,
+  calendar: Calendar,
+  by_sender: Bool,
+) -> (Finding, matching.Mismatch?) {
   claim if result.0 is :grantable(grant) { is_fair(grant, roll, calendar) }
   claim if result.0 is :grantable(grant) { is_wanted(grant, calendar) }
 
-  if reply.doubt is some(doubt) { return (:unmatched(:doubted(doubt)), false) }
+  if reply.doubt is some(doubt) { return (:unmatched(:doubted(doubt)), none) }
   written = own_tokens(reply)
-  var is_by_sender = false
+  var number_mismatch: matching.Mismatch? = none
   juror = match_by_number(written, reply.body.quoted, roll) catch mismatch {
     sender = if by_sender { match_by_sender(reply, written, roll) } else { none }
-    is_by_sender = true
-    sender else return (:unmatched(:mismatch(mismatch)), false)
+    number_mismatch = mismatch
+    sender else return (:unmatched(:mismatch(mismatch)), none)
   }
 
   prove roll.jurors.get(juror.number.digits) == juror
   wish = request.requested_week(written, juror.number.digits, juror.service_date) catch unclear {
-    return (:ungrantable(juror, :unclear(unclear)), is_by_sender)
+    return (:ungrantable(juror, :unclear(unclear)), number_mismatch)
   }
 
-  (answer(reply, juror, wish, calendar), is_by_sender)
+  (answer(reply, juror, wish, calendar), number_mismatch)
 }
 
 fn match_by_number(written: [Token], quoted: Str, roll: Roll) -> Juror {
@@ -305,13 +312,22 @@ pub proof fn waiting_grants_no_more(
     assess(reply, roll, calendar, by_sender).finding is :grantable(earlier)
       and earlier.summons == grant.summons
       and earlier.juror_id == grant.juror_id
+      and assess(reply, roll, calendar, by_sender).is_by_sender()
+        == assess(reply, roll, Calendar { ..calendar, today: later }, by_sender).is_by_sender()
   }
 }
 
 // The option changes nothing for a reply that isn't matched by its sender, even why it's listed.
 pub proof fn by_sender_changes_no_other(reply: Reply, roll: Roll, calendar: Calendar) {
-  claim if not assess(reply, roll, calendar, true).is_by_sender {
+  claim if not assess(reply, roll, calendar, true).is_by_sender() {
     assess(reply, roll, calendar, true) == assess(reply, roll, calendar, false)
+  }
+}
+
+// One that is keeps the very reason that it's listed for without the option.
+pub proof fn by_sender_keeps_reason(reply: Reply, roll: Roll, calendar: Calendar) {
+  claim if assess(reply, roll, calendar, true).number_mismatch is some(mismatch) {
+    assess(reply, roll, calendar, false).finding == :unmatched(:mismatch(mismatch))
   }
 }
 
@@ -326,7 +342,13 @@ pub spec fn is_deferred(digits: Str, id: Text?, on_record: [Grant], roll: Roll) 
   any deferral in on_record { belongs_to(deferral, digits, id, roll) }
 }
 
-// Every juror with a reply that can be granted, and that isn't dismissed, has a deferral.
+// It's matched only by its sender, and a deferral on record was granted for it.
+spec fn is_used_up(assessment: Assessment, on_record: [Grant]) -> Bool {
+  assessment.is_by_sender()
+    and any deferral in on_record { deferral.reply == assessment.fingerprint }
+}
+
+// Every juror with a reply that can be granted, and isn't dismissed or used up, has a deferral.
 spec fn is_settled(
   assessments: [Assessment],
   dismissed: Set<Text>,
@@ -336,6 +358,7 @@ spec fn is_settled(
   every assessment in assessments {
     if assessment.finding is :grantable(grant) and not dismissed.has(assessment.fingerprint) {
       is_deferred(grant.summons, grant.juror_id, on_record, roll)
+        or is_used_up(assessment, on_record)
     }
   }
 }
@@ -357,6 +380,8 @@ spec fn is_due(outcome: Outcome, assessment: Assessment, on_record: [Grant], rol
     any deferral in on_record {
       belongs_to(deferral, digits, id, roll) and points_to(outcome, deferral, assessment)
     }
+  } else if assessment.finding is :grantable(_) and is_used_up(assessment, on_record) {
+    outcome is :not_matched(:mismatch(mismatch)) and assessment.number_mismatch == mismatch
   } else {
     outcome == if_not_deferred
   }
@@ -401,7 +426,7 @@ pub fn settle(
 
   // A reply that a deferral on record was granted for never gets another by its sender.
   claim every at, outcome in result {
-    if outcome is :granted(_) and assessments[at].is_by_sender {
+    if outcome is :granted(_) and assessments[at].is_by_sender() {
       every deferral in (old ledger).grants + grants_in(result[..at]) {
         deferral.reply != assessments[at].fingerprint
       }
@@ -422,7 +447,9 @@ pub fn settle(
     if outcome is :granted(grant) {
       every earlier in assessments[..at] {
         if earlier.finding is :grantable(asked) and not dismissed.has(earlier.fingerprint) {
-          asked.summons != grant.summons or asked.juror_id != grant.juror_id
+          asked.summons != grant.summons
+            or asked.juror_id != grant.juror_id
+            or is_used_up(earlier, (old ledger).grants + grants_in(result[..at]))
         }
       }
     }
@@ -491,7 +518,8 @@ fn outcome_of(
   proved require is_index(by_roll_id, ledger.grants, roll)
   claim is_due(result, assessment, ledger.grants, roll)
   claim if assessment.finding is :grantable(grant)
-      and not is_deferred(grant.summons, grant.juror_id, ledger.grants, roll) {
+      and not is_deferred(grant.summons, grant.juror_id, ledger.grants, roll)
+      and not is_used_up(assessment, ledger.grants) {
     result == :granted(grant)
   } else {
     result is not :granted(_)
@@ -505,9 +533,16 @@ fn outcome_of(
       outcome_after(earlier, assessment)
     }
     :grantable(grant) => {
-      earlier =
-        find_deferral(grant.summons, grant.juror_id, ledger, by_roll_id) else return :granted(grant)
-      outcome_after(earlier, assessment)
+      if find_deferral(grant.summons, grant.juror_id, ledger, by_roll_id) is some(earlier) {
+        return outcome_after(earlier, assessment)
+      }
+
+      // The roll has changed since it was granted, and its address is now another summons's.
+      if assessment.number_mismatch is some(mismatch) and ledger.has_reply(assessment.fingerprint) {
+        return :not_matched(:mismatch(mismatch))
+      }
+
+      :granted(grant)
     }
   }
 }

@@ -291,7 +291,7 @@ test "two unbroken numbers defer nobody, whoever sent them" (drawn: NineDigits) 
       expect with_option.finding is :unmatched(why)
         and without.finding is :unmatched(usual)
         and why == usual
-      expect not with_option.is_by_sender
+      expect not with_option.is_by_sender()
     }
   }
 }
@@ -305,7 +305,7 @@ test "the sender decides if the numbers are nobody else's" {
     "Box 1234, room 5678, floor 2",
   )
   (with_option, without) = from_bo("Please defer me to 5 April.\n\n{numbers}")
-  expect without.finding is :unmatched(:mismatch(_)) and with_option.is_by_sender
+  expect without.finding is :unmatched(:mismatch(_)) and with_option.is_by_sender()
   expect with_option.finding is :grantable(Grant { summons: "234567899", .. })
 }
 
@@ -318,7 +318,7 @@ test "the sender doesn't decide if a number may be someone else's" {
     "> 234567899 and 123456782",
   )
   (with_option, _) = from_bo("Please defer me to 5 April.\n\n{numbers}")
-  expect with_option.finding is :unmatched(:mismatch(_)) and not with_option.is_by_sender
+  expect with_option.finding is :unmatched(:mismatch(_)) and not with_option.is_by_sender()
 }
 
 table Joint | text: Str {
@@ -363,7 +363,7 @@ fn from_bo_with(digits: Str, typing: Typing) -> List<Assessment> {
 test "no reply with another row's number is matched by its sender" (typing: Typing) {
   for digits in ["123456782", "012345674", left_out] {
     for joints in [typing.joints, [none; 8]] {
-      expect not from_bo_with(digits, Typing { ..typing, joints }).any(it => it.is_by_sender)
+      expect not from_bo_with(digits, Typing { ..typing, joints }).any(it => it.is_by_sender())
     }
   }
 }
@@ -379,16 +379,16 @@ test "a wrong check digit stops the match if it's unbroken and not quoted" (draw
     digits = (drawn / 10 * 10 + last).zero_pad(9)
     if digits == left_out or samples.roll_text.replace("-", "").contains(digits) { continue }
     is_old = summons.Number.parse(digits) is not none
-    expect from_bo(request, "Summons {digits}").0.is_by_sender == is_old
-    expect from_bo("{request}J{digits} 555 0100").0.is_by_sender == is_old
-    expect from_bo("{request}> {digits}").0.is_by_sender
-    expect from_bo("{request}{digits[..5]}-{digits[5..]}").0.is_by_sender
+    expect from_bo(request, "Summons {digits}").0.is_by_sender() == is_old
+    expect from_bo("{request}J{digits} 555 0100").0.is_by_sender() == is_old
+    expect from_bo("{request}> {digits}").0.is_by_sender()
+    expect from_bo("{request}{digits[..5]}-{digits[5..]}").0.is_by_sender()
   }
 }
 
 test "an old number before the date isn't part of asking, even from the juror's address" {
   (with_option, _) = from_bo("Please defer summons 456789015 to 5 April.")
-  expect with_option.finding is :ungrantable(_, :unclear(:no_week)) and with_option.is_by_sender
+  expect with_option.finding is :ungrantable(_, :unclear(:no_week)) and with_option.is_by_sender()
 }
 
 // One run's roll has each of three summonses at one of two addresses, or not at all. A new reply
@@ -418,9 +418,9 @@ test "no reply gets a second deferral by its sender, however the roll changes" (
       :grantable(grant) = assessment.finding else continue
       if deferrals.find(grant.summons, none) is some(deferral) {
         expect outcome is not :granted(_)
-          or not (assessment.is_by_sender and granted_before.has(deferral.reply))
+          or not (assessment.is_by_sender() and granted_before.has(deferral.reply))
       } else {
-        expect assessment.is_by_sender and granted_before.has(grant.reply)
+        expect assessment.is_by_sender() and granted_before.has(grant.reply)
         expect outcome is :not_matched(why)
           and assess(mailbox[at], summoned, calendar).finding is :unmatched(usual)
           and why == usual
