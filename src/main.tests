@@ -1282,6 +1282,33 @@ test "a reply that was granted doesn't defer whoever has its address later" with
   })
 }
 
+test "a second file of blackouts doesn't cancel the first" with scenarios {
+  with_office(() => {
+    write_office_replies([("ann@example.com", "Summons 410000004", "Please defer me to 12 July.")])
+    write_file("winter", "2027-12-27\n")
+    refused = run_command("replies {options} --blackouts winter")
+    expect refused.exit_code == 2 and refused.stdout == ""
+    expect refused.stderr.contains("--blackouts")
+    expect sort_replies().stdout.lines()[2]
+      == "    410000004 Ann Lee: week of 2027-06-28 (asked for 2027-07-12), confirmation to ann@example.com"
+  })
+}
+
+test "any option that's given twice is named, and nothing is saved or reported" with scenarios {
+  with_example(() => {
+    write_file("decisions", "")
+    given = "{options} --decisions decisions --by-sender"
+    for option in given.trim_prefix("--").split_text(" --") {
+      for again in ["--{option}", "--{option.replace(" ", "=")}"] {
+        refused = run_command("{again} replies {given}")
+        expect refused.exit_code == 2 and refused.stdout == ""
+        expect refused.stderr.contains("--{option.cut(' ').0} was given twice")
+        expect read_file("grants") is none and read_file("outbox") is none
+      }
+    }
+  })
+}
+
 // A plain model of the whole command, for the sample roll and the example's blackouts. It counts
 // weeks from the one of 1 March 2027, and its last week is the last that's within six months.
 table Summons | digits: Str | person: Str | address: Str      | own_week: Int | last_week: Int {
