@@ -23,6 +23,8 @@ That prints [this report](test/report.txt).
 | `--today` | Only weeks that start after this date are granted. Leave it out to use today's. |
 | `--by-sender` | Optional, and takes no value. A reply whose numbers match no juror is matched by its sender's address, as [below](#matching-by-sender). |
 
+Giving any option twice stops the run before anything is saved or reported, so put all the blackouts in one file, and all the decisions in another.
+
 The exit code is 0 even if some replies need a clerk, 2 for a bad option or input, and 3 if something couldn't be saved or printed. If a run is cut short, run it again, and it finishes the work.
 
 A reply's numbers match nobody if its subject and the juror's own words have a number that's on the roll, and a different unbroken number as long as a summons number, since that may be the sender's own, mistyped. A second number that's only quoted is ignored. So is one that's in groups or has a hyphen, unless it's on the roll too.

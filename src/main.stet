@@ -59,6 +59,17 @@ Options is cli.Cli {
   mailbox as "MAILBOX", office as "--from ADDRESS", today as "--today YYYY-MM-DD"
 }
 
+fn read_options() -> Options {
+  options = cli.read<Options>("deferrals", reject_repeats: true)
+
+  // That covers only the options that take a value. What follows "--" isn't an option.
+  if Env.args().split_where(arg => arg == "--")[0].count(arg => arg == "--by-sender") > 1 {
+    fail cli.invalid("deferrals", "--by-sender was given twice")
+  }
+
+  options
+}
+
 // Why a run stopped, with the message for the clerk.
 type Failure = bad_input(Text) | bad_decisions(List<BadLine>) | write_failed(Text)
 
@@ -300,7 +311,7 @@ fn warn_of_new_blackouts(grants: [Grant], calendar: Calendar) {
 fn warn(message: Str) { io.print_error("deferrals: {message}") }
 
 fn main() -> u8 {
-  options = cli.read<Options>("deferrals") catch e { return cli.report(e) }
+  options = read_options() catch e { return cli.report(e) }
   run(options) catch failure {
     return match failure {
       :bad_input(message) => io.report(2, "deferrals: {system.unquoted_line(message)}")
