@@ -1309,6 +1309,27 @@ test "any option that's given twice is named, and nothing is saved or reported" 
   })
 }
 
+fn write_record(numbers: [Str]) {
+  rows = numbers.map(it => "{it},,Kim,kim@example.com,2027-03-01,,2027-04-05,,written,\n")
+  write_file("grants", Ledger().to_csv() + rows.join(""))
+}
+
+test "an altered summons in the record stops the run" with scenarios {
+  with_office(() => {
+    write_office_replies([("ann@example.com", "Summons 410000004", "Please defer me to 3 May.")])
+    for altered in ["4100-0000-4", "4.1E+08", "410000004 ", "410001000", ""] {
+      for (numbers, line) in [([altered, "12345674"], 2), (["12345674", altered], 3)] {
+        write_record(numbers)
+        saved = read_file("grants")
+        expect sort_replies() == refusal(
+          "grants: line {line}: a summons number has to be just digits, with a right check digit"
+        )
+        expect read_file("grants") == saved and read_file("outbox") is none
+      }
+    }
+  })
+}
+
 // A plain model of the whole command, for the sample roll and the example's blackouts. It counts
 // weeks from the one of 1 March 2027, and its last week is the last that's within six months.
 table Summons | digits: Str | person: Str | address: Str      | own_week: Int | last_week: Int {
