@@ -1,6 +1,7 @@
 // The record of every deferral that has been granted. It's kept as CSV from one run to the next.
 import csv
 import time { Date }
+import ./summons { passes_check }
 
 pub data Grant {
   summons: Text,
@@ -259,6 +260,11 @@ Damaged is Shown {
 }
 
 pub fn parse(text: Str) -> Ledger {
+  // Each summons is a summons number, though it may have lost its leading zeros, even down to "0".
+  claim if succeeds {
+    every grant in result.grants { passes_check(grant.summons.bytes) or grant.summons == "0" }
+  }
+
   var reader = csv.named_reader(text, ',')
 
   // A column that somebody added would be lost at the next save. Older records lack the last one.

@@ -110,3 +110,46 @@ test "each week of a deferral that's moved is pending until it's marked itself" 
       == versions[marked..].map(it => (it.granted_week, it.week_before()))
   }
 }
+
+// The summons number that begins with these digits.
+fn with_check_digit(start: Str) -> Text {
+  for last in 0..=9 {
+    if summons.Number.parse("{start}{last}") is some(number) { return number.digits }
+  }
+
+  panic("one of the ten is right")
+}
+
+fn record_with(summons: Str) -> Text {
+  var ledger = Ledger {}
+  ledger.add(Grant { ..parse(header + cy).grants[0], summons })
+  ledger.to_csv()
+}
+
+type Digit = Int where 0 <= it <= 9
+type Digits = List<Digit> where 1 <= it.size <= 20
+
+test "a record opens with any summons number, whatever zeros it has lost" (start: Digits) {
+  number = with_check_digit(start.map(digit => "{digit}").join(""))
+  for lost in 0..=min(number.skip(0, "0"), number.size - 1) {
+    expect parse(record_with(number[lost..])).find(number, none) is not none
+  }
+}
+
+test "a record that opens still has its juror, whatever was typed into the summons" (
+  start: Digits,
+  place: u8,
+  typed: Char,
+) {
+  number = with_check_digit(start.map(digit => "{digit}").join(""))
+  at = Int(place) % number.size
+  var altered: List<Text> = ["{number[..at]}{typed}{number[at + 1..]}"]
+  if typed is not '0'..='9' {
+    altered += ["{number[..at]}{typed}{number[at..]}", "{number}{typed}"]
+  }
+
+  for written in altered {
+    ledger = parse(record_with(written)) catch _ { continue }
+    expect ledger.find(number, none) is not none
+  }
+}
