@@ -20,9 +20,10 @@
 14. A dismissed reply is never granted or listed.
 15. If any line of the decisions is bad, nothing is saved or reported.
 16. No reply is matched by a sender's address that the roll has for more than one summons.
-17. Without `--by-sender`, a reply is matched only by its number, and every answer is as it was before that option, except where an option is given twice.
+17. Without `--by-sender`, a reply is matched only by its number, and every answer is as it was before that option, except where an option is given twice, or a summons on record was altered.
 18. No reply that has another juror's number is matched by its sender.
 19. A reply that has been granted never gets a second deferral by its sender.
+20. No juror gets a second deferral because their summons on record is punctuated differently.
 
 ## Other rules
 - A summons number is digits, the last of which is a Luhn check digit. Its length is taken from the roll.

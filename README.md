@@ -84,6 +84,8 @@ A bad line stops the run with exit code 2, before anything is saved or reported,
 - it grants to a summons that isn't on the roll, to a juror who has a deferral under any summons, or with no address to confirm to.
 - it moves a deferral that isn't on record, or whose week has begun.
 
+A summons in the record has to be just digits, with a right check digit, though it may have lost its leading zeros. Any other, such as `1234-5678-2` or a spreadsheet's `1.2E+08`, stops the run with exit code 2, and the message gives its line.
+
 In the record, a clerk's grant has no `requested_week` or `reply`, and the last column, `moved_from`, has the weeks that a deferral had before. A record without that column gains it in the next run, and earlier versions of the tool then refuse it.
 
 ## Limits
@@ -145,6 +147,7 @@ The first two lists are about the deferrals that replies get.
 - A reply is counted as dismissed just when its code is among those that were read, and then it's never granted.
 
 **The record**
+- It opens only if each summons in it is just digits, with a right check digit. That every record which the tool wrote does open is only tested.
 - It never holds two deferrals for one summons number or one recorded `juror_id`. If the roll links two summonses after one has been deferred, the other gets nothing. A run never removes or alters a deferral that it read from there, except to mark a confirmation as written, or to change its week as a `move` line says. It keeps the weeks that it had before.
 - Every juror with a reply that can be granted, and isn't dismissed, ends up with a deferral, unless the next rule stops it. If they had none, it's the first such reply that counts.
 - A reply never gets a deferral by its sender if one on record was granted for a reply with its code. Where it would have, it's listed for the same reason as without the option.

@@ -248,12 +248,14 @@ pub fn Ledger.mark_written(edit self, summons: Str, move_count: Size) {
   @grants[at] = @grants[at].marked_written(move_count)
 }
 
-pub type Damaged = other_columns | second_deferral(line_number: Int)
+pub type Damaged = other_columns | bad_summons(line_number: Int) | second_deferral(line_number: Int)
 
 Damaged is Shown {
   fn text(self) -> Text {
     match self {
       :other_columns => "expected just the columns {csv.column_names<Grant>().join(",")}"
+      :bad_summons(line_number) =>
+        "line {line_number}: a summons number has to be just digits, with a right check digit"
       :second_deferral(line_number) => "line {line_number}: this juror already has a deferral"
     }
   }
@@ -279,6 +281,11 @@ pub fn parse(text: Str) -> Ledger {
       allow_missing: ["moved_from"],
       unescape_formulas: true,
     })
+
+    // Otherwise the juror's next reply wouldn't find this deferral.
+    if summons.Number.parse(grant.summons) is none and grant.summons != "0" {
+      fail Damaged.bad_summons(reader.line)
+    }
 
     if ledger.find(grant.summons, grant.juror_id) is not none {
       fail Damaged.second_deferral(reader.line)

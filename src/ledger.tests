@@ -48,7 +48,7 @@ test "every deferral survives a save, in its place" (grants: List<Grant>) {
   var distinct = List<Grant>()
   for at, grant in grants {
     juror_id = grant.juror_id.map(id => "{id}#{at}")
-    distinct.push(Grant { ..grant, summons: "{grant.summons}#{at}", juror_id })
+    distinct.push(Grant { ..grant, summons: with_check_digit("0{at}"), juror_id })
   }
 
   expect reloaded(distinct) == distinct
@@ -71,8 +71,13 @@ test "a code that a spreadsheet would change survives a save" {
     " 7",
     "7\r\n",
   )
-  grant = Grant { ..parse(header + cy).grants[0], summons: code, juror_id: code, reply: code }
+  grant = Grant { ..parse(header + cy).grants[0], juror_id: code, reply: code }
   expect reloaded([grant]) == [grant]
+}
+
+test "a summons that a spreadsheet would change survives a save" {
+  number = with_check_digit(each("0", "007", "12345678901", "123456789012345678"))
+  expect parse(record_with(number)).grants.map(grant => grant.summons) == [number]
 }
 
 test "a sender's address can't run as a formula" {
@@ -149,7 +154,11 @@ test "a record that opens still has its juror, whatever was typed into the summo
   }
 
   for written in altered {
-    ledger = parse(record_with(written)) catch _ { continue }
+    ledger = parse(record_with(written)) catch e {
+      expect e is Damaged(:bad_summons(2))
+      continue
+    }
+
     expect ledger.find(number, none) is not none
   }
 }
