@@ -1330,6 +1330,25 @@ test "an altered summons in the record stops the run" with scenarios {
   })
 }
 
+test "a juror_id that's added later counts, whichever file has lost its zeros" with scenarios {
+  with_office(() => {
+    (on_record, on_roll) = (each("012345674", "12345674"), each("012345674", "12345674"))
+    write_record([on_record])
+    write_file(
+      "roll",
+      """
+        summons,juror_id,name,email,service_date
+        {on_roll},J7,Kim,kim@example.com,2027-03-01
+        345678908,J7,Kim,kim@example.com,2027-03-08
+        """,
+    )
+    write_replies(["Defer 345678908 to 3 May"])
+    expect sort_replies().stdout.lines()[2]
+      == "    {on_record} Kim: already deferred to the week of 2027-04-05"
+    expect decide("grant 345678908 2027-05-03").exit_code == 2 and recorded().size == 1
+  })
+}
+
 // A plain model of the whole command, for the sample roll and the example's blackouts. It counts
 // weeks from the one of 1 March 2027, and its last week is the last that's within six months.
 table Summons | digits: Str | person: Str | address: Str      | own_week: Int | last_week: Int {
