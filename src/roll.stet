@@ -3,6 +3,7 @@ import csv
 import printf
 import smtp
 import time { Date }
+import ./ledger { summons_key }
 import ./summons
 
 pub data Juror {
@@ -56,8 +57,19 @@ pub fn Roll.has_row(self, digits: Str) -> Bool {
   @jurors.has(digits) or @numbers_left_out.has(digits)
 }
 
-// The `juror_id` that this summons has, if it's on the roll.
-pub fn Roll.id_of(self, digits: Str) -> Text? { (try @jurors.get(digits)).id }
+// The `juror_id` that this summons has on the roll, even if either has lost its leading zeros.
+pub fn Roll.id_of(self, digits: Str) -> Text? {
+  claim if @jurors.get(digits)?.id is some(id) { result == id }
+  claim if result is some(id) {
+    any other, juror in @jurors { summons_key(other) == summons_key(digits) and juror.id == id }
+  } else {
+    every other, juror in @jurors {
+      summons_key(other) != summons_key(digits) or juror.id is none
+    }
+  }
+
+  (try @jurors.get(digits)).id
+}
 
 // The juror with this address, in capitals or not, if no other row has it. A row that was left out
 // counts too, since mail from its address may be that juror's.
