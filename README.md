@@ -148,7 +148,7 @@ The first two lists are about the deferrals that replies get.
 
 **The record**
 - It opens only if each summons in it is just digits, with a right check digit. That every record which the tool wrote does open is only tested.
-- It never holds two deferrals for one summons number or one recorded `juror_id`. If the roll links two summonses after one has been deferred, the other gets nothing. A run never removes or alters a deferral that it read from there, except to mark a confirmation as written, or to change its week as a `move` line says. It keeps the weeks that it had before.
+- It never holds two deferrals for one summons number or one recorded `juror_id`. If the roll links two summonses after one has been deferred, the other gets nothing, even if the first has lost its leading zeros. A run never removes or alters a deferral that it read from there, except to mark a confirmation as written, or to change its week as a `move` line says. It keeps the weeks that it had before.
 - Every juror with a reply that can be granted, and isn't dismissed, ends up with a deferral, unless the next rule stops it. If they had none, it's the first such reply that counts.
 - A reply never gets a deferral by its sender if one on record was granted for a reply with its code. Where it would have, it's listed for the same reason as without the option.
 - Each reply has one outcome. That's "granted" just when the reply added a deferral, and "granted before" only if it has the same code as the reply that the juror's deferral was granted for. Every other outcome is "dismissed", or one for the clerk.

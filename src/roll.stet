@@ -21,6 +21,7 @@ pub type Roll {
   pub readonly numbers_left_out: Set<Text> = Set(),  // those lines' numbers
   pub readonly addresses_left_out: Set<Text> = Set(),  // those lines' addresses, in lower case
   by_address: Map<Text, Text?> = Map(),  // each address's summons, or none if it has several
+  id_by_key: Map<Text, Text> = Map(),  // each `juror_id`, by its summons without leading zeros
 }
   claim every digits, juror in @jurors { juror.number.digits == digits }
   claim every digits, _ in @jurors { @number_lengths.has(digits.size) }
@@ -40,6 +41,10 @@ pub type Roll {
         }
       }
     }
+  }
+  claim every digits, juror in @jurors { juror.id is none or @id_by_key.has(summons_key(digits)) }
+  claim every key, id in @id_by_key {
+    any digits, juror in @jurors { summons_key(digits) == key and juror.id == id }
   }
 
 pub spec fn Juror.address_key(self) -> Text? { (try @email).as_str().lower_ascii() }
@@ -68,7 +73,7 @@ pub fn Roll.id_of(self, digits: Str) -> Text? {
     }
   }
 
-  (try @jurors.get(digits)).id
+  @jurors.get(digits)?.id else @id_by_key.get(summons_key(digits))
 }
 
 // The juror with this address, in capitals or not, if no other row has it. A row that was left out
@@ -149,6 +154,7 @@ fn Roll.add(edit self, row: Row, line_number: Int) {
     @by_address[key] = if @by_address.has(key) { none } else { some(digits) }
   }
 
+  if row.juror_id is some(id) { @id_by_key[summons_key(digits)] = id }
   @jurors[digits] = Juror {
     number,
     id: row.juror_id,

@@ -334,8 +334,7 @@ pub proof fn by_sender_keeps_reason(reply: Reply, roll: Roll, calendar: Calendar
 // The deferral is this juror's, by the id that it was granted under or the one that it has on the
 // roll now. They differ if the clerk has since found that two summonses are one person's.
 spec fn belongs_to(deferral: Grant, digits: Str, id: Text?, roll: Roll) -> Bool {
-  deferral.is_for(digits, id)
-    or (id is not none and roll.jurors.get(deferral.summons) is some(juror) and juror.id == id)
+  deferral.is_for(digits, id) or (id is not none and roll.id_of(deferral.summons) == id)
 }
 
 pub spec fn is_deferred(digits: Str, id: Text?, on_record: [Grant], roll: Roll) -> Bool {
