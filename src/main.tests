@@ -1349,6 +1349,52 @@ test "a juror_id that's added later counts, whichever file has lost its zeros" w
   })
 }
 
+test "a form's field number isn't granted as the day" with scenarios {
+  with_office(() => {
+    write_office_replies([
+      ("ann@example.com", "Summons 410000004", "Preference 1: June 14th\nPreference 2: June 21st"),
+      ("bo@example.com", "Summons 410001374", "Preferred week 1: June 7, 2027"),
+      ("cy@example.com", "Summons 410002745", "Preference 1 - June 14th"),
+      (
+        "di@example.com",
+        "Summons 410004113",
+        "Please defer me to May - 2 of my staff are off in March.",
+      ),
+      ("ed@example.com", "Summons 410005482", "Preference: June 14th"),
+      ("flo@example.com", "Summons 410006852", "Please defer me to 5-Apr-2027."),
+      ("gus@example.com", "Summons 410008221", "Please defer me to 12\nApril."),
+      (
+        "hal@example.com",
+        "Summons 410009591",
+        "Please defer me to 3 May - 2 of my staff are off in March.",
+      ),
+    ])
+    expect sort_replies().stdout.trim_suffix("\n") == """
+      Granted:
+        Reply 5 from ed@example.com, "Summons 410005482"
+          410005482 Ed Ray: week of 2027-06-14, confirmation to ed@example.com
+        Reply 6 from flo@example.com, "Summons 410006852"
+          410006852 Flo Kent: week of 2027-04-05, confirmation to flo@example.com
+        Reply 7 from gus@example.com, "Summons 410008221"
+          410008221 Gus Hall: week of 2027-04-12, confirmation to gus@example.com
+        Reply 8 from hal@example.com, "Summons 410009591"
+          410009591 Hal Moss: week of 2027-05-03, confirmation to hal@example.com
+
+      Matched, but not granted:
+        Reply 1 from ann@example.com, "Summons 410000004"
+          410000004 Ann Lee: it doesn't clearly ask for a new week
+        Reply 2 from bo@example.com, "Summons 410001374"
+          410001374 Bo Diaz: it doesn't clearly ask for a new week
+        Reply 3 from cy@example.com, "Summons 410002745"
+          410002745 Cy Park: it doesn't clearly ask for a new week
+        Reply 4 from di@example.com, "Summons 410004113"
+          410004113 Di Shah: it doesn't clearly ask for a new week
+
+      8 replies: 4 granted, 0 granted before, 0 not matched, 4 matched but not granted
+      """
+  })
+}
+
 // A plain model of the whole command, for the sample roll and the example's blackouts. It counts
 // weeks from the one of 1 March 2027, and its last week is the last that's within six months.
 table Summons | digits: Str | person: Str | address: Str      | own_week: Int | last_week: Int {
