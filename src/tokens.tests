@@ -128,3 +128,79 @@ test "two digits after an apostrophe are never a day" (day: Day, month: Month) {
     expect shown("{apostrophe}5 April {apostrophe}2027") == "2027:4/5"
   }
 }
+
+const separators: List<Text> = [
+  ":",
+  ": ",
+  " : ",
+  ":\n",
+  ":\n\n",
+  ":-",
+  " - ",
+  " -",
+  "- ",
+  " -- ",
+  " -\n",
+  "\n- ",
+  "\t-",
+  "\u{a0}–",
+  " – ",
+  "— ",
+  " ― ",
+  " − ",
+]
+
+test "a colon or a spaced dash parts a number from a month, as a full stop does" (
+  day: Day,
+  other_day: Day,
+  month: Month,
+  year: Year,
+) {
+  name = time.month_names[month]
+  short_name = "{name[..3]}"
+  for (first, second) in [
+    ("{day}", "{name}"),
+    ("{day}th", "{short_name}"),
+    ("{day}", "of {name}"),
+    ("{day}th of", "{name}"),
+    ("{day}", "{name} {other_day}th"),
+    ("{name} {day}", "{name} {other_day}"),
+    ("4/19", "{name}"),
+    ("{name}", "{day}"),
+    ("{name}", "the {day}th"),
+    ("{short_name}.", "{day}"),
+    ("{day} {name}", "{other_day}"),
+    ("{day} {name}", "{year}"),
+    ("{day} {name},", "{year}"),
+    ("{day} {name}", "{other_day} {name}"),
+  ] {
+    for separator in separators {
+      expect dates_in("{first}{separator}{second}") == dates_in(first) + dates_in(second)
+    }
+  }
+}
+
+test "a bare hyphen or a line break doesn't part them" (day: Day, year: Year) {
+  for joint in ["-", "–", "\n", "-\n", "\r\n"] {
+    for written in ["{day}{joint}Apr{joint}{year}", "April{joint}{day}, {year}"] {
+      expect shown("week: {written} - ") == "week {year}:4/{day}"
+    }
+  }
+}
+
+test "elsewhere, a colon or a dash is just a space" {
+  for (first, second) in [
+    ("may I have summons no", "18"),
+    ("summons no.", "18"),
+    ("1234", "5678"),
+    ("5 April 10", "30"),
+    ("march 8", "19"),
+    ("april 5", "2028"),
+    ("from", "5 April"),
+    ("5 April", "please"),
+  ] {
+    for separator in [": ", " - ", " — "] {
+      expect read("{first}{separator}{second}") == read("{first} {second}")
+    }
+  }
+}
