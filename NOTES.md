@@ -20,7 +20,7 @@
 14. A dismissed reply is never granted or listed.
 15. If any line of the decisions is bad, nothing is saved or reported.
 16. No reply is matched by a sender's address that the roll has for more than one summons.
-17. Without `--by-sender`, a reply is matched only by its number, and every answer is as it was before that option, except where an option is given twice, or a summons on record was altered.
+17. Without `--by-sender`, a reply is matched only by its number, and every answer is as it was before that option, except where an option is given twice, a summons on record was altered, or a colon or a dash is between a number and a month's name.
 18. No reply that has another juror's number is matched by its sender.
 19. A reply that has been granted never gets a second deferral by its sender.
 20. No juror gets a second deferral because their summons on record is punctuated differently.
@@ -37,6 +37,7 @@
 - "Until the week commencing 8 April" and "from w/c 8 April" count as "until the week of 8 April". In "the week starting from 8 April", that's the earliest day.
 - A date with no year is taken to be from three calendar months before the service date to eight after. After a month's name, 1900 to 2099 is a year. Two digits there, as in "5 April 26", send the reply to the clerk unless they agree with the year that's taken, or have no apostrophe and begin a time or another day.
 - A blank line or a form's field ends a date, even after "Apr".
+- A colon or a spaced dash next to a month's name parts it from a year too, so "5 April - 2028" has none, though "April 5 - 2028" does. A line break isn't a space beside a dash.
 - "5 April or 12 April" asks for the first. Two separate requests for different weeks are listed for the clerk.
 - A clause ends at a comma, a bracket, or a word such as "and", "but", "if" or "please". A dash, a colon or a single line break doesn't end one, and nor does the "if" of "not sure if" or "don't know if".
 - A blank line, or a line that begins like a form's field ("Preferred week: …"), starts a new sentence, unless the line before it ends in a colon. A line that begins with "I" is a field only after another field.

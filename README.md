@@ -41,6 +41,8 @@ A date that's asked for just after "from", "until", "till", "starting", "beginni
 
 A full stop after a day's number or a month's whole name ends the date, but "5 Apr. 2028" keeps its year. Two digits after an apostrophe are never a day, so "May '27" asks for no week.
 
+A number and a month's name, in either order, aren't one date if a colon, or a dash with a space beside it, is between them. So "Preference 1: June 14th" and "Please defer me to May - 2 of my staff are off" go to the clerk. "5-Apr-2027" is a date, and so is one that's only broken across lines.
+
 A request for a week before the original one goes to the clerk too, since it may be a slip of the year.
 
 ## Matching by sender
@@ -93,11 +95,12 @@ In the record, a clerk's grant has no `requested_week` or `reply`, and the last 
 Wording can still be misread, so look over what was granted before you send the mails, and correct it with a `move`. Each of these is granted:
 
 - **A doubt in another clause:** "Please defer me to 5 April. I doubt I could serve 5 April."
-- **A range of days,** which may be when the juror is away. "Deferral request: 1 March to 12 March" and "Deferral request: 8 March - 19 March" both get 8 March.
+- **A range of days,** which may be when the juror is away. "Deferral request: 1 March to 12 March", "Deferral request: 8 March - 19 March" and "Deferral request: March 8 - March 19" all get 8 March.
 - **Words after a date** that the words before it ask for, unless one is a known refusal: "I'd like the week of 5 April excluded", or "The proposed date of 5 April is inconvenient".
 - **A refusal past its clause:** "I am not, however, available on 5 April", "Available on 5 April? No.", or a subject of "Week of 8 March" above "I am away that week". In mail that has only HTML, each `<div>` ends a sentence too.
 - **A mistyped number that's in groups, has a hyphen or has the wrong length,** beside someone else's valid one. "My number is 1234-5678-3 and my wife's is 234567899. Please defer me to 5 April" defers the wife.
 - **A number on the line after a date,** if there's no full stop or only an abbreviation's. "5 April" or "5 Apr." above "2028 Elm Street" is read as 2028, and "May" above "12 Elm Street" as 12 May.
+- **A field's number just before a month,** with no colon or spaced dash between them. "Preference 1 June 14th" is read as 1 June, and gets 31 May.
 - **A heading that looks like a greeting:** "Hi, Out Of Town:" above "Week of 5 April".
 - **An earliest day that isn't a request,** or that has other words before it, as in "until maybe 8 April". It doesn't count, so "I'm not free until 5 July. Please defer me to 5 July" gets the nearest week, which is 28 June if July is blacked out.
 - **With `--by-sender`, a request on someone else's behalf** that doesn't have their number as the roll has it. If that's missing or old, or is mistyped in groups, in a quotation or at the wrong length, the reply defers the juror whose address it came from, and From isn't checked for forgery. If the roll is then corrected so that the reply matches the other juror, it defers them too.

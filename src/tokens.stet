@@ -30,11 +30,12 @@ pub type Role =
 pub data MonthDay { month: Int, day: Int }
 
 // A numeral is digits that may have hyphens, slashes, dots or apostrophes between them. It keeps
-// the apostrophe of "'27" too. A gap is a blank line, or the start of a form's field.
-type Piece = word(Text) | numeral(Text) | mark(Char) | gap
+// the apostrophe of "'27" too. A gap is a blank line, or the start of a form's field. A divider is
+// a colon, or a dash with a space beside it.
+type Piece = word(Text) | numeral(Text) | mark(Char) | gap | divider
 
 pub fn read(text: Str) -> List<Token> {
-  pieces = split_pieces(text)
+  pieces = without_idle_dividers(split_pieces(text))
   var tokens = List<Token>(), at = 0
   while at < pieces.size {
     rest = pieces[at..]
@@ -55,6 +56,7 @@ pub fn read(text: Str) -> List<Token> {
       :numeral(numeral) => tokens.append(read_numeral(numeral))
       :mark(mark) => tokens.push(if mark is ',' | '(' | ')' { :pause } else { :stop })
       :gap => tokens.push(:stop)
+      :divider => {}
     }
 
     at += 1
@@ -179,9 +181,50 @@ fn split_line(line: Str, edit pieces: List<Piece>) {
       pieces.push(:word(run))
     } else {
       if chars[at] is '.' | '?' | '!' | ';' | ',' | '(' | ')' { pieces.push(:mark(chars[at])) }
+      if is_divider(chars, at) { pieces.push(:divider) }
       at += 1
     }
   }
+}
+
+fn is_divider(chars: [Char], at: Int) -> Bool {
+  if chars[at] is not '-' | '\u{2014}' | '\u{2015}' | '\u{2212}' { return chars[at] == ':' }
+  [at - 1, at + 1].any(beside => chars.get(beside) is some(c) and c.is_space())
+}
+
+// Keeps a divider only between a number and a month's name, as in "1: June" or "May - the 2nd",
+// where it stops them from being read as one date.
+fn without_idle_dividers(take pieces: List<Piece>) -> List<Piece> {
+  var kept = List<Piece>(), previous: Int? = none, is_divided = false
+  for piece in take pieces {
+    if piece is :divider {
+      is_divided = true
+      continue
+    }
+
+    if not may_link_date(piece) {
+      if is_divided and previous is some(at) and are_number_and_month(kept[at], piece) {
+        kept.push(:divider)
+      }
+
+      previous = kept.size
+      is_divided = false
+    }
+
+    kept.push(piece)
+  }
+
+  kept
+}
+
+// Whether this may come between a date's month and its day or year.
+fn may_link_date(piece: Piece) -> Bool {
+  piece is :word("st" | "nd" | "rd" | "th" | "of" | "the") | :mark('.' | ',')
+}
+
+fn are_number_and_month(one: Piece, other: Piece) -> Bool {
+  (one is :numeral(_) and read_month(other) is not none)
+    or (other is :numeral(_) and read_month(one) is not none)
 }
 
 // Drops each apostrophe, unless it's between digits or just before two.
