@@ -154,3 +154,10 @@ _, by_number = sort_afresh(lambda number: f"Summons {number}")
 report, by_sender = sort_afresh(lambda _: rng.choice(["Jury duty", "390000008"]), "--by-sender")
 assert by_sender and by_sender == [it for it in by_number if sharing[it[0]["email"]] == 1]
 assert report.count(" (matched by sender)\n") == list(sharing.values()).count(1)
+
+# The search for another juror's number takes linear time, and finds it after a million others.
+sender = next(number for number in numbers[1:] if sharing[homes[number]] == 1)
+with open("replies.mbox", "w") as file:
+    for last in ["", " ".join(numbers[0])]:
+        file.write(f"From -\nFrom: {homes[sender]}\n\nHello\n> {'7 - ' * 1_000_000}{last}\n\n")
+assert run("--by-sender").endswith(" 1 not matched, 1 matched but not granted\n")
