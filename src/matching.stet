@@ -113,6 +113,16 @@ pub fn has_two_unbroken(written: [Token], roll: Roll) -> Bool {
 
 // Whether a number of a summons's length was typed unbroken, and its check digit fails.
 pub fn has_mistyped(written: [Token], roll: Roll) -> Bool {
+  claim result == any token in written {
+    if token is :number(number) {
+      runs = if number.parts.is_empty() { [number.digits] } else { number.parts }
+      (every run in runs { roll.number_lengths.has(run.size) })
+        and any run in runs { not summons.passes_check(run.bytes) }
+    } else {
+      false
+    }
+  }
+
   written.any(token => unbroken_in(token, roll).any(run => summons.Number.parse(run) is none))
 }
 

@@ -113,7 +113,11 @@ pub fn assess(reply: Reply, roll: Roll, calendar: Calendar, by_sender: Bool = fa
       not result.is_by_sender() and is_read_for(juror, result.finding, reply, written, calendar)
     } else if by_sender
         and roll.sole_juror_at(reply.sender) is some(sender)
-        and not may_be_for_another(reply, written, sender, roll) {
+        and not matching.has_two_unbroken(written, roll)
+        and not matching.has_mistyped(written, roll)
+        and not matching.mentions_another(reply.subject, sender.number.digits, roll)
+        and not matching.mentions_another(reply.body.own, sender.number.digits, roll)
+        and not matching.mentions_another(reply.body.quoted, sender.number.digits, roll) {
       result.is_by_sender() and is_read_for(sender, result.finding, reply, written, calendar)
     } else {
       result.finding is :unmatched(:mismatch(_))
@@ -324,7 +328,7 @@ pub proof fn by_sender_changes_no_other(reply: Reply, roll: Roll, calendar: Cale
   }
 }
 
-// One that is keeps the very reason that it's listed for without the option.
+// A reply that's matched by its sender keeps the reason that it's listed for without the option.
 pub proof fn by_sender_keeps_reason(reply: Reply, roll: Roll, calendar: Calendar) {
   claim if assess(reply, roll, calendar, true).number_mismatch is some(mismatch) {
     assess(reply, roll, calendar, false).finding == :unmatched(:mismatch(mismatch))
