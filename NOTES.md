@@ -48,7 +48,7 @@
 - A name, any number but the juror's summons number, and any date outside the original week aren't part of asking.
 - "Any day but", "every week but" and the like count as "any week but", which also covers the dates listed after the first, as in "any week but 8 March and 5 April".
 - A request with other words before its date still counts as a second week.
-- The number and the week are read from the subject and the juror's own words. Quoted mail is searched only for the number, and only if those have none of the right length. Attachments aren't read, and nor is text that's struck out in HTML.
+- The number and the week are read from the subject and the juror's own words. Quoted mail is searched only for the number, and only if those have none of the right length, or for rule 18. Attachments aren't read, and nor is text that's struck out in HTML.
 - A quotation is a blockquote, a line that begins with ">", or all that follows a header such as "From:", "De:", "Original message" or an unmarked "On … wrote:".
 - Two numbers that are on the roll match nobody, however they're typed.
 - For rule 18, a number's groups may have anything but a word between them, and may be a date's digits too. Part of a longer unbroken number doesn't count.

@@ -95,15 +95,17 @@ In the record, a clerk's grant has no `requested_week` or `reply`, and the last 
 Wording can still be misread, so look over what was granted before you send the mails, and correct it with a `move`. Each of these is granted:
 
 - **A doubt in another clause:** "Please defer me to 5 April. I doubt I could serve 5 April."
-- **A range of days,** which may be when the juror is away. "Deferral request: 1 March to 12 March", "Deferral request: 8 March - 19 March" and "Deferral request: March 8 - March 19" all get 8 March.
+- **A range of days,** which may be when the juror is away. "Deferral request: 1 March to 12 March" gets 8 March, and so do "8 March - 19 March", "8 March - 19" and "March 8 - March 19" there.
 - **Words after a date** that the words before it ask for, unless one is a known refusal: "I'd like the week of 5 April excluded", or "The proposed date of 5 April is inconvenient".
 - **A refusal past its clause:** "I am not, however, available on 5 April", "Available on 5 April? No.", or a subject of "Week of 8 March" above "I am away that week". In mail that has only HTML, each `<div>` ends a sentence too.
 - **A mistyped number that's in groups, has a hyphen or has the wrong length,** beside someone else's valid one. "My number is 1234-5678-3 and my wife's is 234567899. Please defer me to 5 April" defers the wife.
 - **A number on the line after a date,** if there's no full stop or only an abbreviation's. "5 April" or "5 Apr." above "2028 Elm Street" is read as 2028, and "May" above "12 Elm Street" as 12 May.
 - **A field's number just before a month,** with no colon or spaced dash between them. "Preference 1 June 14th" is read as 1 June, and gets 31 May.
+- **A year that a colon or a spaced dash parts from its month.** It isn't read, so "Please defer me to 5 April - 2026" gets 5 April 2027.
 - **A heading that looks like a greeting:** "Hi, Out Of Town:" above "Week of 5 April".
 - **An earliest day that isn't a request,** or that has other words before it, as in "until maybe 8 April". It doesn't count, so "I'm not free until 5 July. Please defer me to 5 July" gets the nearest week, which is 28 June if July is blacked out.
 - **With `--by-sender`, a request on someone else's behalf** that doesn't have their number as the roll has it. If that's missing or old, or is mistyped in groups, in a quotation or at the wrong length, the reply defers the juror whose address it came from, and From isn't checked for forgery. If the roll is then corrected so that the reply matches the other juror, it defers them too.
+- **With `--by-sender`, an old reply that the clerk settled,** once its line is removed and its address has passed to another summons. The record doesn't name it, so it counts as a new reply.
 
 These go to the clerk, though they may be plain requests:
 
@@ -129,7 +131,7 @@ The first two lists are about the deferrals that replies get.
 
 **Whose reply it is**
 - A deferral is granted only under a summons number that's on the roll and whose check digit is right. Unless the reply was matched by its sender, that number is written in it. The deferral has the roll's name and address, or the sender's address if the roll has none.
-- A juror's number is found, whole or in groups, if no other number is next to it and none of it was taken for a date. A quotation is searched only if the juror's own words have no number of the right length. A reply is matched if just one of the numbers that were found is on the roll, and its subject and own words have no other unbroken number of that length.
+- A juror's number is found, whole or in groups, if no other number is next to it and none of it was taken for a date. A quotation is searched for it only if the juror's own words have no number of the right length. A reply is matched if just one of the numbers that were found is on the roll, and its subject and own words have no other unbroken number of that length.
 - With `--by-sender`, a reply whose numbers match nobody is matched by its sender if the roll has that address for exactly one summons, unless one of the next three rules stops it. No other reply is matched by its sender, or is read or matched differently because of the option. Finding the address in From, and counting the addresses of rows with a wrong check digit, is only tested.
 - No reply is matched by its sender if its subject, own words or quotations have another row's number, whole or in groups, or if its subject or own words have an unbroken number of a summons's length whose check digit fails. Finding the groups of digits, and keeping the numbers of rows that are left out, is only tested.
 - A reply whose subject and own words have two different unbroken numbers of a summons's length defers nobody, whoever sent it. Telling which numbers are unbroken is only tested.
@@ -150,7 +152,7 @@ The first two lists are about the deferrals that replies get.
 - A reply is counted as dismissed just when its code is among those that were read, and then it's never granted.
 
 **The record**
-- It opens only if each summons in it is just digits, with a right check digit. That every record which the tool wrote does open is only tested.
+- It opens only if each summons in it is just digits, with a right check digit, which is checked in every run. That every record which the tool wrote does open is only tested.
 - It never holds two deferrals for one summons number or one recorded `juror_id`. If the roll links two summonses after one has been deferred, the other gets nothing, even if the first has lost its leading zeros. A run never removes or alters a deferral that it read from there, except to mark a confirmation as written, or to change its week as a `move` line says. It keeps the weeks that it had before.
 - Every juror with a reply that can be granted, and isn't dismissed, ends up with a deferral, unless the next rule stops it. If they had none, it's the first such reply that counts.
 - A reply never gets a deferral by its sender if one on record was granted for a reply with its code. Where it would have, it's listed for the same reason as without the option.
@@ -163,7 +165,7 @@ The first two lists are about the deferrals that replies get.
 
 ## What's only tested
 
-- Reading the roll, the blackouts, the decisions, today's date and the mail, including that no message is skipped, and telling a juror's own words from a quotation.
+- Reading the options, the roll, the blackouts, the decisions, today's date and the mail, including that no message is skipped, and telling a juror's own words from a quotation.
 - Splitting a reply into words, numbers and dates, including where a date ends, finding its greeting, and which words are on the lists.
 - The rest of the rule about what comes before a date: other numbers and dates, "any week but", and a clause that carries on past an aside, a weekday's comma or the "if" of a doubt.
 - The rule about what comes after a date, and that a list of weeks away isn't a request.
@@ -177,4 +179,4 @@ The first two lists are about the deferrals that replies get.
 
 ## What's checked at run time
 
-- A record with two deferrals for one juror, or an outbox that confirms a summons that isn't on record, stops the run before it grants anything. So does a record or an outbox that isn't an ordinary file of its own.
+- A record with a summons that isn't a valid number, or with two deferrals for one juror, or an outbox that confirms a summons that isn't on record, stops the run before it grants anything. So does a record or an outbox that isn't an ordinary file of its own.
