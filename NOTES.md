@@ -1,29 +1,19 @@
 # Notes
 
-## Open questions about the spec
-- **Does another juror's number stop a match by sender if it's typed without its leading zeros?** It doesn't, since a reply's number has to be as the roll has it. The alternative is to ignore zeros, but then a day, a house number or a ZIP code could pass for a number such as 000062703.
-
 ## Rules that must always hold
 1. A summons number whose check digit fails is never matched.
-2. No juror gets a second deferral, however many replies they send, and whatever the clerk decides.
+2. No juror gets a second deferral, however many replies they send, whatever the clerk decides, and however their summons is punctuated on record.
 3. A week that's granted or moved to starts on a Monday, is within six months after the original service date, isn't blacked out, and hasn't begun yet.
-4. Unless the clerk decides otherwise, a juror who asks for a later week gets it if it's allowed, and otherwise the nearest one that is, or the first after it if they gave an earliest day. A request for a week before the original one is never granted.
+4. Unless the clerk decides otherwise, a juror who asks for a later week gets it if it's allowed, and otherwise the nearest one that is. If they gave an earliest day, they get the first allowed week from then on, and never one before it. A request for a week before the original one is never granted.
 5. Running the tool again with the same files grants nothing new, and changes nothing.
-6. Every grant and every move gets one confirmation, with a Message-ID of its own, and none is written for one that isn't on record, even if a run is cut short.
-7. No reply is lost: each is granted, repeats what was granted, is listed for the clerk, or was dismissed by the clerk.
+6. Every grant and every move gets one confirmation, with a Message-ID of its own, and none is written for one that isn't on record. Once a run has finished, each juror's last confirmation gives the week on record. All of that holds after a move back, or a run that was cut short.
+7. No reply is lost: each is granted, repeats what was granted, is listed for the clerk, or was dismissed by the clerk. A listed reply doesn't use up the juror's deferral, and a dismissed one is never granted or listed.
 8. A date with words before it in its clause that aren't part of asking is never granted.
-9. A reply that's listed for the clerk doesn't use up the juror's deferral.
-10. No reply is granted a week that starts before its earliest day. The clerk's decisions hold whatever the replies say.
-11. A reply with two different unbroken numbers of a summons's length, outside its quotations, defers nobody.
-12. Once a run has finished, each juror's last confirmation gives the week on record, even after a move back, or an earlier run that was cut short.
-13. Only a `move` changes a week on record.
-14. A dismissed reply is never granted or listed.
-15. If any line of the decisions is bad, nothing is saved or reported.
-16. No reply is matched by a sender's address that the roll has for more than one summons.
-17. Without `--by-sender`, a reply is matched only by its number, and every answer is as it was before that option, except where an option is given twice, a summons on record was altered, or a colon or a dash is between a number and a month's name.
-18. No reply that has another juror's number is matched by its sender.
-19. A reply that has been granted never gets a second deferral by its sender.
-20. No juror gets a second deferral because their summons on record is punctuated differently.
+9. A reply with two different unbroken numbers of a summons's length, outside its quotations, defers nobody.
+10. The clerk's decisions hold whatever the replies say, and only a `move` changes a week on record.
+11. If any line of the decisions is bad, nothing is saved or reported.
+12. A reply is matched by its sender only with `--by-sender`, and never if the roll has that address for more than one summons, or if the reply has another juror's number.
+13. A reply that has been granted never gets a second deferral by its sender.
 
 ## Other rules
 - A summons number is digits, the last of which is a Luhn check digit. Its length is taken from the roll.
@@ -48,13 +38,13 @@
 - A name, any number but the juror's summons number, and any date outside the original week aren't part of asking.
 - "Any day but", "every week but" and the like count as "any week but", which also covers the dates listed after the first, as in "any week but 8 March and 5 April".
 - A request with other words before its date still counts as a second week.
-- The number and the week are read from the subject and the juror's own words. Quoted mail is searched only for the number, and only if those have none of the right length, or for rule 18. Attachments aren't read, and nor is text that's struck out in HTML.
+- The number and the week are read from the subject and the juror's own words. Quoted mail is searched only for the number, and only if those have none of the right length, or for rule 12. Attachments aren't read, and nor is text that's struck out in HTML.
 - A quotation is a blockquote, a line that begins with ">", or all that follows a header such as "From:", "De:", "Original message" or an unmarked "On … wrote:".
 - Two numbers that are on the roll match nobody, however they're typed.
-- For rule 18, a number's groups may have anything but a word between them, and may be a date's digits too. Part of a longer unbroken number doesn't count.
+- For rule 12, a number's groups may have anything but a word between them, and may be a date's digits too. Part of a longer unbroken number doesn't count. Nor does a number without its leading zeros, or a day, a house number or a ZIP code could pass for one such as 000062703.
 - A reply that was granted before is listed as not matched only while its sender would get a deferral by it. If that juror has one by now, or the reply can't be granted to them, it's listed under their name.
 - Only the letters A to Z count alike in either case, as the roll's addresses have no others. A From with several addresses matches nobody.
-- A hyphen that only joins numbers of a summons's length, as in "123456782-234567899", leaves each of them unbroken. For rule 11, the digits of a date are never a second number.
+- A hyphen that only joins numbers of a summons's length, as in "123456782-234567899", leaves each of them unbroken. For rule 9, the digits of a date are never a second number.
 - A reply that isn't matched is listed in every run until it's dismissed, even if a deferral is on record for it, as when it has two numbers or `--by-sender` is now left out. That deferral stands.
 - Automatic replies, bounces, damaged messages, those marked as deleted and those from the office's own address are listed, and never granted. They're known by their headers, or by a subject that begins like "Automatic reply" or "Out of office:".
 - A message is damaged if its parts or its base64 are broken, or the mailbox ends in the middle of one of its lines.
