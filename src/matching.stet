@@ -1,13 +1,105 @@
 // Finds whose summons a reply is about.
+import ./replies { Reply }
 import ./roll { Juror, Roll }
 import ./summons
-import ./tokens { Token }
+import ./tokens { Token, WrittenNumber }
 
-pub type Mismatch =
-  | no_number
-  | bad_check_digit(Text)
-  | not_on_roll(Text)
-  | several_jurors(Text, Text)
+pub data Match { juror: Juror, basis: Basis }
+
+// What a reply was matched by. A match by its sender keeps the reason that its numbers gave none.
+pub type Basis = number | sender(Mismatch)
+
+// Why a reply's numbers match no juror.
+pub type Mismatch = no_number | bad_check_digit(Text) | not_on_roll(Text) | two_numbers(Text, Text)
+
+// Matches a reply by its number, or else, with `by_sender`, by its sender's address. `written` is
+// its subject and own words.
+pub fn match_reply(reply: Reply, written: [Token], roll: Roll, by_sender: Bool) -> Match {
+  claim if succeeds { roll.jurors.get(result.juror.number.digits) == result.juror }
+
+  // Nobody is matched by their address without the option, or by one that another summons has too.
+  claim if succeeds and result.basis is :sender(_) {
+    by_sender and roll.has_only_for(reply.sender, result.juror.number.digits)
+  }
+
+  // Nor by a reply that has any other row's number, wherever it is.
+  claim if succeeds and result.basis is :sender(_) {
+    every number: Text {
+      if roll.has_row(number) and number != result.juror.number.digits {
+        not mentions(reply.subject, number)
+          and not mentions(reply.body.own, number)
+          and not mentions(reply.body.quoted, number)
+      }
+    }
+  }
+
+  // Nor by one that has an unbroken number with a wrong check digit, outside its quotations.
+  claim if succeeds and result.basis is :sender(_) {
+    every token in written {
+      if token is :number(WrittenNumber { digits, parts: [] })
+          and roll.number_lengths.has(digits.size) {
+        summons.passes_check(digits.bytes)
+      }
+    }
+  }
+
+  // A reply is about the one juror whose number it has, or else the one who sent it.
+  spec own_numbers = candidates(written, roll)
+  spec numbers = if own_numbers.is_empty() {
+    candidates(tokens.read(reply.body.quoted), roll)
+  } else {
+    own_numbers
+  }
+
+  claim if find_juror(numbers, roll) returns juror and is_sole(juror.number.digits, written, roll) {
+    succeeds and result.juror == juror and result.basis is :number
+  } else if by_sender
+      and roll.sole_juror_at(reply.sender) is some(sender)
+      and not has_two_unbroken(written, roll)
+      and not has_mistyped(written, roll)
+      and not mentions_another(reply.subject, sender.number.digits, roll)
+      and not mentions_another(reply.body.own, sender.number.digits, roll)
+      and not mentions_another(reply.body.quoted, sender.number.digits, roll) {
+    succeeds and result.juror == sender and result.basis is :sender(_)
+  } else {
+    fails
+  }
+
+  numbered = match_by_number(written, reply.body.quoted, roll) catch mismatch {
+    if not by_sender { fail mismatch }
+    addressed = match_by_sender(reply, written, roll) else fail mismatch
+    return Match { juror: addressed, basis: :sender(mismatch) }
+  }
+
+  Match { juror: numbered, basis: :number }
+}
+
+fn match_by_number(written: [Token], quoted: Str, roll: Roll) -> Juror {
+  juror = find_juror(numbers_in(written, quoted, roll), roll)
+  check_sole(juror.number.digits, written, roll)
+  juror
+}
+
+// A juror who answers the court's own mail may leave the number to the quotation.
+fn numbers_in(written: [Token], quoted: Str, roll: Roll) -> List<Text> {
+  own = candidates(written, roll)
+  if own.is_empty() { candidates(tokens.read(quoted), roll) } else { own }
+}
+
+fn match_by_sender(reply: Reply, written: [Token], roll: Roll) -> Juror? {
+  sender = try roll.sole_juror_at(reply.sender)
+  if may_be_for_another(reply, written, sender, roll) { none } else { sender }
+}
+
+// Whether the reply's numbers suggest that its sender asks on someone else's behalf.
+fn may_be_for_another(reply: Reply, written: [Token], sender: Juror, roll: Roll) -> Bool {
+  own = sender.number.digits
+  has_two_unbroken(written, roll)
+    or has_mistyped(written, roll)
+    or mentions_another(reply.subject, own, roll)
+    or mentions_another(reply.body.own, own, roll)
+    or mentions_another(reply.body.quoted, own, roll)
+}
 
 // The digits of the numbers among these tokens.
 spec fn groups_in(run: [Token]) -> [Text] {
@@ -23,7 +115,7 @@ pub spec fn is_written(number: Text, written: [Token]) -> Bool {
 }
 
 // Returns the numbers that are as long as one on the roll. A number may be typed in groups.
-pub fn candidates(written: [Token], roll: Roll) -> List<Text> {
+fn candidates(written: [Token], roll: Roll) -> List<Text> {
   claim every number in result {
     roll.number_lengths.has(number.size) and is_written(number, written)
   }
@@ -51,7 +143,7 @@ pub fn candidates(written: [Token], roll: Roll) -> List<Text> {
 }
 
 // Returns the one juror whose number is among these. A reply's own words need `check_sole` too.
-pub fn find_juror(numbers: [Text], roll: Roll) -> Juror {
+fn find_juror(numbers: [Text], roll: Roll) -> Juror {
   claim if succeeds {
     summons.passes_check(result.number.digits.bytes)
       and numbers.has(result.number.digits)
@@ -65,14 +157,14 @@ pub fn find_juror(numbers: [Text], roll: Roll) -> Juror {
 
   listed = numbers.first_where(number => roll.jurors.has(number)) else fail why_unlisted(numbers)
   if numbers.first_where(number => number != listed and roll.jurors.has(number)) is some(other) {
-    fail Mismatch.several_jurors(listed, other)
+    fail Mismatch.two_numbers(listed, other)
   }
 
   roll.jurors[listed]
 }
 
 // No other number of a summons's length was typed unbroken, or joined just to others like it.
-pub spec fn is_sole(digits: Str, written: [Token], roll: Roll) -> Bool {
+spec fn is_sole(digits: Str, written: [Token], roll: Roll) -> Bool {
   every token in written {
     if token is :number(number) {
       runs = if number.parts.is_empty() { [number.digits] } else { number.parts }
@@ -85,22 +177,22 @@ pub spec fn is_sole(digits: Str, written: [Token], roll: Roll) -> Bool {
 
 // Another unbroken number may be the sender's own, mistyped, and then these digits are someone
 // else's. One with a hyphen is likelier to be a ZIP code, unless the hyphen joins whole numbers.
-pub fn check_sole(digits: Str, written: [Token], roll: Roll) {
+fn check_sole(digits: Str, written: [Token], roll: Roll) {
   claim succeeds == is_sole(digits, written, roll)
 
   for at, token in written {
     runs = unbroken_in(token, roll)
     other = runs.first_where(run => run != digits) else continue
     if runs[0] == digits or candidates(written[..at], roll).any(found => found == digits) {
-      fail Mismatch.several_jurors(digits, other)
+      fail Mismatch.two_numbers(digits, other)
     }
 
-    fail Mismatch.several_jurors(other, digits)
+    fail Mismatch.two_numbers(other, digits)
   }
 }
 
 // Whether two different numbers of a summons's length were typed unbroken, on the roll or not.
-pub fn has_two_unbroken(written: [Token], roll: Roll) -> Bool {
+fn has_two_unbroken(written: [Token], roll: Roll) -> Bool {
   claim result == every digits: Text { not is_sole(digits, written, roll) }
 
   numbers = written.flat_map(token => unbroken_in(token, roll))
@@ -112,7 +204,7 @@ pub fn has_two_unbroken(written: [Token], roll: Roll) -> Bool {
 }
 
 // Whether a number of a summons's length was typed unbroken, and its check digit fails.
-pub fn has_mistyped(written: [Token], roll: Roll) -> Bool {
+fn has_mistyped(written: [Token], roll: Roll) -> Bool {
   claim result == any token in written {
     if token is :number(number) {
       runs = if number.parts.is_empty() { [number.digits] } else { number.parts }
@@ -127,7 +219,7 @@ pub fn has_mistyped(written: [Token], roll: Roll) -> Bool {
 }
 
 // The text has the number whole or in groups, whatever other numbers are beside it.
-pub spec fn mentions(text: Str, number: Str) -> Bool {
+spec fn mentions(text: Str, number: Str) -> Bool {
   any run in tokens.digit_runs(text) {
     any first in 0..run.size { begins_with(run[first..], number) }
   }
@@ -138,7 +230,7 @@ spec fn begins_with(groups: [Text], number: Str) -> Bool {
 }
 
 // Whether the text has the number of any row of the roll but this one.
-pub fn mentions_another(text: Str, own: Str, roll: Roll) -> Bool {
+fn mentions_another(text: Str, own: Str, roll: Roll) -> Bool {
   claim result == any number: Text {
     number != own and roll.has_row(number) and mentions(text, number)
   }

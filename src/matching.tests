@@ -30,5 +30,5 @@ test "part of a longer number isn't matched" {
 
 test "a phone number doesn't get in the way, but a second juror's number does" {
   expect name_for("Call 555-010-011 about 123456782") == "Ann Lee"
-  expect name_for("123456782 and 012345674") fails Mismatch.several_jurors("123456782", "012345674")
+  expect name_for("123456782 and 012345674") fails Mismatch.two_numbers("123456782", "012345674")
 }

@@ -87,7 +87,7 @@ fn explain_unmatched(why: WhyUnmatched) -> Text {
     :mismatch(:no_number) => "it has no summons number"
     :mismatch(:bad_check_digit(digits)) => "the check digit of {digits} is wrong"
     :mismatch(:not_on_roll(digits)) => "{digits} isn't on the roll"
-    :mismatch(:several_jurors(first, second)) => "it has two summons numbers, {first} and {second}"
+    :mismatch(:two_numbers(first, second)) => "it has two summons numbers, {first} and {second}"
   }
 }
 

@@ -18,10 +18,10 @@ pub data Assessment {
   subject: Text,
   fingerprint: Text,
   finding: Finding,
-  number_mismatch: matching.Mismatch? = none,  // only if it was matched by its sender instead
+  matched_by: matching.Basis? = none,  // none if it isn't matched
 }
 
-pub fn Assessment.is_by_sender(self) -> Bool { @number_mismatch is not none }
+pub fn Assessment.is_by_sender(self) -> Bool { @matched_by is some(:sender(_)) }
 
 pub type Finding = unmatched(WhyUnmatched) | ungrantable(Juror, WhyUngrantable) | grantable(Grant)
 
@@ -67,70 +67,42 @@ pub fn assess(reply: Reply, roll: Roll, calendar: Calendar, by_sender: Bool = fa
   }
 
   // A doubted reply is listed, whatever it says.
-  claim if reply.doubt is some(doubt) { result.finding == :unmatched(:doubted(doubt)) }
-
-  // Nobody is matched by their address without the option, or by one that another summons has too.
-  claim if result.is_by_sender() {
-    by_sender
-      and summons_of(result.finding) is some(digits)
-      and roll.has_only_for(reply.sender, digits)
+  claim if reply.doubt is some(doubt) {
+    result.finding == :unmatched(:doubted(doubt)) and result.matched_by is none
   }
 
-  // Nor by a reply that has any other row's number, wherever it is.
-  claim if result.is_by_sender() {
-    every number: Text {
-      if roll.has_row(number) and summons_of(result.finding) != number {
-        not matching.mentions(reply.subject, number)
-          and not matching.mentions(reply.body.own, number)
-          and not matching.mentions(reply.body.quoted, number)
-      }
-    }
-  }
-
-  // Nor by one that has an unbroken number with a wrong check digit, outside its quotations.
-  claim if result.is_by_sender() {
-    every token in own_tokens(reply) {
-      if token is :number(WrittenNumber { digits, parts: [] })
-          and roll.number_lengths.has(digits.size) {
-        summons.passes_check(digits.bytes)
-      }
-    }
-  }
-
-  // Any other is about the one juror whose number it has, or else the one who sent it, and gets the
-  // week in its own words.
+  // Any other is about the juror whom it's matched to, and gets the week in its own words.
   claim if reply.doubt is none {
     spec written = own_tokens(reply)
-    spec own_numbers = matching.candidates(written, roll)
-    spec numbers = if own_numbers.is_empty() {
-      matching.candidates(tokens.read(reply.body.quoted), roll)
+    if matching.match_reply(reply, written, roll, by_sender) returns matched {
+      result.matched_by == matched.basis
+        and summons_of(result.finding) == matched.juror.number.digits
+        and is_read_for(matched.juror, result.finding, reply, written, calendar)
     } else {
-      own_numbers
-    }
-
-    if matching.find_juror(numbers, roll) returns juror
-        and matching.is_sole(juror.number.digits, written, roll) {
-      not result.is_by_sender() and is_read_for(juror, result.finding, reply, written, calendar)
-    } else if by_sender
-        and roll.sole_juror_at(reply.sender) is some(sender)
-        and not matching.has_two_unbroken(written, roll)
-        and not matching.has_mistyped(written, roll)
-        and not matching.mentions_another(reply.subject, sender.number.digits, roll)
-        and not matching.mentions_another(reply.body.own, sender.number.digits, roll)
-        and not matching.mentions_another(reply.body.quoted, sender.number.digits, roll) {
-      result.is_by_sender() and is_read_for(sender, result.finding, reply, written, calendar)
-    } else {
-      result.finding is :unmatched(:mismatch(_))
+      result.finding is :unmatched(:mismatch(_)) and result.matched_by is none
     }
   }
 
-  (finding, number_mismatch) = examine(reply, roll, calendar, by_sender)
+  if reply.doubt is some(doubt) { return assessed(reply, :unmatched(:doubted(doubt))) }
+  written = own_tokens(reply)
+  matched = matching.match_reply(reply, written, roll, by_sender) catch mismatch {
+    return assessed(reply, :unmatched(:mismatch(mismatch)))
+  }
+
+  assessed(reply, judge(reply, written, matched.juror, calendar), matched.basis)
+}
+
+fn assessed(
+  reply: Reply,
+  take finding: Finding,
+  take matched_by: matching.Basis? = none,
+) -> Assessment {
   Assessment {
     sender: reply.sender,
     subject: reply.subject,
     fingerprint: reply.fingerprint(),
     finding,
-    number_mismatch,
+    matched_by,
   }
 }
 
@@ -214,52 +186,12 @@ spec fn answers(
     and grant.confirmation == :pending
 }
 
-// If the reply was matched by its sender, this also returns why its numbers matched nobody.
-fn examine(
-  reply: Reply,
-  roll: Roll,
-  calendar: Calendar,
-  by_sender: Bool,
-) -> (Finding, matching.Mismatch?) {
-  claim if result.0 is :grantable(grant) { is_fair(grant, roll, calendar) }
-  claim if result.0 is :grantable(grant) { is_wanted(grant, calendar) }
-
-  if reply.doubt is some(doubt) { return (:unmatched(:doubted(doubt)), none) }
-  written = own_tokens(reply)
-  var number_mismatch: matching.Mismatch? = none
-  juror = match_by_number(written, reply.body.quoted, roll) catch mismatch {
-    sender = if by_sender { match_by_sender(reply, written, roll) } else { none }
-    number_mismatch = mismatch
-    sender else return (:unmatched(:mismatch(mismatch)), none)
-  }
-
-  prove roll.jurors.get(juror.number.digits) == juror
+fn judge(reply: Reply, written: [Token], juror: Juror, calendar: Calendar) -> Finding {
   wish = request.requested_week(written, juror.number.digits, juror.service_date) catch unclear {
-    return (:ungrantable(juror, :unclear(unclear)), number_mismatch)
+    return :ungrantable(juror, :unclear(unclear))
   }
 
-  (answer(reply, juror, wish, calendar), number_mismatch)
-}
-
-fn match_by_number(written: [Token], quoted: Str, roll: Roll) -> Juror {
-  juror = matching.find_juror(numbers_in(written, quoted, roll), roll)
-  matching.check_sole(juror.number.digits, written, roll)
-  juror
-}
-
-fn match_by_sender(reply: Reply, written: [Token], roll: Roll) -> Juror? {
-  sender = try roll.sole_juror_at(reply.sender)
-  if may_be_for_another(reply, written, sender, roll) { none } else { sender }
-}
-
-// Whether the reply's numbers suggest that its sender asks on someone else's behalf.
-fn may_be_for_another(reply: Reply, written: [Token], sender: Juror, roll: Roll) -> Bool {
-  own = sender.number.digits
-  matching.has_two_unbroken(written, roll)
-    or matching.has_mistyped(written, roll)
-    or matching.mentions_another(reply.subject, own, roll)
-    or matching.mentions_another(reply.body.own, own, roll)
-    or matching.mentions_another(reply.body.quoted, own, roll)
+  answer(reply, juror, wish, calendar)
 }
 
 // The subject, and then the juror's own words.
@@ -295,12 +227,6 @@ fn answer(reply: Reply, juror: Juror, wish: Wish, calendar: Calendar) -> Finding
   })
 }
 
-// A juror who answers the court's own mail may leave the number to the quotation.
-fn numbers_in(written: [Token], quoted: Str, roll: Roll) -> List<Text> {
-  own = matching.candidates(written, roll)
-  if own.is_empty() { matching.candidates(tokens.read(quoted), roll) } else { own }
-}
-
 // A reply that can be granted on a later day could have been on an earlier one, for the same juror.
 // So with the claims of `settle`, sorting a mailbox again grants nothing new, whenever that's done.
 pub proof fn waiting_grants_no_more(
@@ -330,7 +256,7 @@ pub proof fn by_sender_changes_no_other(reply: Reply, roll: Roll, calendar: Cale
 
 // A reply that's matched by its sender keeps the reason that it's listed for without the option.
 pub proof fn by_sender_keeps_reason(reply: Reply, roll: Roll, calendar: Calendar) {
-  claim if assess(reply, roll, calendar, true).number_mismatch is some(mismatch) {
+  claim if assess(reply, roll, calendar, true).matched_by is some(:sender(mismatch)) {
     assess(reply, roll, calendar, false).finding == :unmatched(:mismatch(mismatch))
   }
 }
@@ -384,7 +310,7 @@ spec fn is_due(outcome: Outcome, assessment: Assessment, on_record: [Grant], rol
       belongs_to(deferral, digits, id, roll) and points_to(outcome, deferral, assessment)
     }
   } else if assessment.finding is :grantable(_) and is_used_up(assessment, on_record) {
-    outcome is :not_matched(:mismatch(mismatch)) and assessment.number_mismatch == mismatch
+    outcome is :not_matched(:mismatch(mismatch)) and assessment.matched_by == :sender(mismatch)
   } else {
     outcome == if_not_deferred
   }
@@ -541,7 +467,8 @@ fn outcome_of(
       }
 
       // The roll has changed since it was granted, and its address is now another summons's.
-      if assessment.number_mismatch is some(mismatch) and ledger.has_reply(assessment.fingerprint) {
+      if assessment.matched_by is some(:sender(mismatch))
+          and ledger.has_reply(assessment.fingerprint) {
         return :not_matched(:mismatch(mismatch))
       }
 

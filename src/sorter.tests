@@ -225,7 +225,7 @@ type NineDigits = Int where 0 <= it <= 999_999_999
 
 // The two numbers that a reply is listed for.
 fn clash_in(text: Str, subject: Str) -> Text? {
-  :not_matched(:mismatch(:several_jurors(first, second))) =
+  :not_matched(:mismatch(:two_numbers(first, second))) =
     sort_alone(reply(text, subject)) else return none
   "{first} {second}"
 }
