@@ -2,9 +2,10 @@
 import smtp
 import time { epoch_day }
 import ./decisions { BadLine, Decisions, Order, Problem }
+import ./judging { Assessment }
 import ./ledger { Grant, Ledger }
 import ./roll { Roll }
-import ./sorter { Assessment }
+import ./settling
 import ./weeks { Calendar }
 
 // A deferral, as this line of the decisions left it.
@@ -29,7 +30,7 @@ spec fn may_move(order: Order, was: Grant, calendar: Calendar) -> Bool {
 // The order is for a juror on the roll who has no deferral, and its week is allowed.
 spec fn may_grant(order: Order, on_record: [Grant], roll: Roll, calendar: Calendar) -> Bool {
   roll.jurors.get(order.summons) is some(juror)
-    and not sorter.is_deferred(order.summons, juror.id, on_record, roll)
+    and not settling.is_deferred(order.summons, juror.id, on_record, roll)
     and weeks.is_allowed(epoch_day(order.week), juror.service_date, calendar)
 }
 
@@ -105,7 +106,7 @@ pub fn carry_out(
 
   senders = senders_by_code(assessments, decided.dismissed)
   var changes = List<Change>(), bad_lines = copy decided.bad_lines
-  var by_roll_id = sorter.index_by_roll_id(ledger.grants, roll)
+  var by_roll_id = settling.index_by_roll_id(ledger.grants, roll)
   spec before = ledger.grants
   for done, order in decided.orders {
     invariant changes_only_by_moves(before, ledger.grants, decided.orders[..done], calendar)
@@ -142,8 +143,8 @@ fn apply(
   edit ledger: Ledger,
   edit by_roll_id: Map<Text, Size>,
 ) -> Grant {
-  proved require sorter.is_index(by_roll_id, ledger.grants, roll)
-  claim sorter.is_index(by_roll_id, ledger.grants, roll)
+  proved require settling.is_index(by_roll_id, ledger.grants, roll)
+  claim settling.is_index(by_roll_id, ledger.grants, roll)
   claim if fails { ledger.grants == (old ledger).grants }
   claim if succeeds and order.action is :grant {
     may_grant(order, (old ledger).grants, roll, calendar)
@@ -168,7 +169,7 @@ fn apply(
   match order.action {
     :grant => {
       grant = new_grant(order, senders, roll, calendar, ledger, by_roll_id)
-      sorter.add_deferral(grant, roll, edit ledger, edit by_roll_id)
+      settling.add_deferral(grant, roll, edit ledger, edit by_roll_id)
       grant
     }
     :move => {
@@ -200,7 +201,7 @@ fn new_grant(
   ledger: Ledger,
   by_roll_id: Map<Text, Size>,
 ) -> Grant {
-  proved require sorter.is_index(by_roll_id, ledger.grants, roll)
+  proved require settling.is_index(by_roll_id, ledger.grants, roll)
   claim succeeds
     == (may_grant(order, ledger.grants, roll, calendar)
       and (roll.jurors[order.summons].email is not none
@@ -208,7 +209,7 @@ fn new_grant(
   claim if succeeds { is_ordered(result, order, roll) }
 
   juror = roll.jurors.get(order.summons) else fail Problem.not_on_roll
-  if sorter.find_deferral(order.summons, juror.id, ledger, by_roll_id) is some(earlier) {
+  if settling.find_deferral(order.summons, juror.id, ledger, by_roll_id) is some(earlier) {
     fail Problem.already_deferred(earlier.summons, earlier.granted_week)
   }
 

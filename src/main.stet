@@ -14,11 +14,12 @@ import ./blackouts
 import ./clerk { Change }
 import ./confirmations
 import ./decisions { BadLine, Decisions }
+import ./judging { Assessment }
 import ./ledger { Grant, Ledger }
 import ./replies
 import ./report
 import ./roll { Roll }
-import ./sorter { Assessment, Outcome }
+import ./settling { Outcome }
 import ./weeks { Calendar }
 
 // Nothing else writes a file.
@@ -117,7 +118,7 @@ fn assess_mailbox(
   reader.trusts_content_length = false  // A sender could use it to swallow the next reply.
   while reader.next(() => input.next()) is some(message) {
     if assessments.is_empty() and replies.is_folder_data(message) { continue }
-    assessments.push(sorter.assess(replies.read(message, office), summoned, calendar, by_sender))
+    assessments.push(judging.assess(replies.read(message, office), summoned, calendar, by_sender))
   }
 
   assessments
@@ -139,7 +140,7 @@ fn record_grants(
   }
 
   claim if succeeds {
-    last sorter.settle(settled, dismissed, used, _) returned due
+    last settling.settle(settled, dismissed, used, _) returned due
       and settled == assessments
       and dismissed == decided.dismissed
       and used == summoned
@@ -152,11 +153,11 @@ fn record_grants(
   }
 
   // Decisions come before any reply, and a bad one stops the run before anything is saved.
-  claim before sorter.settle(_, _, _, _) {
+  claim before settling.settle(_, _, _, _) {
     clerk.carry_out(decided, _, summoned, calendar, _) returned _
   }
 
-  claim before ledger.Ledger.to_csv(_) { sorter.settle returned _ }
+  claim before ledger.Ledger.to_csv(_) { settling.settle returned _ }
   claim if succeeds {
     last clerk.carry_out returned made and made == result.changes
   }
@@ -169,7 +170,7 @@ fn record_grants(
       fail Failure.bad_decisions(e.bad_lines)
     }
 
-    outcomes = sorter.settle(assessments, decided.dismissed, summoned, edit deferrals)
+    outcomes = settling.settle(assessments, decided.dismissed, summoned, edit deferrals)
     grants = deferrals.grants
     deferrals.to_csv().into_bytes()
   }) catch io.Error(e) {
@@ -256,7 +257,7 @@ fn check_outputs(options: Options) {
 }
 
 fn run(options: Options) {
-  claim before sorter.assess(_, _, _, by_sender) { by_sender == options.by_sender }
+  claim before judging.assess(_, _, _, by_sender) { by_sender == options.by_sender }
 
   office =
     smtp.Address.parse(options.office) else fail Failure.bad_input("--from isn't an email address")

@@ -559,7 +559,7 @@ test "a damaged mailbox doesn't hang or crash the program" (position: u16, new_b
   _ = tasks.isolated(
     limits: tasks.Limits { cpu: :total(1s), memory: 1 << 28 },
     () => messages.map(
-      message => sorter.assess(replies.read(message, samples.office()), summoned, calendar)
+      message => judging.assess(replies.read(message, samples.office()), summoned, calendar)
     ).size,
   )
 }
@@ -577,7 +577,7 @@ test "wherever a mailbox is cut inside a line, it gets no other week than it wou
     var weeks_granted = List<Date>()
     for message in mbox.parse(mailbox[..size]) {
       reply = replies.read(message, samples.office())
-      if sorter.assess(reply, summoned, calendar).finding is :grantable(grant) {
+      if judging.assess(reply, summoned, calendar).finding is :grantable(grant) {
         weeks_granted.push(grant.granted_week)
       }
     }

@@ -9,7 +9,7 @@ pub data Match { juror: Juror, basis: Basis }
 // What a reply was matched by. A match by its sender keeps the reason that its numbers gave none.
 pub type Basis = number | sender(Mismatch)
 
-// Why a reply's numbers match no juror.
+// Why a reply's numbers match no juror. Of `two_numbers`, only one need be on the roll.
 pub type Mismatch = no_number | bad_check_digit(Text) | not_on_roll(Text) | two_numbers(Text, Text)
 
 // Matches a reply by its number, or else, with `by_sender`, by its sender's address. `written` is

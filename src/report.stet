@@ -1,8 +1,9 @@
 // Tells the clerk what was granted, and which replies need a person.
 import printf
 import ./clerk { Change }
+import ./judging { Assessment, WhyUngrantable, WhyUnmatched }
 import ./ledger { Grant }
-import ./sorter { Assessment, Outcome, WhyUngrantable, WhyUnmatched }
+import ./settling { Outcome }
 
 // There's one outcome for each assessment, in the order of the mailbox. A clerk who keeps
 // decisions is also given each reply's code, and the number dismissed.

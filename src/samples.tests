@@ -1,11 +1,17 @@
 // Values that several modules' tests use.
 import smtp
 import time { Date }
+import ./body
+import ./replies { Reply }
 
 pub fn date(text: Str) -> Date { Date.parse(text) else panic("a test has a bad date") }
 
 pub fn office() -> smtp.Address {
   smtp.Address.parse("jury@court.example") else panic("that's an address")
+}
+
+pub fn reply(text: Str, subject: Str = "", sender: Str = "home@example.com") -> Reply {
+  Reply { sender, subject, body: body.split(text) }
 }
 
 // Cy has no address, and Ann was summoned a second time.

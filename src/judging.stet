@@ -1,9 +1,9 @@
-// Decides what becomes of each reply. `assess` looks at one reply by itself, and `settle` then
-// holds all of them against the ledger.
+// Judges one reply by itself: which week it asks for, and which its juror could be given. Whether
+// they already have a deferral is for settling.stet.
 import smtp
 import time { Date, epoch_day }
 import ./greeting
-import ./ledger { Grant, Ledger }
+import ./ledger { Grant }
 import ./matching
 import ./replies { Reply }
 import ./request
@@ -27,14 +27,6 @@ pub type Finding = unmatched(WhyUnmatched) | ungrantable(Juror, WhyUngrantable) 
 
 pub type WhyUnmatched = doubted(replies.Doubt) | mismatch(matching.Mismatch)
 pub type WhyUngrantable = unclear(request.Unclear) | too_early(Date) | no_week_left | no_address
-
-pub type Outcome =
-  | granted(Grant)
-  | seen_before              // it's the reply that an earlier deferral was granted for
-  | already_deferred(Grant)  // it's another reply from a juror who has one
-  | not_matched(WhyUnmatched)
-  | not_granted(Juror, WhyUngrantable)
-  | dismissed  // the clerk has dealt with it
 
 // With `by_sender`, a reply whose numbers match no juror may be matched by its sender's address.
 pub fn assess(reply: Reply, roll: Roll, calendar: Calendar, by_sender: Bool = false) -> Assessment {
@@ -259,233 +251,4 @@ pub proof fn by_sender_keeps_reason(reply: Reply, roll: Roll, calendar: Calendar
   claim if assess(reply, roll, calendar, true).matched_by is some(:sender(mismatch)) {
     assess(reply, roll, calendar, false).finding == :unmatched(:mismatch(mismatch))
   }
-}
-
-// The deferral is this juror's, by the id that it was granted under or the one that it has on the
-// roll now. They differ if the clerk has since found that two summonses are one person's.
-spec fn belongs_to(deferral: Grant, digits: Str, id: Text?, roll: Roll) -> Bool {
-  deferral.is_for(digits, id) or (id is not none and roll.id_of(deferral.summons) == id)
-}
-
-pub spec fn is_deferred(digits: Str, id: Text?, on_record: [Grant], roll: Roll) -> Bool {
-  any deferral in on_record { belongs_to(deferral, digits, id, roll) }
-}
-
-// It's matched only by its sender, and a deferral on record was granted for it.
-spec fn is_used_up(assessment: Assessment, on_record: [Grant]) -> Bool {
-  assessment.is_by_sender()
-    and any deferral in on_record { deferral.reply == assessment.fingerprint }
-}
-
-// Every juror with a reply that can be granted, and isn't dismissed or used up, has a deferral.
-spec fn is_settled(
-  assessments: [Assessment],
-  dismissed: Set<Text>,
-  on_record: [Grant],
-  roll: Roll,
-) -> Bool {
-  every assessment in assessments {
-    if assessment.finding is :grantable(grant) and not dismissed.has(assessment.fingerprint) {
-      is_deferred(grant.summons, grant.juror_id, on_record, roll)
-        or is_used_up(assessment, on_record)
-    }
-  }
-}
-
-// The deferrals that these outcomes report as granted.
-spec fn grants_in(outcomes: [Outcome]) -> [Grant] {
-  outcomes.filter_map(outcome => if outcome is :granted(grant) { some(grant) } else { none })
-}
-
-// The outcome is the right one for a reply that finds these deferrals on record.
-spec fn is_due(outcome: Outcome, assessment: Assessment, on_record: [Grant], roll: Roll) -> Bool {
-  (digits, id, if_not_deferred) = match assessment.finding {
-    :unmatched(why) => return outcome == :not_matched(why)
-    :ungrantable(juror, why) => (juror.number.digits, juror.id, Outcome.not_granted(juror, why))
-    :grantable(grant) => (grant.summons, grant.juror_id, Outcome.granted(grant))
-  }
-
-  if is_deferred(digits, id, on_record, roll) {
-    any deferral in on_record {
-      belongs_to(deferral, digits, id, roll) and points_to(outcome, deferral, assessment)
-    }
-  } else if assessment.finding is :grantable(_) and is_used_up(assessment, on_record) {
-    outcome is :not_matched(:mismatch(mismatch)) and assessment.matched_by == :sender(mismatch)
-  } else {
-    outcome == if_not_deferred
-  }
-}
-
-// A reply is left off the clerk's lists only if it's the one that the deferral was granted for.
-spec fn points_to(outcome: Outcome, deferral: Grant, assessment: Assessment) -> Bool {
-  match outcome {
-    :seen_before => deferral.reply == assessment.fingerprint
-    :already_deferred(shown) => shown == deferral and deferral.reply != assessment.fingerprint
-    :granted(_) | :not_matched(_) | :not_granted(_, _) | :dismissed => false
-  }
-}
-
-// Grants each juror's first reply that can be granted, and returns each reply's outcome. It passes
-// over the replies whose fingerprints are `dismissed`.
-pub fn settle(
-  assessments: [Assessment],
-  dismissed: Set<Text>,
-  roll: Roll,
-  edit ledger: Ledger,
-) -> List<Outcome> {
-  claim result.size == assessments.size
-  claim is_settled(assessments, dismissed, ledger.grants, roll)
-
-  // What was granted before stays as it was, and all that's added comes from these replies.
-  claim ledger.grants.size >= (old ledger).grants.size
-    and ledger.grants[..(old ledger).grants.size] == (old ledger).grants
-  claim every at in (old ledger).grants.size..ledger.grants.size {
-    any assessment in assessments {
-      assessment.finding == :grantable(ledger.grants[at])
-        and not dismissed.has(assessment.fingerprint)
-    }
-  }
-
-  claim if is_settled(assessments, dismissed, (old ledger).grants, roll) {
-    ledger.grants == (old ledger).grants
-  }
-
-  // A reply is reported as granted just when it added a deferral, so a listed one uses up none.
-  claim ledger.grants == (old ledger).grants + grants_in(result)
-
-  // A reply that a deferral on record was granted for never gets another by its sender.
-  claim every at, outcome in result {
-    if outcome is :granted(_) and assessments[at].is_by_sender() {
-      every deferral in (old ledger).grants + grants_in(result[..at]) {
-        deferral.reply != assessments[at].fingerprint
-      }
-    }
-  }
-
-  // Each reply is held against the record as the replies before it left it.
-  claim every at, outcome in result {
-    if dismissed.has(assessments[at].fingerprint) {
-      outcome is :dismissed
-    } else {
-      is_due(outcome, assessments[at], (old ledger).grants + grants_in(result[..at]), roll)
-    }
-  }
-
-  // No juror's earlier request is passed over for a later one.
-  claim every at, outcome in result {
-    if outcome is :granted(grant) {
-      every earlier in assessments[..at] {
-        if earlier.finding is :grantable(asked) and not dismissed.has(earlier.fingerprint) {
-          asked.summons != grant.summons
-            or asked.juror_id != grant.juror_id
-            or is_used_up(earlier, (old ledger).grants + grants_in(result[..at]))
-        }
-      }
-    }
-  }
-
-  var outcomes = List<Outcome>(), by_roll_id = index_by_roll_id(ledger.grants, roll)
-  for done, assessment in assessments {
-    invariant outcomes.size == done
-      and is_settled(assessments[..done], dismissed, ledger.grants, roll)
-    invariant is_index(by_roll_id, ledger.grants, roll)
-
-    outcome: Outcome = if dismissed.has(assessment.fingerprint) {
-      :dismissed
-    } else {
-      outcome_of(assessment, ledger, by_roll_id, roll)
-    }
-
-    if outcome is :granted(grant) { add_deferral(grant, roll, edit ledger, edit by_roll_id) }
-    outcomes.push(outcome)
-  }
-
-  outcomes
-}
-
-// For each id that a deferred summons has on the roll, this has the position of such a deferral.
-pub spec fn is_index(by_roll_id: Map<Text, Size>, on_record: [Grant], roll: Roll) -> Bool {
-  (every deferral in on_record {
-    if roll.id_of(deferral.summons) is some(id) { by_roll_id.has(id) }
-  })
-    and every id, at in by_roll_id {
-      at < on_record.size and roll.id_of(on_record[at].summons) == id
-    }
-}
-
-pub fn index_by_roll_id(on_record: [Grant], roll: Roll) -> Map<Text, Size> {
-  claim is_index(result, on_record, roll)
-
-  var by_roll_id = Map<Text, Size>()
-  for at, deferral in on_record {
-    if roll.id_of(deferral.summons) is some(id) { by_roll_id[id] = at }
-  }
-
-  by_roll_id
-}
-
-pub fn add_deferral(
-  grant: Grant,
-  roll: Roll,
-  edit ledger: Ledger,
-  edit by_roll_id: Map<Text, Size>,
-) {
-  proved require not ledger.has(grant.summons, grant.juror_id)
-  proved require is_index(by_roll_id, ledger.grants, roll)
-  claim ledger.grants == (old ledger).grants + [grant] and is_index(by_roll_id, ledger.grants, roll)
-
-  if roll.id_of(grant.summons) is some(id) { by_roll_id[id] = ledger.grants.size }
-  ledger.add(grant)
-}
-
-fn outcome_of(
-  assessment: Assessment,
-  ledger: Ledger,
-  by_roll_id: Map<Text, Size>,
-  roll: Roll,
-) -> Outcome {
-  proved require is_index(by_roll_id, ledger.grants, roll)
-  claim is_due(result, assessment, ledger.grants, roll)
-  claim if assessment.finding is :grantable(grant)
-      and not is_deferred(grant.summons, grant.juror_id, ledger.grants, roll)
-      and not is_used_up(assessment, ledger.grants) {
-    result == :granted(grant)
-  } else {
-    result is not :granted(_)
-  }
-
-  match assessment.finding {
-    :unmatched(why) => :not_matched(why)
-    :ungrantable(juror, why) => {
-      earlier = find_deferral(juror.number.digits, juror.id, ledger, by_roll_id)
-        else return :not_granted(juror, why)
-      outcome_after(earlier, assessment)
-    }
-    :grantable(grant) => {
-      if find_deferral(grant.summons, grant.juror_id, ledger, by_roll_id) is some(earlier) {
-        return outcome_after(earlier, assessment)
-      }
-
-      // The roll has changed since it was granted, and its address is now another summons's.
-      if assessment.matched_by is some(:sender(mismatch))
-          and ledger.has_reply(assessment.fingerprint) {
-        return :not_matched(:mismatch(mismatch))
-      }
-
-      :granted(grant)
-    }
-  }
-}
-
-pub fn find_deferral(
-  digits: Str,
-  id: Text?,
-  ledger: Ledger,
-  by_roll_id: Map<Text, Size>,
-) -> Grant? {
-  ledger.find(digits, id) else ledger.grants[try by_roll_id.get(try id)]
-}
-
-fn outcome_after(earlier: Grant, assessment: Assessment) -> Outcome {
-  if earlier.reply == assessment.fingerprint { :seen_before } else { :already_deferred(earlier) }
 }
