@@ -3,9 +3,8 @@ import smtp
 import time { epoch_day }
 import ./decisions { BadLine, Decisions, Order, Problem }
 import ./judging { Assessment }
-import ./ledger { Grant, Ledger }
+import ./ledger { Grant, Ledger, is_deferred }
 import ./roll { Roll }
-import ./settling
 import ./weeks { Calendar }
 
 // A deferral, as this line of the decisions left it.
@@ -30,7 +29,7 @@ spec fn may_move(order: Order, was: Grant, calendar: Calendar) -> Bool {
 // The order is for a juror on the roll who has no deferral, and its week is allowed.
 spec fn may_grant(order: Order, on_record: [Grant], roll: Roll, calendar: Calendar) -> Bool {
   roll.jurors.get(order.summons) is some(juror)
-    and not settling.is_deferred(order.summons, juror.id, on_record, roll)
+    and not is_deferred(order.summons, juror.id, on_record, roll)
     and weeks.is_allowed(epoch_day(order.week), juror.service_date, calendar)
 }
 
@@ -89,10 +88,11 @@ spec fn is_carried_out(decided: Decisions, count: Int, on_record: [Grant]) -> Bo
 pub fn carry_out(
   decided: Decisions,
   assessments: [Assessment],
-  roll: Roll,
   calendar: Calendar,
   edit ledger: Ledger,
 ) -> List<Change> {
+  spec roll = (old ledger).roll
+  claim identical(ledger.roll, roll)
   claim changes_only_by_moves((old ledger).grants, ledger.grants, decided.orders, calendar)
   claim adds_only_grants((old ledger).grants, ledger.grants, decided.orders, roll, calendar)
 
@@ -106,9 +106,9 @@ pub fn carry_out(
 
   senders = senders_by_code(assessments, decided.dismissed)
   var changes = List<Change>(), bad_lines = copy decided.bad_lines
-  var by_roll_id = settling.index_by_roll_id(ledger.grants, roll)
   spec before = ledger.grants
   for done, order in decided.orders {
+    invariant identical(ledger.roll, roll)
     invariant changes_only_by_moves(before, ledger.grants, decided.orders[..done], calendar)
     invariant adds_only_grants(before, ledger.grants, decided.orders[..done], roll, calendar)
     invariant if bad_lines.is_empty() { is_carried_out(decided, done, ledger.grants) }
@@ -117,9 +117,9 @@ pub fn carry_out(
     }
 
     // The clerk leaves a line in the file, long after the roll and the calendar have moved on.
-    if ledger.find(order.summons, none)?.granted_week == order.week { continue }
+    if ledger.find_for_summons(order.summons)?.granted_week == order.week { continue }
 
-    grant = apply(order, senders, roll, calendar, edit ledger, edit by_roll_id) catch problem {
+    grant = apply(order, senders, calendar, edit ledger) catch problem {
       bad_lines.push(BadLine { line_number: order.line_number, problem })
       continue
     }
@@ -135,16 +135,9 @@ pub fn carry_out(
 }
 
 // Returns the deferral as the order leaves it.
-fn apply(
-  order: Order,
-  senders: Map<Text, Text>,
-  roll: Roll,
-  calendar: Calendar,
-  edit ledger: Ledger,
-  edit by_roll_id: Map<Text, Size>,
-) -> Grant {
-  proved require settling.is_index(by_roll_id, ledger.grants, roll)
-  claim settling.is_index(by_roll_id, ledger.grants, roll)
+fn apply(order: Order, senders: Map<Text, Text>, calendar: Calendar, edit ledger: Ledger) -> Grant {
+  spec roll = (old ledger).roll
+  claim identical(ledger.roll, roll)
   claim if fails { ledger.grants == (old ledger).grants }
   claim if succeeds and order.action is :grant {
     may_grant(order, (old ledger).grants, roll, calendar)
@@ -168,8 +161,8 @@ fn apply(
 
   match order.action {
     :grant => {
-      grant = new_grant(order, senders, roll, calendar, ledger, by_roll_id)
-      settling.add_deferral(grant, roll, edit ledger, edit by_roll_id)
+      grant = new_grant(order, senders, calendar, ledger)
+      ledger.add(grant)
       grant
     }
     :move => {
@@ -193,23 +186,16 @@ fn sender_named(order: Order, senders: Map<Text, Text>) -> smtp.Address? {
   smtp.Address.parse(try senders.get(try order.code))
 }
 
-fn new_grant(
-  order: Order,
-  senders: Map<Text, Text>,
-  roll: Roll,
-  calendar: Calendar,
-  ledger: Ledger,
-  by_roll_id: Map<Text, Size>,
-) -> Grant {
-  proved require settling.is_index(by_roll_id, ledger.grants, roll)
+fn new_grant(order: Order, senders: Map<Text, Text>, calendar: Calendar, ledger: Ledger) -> Grant {
+  spec roll = ledger.roll
   claim succeeds
     == (may_grant(order, ledger.grants, roll, calendar)
       and (roll.jurors[order.summons].email is not none
         or sender_named(order, senders) is not none))
   claim if succeeds { is_ordered(result, order, roll) }
 
-  juror = roll.jurors.get(order.summons) else fail Problem.not_on_roll
-  if settling.find_deferral(order.summons, juror.id, ledger, by_roll_id) is some(earlier) {
+  juror = ledger.roll.jurors.get(order.summons) else fail Problem.not_on_roll
+  if ledger.find_for_juror(order.summons, juror.id) is some(earlier) {
     fail Problem.already_deferred(earlier.summons, earlier.granted_week)
   }
 
@@ -236,7 +222,7 @@ fn new_grant(
 fn moved_grant(order: Order, calendar: Calendar, ledger: Ledger) -> Grant {
   claim succeeds == any deferral in ledger.grants { may_move(order, deferral, calendar) }
 
-  was = ledger.find(order.summons, none) else fail Problem.not_on_record
+  was = ledger.find_for_summons(order.summons) else fail Problem.not_on_record
   if was.granted_week <= calendar.today { fail Problem.has_begun(was.granted_week) }
   if weeks.objection_to(order.week, was.service_date, calendar) is some(objection) {
     fail Problem.not_allowed(objection)

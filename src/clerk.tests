@@ -9,20 +9,15 @@ fn reply_from(sender: Str, fingerprint: Str) -> Assessment {
 }
 
 // The week of 12 April is blacked out.
-fn decide(
-  lines: Str,
-  edit deferrals: Ledger,
-  today: Str = "2027-01-07",
-  roll_text: Str = samples.roll_text,
-) -> List<Change> {
+fn decide(lines: Str, edit deferrals: Ledger, today: Str = "2027-01-07") -> List<Change> {
   mailbox = [reply_from("", anonymous_code), reply_from("home@example.com", cy_code)]
   calendar = Calendar { today: date(today), blackouts: blackouts.parse("2027-04-12") }
-  carry_out(decisions.parse(lines), mailbox, roll.parse(roll_text), calendar, edit deferrals)
+  carry_out(decisions.parse(lines), mailbox, calendar, edit deferrals)
 }
 
 fn problems_in(
   lines: Str,
-  take deferrals: Ledger = Ledger(),
+  take deferrals: Ledger = Ledger(samples.summoned),
   today: Str = "2027-01-07",
 ) -> List<(Int, Problem)> {
   _ = decide(lines, edit deferrals, today) catch Refused(refused) {
@@ -32,10 +27,15 @@ fn problems_in(
   []
 }
 
-const empty_roll = "summons,name,email,service_date"
+// The record, as a later run would open it.
+fn reopened(deferrals: Ledger, summoned: Roll) -> Ledger {
+  from summoned
+
+  ledger.parse(deferrals.to_csv(), summoned)
+}
 
 test "a grant goes to the roll's address, or else to the named reply's sender" {
-  var deferrals = Ledger()
+  var deferrals = Ledger(samples.summoned)
   lines = "grant 1234-5678-2 2027-04-05 {cy_code}\n\ngrant 012345674 2027-05-03 {cy_code}"
   changes = decide(lines, edit deferrals)
   expect changes.map(it => (it.line_number, it.grant.email, it.grant.granted_week))
@@ -64,31 +64,35 @@ test "no grant gives a juror a second deferral, under any summons" {
     == [(1, :not_allowed(:not_monday))]
 
   // The roll may have linked the two summonses only since the first was deferred.
-  var deferrals = Ledger()
-  _ = decide(first, edit deferrals, roll_text: samples.roll_text.replace("J1", each("J1", "")))
-  expect problems_in("grant {each("123456782", "345678908")} 2027-05-10", deferrals)
-    == [(1, problem)]
+  earlier_roll = roll.parse(samples.roll_text.replace("J1", each("J1", "")))
+  var deferrals = Ledger(earlier_roll)
+  _ = decide(first, edit deferrals)
+  second = "grant {each("123456782", "345678908")} 2027-05-10"
+  expect problems_in(second, reopened(deferrals, samples.summoned)) == [(1, problem)]
 }
 
 test "a line whose week is on record changes nothing, whatever the roll and the date now say" {
-  var deferrals = Ledger()
+  var deferrals = Ledger(samples.summoned)
   granted = decide("grant 012345674 2027-04-05 {cy_code}", edit deferrals)[0].grant
   line = "{each("grant", "move")} {each("012345674", "12345674")} 2027-04-05"
-  expect decide(line, edit deferrals, "2028-01-01", empty_roll) == []
-  expect deferrals.grants == [granted]
+  var later = reopened(deferrals, samples.empty_roll)
+  expect decide(line, edit later, "2028-01-01") == []
+  expect later.grants == [granted]
 }
 
 test "a move goes by the record, whatever the roll now says" {
-  var deferrals = Ledger()
+  var deferrals = Ledger(samples.summoned)
   granted = decide("grant 123456782 2027-04-05", edit deferrals)[0].grant
-  roll_text: Text = each(empty_roll, "{empty_roll}\n123456782,A,a@example.com,2027-06-07")
-  changes = decide("move 123456782 2027-03-08", edit deferrals, roll_text: roll_text)
+  row = each("", "123456782,A,a@example.com,2027-06-07")
+  later_roll = roll.parse("summons,name,email,service_date\n{row}")
+  var later = reopened(deferrals, later_roll)
+  changes = decide("move 123456782 2027-03-08", edit later)
   expect changes == [Change { line_number: 1, grant: granted.moved_to(date("2027-03-08")) }]
-  expect deferrals.grants == [changes[0].grant]
+  expect later.grants == [changes[0].grant]
 }
 
 test "a move that can't be made has its reason" {
-  var deferrals = Ledger()
+  var deferrals = Ledger(samples.summoned)
   _ = decide("grant 123456782 2027-04-05", edit deferrals)
   (line, today, problem) = each(
     ("123456782 2027-08-30", "2027-01-07", Problem.not_allowed(:too_late)),

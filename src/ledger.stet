@@ -1,6 +1,7 @@
 // The record of every deferral that has been granted. It's kept as CSV from one run to the next.
 import csv
 import time { Date }
+import ./roll { Roll }
 import ./summons { passes_check }
 
 pub data Grant {
@@ -100,10 +101,14 @@ pub fn Grant.unconfirmed(self) -> List<Grant> {
   versions
 }
 
+// The deferrals on record, beside this run's roll, which may show that two summonses are one
+// person's. Each index gives a position in `grants`.
 pub type Ledger {
+  pub readonly roll: read Roll,
   pub readonly grants: List<Grant> = [],
   by_summons: Map<Text, Size> = Map(),
-  by_juror_id: Map<Text, Size> = Map(),
+  by_recorded_id: Map<Text, Size> = Map(),  // by the `juror_id` that it was granted under
+  by_roll_id: Map<Text, Size> = Map(),  // the last one whose summons has this id on the roll now
   by_reply: Map<Text, Size> = Map(),  // one of the deferrals that each reply was granted
 }
   // No juror has two deferrals.
@@ -112,15 +117,20 @@ pub type Ledger {
   }
   claim every at, grant in @grants {
     @by_summons.get(summons_key(grant.summons)) == at
-      and if grant.juror_id is some(id) { @by_juror_id.get(id) == at }
+      and if grant.juror_id is some(id) { @by_recorded_id.get(id) == at }
   }
   claim every key, at in @by_summons {
     at < @grants.size and summons_key(@grants[at].summons) == key
   }
-  claim every id, at in @by_juror_id { at < @grants.size and @grants[at].juror_id == id }
+  claim every id, at in @by_recorded_id { at < @grants.size and @grants[at].juror_id == id }
+  claim every grant in @grants {
+    if @roll.id_of(grant.summons) is some(id) { @by_roll_id.has(id) }
+  }
+  claim every id, at in @by_roll_id { at < @grants.size and @roll.id_of(@grants[at].summons) == id }
   claim every grant in @grants { @by_reply.has(grant.reply) }
   claim every reply, at in @by_reply { at < @grants.size and @grants[at].reply == reply }
   claim every method { continues(old @grants, @grants) }
+  claim every method { identical(@roll, old @roll) }
 
 // The week that the deferral had after so many moves.
 pub spec fn Grant.week_after(self, move_count: Int) -> Week {
@@ -154,7 +164,7 @@ pub spec fn keeps(earlier: [Grant], later: [Grant]) -> Bool {
   }
 }
 
-pub fn Ledger.new() -> Ledger { Ledger {} }
+pub fn Ledger.new(roll: Roll) -> Ledger { Ledger { roll } }
 
 // A spreadsheet drops leading zeros, and that mustn't earn anyone a second deferral.
 pub fn summons_key(digits: Str) -> Text {
@@ -173,12 +183,35 @@ pub spec fn Ledger.has(self, summons: Str, juror_id: Text?) -> Bool {
   any grant in @grants { grant.is_for(summons, juror_id) }
 }
 
-pub fn Ledger.find(self, summons: Str, juror_id: Text?) -> Grant? {
+// The deferral is this juror's, by the id that it was granted under or the one that it has on the
+// roll now. They differ if the clerk has since found that two summonses are one person's.
+pub spec fn belongs_to(deferral: Grant, digits: Str, id: Text?, roll: Roll) -> Bool {
+  deferral.is_for(digits, id) or (id is not none and roll.id_of(deferral.summons) == id)
+}
+
+pub spec fn is_deferred(digits: Str, id: Text?, on_record: [Grant], roll: Roll) -> Bool {
+  any deferral in on_record { belongs_to(deferral, digits, id, roll) }
+}
+
+// The juror's deferral, under this summons or any other. If there is one, they get no more.
+pub fn Ledger.find_for_juror(self, summons: Str, juror_id: Text?) -> Grant? {
+  claim (result is not none) == is_deferred(summons, juror_id, @grants, @roll)
+  claim if result is some(grant) {
+    belongs_to(grant, summons, juror_id, @roll) and @grants.has(grant)
+  }
+
+  @find_as_recorded(summons, juror_id) else @grants[try @by_roll_id.get(try juror_id)]
+}
+
+// The deferral that was granted under this very summons, which a move or a confirmation names.
+pub fn Ledger.find_for_summons(self, summons: Str) -> Grant? { @find_as_recorded(summons, none) }
+
+fn Ledger.find_as_recorded(self, summons: Str, juror_id: Text?) -> Grant? {
   claim (result is not none) == @has(summons, juror_id)
   claim if result is some(grant) { grant.is_for(summons, juror_id) and @grants.has(grant) }
 
   if @by_summons.get(summons_key(summons)) is some(at) { return @grants[at] }
-  @grants[try @by_juror_id.get(try juror_id)]
+  @grants[try @by_recorded_id.get(try juror_id)]
 }
 
 // Whether a deferral was granted for the reply with this fingerprint.
@@ -193,7 +226,8 @@ pub fn Ledger.add(edit self, take grant: Grant) {
   claim @grants == old @grants + [old grant]
 
   @by_summons[summons_key(grant.summons)] = @grants.size
-  if grant.juror_id is some(id) { @by_juror_id[id] = @grants.size }
+  if grant.juror_id is some(id) { @by_recorded_id[id] = @grants.size }
+  if @roll.id_of(grant.summons) is some(id) { @by_roll_id[id] = @grants.size }
   @by_reply[grant.reply] = @grants.size
   @grants.push(grant)
 }
@@ -261,7 +295,10 @@ Damaged is Shown {
   }
 }
 
-pub fn parse(text: Str) -> Ledger {
+pub fn parse(text: Str, roll: Roll) -> Ledger {
+  from roll
+  claim if succeeds { identical(result.roll, roll) }
+
   // Each summons is a summons number, though it may have lost its leading zeros, even down to "0".
   claim if succeeds {
     every grant in result.grants { passes_check(grant.summons.bytes) or grant.summons == "0" }
@@ -275,7 +312,7 @@ pub fn parse(text: Str) -> Ledger {
     fail Damaged.other_columns
   }
 
-  var ledger = Ledger {}
+  var ledger = Ledger(roll)
   while reader.next() {
     grant = reader.decode<Grant>(csv.RecordOptions {
       allow_missing: ["moved_from"],
@@ -287,7 +324,8 @@ pub fn parse(text: Str) -> Ledger {
       fail Damaged.bad_summons(reader.line)
     }
 
-    if ledger.find(grant.summons, grant.juror_id) is not none {
+    // Two deferrals that only the roll links were each fairly granted, so both stand.
+    if ledger.find_as_recorded(grant.summons, grant.juror_id) is not none {
       fail Damaged.second_deferral(reader.line)
     }
 

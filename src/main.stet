@@ -33,7 +33,7 @@ claim before add_mails(_, confirmed, _) {
 }
 
 // A week stays pending until its mail has been saved.
-claim before record_as_written(_, marked) { add_mails(_, marked, _) returned _ }
+claim before record_as_written(_, marked, _) { add_mails(_, marked, _) returned _ }
 
 // The report is of the replies that were read, and of what was recorded for them.
 claim before report.write(listed, outcomes, changes, _) {
@@ -140,10 +140,10 @@ fn record_grants(
   }
 
   claim if succeeds {
-    last settling.settle(settled, dismissed, used, _) returned due
+    last settling.settle(settled, dismissed, against) returned due
       and settled == assessments
       and dismissed == decided.dismissed
-      and used == summoned
+      and against.roll == summoned
       and due == result.outcomes
   }
 
@@ -153,8 +153,10 @@ fn record_grants(
   }
 
   // Decisions come before any reply, and a bad one stops the run before anything is saved.
-  claim before settling.settle(_, _, _, _) {
-    clerk.carry_out(decided, _, summoned, calendar, _) returned _
+  claim before settling.settle(_, _, _) {
+    any clerk.carry_out(lines, _, limits, against) returned _ {
+      lines == decided and limits == calendar and against.roll == summoned
+    }
   }
 
   claim before ledger.Ledger.to_csv(_) { settling.settle returned _ }
@@ -164,13 +166,13 @@ fn record_grants(
 
   var changes = List<Change>(), outcomes = List<Outcome>(), grants = List<Grant>()
   io.update(options.grants.path(), saved => {
-    var deferrals = decode_ledger(options.grants, saved)
+    var deferrals = decode_ledger(options.grants, saved, summoned)
     check_outbox(options, deferrals)
-    changes = clerk.carry_out(decided, assessments, summoned, calendar, edit deferrals) catch e {
+    changes = clerk.carry_out(decided, assessments, calendar, edit deferrals) catch e {
       fail Failure.bad_decisions(e.bad_lines)
     }
 
-    outcomes = settling.settle(assessments, decided.dismissed, summoned, edit deferrals)
+    outcomes = settling.settle(assessments, decided.dismissed, edit deferrals)
     grants = deferrals.grants
     deferrals.to_csv().into_bytes()
   }) catch io.Error(e) {
@@ -188,15 +190,15 @@ fn check_outbox(options: Options, deferrals: Ledger) {
   }
 
   stamps = confirmations.stamps_in(outbox) catch e { fail bad_file(options.out, "{e}") }
-  if stamps.first_where(stamp => deferrals.find(stamp.summons, none) is none) is some(stray) {
+  if stamps.first_where(stamp => deferrals.find_for_summons(stamp.summons) is none) is some(stray) {
     reason = "it confirms summons {stray.summons}, which {options.grants.text()} has no record of"
     fail bad_file(options.out, "{reason}. Is that the right --grants file?")
   }
 }
 
-fn write_confirmations(options: Options, pending: [Grant], office: smtp.Address) {
+fn write_confirmations(options: Options, pending: [Grant], office: smtp.Address, summoned: Roll) {
   add_mails(options, pending, office)
-  if not pending.is_empty() { record_as_written(options, pending) }
+  if not pending.is_empty() { record_as_written(options, pending, summoned) }
 }
 
 fn add_mails(options: Options, pending: [Grant], office: smtp.Address) {
@@ -210,8 +212,8 @@ fn add_mails(options: Options, pending: [Grant], office: smtp.Address) {
   )
 }
 
-fn record_as_written(options: Options, pending: [Grant]) {
-  claim before decode_ledger(_, saved) { saved is not none }  // A lost record isn't begun again.
+fn record_as_written(options: Options, pending: [Grant], summoned: Roll) {
+  claim before decode_ledger(_, saved, _) { saved is not none }  // A lost record isn't begun again.
   claim before ledger.Ledger.mark_written(_, marked, move_count) {
     pending.any(grant => grant.summons == marked and grant.move_count() == move_count)
   }
@@ -222,16 +224,18 @@ fn record_as_written(options: Options, pending: [Grant]) {
 
   io.update(options.grants.path(), saved => {
     if saved is none { fail io.error(options.grants.path(), :missing) }
-    var deferrals = decode_ledger(options.grants, saved)
+    var deferrals = decode_ledger(options.grants, saved, summoned)
     for grant in pending { deferrals.mark_written(grant.summons, grant.move_count()) }
     deferrals.to_csv().into_bytes()
   })
 }
 
-fn decode_ledger(file: cli.File, saved: [u8]?) -> Ledger {
-  bytes = saved else return Ledger()
+fn decode_ledger(file: cli.File, saved: [u8]?, summoned: Roll) -> Ledger {
+  from summoned
+
+  bytes = saved else return Ledger(summoned)
   text = bytes.utf8() else fail bad_file(file, "it isn't UTF-8")
-  ledger.parse(text) catch e { fail bad_file(file, "{e}") }
+  ledger.parse(text, summoned) catch e { fail bad_file(file, "{e}") }
 }
 
 // The record and the outbox are each read and then replaced, so each needs a file of its own.
@@ -280,7 +284,7 @@ fn run(options: Options) {
   warn_of_new_blackouts(grants, calendar)
   pending = grants.flat_map(grant => grant.unconfirmed())
   var unfinished: Text? = none
-  write_confirmations(options, pending, office) catch e {
+  write_confirmations(options, pending, office, summoned) catch e {
     unfinished = match e {
       Failure(:bad_input(reason) | :write_failed(reason)) => reason
       else => "{e}"

@@ -22,7 +22,9 @@ fn with_example(scene: fn()) {
 
 fn sort_replies() -> CommandResult { run_command("replies {options}") }
 
-fn recorded() -> List<Grant> { ledger.parse(read_file("grants") else return []).grants }
+fn recorded() -> List<Grant> {
+  ledger.parse(read_file("grants") else return [], samples.empty_roll).grants
+}
 
 fn confirmed() -> List<Text> {
   confirmations.stamps_in(read_file("outbox") else "").map(stamp => "{stamp.summons} {stamp.week}")
@@ -258,7 +260,7 @@ test "deferrals that an earlier version granted stand, and aren't confirmed agai
       mailbox.add("Message-ID: <r{index + 1}@example.com>\n\n{text}\n\n")
     }
 
-    on_record = ledger.parse(earlier_record).grants
+    on_record = ledger.parse(earlier_record, samples.empty_roll).grants
     rows = on_record.map(it => "{it.summons},{it.name},{it.email},{it.service_date}\n")
     write_file("roll", "summons,name,email,service_date\n{rows.join("")}")
     write_file("grants", earlier_record)
@@ -1311,7 +1313,7 @@ test "any option that's given twice is named, and nothing is saved or reported" 
 
 fn write_record(numbers: [Str]) {
   rows = numbers.map(it => "{it},,Kim,kim@example.com,2027-03-01,,2027-04-05,,written,\n")
-  write_file("grants", Ledger().to_csv() + rows.join(""))
+  write_file("grants", Ledger(samples.empty_roll).to_csv() + rows.join(""))
 }
 
 test "an altered summons in the record stops the run" with scenarios {

@@ -5,8 +5,7 @@ import ./settling { sort_alone }
 import ./weeks { Calendar }
 
 fn name_for(text: Str) -> Text {
-  sample = roll.parse(samples.roll_text)
-  find_juror(candidates(tokens.read(text), sample), sample).name
+  find_juror(candidates(tokens.read(text), samples.summoned), samples.summoned).name
 }
 
 test "a number is found however it's typed" {

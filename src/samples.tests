@@ -3,6 +3,7 @@ import smtp
 import time { Date }
 import ./body
 import ./replies { Reply }
+import ./roll { Roll }
 
 pub fn date(text: Str) -> Date { Date.parse(text) else panic("a test has a bad date") }
 
@@ -22,3 +23,6 @@ pub const roll_text = """
   012345674,Cy Park,,2027-03-08,
   345678908,Ann Lee,ann@example.com,2027-04-05,J1
   """
+
+pub const summoned: Roll = roll.parse(roll_text)
+pub const empty_roll: Roll = roll.parse("summons,name,email,service_date")

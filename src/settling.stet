@@ -1,6 +1,6 @@
 // Holds the replies against the record, once each has been judged by itself, and grants deferrals.
 import ./judging { Assessment, WhyUngrantable, WhyUnmatched }
-import ./ledger { Grant, Ledger }
+import ./ledger { Grant, Ledger, belongs_to, is_deferred }
 import ./roll { Juror, Roll }
 
 pub type Outcome =
@@ -10,16 +10,6 @@ pub type Outcome =
   | not_matched(WhyUnmatched)
   | not_granted(Juror, WhyUngrantable)
   | dismissed  // the clerk has dealt with it
-
-// The deferral is this juror's, by the id that it was granted under or the one that it has on the
-// roll now. They differ if the clerk has since found that two summonses are one person's.
-spec fn belongs_to(deferral: Grant, digits: Str, id: Text?, roll: Roll) -> Bool {
-  deferral.is_for(digits, id) or (id is not none and roll.id_of(deferral.summons) == id)
-}
-
-pub spec fn is_deferred(digits: Str, id: Text?, on_record: [Grant], roll: Roll) -> Bool {
-  any deferral in on_record { belongs_to(deferral, digits, id, roll) }
-}
 
 // It's matched only by its sender, and a deferral on record was granted for it.
 spec fn is_used_up(assessment: Assessment, on_record: [Grant]) -> Bool {
@@ -80,9 +70,10 @@ spec fn points_to(outcome: Outcome, deferral: Grant, assessment: Assessment) -> 
 pub fn settle(
   assessments: [Assessment],
   dismissed: Set<Text>,
-  roll: Roll,
   edit ledger: Ledger,
 ) -> List<Outcome> {
+  spec roll = (old ledger).roll
+  claim identical(ledger.roll, roll)
   claim result.size == assessments.size
   claim is_settled(assessments, dismissed, ledger.grants, roll)
 
@@ -134,70 +125,29 @@ pub fn settle(
     }
   }
 
-  var outcomes = List<Outcome>(), by_roll_id = index_by_roll_id(ledger.grants, roll)
+  var outcomes = List<Outcome>()
   for done, assessment in assessments {
     invariant outcomes.size == done
       and is_settled(assessments[..done], dismissed, ledger.grants, roll)
-    invariant is_index(by_roll_id, ledger.grants, roll)
+    invariant identical(ledger.roll, roll)
 
     outcome: Outcome = if dismissed.has(assessment.fingerprint) {
       :dismissed
     } else {
-      outcome_of(assessment, ledger, by_roll_id, roll)
+      outcome_of(assessment, ledger)
     }
 
-    if outcome is :granted(grant) { add_deferral(grant, roll, edit ledger, edit by_roll_id) }
+    if outcome is :granted(grant) { ledger.add(grant) }
     outcomes.push(outcome)
   }
 
   outcomes
 }
 
-// For each id that a deferred summons has on the roll, this has the position of such a deferral.
-pub spec fn is_index(by_roll_id: Map<Text, Size>, on_record: [Grant], roll: Roll) -> Bool {
-  (every deferral in on_record {
-    if roll.id_of(deferral.summons) is some(id) { by_roll_id.has(id) }
-  })
-    and every id, at in by_roll_id {
-      at < on_record.size and roll.id_of(on_record[at].summons) == id
-    }
-}
-
-pub fn index_by_roll_id(on_record: [Grant], roll: Roll) -> Map<Text, Size> {
-  claim is_index(result, on_record, roll)
-
-  var by_roll_id = Map<Text, Size>()
-  for at, deferral in on_record {
-    if roll.id_of(deferral.summons) is some(id) { by_roll_id[id] = at }
-  }
-
-  by_roll_id
-}
-
-pub fn add_deferral(
-  grant: Grant,
-  roll: Roll,
-  edit ledger: Ledger,
-  edit by_roll_id: Map<Text, Size>,
-) {
-  proved require not ledger.has(grant.summons, grant.juror_id)
-  proved require is_index(by_roll_id, ledger.grants, roll)
-  claim ledger.grants == (old ledger).grants + [grant] and is_index(by_roll_id, ledger.grants, roll)
-
-  if roll.id_of(grant.summons) is some(id) { by_roll_id[id] = ledger.grants.size }
-  ledger.add(grant)
-}
-
-fn outcome_of(
-  assessment: Assessment,
-  ledger: Ledger,
-  by_roll_id: Map<Text, Size>,
-  roll: Roll,
-) -> Outcome {
-  proved require is_index(by_roll_id, ledger.grants, roll)
-  claim is_due(result, assessment, ledger.grants, roll)
+fn outcome_of(assessment: Assessment, ledger: Ledger) -> Outcome {
+  claim is_due(result, assessment, ledger.grants, ledger.roll)
   claim if assessment.finding is :grantable(grant)
-      and not is_deferred(grant.summons, grant.juror_id, ledger.grants, roll)
+      and not is_deferred(grant.summons, grant.juror_id, ledger.grants, ledger.roll)
       and not is_used_up(assessment, ledger.grants) {
     result == :granted(grant)
   } else {
@@ -207,12 +157,12 @@ fn outcome_of(
   match assessment.finding {
     :unmatched(why) => :not_matched(why)
     :ungrantable(juror, why) => {
-      earlier = find_deferral(juror.number.digits, juror.id, ledger, by_roll_id)
-        else return :not_granted(juror, why)
+      earlier =
+        ledger.find_for_juror(juror.number.digits, juror.id) else return :not_granted(juror, why)
       outcome_after(earlier, assessment)
     }
     :grantable(grant) => {
-      if find_deferral(grant.summons, grant.juror_id, ledger, by_roll_id) is some(earlier) {
+      if ledger.find_for_juror(grant.summons, grant.juror_id) is some(earlier) {
         return outcome_after(earlier, assessment)
       }
 
@@ -225,15 +175,6 @@ fn outcome_of(
       :granted(grant)
     }
   }
-}
-
-pub fn find_deferral(
-  digits: Str,
-  id: Text?,
-  ledger: Ledger,
-  by_roll_id: Map<Text, Size>,
-) -> Grant? {
-  ledger.find(digits, id) else ledger.grants[try by_roll_id.get(try id)]
 }
 
 fn outcome_after(earlier: Grant, assessment: Assessment) -> Outcome {

@@ -10,15 +10,14 @@ fn sort(
   today: Str = "2027-01-07",
   dismissed: [Reply] = [],
 ) -> List<Outcome> {
-  sample = roll.parse(samples.roll_text)
   calendar = Calendar { today: date(today), blackouts: blackouts.parse("2027-04-12") }
   codes = Set.of(dismissed.map(it => it.fingerprint()))
-  settle(mailbox.map(it => assess(it, sample, calendar)), codes, sample, edit deferrals)
+  settle(mailbox.map(it => assess(it, samples.summoned, calendar)), codes, edit deferrals)
 }
 
 // What becomes of a reply when the record is empty.
 pub fn sort_alone(only: Reply, today: Str = "2027-01-07") -> Outcome {
-  var deferrals = Ledger()
+  var deferrals = Ledger(samples.summoned)
   sort([only], edit deferrals, today)[0]
 }
 
@@ -26,14 +25,14 @@ test "a deferral on record stands, even if its reply wouldn't be granted now" {
   earlier = reply(each("Defer me to 5 April 2026", "I doubt I could serve 5 April"), "123456782")
   :granted(grant) = sort_alone(reply("Defer 123456782 to 8 March")) else panic("not granted")
   on_record = Grant { ..grant, reply: earlier.fingerprint() }
-  var deferrals = Ledger()
+  var deferrals = Ledger(samples.summoned)
   deferrals.add(on_record)
   expect sort([earlier], edit deferrals) is [:seen_before]
   expect deferrals.grants == [on_record]
 }
 
 test "a juror's first clear request wins, even over one under another summons" {
-  var deferrals = Ledger()
+  var deferrals = Ledger(samples.summoned)
   mailbox = [
     reply("Defer 123456782 please"),
     reply("Defer 123456782 to 5 April"),
@@ -54,7 +53,7 @@ test "a juror's first clear request wins, even over one under another summons" {
 }
 
 test "a dismissed reply gives way to the juror's next, and undoes no deferral" {
-  var deferrals = Ledger()
+  var deferrals = Ledger(samples.summoned)
   mailbox = [reply("Defer 123456782 to 5 April"), reply("Defer 123456782 to 3 May"), reply("Hi")]
   expect sort(mailbox, edit deferrals, dismissed: mailbox[..1])
     is [:dismissed, :granted(_), :not_matched(_)]
@@ -79,7 +78,7 @@ test "each person gets one deferral, and a later run grants nothing" (
     reply("Defer {which.digits} to {wanted}")
   })
 
-  var people = List<Text>(), deferrals = Ledger()
+  var people = List<Text>(), deferrals = Ledger(samples.summoned)
   for (which, _) in requests {
     if which != :mistyped { _ = people.push_unique(which.person) }
   }
@@ -87,7 +86,7 @@ test "each person gets one deferral, and a later run grants nothing" (
   _ = sort(mailbox, edit deferrals)
   expect deferrals.grants.map(grant => grant.name) == people
 
-  var reloaded = ledger.parse(deferrals.to_csv())
+  var reloaded = ledger.parse(deferrals.to_csv(), samples.summoned)
   later = date("2027-01-07").plus_days(days_later) else panic("that's in 2027")
   expect not sort(mailbox, edit reloaded, "{later}").any(outcome => outcome is :granted(_))
   expect reloaded.grants == deferrals.grants
@@ -102,7 +101,7 @@ type Runs = List<Run> where it.size <= 6
 test "no reply gets a second deferral by its sender, however the roll changes" (runs: Runs) {
   numbers = ["123456782", "234567899", "345678908"]
   calendar = Calendar { today: date("2027-01-07"), blackouts: [] }
-  var mailbox = List<Reply>(), deferrals = Ledger()
+  var mailbox = List<Reply>(), saved = Ledger(samples.empty_roll).to_csv()
   for run in runs {
     var text = "summons,name,email,service_date\n"
     for row, home in run.homes {
@@ -113,12 +112,12 @@ test "no reply gets a second deferral by its sender, however the roll changes" (
     subject = "Reply {mailbox.size}. {run.number.map(row => "{numbers[row]}") else ""}"
     mailbox.push(reply("Please defer me to 5 April.", subject, "{run.from}@example.com"))
     assessments = mailbox.map(it => assess(it, summoned, calendar, by_sender: true))
-    deferrals = ledger.parse(deferrals.to_csv())
+    var deferrals = ledger.parse(saved, summoned)
     granted_before = deferrals.grants.map(grant => grant.reply)
-    for at, outcome in settle(assessments, Set(), summoned, edit deferrals) {
+    for at, outcome in settle(assessments, Set(), edit deferrals) {
       assessment = assessments[at]
       :grantable(grant) = assessment.finding else continue
-      if deferrals.find(grant.summons, none) is some(deferral) {
+      if deferrals.find_for_summons(grant.summons) is some(deferral) {
         expect outcome is not :granted(_)
           or not (assessment.is_by_sender() and granted_before.has(deferral.reply))
       } else {
@@ -128,5 +127,7 @@ test "no reply gets a second deferral by its sender, however the roll changes" (
           and why == usual
       }
     }
+
+    saved = deferrals.to_csv()
   }
 }
