@@ -315,7 +315,7 @@ fn warn_of_new_blackouts(grants: [Grant], calendar: Calendar) {
 
 fn warn(message: Str) { io.print_error("deferrals: {message}") }
 
-fn main() -> u8 {
+pub fn main() -> u8 {
   options = read_options() catch e { return cli.report(e) }
   run(options) catch failure {
     return match failure {

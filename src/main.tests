@@ -1,39 +1,14 @@
 // These tests run the real main on a simulated machine, which starts with the files in example/.
 import codec
 import tasks
-import extra/mime
+import ./command/harness {
+  Command, Mail, confirmed, decide, earlier_record, example_mailbox, example_report, example_roll,
+  example_stamps, lost_outbox, office_roll, outgoing, recess, recorded, refusal, report_of,
+  sort_replies, with_example, with_office, write_mailbox, write_replies,
+}
 import ./samples { date }
 import server/scenarios {
   CommandResult, check_concurrent, read_file, run_command, start_command, write_file,
-}
-
-const example_mailbox: [u8] = embed "../example/replies.mbox"
-const example_roll: [u8] = embed "../example/roll.csv"
-const example_blackouts: [u8] = embed "../example/blackouts.txt"
-const example_report: [u8] = embed "../test/report.txt"
-
-const inputs = "--roll roll --blackouts blackouts --from jury@court.example --today 2027-01-07"
-const options = "{inputs} --grants grants --out outbox"
-
-fn with_example(scene: fn()) {
-  files = [("replies", example_mailbox), ("roll", example_roll), ("blackouts", example_blackouts)]
-  scenarios.run(main, autostart: false, files: files, scene)
-}
-
-fn sort_replies() -> CommandResult { run_command("replies {options}") }
-
-fn recorded() -> List<Grant> {
-  ledger.parse(read_file("grants") else return [], samples.empty_roll).grants
-}
-
-fn confirmed() -> List<Text> {
-  confirmations.stamps_in(read_file("outbox") else "").map(stamp => "{stamp.summons} {stamp.week}")
-}
-
-const example_stamps: List<Text> = ["123456782 2027-04-05", "234567899 2027-06-28"]
-
-fn refusal(message: Str) -> CommandResult {
-  CommandResult { exit_code: 2, stderr: "deferrals: {message}\n" }
 }
 
 test "the example is sorted, and a second run grants nothing new" with scenarios {
@@ -68,13 +43,8 @@ test "a blackout that's added over a granted week is pointed out" with scenarios
     expect sort_replies().stderr
       == "deferrals: 123456782 was granted the week of 2027-04-05, which is now blacked out\n"
     expect confirmed() == example_stamps
-    expect run_command("replies {options.replace("2027-01-07", "2027-04-05")}").stderr == ""
+    expect Command { today: "2027-04-05" }.run().stderr == ""
   })
-}
-
-// The first two jurors on the roll serve on Monday 1 March and Wednesday 3 March.
-fn write_replies(texts: [Str]) {
-  write_file("replies", texts.map(text => "From -\nFrom: a@example.com\n\n{text}\n\n").join(""))
 }
 
 test "a request for a week before the original one is listed" with scenarios {
@@ -99,10 +69,8 @@ test "a request for a week before the original one is listed" with scenarios {
 fn verdict_on(text: Str, subject: Str = "Summons 123456782") -> Text {
   scenarios.remove_file("grants")
   scenarios.remove_file("outbox")
-  write_file(
-    "replies",
-    "From -\nSubject: {subject}\nContent-Type: text/plain; charset=utf-8\n\n{text}\n",
-  )
+  other_headers = "Content-Type: text/plain; charset=utf-8\n"
+  write_mailbox([Mail { sender: "", subject, text, other_headers }])
   sort_replies().stdout.lines()[2].trim().trim_prefix("123456782 Ann Lee: ").cut_text(", conf").0
 }
 
@@ -239,32 +207,18 @@ test "a listed reply doesn't use up the juror's deferral" with scenarios {
   })
 }
 
-// An earlier version wrote this, when it read the first and the last of its replies otherwise.
-const earlier_record = """
-  summons,juror_id,name,email,service_date,requested_week,granted_week,reply,confirmation
-  410000004,,Ann Lee,ann@example.com,2027-03-01,2027-04-05,2027-04-05,a68091d7f65d1656,written
-  410001374,,Bo Diaz,bo@example.com,2027-03-01,2027-04-05,2027-04-05,7d49c9f2fdffc5a5,written
-  410002745,,Cy Park,cy@example.com,2027-03-01,2027-05-24,2027-05-24,78810869265bfec7,written
-  """
-
 test "deferrals that an earlier version granted stand, and aren't confirmed again" with scenarios {
   with_example(() => {
-    var mailbox = ""
-    for index, (name, number, text) in [
-      ("ann", "410000004", "I'm available from Thursday 8 April."),
-      ("bo", "410001374", "Hi Sarah\nPlease defer me to 5 April."),
-      ("cy", "410002745", "Please defer me to May '27."),
-      ("ann", "410000004", "I'm available from 12 April."),
-    ] {
-      mailbox.add("From -\nFrom: {name}@example.com\nSubject: Summons {number}\n")
-      mailbox.add("Message-ID: <r{index + 1}@example.com>\n\n{text}\n\n")
-    }
-
+    write_mailbox([
+      Mail("ann@example.com", "Summons 410000004", "I'm available from Thursday 8 April."),
+      Mail("bo@example.com", "Summons 410001374", "Hi Sarah\nPlease defer me to 5 April."),
+      Mail("cy@example.com", "Summons 410002745", "Please defer me to May '27."),
+      Mail("ann@example.com", "Summons 410000004", "I'm available from 12 April."),
+    ])
     on_record = ledger.parse(earlier_record, samples.empty_roll).grants
     rows = on_record.map(it => "{it.summons},{it.name},{it.email},{it.service_date}\n")
     write_file("roll", "summons,name,email,service_date\n{rows.join("")}")
     write_file("grants", earlier_record)
-    write_file("replies", mailbox)
     expect sort_replies().stdout.lines()[2..] == [
       "    410000004 Ann Lee: already deferred to the week of 2027-04-05",
       "",
@@ -360,7 +314,7 @@ test "a reply that's cut short is listed" with scenarios {
 test "a misnamed record of deferrals is noticed" with scenarios {
   with_example(() => {
     _ = sort_replies()
-    expect run_command("replies {inputs} --grants typo --out outbox") == refusal(
+    expect Command { grants: "typo" }.run() == refusal(
       "outbox: it confirms summons 123456782, which typo has no record of. Is that the right --grants file?"
     )
     expect read_file("typo") is none
@@ -369,9 +323,7 @@ test "a misnamed record of deferrals is noticed" with scenarios {
 
 test "an input isn't taken for the outbox" with scenarios {
   with_example(() => {
-    expect run_command(
-      "replies {inputs} --grants grants --out {each("./replies", "roll")}"
-    ).exit_code == 2
+    expect Command { out: each("./replies", "roll") }.run().exit_code == 2
     expect read_file("grants") is none
   })
 }
@@ -383,19 +335,15 @@ test "a run that has no file of its own to save to is refused, and changes nothi
     files = ["replies", "roll", "blackouts", "grants", "outbox"]
     before = files.map(file => read_file(file))
     taken = each("replies", "./roll", "blackouts", "folder")
-    saves: Text = each(
-      "--grants {taken} --out outbox",
-      "--grants grants --out {taken}",
-      "--grants grants --out ./grants",
-    )
-    expect run_command("replies {inputs} {saves}").exit_code == 2
+    command = each(Command { grants: taken }, Command { out: taken }, Command { out: "./grants" })
+    expect command.run().exit_code == 2
     expect files.map(file => read_file(file)) == before
   })
 }
 
 test "confirmations that couldn't be written are written by the next run" with scenarios {
   with_example(() => {
-    failed = run_command("replies {inputs} --grants grants --out nowhere/outbox")
+    failed = Command { out: lost_outbox }.run()
     expect failed.exit_code == 3 and failed.stdout.bytes == example_report
     expect sort_replies().exit_code == 0
     expect confirmed() == example_stamps
@@ -430,7 +378,7 @@ test "a bad input grants nothing" with scenarios {
     )
     write_file(file, "nonsense\n")
     expect sort_replies() == refusal(message)
-    expect run_command("missing {options}").exit_code == 2
+    expect Command { mailbox: "missing" }.run().exit_code == 2
     expect read_file("grants") is none
   })
 }
@@ -460,7 +408,7 @@ test "a record of deferrals that was edited badly stops the run" with scenarios 
 
 test "a deferral whose mail can't be composed stays pending" with scenarios {
   with_example(() => {
-    _ = run_command("replies {inputs} --grants grants --out nowhere/outbox")
+    _ = Command { out: lost_outbox }.run()
     saved = read_file("grants") else panic("the run saved it")
     write_file("grants", saved.replace("bo@example.com", "bo"))
     failed = sort_replies()
@@ -473,9 +421,8 @@ test "a deferral whose mail can't be composed stays pending" with scenarios {
 
 test "a bad option grants nothing" with scenarios {
   with_example(() => {
-    expect run_command("replies {options.replace("jury@court.example", "jury")}")
-      == refusal("--from isn't an email address")
-    expect run_command("replies {options.replace("2027-01-07", "1/7/2027")}").exit_code == 2
+    expect Command { office: "jury" }.run() == refusal("--from isn't an email address")
+    expect Command { today: "1/7/2027" }.run().exit_code == 2
     expect read_file("grants") is none
   })
 }
@@ -487,7 +434,7 @@ test "without --today, a week has begun by the court's own clock" with scenarios
     write_file("roll", "summons,name,email,service_date\n123456782,Ann Lee,,2027-02-01\n")
     write_file("blackouts", "")
     write_replies(["Defer 123456782 to 1 March"])
-    expect run_command("replies {options.replace(" --today 2027-01-07", "")}").exit_code == 0
+    expect Command { today: none }.run().exit_code == 0
     expect confirmed() == ["123456782 {week}"]
   })
 }
@@ -546,7 +493,7 @@ test "two runs at once act as if one ran after the other" with scenarios {
       "more",
       "From -\n\nDefer 123456782 to 7 June\n\nFrom -\n\nDefer 345678908 to 7 June\n",
     )
-    check_concurrent("replies {options}", "{each("replies", "more")} {options}")
+    check_concurrent(Command {}.line(), Command { mailbox: each("replies", "more") }.line())
   })
 }
 
@@ -590,17 +537,10 @@ test "wherever a mailbox is cut inside a line, it gets no other week than it wou
 
 test "a reader that goes away ends the tool with 141" with scenarios {
   with_example(() => {
-    process = start_command("replies {options}")
+    process = start_command(Command {}.line())
     process.close_output()
     expect process.wait_for_exit(1m) == 141
   })
-}
-
-fn decide(lines: Str, today: Str = "2027-01-07", out: Str = "outbox") -> CommandResult {
-  write_file("decisions", lines)
-  run_command(
-    "replies {inputs.replace("2027-01-07", today)} --grants grants --out {out} --decisions decisions"
-  )
 }
 
 // The code that a report gives for this reply.
@@ -643,8 +583,8 @@ test "the clerk's grant comes before any reply, and is confirmed once" with scen
 
 test "a week that's moved before it was confirmed gets its mail first" with scenarios {
   with_example(() => {
-    expect decide("", out: "nowhere/outbox").exit_code == 3
-    moved = decide("move 234567899 2027-08-16", out: "nowhere/outbox")
+    expect decide("", Command { out: lost_outbox }).exit_code == 3
+    moved = decide("move 234567899 2027-08-16", Command { out: lost_outbox })
     expect moved.exit_code == 3
       and moved.stdout.lines()[1]
         == "  Line 1: 234567899 Bo Núñez: week of 2027-08-16 (moved from 2027-06-28), confirmation to bo@example.com"
@@ -665,12 +605,11 @@ fn weeks_told_to_bo() -> List<Text> {
 test "whatever fails during a move, the last mail gives the week on record" with scenarios {
   set_time_limit(120s)
   with_example(() => {
-    _ = decide("", out: each("outbox", "nowhere/outbox"))
+    _ = decide("", Command { out: each("outbox", lost_outbox) })
     write_file("decisions", "move 234567899 2027-08-16\ngrant 345678908 2027-05-03")
     simulate(() => {
-      if run_command("replies {options} --decisions decisions").exit_code == 0 {
-        expect weeks_told_to_bo() == ["06-28", "08-16"]
-      }
+      run = Command { decisions: "decisions" }.run()
+      if run.exit_code == 0 { expect weeks_told_to_bo() == ["06-28", "08-16"] }
     })
 
     scenarios.power_loss()
@@ -695,7 +634,7 @@ test "two clerks at once act as if one ran after the other" with scenarios {
     )
     write_file("ours", ours)
     write_file("theirs", theirs)
-    check_concurrent("replies {options} --decisions ours", "replies {options} --decisions theirs")
+    check_concurrent(Command { decisions: "ours" }.line(), Command { decisions: "theirs" }.line())
   })
 }
 
@@ -705,8 +644,8 @@ test "a run doesn't mark a move as confirmed that another has made meanwhile" wi
     write_file("ours", "move 234567899 2027-08-16")
     write_file("theirs", "move 234567899 2027-06-28")
     check_concurrent(
-      "replies {options} --decisions ours",
-      "replies {inputs} --grants grants --out nowhere/outbox --decisions theirs",
+      Command { decisions: "ours" }.line(),
+      Command { decisions: "theirs", out: lost_outbox }.line(),
     )
   })
 }
@@ -720,57 +659,25 @@ test "decisions that can't be read, or that would be saved over, stop the run" w
         .join(""),
     }
 
-    expect run_command("replies {options} --decisions missing").exit_code == 2
-    expect decide("", out: "decisions")
+    expect Command { decisions: "missing" }.run().exit_code == 2
+    expect decide("", Command { out: "decisions" })
       == refusal("decisions: it's one of the inputs, so it can't be saved to")
     expect read_file("grants") is none and read_file("outbox") is none
   })
 }
 
-// The cases from the ticket that added --decisions. Each reply is a sender, a subject and a text.
-fn write_office_replies(mailbox: [(Str, Str, Str)]) {
-  var text = ""
-  for index, (sender, subject, words) in mailbox {
-    text.add("From -\nFrom: {sender}\nSubject: {subject}\n")
-    text.add("Message-ID: <r{index + 1}@example.com>\n\n{words}\n\n")
-  }
-
-  write_file("replies", text)
-}
-
-const office_roll = """
-  summons,name,email,service_date
-  410000004,Ann Lee,ann@example.com,2027-03-01
-  410001374,Bo Diaz,bo@example.com,2027-03-01
-  410002745,Cy Park,cy@example.com,2027-03-01
-  410004113,Di Shah,di@example.com,2027-03-01
-  410005482,Ed Ray,ed@example.com,2027-03-01
-  410006852,Flo Kent,flo@example.com,2027-03-01
-  410008221,Gus Hall,gus@example.com,2027-03-01
-  410009591,Hal Moss,hal@example.com,2027-03-01
-  """
-
-const office_replies: List<(Str, Str, Str)> = [
-  ("ann@example.com", "Summons 410000004", "Please defer me to 5 April."),
-  ("bo@example.com", "Summons 410001374", "I'm abroad until 2 July. Please defer me to 5 July."),
-  ("cy@example.com", "Summons 410002745", "Any week in April would be fine."),
-  ("di@example.com", "Summons 410004114", "Please defer me to 3 May."),
-  ("ed@example.com", "Automatic reply: Your summons", "I am away."),
-  ("flo@example.com", "Summons 410006852", "Please defer me to 7 June."),
+const office_replies: List<Mail> = [
+  Mail("ann@example.com", "Summons 410000004", "Please defer me to 5 April."),
+  Mail(
+    "bo@example.com",
+    "Summons 410001374",
+    "I'm abroad until 2 July. Please defer me to 5 July.",
+  ),
+  Mail("cy@example.com", "Summons 410002745", "Any week in April would be fine."),
+  Mail("di@example.com", "Summons 410004114", "Please defer me to 3 May."),
+  Mail("ed@example.com", "Automatic reply: Your summons", "I am away."),
+  Mail("flo@example.com", "Summons 410006852", "Please defer me to 7 June."),
 ]
-
-const recess = "2027-07-05 to 2027-08-13\n"
-
-fn with_office(scene: fn()) {
-  files = [("roll", office_roll.bytes), ("blackouts", recess.bytes)]
-  scenarios.run(main, autostart: false, files: files, scene)
-}
-
-fn printed_for(lines: Str, today: Str = "2027-01-07") -> Text {
-  run = decide(lines, today)
-  expect run.exit_code == 0
-  run.stdout.trim_suffix("\n")
-}
 
 const thursday = """
   # Thursday's replies
@@ -784,8 +691,8 @@ const thursday = """
 
 test "the clerk grants, moves and dismisses, run after run" with scenarios {
   with_office(() => {
-    write_office_replies(office_replies[..5])
-    expect printed_for("") == """
+    write_mailbox(office_replies[..5])
+    expect report_of(decide("")) == """
       Granted:
         Reply 1 [f94d1f67693db7f8] from ann@example.com, "Summons 410000004"
           410000004 Ann Lee: week of 2027-04-05, confirmation to ann@example.com
@@ -805,7 +712,7 @@ test "the clerk grants, moves and dismisses, run after run" with scenarios {
       5 replies: 2 granted, 0 granted before, 2 not matched, 1 matched but not granted, 0 dismissed
       """
 
-    expect printed_for(thursday) == """
+    expect report_of(decide(thursday)) == """
       Decided by the clerk:
         Line 2: 410002745 Cy Park: week of 2027-04-12, confirmation to cy@example.com
         Line 3: 410004113 Di Shah: week of 2027-05-03, confirmation to di@example.com
@@ -815,10 +722,10 @@ test "the clerk grants, moves and dismisses, run after run" with scenarios {
       5 replies: 0 granted, 2 granted before, 0 not matched, 0 matched but not granted, 3 dismissed
       """
 
-    write_office_replies(office_replies)
+    write_mailbox(office_replies)
     write_file("roll", office_roll.replace("410004113,Di Shah,di@example.com,2027-03-01\n", ""))
     write_file("blackouts", "{recess}2027-05-03")
-    expect printed_for(thursday, today: "2027-04-20") == """
+    expect report_of(decide(thursday, Command { today: "2027-04-20" })) == """
       Matched, but not granted:
         Reply 6 [bb94f1204f019320] from flo@example.com, "Summons 410006852"
           410006852 Flo Kent: already deferred to the week of 2027-03-08
@@ -829,7 +736,7 @@ test "the clerk grants, moves and dismisses, run after run" with scenarios {
     write_file("roll", office_roll)
     write_file("blackouts", recess)
     move_back = "move 410001374 2027-06-28\ndismiss f94d1f67693db7f8"
-    expect printed_for(move_back, today: "2027-04-21") == """
+    expect report_of(decide(move_back, Command { today: "2027-04-21" })) == """
       Decided by the clerk:
         Line 1: 410001374 Bo Diaz: week of 2027-06-28 (moved from 2027-08-16), confirmation to bo@example.com
 
@@ -867,12 +774,12 @@ test "decisions come first, whatever the replies say" with scenarios {
         410005482,J7,Di Shah,di@example.com,2027-03-01
         """,
     )
-    write_office_replies([
-      ("ann@example.com", "Summons 410000004", "I'm available from 3 May."),
-      ("bo@example.com", "Summons 410001374", "Please defer me to 5 April."),
-      ("bo@example.com", "Summons 410001374", "Sorry! Please defer me to 19 April."),
-      ("park@example.net", "Summons 410002745", "Any week in August would be fine."),
-      ("di@example.com", "Summons 410005482", "Please defer me to 10 May."),
+    write_mailbox([
+      Mail("ann@example.com", "Summons 410000004", "I'm available from 3 May."),
+      Mail("bo@example.com", "Summons 410001374", "Please defer me to 5 April."),
+      Mail("bo@example.com", "Summons 410001374", "Sorry! Please defer me to 19 April."),
+      Mail("park@example.net", "Summons 410002745", "Any week in August would be fine."),
+      Mail("di@example.com", "Summons 410005482", "Please defer me to 10 May."),
     ])
     lines = """
       grant 410000004 2027-04-12
@@ -880,7 +787,7 @@ test "decisions come first, whatever the replies say" with scenarios {
       grant 410002745 2027-08-23 166b1441534e2c35
       grant 410004113 2027-06-07 0123456789abcdef
       """
-    expect printed_for(lines) == """
+    expect report_of(decide(lines)) == """
       Decided by the clerk:
         Line 1: 410000004 Ann Lee: week of 2027-04-12, confirmation to ann@example.com
         Line 3: 410002745 Cy Park: week of 2027-08-23, confirmation to park@example.net
@@ -903,7 +810,7 @@ test "decisions come first, whatever the replies say" with scenarios {
 
 test "every bad line is named, and nothing is saved or reported" with scenarios {
   with_office(() => {
-    write_office_replies(office_replies[..1])
+    write_mailbox(office_replies[..1])
     refused = decide("""
       grant 410001374 2027-04-12
       grant 410002745 2027-04-13  # a Tuesday
@@ -928,7 +835,7 @@ test "every bad line is named, and nothing is saved or reported" with scenarios 
     ]
     expect read_file("grants") is none and read_file("outbox") is none
 
-    expect printed_for("grant 410001374 2027-04-12") == """
+    expect report_of(decide("grant 410001374 2027-04-12")) == """
       Decided by the clerk:
         Line 1: 410001374 Bo Diaz: week of 2027-04-12, confirmation to bo@example.com
 
@@ -944,17 +851,17 @@ test "every bad line is named, and nothing is saved or reported" with scenarios 
 test "deferrals that an earlier version granted can be moved" with scenarios {
   with_office(() => {
     write_file("grants", earlier_record)
-    write_office_replies([
-      ("ann@example.com", "Summons 410000004", "I'm available from Thursday 8 April."),
-      ("bo@example.com", "Summons 410001374", "Hi Sarah\nPlease defer me to 5 April."),
-      ("cy@example.com", "Summons 410002745", "Please defer me to May '27."),
+    write_mailbox([
+      Mail("ann@example.com", "Summons 410000004", "I'm available from Thursday 8 April."),
+      Mail("bo@example.com", "Summons 410001374", "Hi Sarah\nPlease defer me to 5 April."),
+      Mail("cy@example.com", "Summons 410002745", "Please defer me to May '27."),
     ])
     lines = """
       grant 410000004 2027-04-05
       move 410001374 2027-08-23
       move 410002745 2027-05-03 78810869265bfec7
       """
-    expect printed_for(lines, today: "2027-04-04") == """
+    expect report_of(decide(lines, Command { today: "2027-04-04" })) == """
       Decided by the clerk:
         Line 2: 410001374 Bo Diaz: week of 2027-08-23 (moved from 2027-04-05), confirmation to bo@example.com
         Line 3: 410002745 Cy Park: week of 2027-05-03 (moved from 2027-05-24), confirmation to cy@example.com
@@ -965,24 +872,19 @@ test "deferrals that an earlier version granted can be moved" with scenarios {
   })
 }
 
-// The cases from the ticket that added --by-sender.
-fn printed_by_sender(more_options: Str = "") -> Text {
-  run = run_command("replies {options} {more_options} --by-sender")
-  expect run.exit_code == 0
-  run.stdout.trim_suffix("\n")
-}
+fn printed_by_sender() -> Text { report_of(Command { by_sender: true }.run()) }
 
-const unnumbered_replies: List<(Str, Str, Str)> = [
-  ("ann@example.com", "Jury duty", "Please defer me to 5 April."),
-  ("Bo Diaz <Bo@Example.COM>", "Summons 390000008", "Please defer me to 12 July."),
-  ("cy@example.com", "Jury duty", "Any week in April would be fine."),
-  ("di@example.net", "Jury duty", "Please defer me to 3 May."),
-  ("ann@example.com", "Jury duty", "Please defer me to 19 April."),
+const unnumbered_replies: List<Mail> = [
+  Mail("ann@example.com", "Jury duty", "Please defer me to 5 April."),
+  Mail("Bo Diaz <Bo@Example.COM>", "Summons 390000008", "Please defer me to 12 July."),
+  Mail("cy@example.com", "Jury duty", "Any week in April would be fine."),
+  Mail("di@example.net", "Jury duty", "Please defer me to 3 May."),
+  Mail("ann@example.com", "Jury duty", "Please defer me to 19 April."),
 ]
 
 test "a reply is matched by its sender, and the deferral stands without the option" with scenarios {
   with_office(() => {
-    write_office_replies(unnumbered_replies[..4])
+    write_mailbox(unnumbered_replies[..4])
     expect printed_by_sender() == """
       Granted:
         Reply 1 from ann@example.com, "Jury duty"
@@ -1001,7 +903,7 @@ test "a reply is matched by its sender, and the deferral stands without the opti
       4 replies: 2 granted, 0 granted before, 1 not matched, 1 matched but not granted
       """
 
-    write_office_replies(unnumbered_replies)
+    write_mailbox(unnumbered_replies)
     expect printed_by_sender() == """
       Not matched:
         Reply 4 from di@example.net, "Jury duty"
@@ -1016,9 +918,9 @@ test "a reply is matched by its sender, and the deferral stands without the opti
       5 replies: 0 granted, 2 granted before, 1 not matched, 2 matched but not granted
       """
 
-    write_office_replies(
+    write_mailbox(
       unnumbered_replies[..3]
-        + [("bo@example.com", "Summons 410001374", "Please defer me to 3 May.")]
+        + [Mail("bo@example.com", "Summons 410001374", "Please defer me to 3 May.")]
     )
     expect sort_replies().stdout.trim_suffix("\n") == """
       Not matched:
@@ -1055,11 +957,11 @@ test "an address that has several summonses matches nobody" with scenarios {
         410005482,,Ed Ray,ed@example.com,2027-03-01
         """,
     )
-    write_office_replies([
-      ("home@example.com", "Summons 410000004", "Please defer me to 5 April."),
-      ("home@example.com", "Jury duty", "Please defer me to 12 April."),
-      ("cy@example.com", "Jury duty", "Please defer me to 3 May."),
-      ("ed@example.com", "Jury duty", "I'm available from Thursday 8 April."),
+    write_mailbox([
+      Mail("home@example.com", "Summons 410000004", "Please defer me to 5 April."),
+      Mail("home@example.com", "Jury duty", "Please defer me to 12 April."),
+      Mail("cy@example.com", "Jury duty", "Please defer me to 3 May."),
+      Mail("ed@example.com", "Jury duty", "I'm available from Thursday 8 April."),
     ])
     expect printed_by_sender() == """
       Granted:
@@ -1081,22 +983,23 @@ test "an address that has several summonses matches nobody" with scenarios {
 
 test "a number comes before the sender, and only the address in From counts" with scenarios {
   with_office(() => {
-    write_office_replies([
-      ("ann@example.com", "Summons 410001374", "Please defer me to 5 April."),
-      (
+    write_mailbox([
+      Mail("ann@example.com", "Summons 410001374", "Please defer me to 5 April."),
+      Mail(
         "ann@example.com",
         "Jury duty",
         "Please defer me to 12 April.\n\n> Your summons number is 410002745.",
       ),
-      ("di@example.com", "Automatic reply: Jury duty", "Please defer me to 3 May."),
-      (
-        "\"di@example.com\" <other@example.net>\nReply-To: di@example.com",
-        "Jury duty",
-        "Please defer me to 3 May.",
-      ),
-      ("di+jury@example.com", "Jury duty", "Please defer me to 3 May."),
-      ("ann@example.com", "Jury duty", "Please defer me to 15 February."),
-      ("ann@example.com", "Jury duty", "Please defer me to 10 May."),
+      Mail("di@example.com", "Automatic reply: Jury duty", "Please defer me to 3 May."),
+      Mail {
+        sender: "\"di@example.com\" <other@example.net>",
+        subject: "Jury duty",
+        text: "Please defer me to 3 May.",
+        other_headers: "Reply-To: di@example.com\n",
+      },
+      Mail("di+jury@example.com", "Jury duty", "Please defer me to 3 May."),
+      Mail("ann@example.com", "Jury duty", "Please defer me to 15 February."),
+      Mail("ann@example.com", "Jury duty", "Please defer me to 10 May."),
     ])
     expect printed_by_sender() == """
       Granted:
@@ -1126,13 +1029,13 @@ test "a number comes before the sender, and only the address in From counts" wit
 
 test "the clerk's decisions hold for a reply that's matched by its sender" with scenarios {
   with_office(() => {
-    write_office_replies([
-      ("ann@example.com", "Jury duty", "Please defer me to 5 April."),
-      ("bo@example.com", "Jury duty", "Please defer me to 12 April."),
-      ("cy@example.com", "Jury duty", "Please defer me to 3 May."),
+    write_mailbox([
+      Mail("ann@example.com", "Jury duty", "Please defer me to 5 April."),
+      Mail("bo@example.com", "Jury duty", "Please defer me to 12 April."),
+      Mail("cy@example.com", "Jury duty", "Please defer me to 3 May."),
     ])
-    write_file("decisions", "dismiss 5131a103a6cf48da\ngrant 410001374 2027-06-07\n")
-    expect printed_by_sender("--decisions decisions") == """
+    lines = "dismiss 5131a103a6cf48da\ngrant 410001374 2027-06-07\n"
+    expect report_of(decide(lines, Command { by_sender: true })) == """
       Decided by the clerk:
         Line 2: 410001374 Bo Diaz: week of 2027-06-07, confirmation to bo@example.com
 
@@ -1152,9 +1055,9 @@ test "the clerk's decisions hold for a reply that's matched by its sender" with 
 test "a run by sender and one by number at once give the juror one deferral" with scenarios {
   set_time_limit(120s)
   with_office(() => {
-    write_office_replies(unnumbered_replies[..1])
+    write_mailbox(unnumbered_replies[..1])
     write_file("more", "From -\n\nDefer 410000004 to 7 June\n")
-    check_concurrent("replies {options} --by-sender", "more {options}")
+    check_concurrent(Command { by_sender: true }.line(), Command { mailbox: "more" }.line())
   })
 }
 
@@ -1179,26 +1082,26 @@ test "a reply about someone else doesn't defer its sender" with scenarios {
     request = "Please move it to 5 April."
     signed = "{request}\n\nSpringfield, IL 62704-1234"
     quoting = "\n\n> Your summons number is"
-    write_office_replies([
-      ("ann@example.com", "Jury duty", "I write for my husband. {signed}{quoting} 410001374."),
-      (
+    write_mailbox([
+      Mail("ann@example.com", "Jury duty", "I write for my husband. {signed}{quoting} 410001374."),
+      Mail(
         "cy@example.com",
         "Jury duty",
         "I write for my parents, 4100-0000-4 and 4100-0137-4. {request}",
       ),
-      ("ann@example.com", "Jury duty", "{request}{quoting} 410000004.{quoting} 410001374."),
-      (
+      Mail("ann@example.com", "Jury duty", "{request}{quoting} 410000004.{quoting} 410001374."),
+      Mail(
         "di@example.com",
         "Summons 410001375",
         "I am writing for my father, Bo Diaz. Could it be moved to 5 April?",
       ),
-      ("cy@example.com", "Summons 410002746", request),
-      ("ed@example.com", "Jury duty", "{request}\n\n4100 0137 4\n555 0100"),
-      ("ed@example.com", "Jury duty", "{request}{quoting} 410010962."),
-      ("flo@example.com", "Jury duty", "{signed}{quoting} 410006852."),
-      ("gus@example.com", "Jury duty", signed),
-      ("hal@example.com", "Summons 390000008", request),
-      ("ann@example.com", "Jury duty", "I write for my husband. {request}{quoting} 410001374."),
+      Mail("cy@example.com", "Summons 410002746", request),
+      Mail("ed@example.com", "Jury duty", "{request}\n\n4100 0137 4\n555 0100"),
+      Mail("ed@example.com", "Jury duty", "{request}{quoting} 410010962."),
+      Mail("flo@example.com", "Jury duty", "{signed}{quoting} 410006852."),
+      Mail("gus@example.com", "Jury duty", signed),
+      Mail("hal@example.com", "Summons 390000008", request),
+      Mail("ann@example.com", "Jury duty", "I write for my husband. {request}{quoting} 410001374."),
     ])
     expect printed_by_sender() == """
       Granted:
@@ -1234,10 +1137,10 @@ test "a reply about someone else doesn't defer its sender" with scenarios {
 
 test "a reply that was granted doesn't defer whoever has its address later" with scenarios {
   with_office(() => {
-    mailbox: List<(Str, Str, Str)> = [
-      ("home@example.com", "Summons 410000004", "Please defer me to 5 April."),
-      ("bo@example.com", "Jury duty", "Please defer me to 12 April."),
-      ("home@example.com", "Jury duty", "Please defer me to 3 May."),
+    mailbox: List<Mail> = [
+      Mail("home@example.com", "Summons 410000004", "Please defer me to 5 April."),
+      Mail("bo@example.com", "Jury duty", "Please defer me to 12 April."),
+      Mail("home@example.com", "Jury duty", "Please defer me to 3 May."),
     ]
     write_file(
       "roll",
@@ -1248,7 +1151,7 @@ test "a reply that was granted doesn't defer whoever has its address later" with
         410002745,Cy Park,home@example.com,2027-03-01
         """,
     )
-    write_office_replies(mailbox[..2])
+    write_mailbox(mailbox[..2])
     expect printed_by_sender() == """
       Granted:
         Reply 1 from home@example.com, "Summons 410000004"
@@ -1267,7 +1170,7 @@ test "a reply that was granted doesn't defer whoever has its address later" with
         410004113,Bo Diaz,bo@example.com,2027-03-01
         """,
     )
-    write_office_replies(mailbox)
+    write_mailbox(mailbox)
     expect printed_by_sender() == """
       Granted:
         Reply 3 from home@example.com, "Jury duty"
@@ -1286,9 +1189,9 @@ test "a reply that was granted doesn't defer whoever has its address later" with
 
 test "a second file of blackouts doesn't cancel the first" with scenarios {
   with_office(() => {
-    write_office_replies([("ann@example.com", "Summons 410000004", "Please defer me to 12 July.")])
+    write_mailbox([Mail("ann@example.com", "Summons 410000004", "Please defer me to 12 July.")])
     write_file("winter", "2027-12-27\n")
-    refused = run_command("replies {options} --blackouts winter")
+    refused = run_command(Command {}.line() + " --blackouts winter")
     expect refused.exit_code == 2 and refused.stdout == ""
     expect refused.stderr.contains("--blackouts")
     expect sort_replies().stdout.lines()[2]
@@ -1299,12 +1202,12 @@ test "a second file of blackouts doesn't cancel the first" with scenarios {
 test "any option that's given twice is named, and nothing is saved or reported" with scenarios {
   with_example(() => {
     write_file("decisions", "")
-    given = "{options} --decisions decisions --by-sender"
-    for option in given.trim_prefix("--").split_text(" --") {
-      for again in ["--{option}", "--{option.replace(" ", "=")}"] {
-        refused = run_command("{again} replies {given}")
+    command = Command { decisions: "decisions", by_sender: true }
+    for option in command.options() {
+      for again in [option, option.replace(" ", "=")] {
+        refused = run_command("{again} {command.line()}")
         expect refused.exit_code == 2 and refused.stdout == ""
-        expect refused.stderr.contains("--{option.cut(' ').0} was given twice")
+        expect refused.stderr.contains("{option.cut(' ').0} was given twice")
         expect read_file("grants") is none and read_file("outbox") is none
       }
     }
@@ -1318,7 +1221,7 @@ fn write_record(numbers: [Str]) {
 
 test "an altered summons in the record stops the run" with scenarios {
   with_office(() => {
-    write_office_replies([("ann@example.com", "Summons 410000004", "Please defer me to 3 May.")])
+    write_mailbox([Mail("ann@example.com", "Summons 410000004", "Please defer me to 3 May.")])
     for altered in ["4100-0000-4", "4.1E+08", "410000004 ", "410001000", ""] {
       for (numbers, line) in [([altered, "12345674"], 2), (["12345674", altered], 3)] {
         write_record(numbers)
@@ -1353,19 +1256,23 @@ test "a juror_id that's added later counts, whichever file has lost its zeros" w
 
 test "a form's field number isn't granted as the day" with scenarios {
   with_office(() => {
-    write_office_replies([
-      ("ann@example.com", "Summons 410000004", "Preference 1: June 14th\nPreference 2: June 21st"),
-      ("bo@example.com", "Summons 410001374", "Preferred week 1: June 7, 2027"),
-      ("cy@example.com", "Summons 410002745", "Preference 1 - June 14th"),
-      (
+    write_mailbox([
+      Mail(
+        "ann@example.com",
+        "Summons 410000004",
+        "Preference 1: June 14th\nPreference 2: June 21st",
+      ),
+      Mail("bo@example.com", "Summons 410001374", "Preferred week 1: June 7, 2027"),
+      Mail("cy@example.com", "Summons 410002745", "Preference 1 - June 14th"),
+      Mail(
         "di@example.com",
         "Summons 410004113",
         "Please defer me to May - 2 of my staff are off in March.",
       ),
-      ("ed@example.com", "Summons 410005482", "Preference: June 14th"),
-      ("flo@example.com", "Summons 410006852", "Please defer me to 5-Apr-2027."),
-      ("gus@example.com", "Summons 410008221", "Please defer me to 12\nApril."),
-      (
+      Mail("ed@example.com", "Summons 410005482", "Preference: June 14th"),
+      Mail("flo@example.com", "Summons 410006852", "Please defer me to 5-Apr-2027."),
+      Mail("gus@example.com", "Summons 410008221", "Please defer me to 12\nApril."),
+      Mail(
         "hal@example.com",
         "Summons 410009591",
         "Please defer me to 3 May - 2 of my staff are off in March.",
@@ -1567,16 +1474,10 @@ fn under(heading: Text, lines: List<Text>) -> List<Text> {
   if lines.is_empty() { [] } else { [heading] + lines }
 }
 
-fn write_model_replies(mailbox: [ModelReply]) {
-  var text = ""
-  for index, reply in mailbox {
-    day = monday_of(reply.week).plus_days(reply.wording.days) else panic("that's in 2027")
-    text.add("From -\nFrom: {reply.sender.address}\nSubject: Number {index + 1}\n\n")
-    if reply.summons is some(summons) { text.add("Summons {summons.digits}. ") }
-    text.add("{reply.wording.words} {day}.\n\n")
-  }
-
-  write_file("replies", text)
+fn ModelReply.mail(self, index: Int) -> Mail {
+  day = monday_of(@week).plus_days(@wording.days) else panic("that's in 2027")
+  number = if @summons is some(summons) { "Summons {summons.digits}. " } else { "" }
+  Mail(@sender.address, "Number {index + 1}", "{number}{@wording.words} {day}.")
 }
 
 const sender_note = " (matched by sender)"
@@ -1594,15 +1495,6 @@ fn listed_in(printed: Str) -> List<Text> {
   }
 
   listed
-}
-
-// Whom each mail in the outbox goes to, and what it confirms.
-fn outgoing() -> List<Text> {
-  mbox.parse(read_file("outbox") else "").map(message => {
-    headers = mime.Headers.parse(message.bytes)
-    recipients = mime.parse_mailboxes_strict(headers.get("to") else []).map(to => to.address)
-    "{recipients.join(", ")}: {headers.get_text("x-deferral") else ""}"
-  })
 }
 
 // The decisions file, where a reply that hasn't come yet has a code that no reply has.
@@ -1648,17 +1540,13 @@ fn Model.play(edit self, step: Step) {
 }
 
 fn Model.run_command(self, has_outbox: Bool) -> CommandResult {
-  write_model_replies(@mailbox)
-  today = "{monday_of(@this_week)}"
-  out: Str = if has_outbox { "outbox" } else { "nowhere/outbox" }
-  var command = "replies {inputs.replace("2027-01-07", today)} --grants grants --out {out}"
-  if @by_sender { command.add(" --by-sender") }
-  if @lines is some(lines) {
-    write_file("decisions", model_decisions(lines))
-    command.add(" --decisions decisions")
-  }
+  var mails = List<Mail>()
+  for index, reply in @mailbox { mails.push(reply.mail(index)) }
+  write_mailbox(mails)
 
-  run_command(command)
+  var command = Command { today: "{monday_of(@this_week)}", by_sender: @by_sender }
+  if not has_outbox { command.out = lost_outbox }
+  if @lines is some(lines) { decide(model_decisions(lines), command) } else { command.run() }
 }
 
 fn Model.check_run(edit self, has_outbox: Bool) {
