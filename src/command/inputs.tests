@@ -71,6 +71,16 @@ test "a bad input grants nothing" with scenarios {
   })
 }
 
+test "a blackout of just a weekend stops the run" with scenarios {
+  with_office(() => {
+    write_file("blackouts", "# Spring\n2027-04-03 to 2027-04-04\n")
+    write_mailbox([Mail("ann@example.com", "Summons 410000004", "Please defer me to 5 April.")])
+    expect sort_replies()
+      == refusal("blackouts: line 2: that's a weekend, so give a weekday of the week to black out")
+    expect read_file("grants") is none and read_file("outbox") is none
+  })
+}
+
 test "a wrong check digit isn't matched, even if it's on the roll" with scenarios {
   with_example(() => {
     write_file("roll", concat([example_roll, "012345675,Ed Ray,,2027-03-08\n"]))

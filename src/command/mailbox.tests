@@ -3,14 +3,15 @@ import codec
 import tasks
 import time { Date }
 import extra/mbox
-import server/scenarios { CommandResult, write_file }
+import server/scenarios { CommandResult, read_file, write_file }
 import ../judging
 import ../replies
 import ../roll
 import ../samples { date }
 import ../weeks { Calendar }
 import ./harness {
-  confirmed, example_mailbox, example_report, example_roll, recorded, sort_replies, with_example,
+  Mail, confirmed, report_of, with_office, write_mailbox, example_mailbox, example_report,
+  example_roll, recorded, sort_replies, with_example,
 }
 
 const folder_data = """
@@ -49,6 +50,89 @@ test "a reply that's cut short is listed" with scenarios {
     write_file("replies", "From -\n\nDefer 123456782 to April 26\n\n".trim_suffix("6\n\n"))
     expect sort_replies().stdout.lines()[2] == "    it's damaged, so some of it may be missing"
     expect recorded() == []
+  })
+}
+
+test "only the whole reply of a juror is granted, among a folder's other messages" with scenarios {
+  with_office(() => {
+    request = "Please defer me to 5 April."
+    write_mailbox([
+      Mail {
+        ..Mail("ann@example.com", "Summons 410000004", request),
+        other_headers: "X-Status: D\n",
+      },
+      Mail("jury@court.example", "Summons 410001374", request),
+      Mail("MAILER-DAEMON@example.com", "Summons 410002745", request),
+      Mail("di@example.com", "Summons 410004113", request),
+      Mail("ed@example.com", "Summons 410005482", "Please defer me to April 26"),
+    ])
+    whole = read_file("replies") else panic("it was just written")
+    write_file("replies", folder_data + whole.trim_suffix("6\n\n"))
+    expect report_of(sort_replies()) == """
+      Granted:
+        Reply 4 from di@example.com, "Summons 410004113"
+          410004113 Di Shah: week of 2027-04-05, confirmation to di@example.com
+
+      Not matched:
+        Reply 1 from ann@example.com, "Summons 410000004"
+          it's marked as deleted
+        Reply 2 from jury@court.example, "Summons 410001374"
+          it's from the jury office's own address
+        Reply 3 from MAILER-DAEMON@example.com, "Summons 410002745"
+          it's an automatic reply or a bounce
+        Reply 5 from ed@example.com, "Summons 410005482"
+          it's damaged, so some of it may be missing
+
+      5 replies: 1 granted, 0 granted before, 4 not matched, 0 matched but not granted
+      """
+  })
+}
+
+test "what's struck out, quoted or attached asks for no week" with scenarios {
+  with_office(() => {
+    write_mailbox([
+      Mail {
+        sender: "ann@example.com",
+        subject: "Jury duty",
+        other_headers: "Content-Type: text/html\n",
+        text: "<p>Please defer me to <s>3 May</s> 12 April.</p>"
+          + "<blockquote>Summons 410000004. You may ask for 7 June.</blockquote>",
+      },
+      Mail {
+        sender: "bo@example.com",
+        subject: "Summons 410001374",
+        other_headers: "Content-Type: multipart/mixed; boundary=b\n",
+        text: """
+          --b
+          Content-Transfer-Encoding: base64
+
+          {codec.base64("Could I serve 19 April?")}
+          --b
+          Content-Disposition: attachment; filename=note.txt
+
+          Please defer me to 7 June.
+          --b--
+          """,
+      },
+      Mail(
+        "cy@example.com",
+        "Summons 410002745",
+        "I will attend.\n\n-----Original Message-----\nPreferred week: 5 April",
+      ),
+    ])
+    expect report_of(sort_replies()) == """
+      Granted:
+        Reply 1 from ann@example.com, "Jury duty"
+          410000004 Ann Lee: week of 2027-04-12, confirmation to ann@example.com
+        Reply 2 from bo@example.com, "Summons 410001374"
+          410001374 Bo Diaz: week of 2027-04-19, confirmation to bo@example.com
+
+      Matched, but not granted:
+        Reply 3 from cy@example.com, "Summons 410002745"
+          410002745 Cy Park: it doesn't clearly ask for a new week
+
+      3 replies: 2 granted, 0 granted before, 0 not matched, 1 matched but not granted
+      """
   })
 }
 

@@ -3,8 +3,8 @@ import server/scenarios { read_file, write_file }
 import ../ledger { Ledger }
 import ../samples
 import ./harness {
-  Command, Mail, confirmed, decide, earlier_record, recorded, refusal, sort_replies, with_example,
-  with_office, write_mailbox, write_replies,
+  Command, Mail, confirmed, decide, earlier_record, recorded, refusal, report_of, sort_replies,
+  with_example, with_office, write_mailbox, write_replies,
 }
 
 test "a listed reply doesn't use up the juror's deferral" with scenarios {
@@ -107,6 +107,47 @@ test "a juror_id that's added later counts, whichever file has lost its zeros" w
     expect sort_replies().stdout.lines()[2]
       == "    {on_record} Kim: already deferred to the week of 2027-04-05"
     expect decide("grant 345678908 2027-05-03").exit_code == 2 and recorded().size == 1
+  })
+}
+
+test "neither a reply nor the clerk defers a juror again, once the roll links them" with scenarios {
+  with_office(() => {
+    row = "12345674,,Cy Park,cy@example.com,2027-03-01,,2027-04-05,,written,\n"
+    write_file("grants", Ledger(samples.empty_roll).to_csv() + row)
+    write_file(
+      "roll",
+      """
+        summons,juror_id,name,email,service_date
+        012345674,J7,Cy Park,cy@example.com,2027-03-01
+        410002745,J7,Cy Park,cy@example.com,2027-03-01
+        """,
+    )
+    write_mailbox([Mail("cy@example.com", "Summons 410002745", "Please defer me to 3 May.")])
+    expect report_of(sort_replies()) == """
+      Matched, but not granted:
+        Reply 1 from cy@example.com, "Summons 410002745"
+          12345674 Cy Park: already deferred to the week of 2027-04-05
+
+      1 reply: 0 granted, 0 granted before, 0 not matched, 1 matched but not granted
+      """
+
+    before = (read_file("grants"), read_file("outbox"))
+    expect decide("\u{feff}# By phone\r\n\r\ngrant 410002745 2027-05-03\r\n") == refusal(
+      "decisions: line 3: this juror is already deferred to the week of 2027-04-05, under summons 12345674"
+    )
+    expect (read_file("grants"), read_file("outbox")) == before
+  })
+}
+
+test "an outbox that confirms a summons with no record stops the run" with scenarios {
+  with_office(() => {
+    outbox = "From -\nX-Deferral: 410000004 2027-05-03\n\nDear Ann Lee,\n\n"
+    write_file("outbox", outbox)
+    write_mailbox([Mail("ann@example.com", "Summons 410000004", "Please defer me to 5 April.")])
+    expect sort_replies() == refusal(
+      "outbox: it confirms summons 410000004, which grants has no record of. Is that the right --grants file?"
+    )
+    expect read_file("grants") is none and read_file("outbox") == outbox
   })
 }
 

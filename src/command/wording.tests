@@ -1,7 +1,8 @@
 // What the command reads from a reply's words.
-import server/scenarios
+import server/scenarios { write_file }
 import ./harness {
-  Mail, confirmed, recorded, sort_replies, with_example, with_office, write_mailbox, write_replies,
+  Mail, confirmed, office_roll, recorded, report_of, sort_replies, with_example, with_office,
+  write_mailbox, write_replies,
 }
 
 // What the report says of one reply, on a first run. A grant is cut off before its address.
@@ -123,7 +124,7 @@ test "a form's field number isn't granted as the day" with scenarios {
         "Please defer me to 3 May - 2 of my staff are off in March.",
       ),
     ])
-    expect sort_replies().stdout.trim_suffix("\n") == """
+    expect report_of(sort_replies()) == """
       Granted:
         Reply 5 from ed@example.com, "Summons 410005482"
           410005482 Ed Ray: week of 2027-06-14, confirmation to ed@example.com
@@ -197,5 +198,95 @@ test "a mistyped number doesn't defer whoever else is named" with scenarios {
     ] {
       expect verdict_on(text) == "week of 2027-04-05"
     }
+  })
+}
+
+test "a clause carries on past an aside, a weekday's comma and \"I please\"" with scenarios {
+  with_office(() => {
+    write_mailbox([
+      Mail(
+        "ann@example.com",
+        "Summons 410000004",
+        "Please defer my service (summons 410000004) to the week of Monday, April 5.",
+      ),
+      Mail("bo@example.com", "Summons 410001374", "Could I please have the week of 12 April?"),
+      Mail("cy@example.com", "Summons 410002745", "I teach on Monday, could I serve 19 April?"),
+      Mail("di@example.com", "Summons 410004113", "Let me know if I could serve 26 April."),
+      Mail(
+        "ed@example.com",
+        "Summons 410005482",
+        "Please defer my service, summons number 410005482, to May 3 - May 7.",
+      ),
+      Mail("flo@example.com", "Summons 410006852", "I'm not sure if I could serve 5 April."),
+      Mail(
+        "gus@example.com",
+        "Summons 410008221",
+        "I doubt (summons 410008221) I could serve 5 April.",
+      ),
+      Mail(
+        "hal@example.com",
+        "Summons 410009591",
+        "Can you defer it my son is in chemo from Monday, until May 14",
+      ),
+    ])
+    expect report_of(sort_replies()) == """
+      Granted:
+        Reply 1 from ann@example.com, "Summons 410000004"
+          410000004 Ann Lee: week of 2027-04-05, confirmation to ann@example.com
+        Reply 2 from bo@example.com, "Summons 410001374"
+          410001374 Bo Diaz: week of 2027-04-12, confirmation to bo@example.com
+        Reply 3 from cy@example.com, "Summons 410002745"
+          410002745 Cy Park: week of 2027-04-19, confirmation to cy@example.com
+        Reply 4 from di@example.com, "Summons 410004113"
+          410004113 Di Shah: week of 2027-04-26, confirmation to di@example.com
+        Reply 5 from ed@example.com, "Summons 410005482"
+          410005482 Ed Ray: week of 2027-05-03, confirmation to ed@example.com
+
+      Matched, but not granted:
+        Reply 6 from flo@example.com, "Summons 410006852"
+          410006852 Flo Kent: it doesn't clearly ask for a new week
+        Reply 7 from gus@example.com, "Summons 410008221"
+          410008221 Gus Hall: it doesn't clearly ask for a new week
+        Reply 8 from hal@example.com, "Summons 410009591"
+          410009591 Hal Moss: it doesn't clearly ask for a new week
+
+      8 replies: 5 granted, 0 granted before, 0 not matched, 3 matched but not granted
+      """
+  })
+}
+
+test "a date stands for its week, and a Saturday for the week after" with scenarios {
+  with_office(() => {
+    write_file("blackouts", "\u{feff}# Spring\r\n\r\n2027-04-09  # a Friday\r\n")
+    write_file(
+      "roll",
+      office_roll
+        .replace("cy@example.com,2027-03-01", "cy@example.com,2027-08-31")
+        .replace("ed@example.com", ""),
+    )
+    write_mailbox([
+      Mail("ann@example.com", "Summons 410000004", "Please defer me to 5 April."),
+      Mail("bo@example.com", "Summons 410001374", "Please defer me to 17 April."),
+      Mail("cy@example.com", "Summons 410002745", "Please defer me to 28 February."),
+      Mail("di@example.com", "Summons 410004113", "Please defer me to 4/5/2027."),
+      Mail("ed@example.com, eve@example.com", "Summons 410005482", "Please defer me to 3 May."),
+    ])
+    expect report_of(sort_replies()) == """
+      Granted:
+        Reply 1 from ann@example.com, "Summons 410000004"
+          410000004 Ann Lee: week of 2027-04-12 (asked for 2027-04-05), confirmation to ann@example.com
+        Reply 2 from bo@example.com, "Summons 410001374"
+          410001374 Bo Diaz: week of 2027-04-19, confirmation to bo@example.com
+        Reply 3 from cy@example.com, "Summons 410002745"
+          410002745 Cy Park: week of 2028-02-21 (asked for 2028-02-28), confirmation to cy@example.com
+
+      Matched, but not granted:
+        Reply 4 from di@example.com, "Summons 410004113"
+          410004113 Di Shah: the date doesn't exist, or can be read two ways
+        Reply 5 from an unknown sender, "Summons 410005482"
+          410005482 Ed Ray: there's no address to send a confirmation to
+
+      5 replies: 3 granted, 0 granted before, 0 not matched, 2 matched but not granted
+      """
   })
 }
