@@ -1,7 +1,6 @@
 // Each test holds one way in which a clause and a lead-in differ, by an answer that it changes.
 import ./request { Unclear }
 import ./samples { date }
-import ./tokens
 
 fn week_in(text: Str) -> Text {
   "{request.requested_week(tokens.read(text), "123456782", date("2027-03-01")).week}"

@@ -1,5 +1,6 @@
 // A date's lead-in is what comes before it in its clause. No list of jurors' reasons could be
 // complete, so a date is doubtful unless all of its lead-in is known to be part of asking.
+import ./clauses
 import ./tokens { Token, WrittenDate }
 import ./wording
 
@@ -45,7 +46,7 @@ pub fn blank_doubtful_dates(
       continue
     }
 
-    if starts_afresh(before, token, after) {
+    if clauses.starts_afresh(written, at) {
       only_asks = true
       other_digits.clear()
       if token is :stop { lists_exceptions = false }
@@ -87,45 +88,10 @@ fn is_asking(word: Str, before: [Token], after: [Token]) -> Bool {
 fn but_means_except(before: [Token], after: [Token]) -> Bool {
   match before {
     [.., :word("anything")] | [.., :word("any"), :word("week")] => true
-    _ if opens_request(after) => false
+    _ if clauses.opens_request(after) => false
     [.., :word("anytime" | "everything" | "whenever")] => true
     [.., :word("any" | "every"), :word(period)] => wording.is_period(period)
     [.., :word("any" | "every"), :word("other"), :word(period)] => wording.is_period(period)
     else => false
   }
-}
-
-// Whether a new lead-in starts after this token. One carries on past the "please" of "could I
-// please", the comma of "Monday, April 5" and an aside like "(summons 18)". But it does start again
-// in "I teach on Monday, could I serve 5 April?"
-fn starts_afresh(before: [Token], token: Token, after: [Token]) -> Bool {
-  match token {
-    :stop => true
-    :pause if before is [.., :word(word)] and wording.is_weekday(word) => opens_request(after)
-    :pause => not borders_aside(before, after)
-    :word("please") => before is not [.., :word("i" | "you")]
-    :word("if") => not ends_in_doubt(before)
-    :word(word) => wording.begins_clause(word)
-    :number(_) | :date(_) => false
-  }
-}
-
-// Whether an "if" here means "whether", as in "I'm not sure if", but not "let me know if".
-fn ends_in_doubt(before: [Token]) -> Bool {
-  match before {
-    [.., :word("me" | "us" | "you"), :word("know")] => false
-    [.., :word(word), :word("yet")] | [.., :word(word)] => wording.is_about_certainty(word)
-    else => false
-  }
-}
-
-fn borders_aside(before: [Token], after: [Token]) -> Bool {
-  after is [:word("summons"), :number(_), :pause, ..]
-    or after is [:word("summons"), :word("number"), :number(_), :pause, ..]
-    or before is [.., :pause, :word("summons"), :number(_)]
-    or before is [.., :pause, :word("summons"), :word("number"), :number(_)]
-}
-
-fn opens_request(rest: [Token]) -> Bool {
-  rest is [:word(word), ..] and wording.opens_request(word)
 }

@@ -2,6 +2,7 @@
 // a wrong guess would use up their only deferral. So a date counts only if the words around it ask
 // for it, and anything else is left to the clerk.
 import time { Date }
+import ./clauses { ends_clause, without_asides }
 import ./lead_in
 import ./tokens { Role, Token, WrittenDate }
 import ./weeks { Wish }
@@ -119,32 +120,6 @@ fn may_lead_to_item(sentence: [Token], service: Date) -> Bool {
     or (sentence is [.., :number(number)]
       and number.digits.size == 1
       and sentence is not [.., :number(_), _])
-}
-
-// A clause carries on past the comma of "Monday, April 5", the "please" of "could I please", and an
-// aside like "(summons 18)". So does a lead-in, in lead_in.starts_afresh.
-fn without_asides(sentence: [Token]) -> List<Token> {
-  claim every token in result { sentence.has(token) }
-
-  var kept = List<Token>()
-  for token in sentence {
-    if token is :word("please") and kept is [.., :word("i" | "you")] { continue }
-    if token is not :pause {
-      kept.push(token)
-    } else if kept is [.., :pause, :word("summons"), :number(_)] {
-      kept.truncate(kept.size - 3)
-    } else if kept is [.., :pause, :word("summons"), :word("number"), :number(_)] {
-      kept.truncate(kept.size - 4)
-    } else if not (kept is [.., :word(word)] and wording.is_weekday(word)) {
-      kept.push(token)
-    }
-  }
-
-  kept
-}
-
-fn ends_clause(token: Token) -> Bool {
-  token is :pause or (token is :word(word) and wording.begins_clause(word))
 }
 
 // The words after a date ask for it only if that's all they do. So this drops the "work" of "8
