@@ -1,7 +1,8 @@
 // A date's lead-in is what comes before it in its clause. No list of jurors' reasons could be
 // complete, so a date is doubtful unless all of its lead-in is known to be part of asking.
 import ./clauses
-import ./tokens { Token, WrittenDate }
+import ./dates { WrittenDate }
+import ./tokens { Token }
 import ./wording
 
 // Each word before this position is part of asking, back to the last place where a clause can end.

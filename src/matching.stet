@@ -1,4 +1,5 @@
 // Finds whose summons a reply is about.
+import ./pieces
 import ./replies { Reply }
 import ./roll { Juror, Roll }
 import ./summons
@@ -220,7 +221,7 @@ fn has_mistyped(written: [Token], roll: Roll) -> Bool {
 
 // The text has the number whole or in groups, whatever other numbers are beside it.
 spec fn mentions(text: Str, number: Str) -> Bool {
-  any run in tokens.digit_runs(text) {
+  any run in pieces.digit_runs(text) {
     any first in 0..run.size { begins_with(run[first..], number) }
   }
 }
@@ -235,7 +236,7 @@ fn mentions_another(text: Str, own: Str, roll: Roll) -> Bool {
     number != own and roll.has_row(number) and mentions(text, number)
   }
 
-  for run in tokens.digit_runs(text) {
+  for run in pieces.digit_runs(text) {
     for first in 0..run.size {
       if begins_with_another(run[first..], own, roll) { return true }
     }

@@ -3,8 +3,9 @@
 // for it, and anything else is left to the clerk.
 import time { Date }
 import ./clauses { ends_clause, without_asides }
+import ./dates { Role, WrittenDate }
 import ./lead_in
-import ./tokens { Role, Token, WrittenDate }
+import ./tokens { Token }
 import ./weeks { Wish }
 import ./wording
 

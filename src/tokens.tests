@@ -1,3 +1,5 @@
+import time
+
 // Shows a date as year:month/day, with each of its readings.
 fn shown(text: Str) -> Text {
   read(text)
