@@ -1,6 +1,7 @@
-// The forms in which a date may be written.
+// The forms in which a date may be written. None joins a month's name to a number across a divider,
+// as in "1: June" or "May - the 2nd", so each form asks `is_divided` of the pieces between the two.
 import time
-import ./pieces { Piece }
+import ./pieces { Piece, has_mark_at, is_divided, numeral_at, word_at }
 
 // A date such as 4/5/2027 has two readings. A reading needn't be a day that exists.
 pub data WrittenDate {
@@ -22,41 +23,6 @@ pub data MonthDay { month: Int, day: Int }
 // single numeral is for `read_numeric`.
 pub fn read(pieces: [Piece]) -> (WrittenDate, Int)? {
   read_day_first(pieces) else read_month_first(pieces) else read_two_days(pieces)
-}
-
-// Keeps a divider only between a number and a month's name, as in "1: June" or "May - the 2nd",
-// where it stops them from being read as one date.
-pub fn without_idle_dividers(take pieces: List<Piece>) -> List<Piece> {
-  var kept = List<Piece>(), previous: Int? = none, is_divided = false
-  for piece in take pieces {
-    if piece is :divider {
-      is_divided = true
-      continue
-    }
-
-    if not may_link_date(piece) {
-      if is_divided and previous is some(at) and are_number_and_month(kept[at], piece) {
-        kept.push(:divider)
-      }
-
-      previous = kept.size
-      is_divided = false
-    }
-
-    kept.push(piece)
-  }
-
-  kept
-}
-
-// Whether this may come between a date's month and its day or year.
-fn may_link_date(piece: Piece) -> Bool {
-  piece is :word("st" | "nd" | "rd" | "th" | "of" | "the") | :mark('.' | ',')
-}
-
-fn are_number_and_month(one: Piece, other: Piece) -> Bool {
-  (one is :numeral(_) and read_month(other) is not none)
-    or (other is :numeral(_) and read_month(one) is not none)
 }
 
 // Reads 2027-04-05, 5.4.2027, 4/5/27 or 4/5.
@@ -87,52 +53,61 @@ pub fn read_numeric(numeral: Str) -> WrittenDate? {
   if readings.is_empty() { none } else { WrittenDate { readings, year } }
 }
 
-// Reads "5 April" or "5th of Apr. 2027". Returns the date, and how many pieces it took.
+// Reads "5 April" or "5th of Apr. 2027".
 pub fn read_day_first(pieces: [Piece]) -> (WrittenDate, Int)? {
   (day, day_size) = try read_ordinal(pieces)
-  at = if pieces[day_size..] is [:word("of"), ..] { day_size + 1 } else { day_size }
-  month = try read_month(try pieces.get(at))
+  at = if word_at(pieces, day_size) == "of" { day_size + 1 } else { day_size }
+  month = try month_at(pieces, at)
+  if is_divided(pieces[..at + 1]) { return none }
   with_year(MonthDay { month, day }, pieces, at + 1)
 }
 
 // Reads "April 5" or "Apr. 5th, 2027".
 fn read_month_first(pieces: [Piece]) -> (WrittenDate, Int)? {
-  month = try read_month(try pieces.first())
-  at = if pieces[1..] is [:word("the"), ..] or is_abbreviated(pieces) { 2 } else { 1 }
+  month = try month_at(pieces, 0)
+  at = if word_at(pieces, 1) == "the" or is_abbreviated(pieces) { 2 } else { 1 }
   if read_day_first(pieces[at..]) is not none { return none }  // "…in Mar. 5 April would do."
   (day, day_size) = try read_ordinal(pieces[at..])
+  if is_divided(pieces[..at + 1]) { return none }
   with_year(MonthDay { month, day }, pieces, at + day_size)
 }
 
+// Adds any year that follows the day and the month, which take the pieces up to `end`.
 fn with_year(reading: MonthDay, pieces: [Piece], end: Int) -> (WrittenDate, Int) {
-  at = if pieces[end..] is [:mark(','), ..] or is_abbreviated(pieces[end - 1..]) {
+  at = if has_mark_at(pieces, end, ',') or is_abbreviated(pieces[end - 1..]) {
     end + 1
   } else {
     end
   }
 
-  year = if pieces[at..] is [:numeral(numeral), ..] { read_year(numeral) } else { none }
-  if year is not none { return (WrittenDate { readings: [reading], year }, at + 1) }
+  date = WrittenDate { readings: [reading], year: none }
+  numeral = numeral_at(pieces, at) else return (date, end)
 
-  (WrittenDate { readings: [reading], year, short_year: read_short_year(pieces[at..]) }, end)
+  // "5 April - 2028" has no year, but "April 5 - 2028" does.
+  if is_divided(pieces[end - 1..at + 1]) and month_at(pieces, end - 1) is not none {
+    return (date, end)
+  }
+
+  if read_year(numeral) is some(year) { return (WrittenDate { ..date, year }, at + 1) }
+  (WrittenDate { ..date, short_year: read_short_year(pieces[at..]) }, end)
 }
 
 // Whether these begin like "Apr.". Any other full stop ends a date.
 fn is_abbreviated(pieces: [Piece]) -> Bool {
-  pieces is [:word(word), :mark('.'), ..]
-    and read_month(pieces[0]) is some(month)
+  has_mark_at(pieces, 1, '.')
+    and word_at(pieces, 0) is some(word)
+    and read_month(word) is some(month)
     and word.size < time.month_names[month - 1].size
 }
 
 // Reads two digits, unless they begin a time or another day.
 fn read_short_year(pieces: [Piece]) -> Int? {
-  [:numeral(digits), ..] = pieces else return none
+  digits = try numeral_at(pieces, 0)
   if digits.strip_prefix("'") is some(year) { return year.to_int() }
-  is_time_or_day = match pieces[1..] {
-    [:numeral(minutes), ..] => minutes.size == 2
-    [:word("am" | "pm" | "st" | "nd" | "rd" | "th" | "or" | "of"), ..] => true
-    [next, ..] => read_month(next) is not none
-    [] => false
+  is_time_or_day = match pieces.get(1)?.kind {
+    some(:numeral(minutes)) => minutes.size == 2
+    some(:word(word)) if is_suffix(word) or word is "am" | "pm" | "or" | "of" => true
+    else => has_month_next(pieces)
   }
 
   if digits.size == 2 and not is_time_or_day { digits.to_int() } else { none }
@@ -140,8 +115,8 @@ fn read_short_year(pieces: [Piece]) -> Int? {
 
 // "7/14 June" isn't 14 July. It names no single day, so it has no readings.
 fn read_two_days(pieces: [Piece]) -> (WrittenDate, Int)? {
-  [:numeral(numeral), month, ..] = pieces else return none
-  if read_month(month) is none
+  numeral = try numeral_at(pieces, 0)
+  if not has_month_next(pieces)
       or read_numeric(numeral) is not some(WrittenDate { year: none, .. }) {
     return none
   }
@@ -149,16 +124,23 @@ fn read_two_days(pieces: [Piece]) -> (WrittenDate, Int)? {
   (WrittenDate { readings: [], year: none }, 2)
 }
 
+fn has_month_next(pieces: [Piece]) -> Bool {
+  month_at(pieces, 1) is not none and not is_divided(pieces[..2])
+}
+
 fn read_ordinal(pieces: [Piece]) -> (Int, Int)? {
-  [:numeral(numeral), ..] = pieces else return none
-  has_suffix = pieces[1..] is [:word("st" | "nd" | "rd" | "th"), ..]
+  numeral = try numeral_at(pieces, 0)
+  has_suffix = word_at(pieces, 1) is some(word) and is_suffix(word)
   (first, last) = numeral.cut('-')  // "5-9 April" is read as the day that it starts.
   if last is some(digits) and try read_day(digits) <= try read_day(first) { return none }
   (try read_day(first), if has_suffix { 2 } else { 1 })
 }
 
-fn read_month(piece: Piece) -> Int? {
-  :word(word) = piece else return none
+fn is_suffix(word: Str) -> Bool { word is "st" | "nd" | "rd" | "th" }
+
+fn month_at(pieces: [Piece], at: Int) -> Int? { read_month(try word_at(pieces, at)) }
+
+fn read_month(word: Str) -> Int? {
   index = try time.month_names.find_where(name => {
     word.equals_no_case_ascii(name)
       or word.equals_no_case_ascii(name[..3])

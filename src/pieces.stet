@@ -1,10 +1,28 @@
 // Splits text into words, numerals and punctuation. It knows nothing of dates.
 import unicode
 
+// A divider is a colon, or a dash with a space beside it. It's no piece itself, so it counts as a
+// space wherever nobody asks `is_divided`.
+pub type Piece { pub readonly kind: Kind, follows_divider: Bool }
+
 // A numeral is digits that may have hyphens, slashes, dots or apostrophes between them. It keeps
-// the apostrophe of "'27" too. A gap is a blank line, or the start of a form's field. A divider is
-// a colon, or a dash with a space beside it.
-pub type Piece = word(Text) | numeral(Text) | mark(Char) | gap | divider
+// the apostrophe of "'27" too. A gap is a blank line, or the start of a form's field.
+pub type Kind = word(Text) | numeral(Text) | mark(Char) | gap
+
+// Whether there's a divider anywhere between the first of these and the last.
+pub fn is_divided(run: [Piece]) -> Bool { run[1..].any(piece => piece.follows_divider) }
+
+pub fn word_at(pieces: [Piece], at: Int) -> Str? {
+  if pieces.get(at)?.kind is some(:word(word)) { word } else { none }
+}
+
+pub fn numeral_at(pieces: [Piece], at: Int) -> Str? {
+  if pieces.get(at)?.kind is some(:numeral(numeral)) { numeral } else { none }
+}
+
+pub fn has_mark_at(pieces: [Piece], at: Int, mark: Char) -> Bool {
+  pieces.get(at)?.kind is some(:mark(found)) and found == mark
+}
 
 // Returns the text's groups of digits, in runs that have no word between them. Unlike
 // `tokens.read`, it doesn't choose where a number ends, or take the 4 of "1234 5678 4 May" for a
@@ -12,11 +30,11 @@ pub type Piece = word(Text) | numeral(Text) | mark(Char) | gap | divider
 pub fn digit_runs(text: Str) -> List<List<Text>> {
   var runs = List<List<Text>>(), run = List<Text>()
   for piece in split(text) {
-    if piece is :numeral(numeral) {
+    if piece.kind is :numeral(numeral) {
       for group in numeral.split_in(ascii_set("-/.'")) {
         if not group.is_empty() { run.push(group) }
       }
-    } else if piece is :word(_) and not run.is_empty() {
+    } else if piece.kind is :word(_) and not run.is_empty() {
       runs.push(replace(edit run, []))
     }
   }
@@ -25,19 +43,26 @@ pub fn digit_runs(text: Str) -> List<List<Text>> {
   runs
 }
 
+type Splitter { pieces: List<Piece> = [], follows_divider: Bool = false }
+
+fn Splitter.push(edit self, take kind: Kind) {
+  @pieces.push(Piece { kind, follows_divider: @follows_divider })
+  @follows_divider = false
+}
+
 pub fn split(text: Str) -> List<Piece> {
-  var pieces = List<Piece>(), follows_colon = false, is_in_form = false
+  var splitter = Splitter {}, follows_colon = false, is_in_form = false
   for line in text.lines() {
     // "I" has its capital in mid-sentence too, so it can't begin a form.
     is_in_form = is_field(line) and (is_in_form or not begins_with_i(line))
 
     // A paragraph ends a sentence, and so does a form's field, unless a colon led up to them.
-    if (line.is_blank() or is_in_form) and not follows_colon { pieces.push(:gap) }
+    if (line.is_blank() or is_in_form) and not follows_colon { splitter.push(:gap) }
     if not line.is_blank() { follows_colon = line.trim().ends_with(":") }
-    split_line(line, edit pieces)
+    splitter.add_line(line)
   }
 
-  pieces
+  splitter.pieces
 }
 
 // Whether the line is like "Preferred week: 5 April".
@@ -50,7 +75,7 @@ fn begins_with_i(line: Str) -> Bool {
   line.trim().strip_prefix("I") is some(rest) and rest.get(0) is not some('a'..='z' | 'A'..='Z')
 }
 
-fn split_line(line: Str, edit pieces: List<Piece>) {
+fn Splitter.add_line(edit self, line: Str) {
   chars = plain_chars(line)
   var at = 0
   while at < chars.size {
@@ -61,17 +86,17 @@ fn split_line(line: Str, edit pieces: List<Piece>) {
         at += 1
       }
 
-      pieces.push(:numeral(run))
+      @push(:numeral(run))
     } else if unicode.is_letter(chars[at]) {
       while at < chars.size and unicode.is_letter(chars[at]) {
         run.push_char(chars[at].lower_ascii())
         at += 1
       }
 
-      pieces.push(:word(run))
+      @push(:word(run))
     } else {
-      if chars[at] is '.' | '?' | '!' | ';' | ',' | '(' | ')' { pieces.push(:mark(chars[at])) }
-      if is_divider(chars, at) { pieces.push(:divider) }
+      if chars[at] is '.' | '?' | '!' | ';' | ',' | '(' | ')' { @push(:mark(chars[at])) }
+      if is_divider(chars, at) { @follows_divider = true }
       at += 1
     }
   }

@@ -1,7 +1,7 @@
 // Reads what a juror wrote as words, numbers, dates and punctuation. pieces.stet splits the text,
 // and dates.stet knows the forms of a date.
 import ./dates { Role, WrittenDate }
-import ./pieces { Piece }
+import ./pieces { Piece, numeral_at, word_at }
 import ./wording
 
 pub type Token =
@@ -15,7 +15,7 @@ pub type Token =
 pub data WrittenNumber { digits: Text, parts: List<Text> = [] }
 
 pub fn read(text: Str) -> List<Token> {
-  written = dates.without_idle_dividers(pieces.split(text))
+  written = pieces.split(text)
   var tokens = List<Token>(), at = 0
   while at < written.size {
     rest = written[at..]
@@ -30,12 +30,11 @@ pub fn read(text: Str) -> List<Token> {
       continue
     }
 
-    match rest[0] {
+    match rest[0].kind {
       :word(word) => tokens.push(:word(word))
       :numeral(numeral) => tokens.append(read_numeral(numeral))
       :mark(mark) => tokens.push(if mark is ',' | '(' | ')' { :pause } else { :stop })
       :gap => tokens.push(:stop)
-      :divider => {}
     }
 
     at += 1
@@ -83,13 +82,13 @@ fn without_day_words(before: [Token]) -> [Token] {
 }
 
 // The "no." of "summons no. 18" is neither a refusal nor the end of a sentence.
-fn number_sign_size(pieces: [Piece]) -> Int? {
-  [:word("no"), ..] = pieces else return none
-  size = if pieces[1..] is [:mark('.') | :gap, ..] { 2 } else { 1 }
-  [:numeral(numeral), ..] = pieces[size..] else return none
+fn number_sign_size(rest: [Piece]) -> Int? {
+  if word_at(rest, 0) != "no" { return none }
+  size = if rest.get(1)?.kind is some(:mark('.') | :gap) { 2 } else { 1 }
+  numeral = try numeral_at(rest, size)
 
   // Before a date, as in "no 5 April" or "no 19/4", it's a refusal.
-  if dates.read_day_first(pieces[size..]) is none and dates.read_numeric(numeral) is none {
+  if dates.read_day_first(rest[size..]) is none and dates.read_numeric(numeral) is none {
     size
   } else {
     none
