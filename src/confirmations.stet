@@ -7,6 +7,7 @@ import zone
 import extra/mbox
 import extra/mime
 import ./ledger { Grant }
+import ./summons { summons_key }
 
 // Each confirmation has a header that says what it confirms, so that a run can pick up where an
 // interrupted one stopped.
@@ -19,7 +20,7 @@ pub data Stamp { summons: Text, week: Date, move_count: Int }
 
 pub fn stamp_of(grant: Grant) -> Stamp {
   Stamp {
-    summons: ledger.summons_key(grant.summons),
+    summons: summons_key(grant.summons),
     week: grant.granted_week,
     move_count: grant.move_count(),
   }
@@ -32,7 +33,7 @@ pub fn stamps_in(outbox: [u8]) -> List<Stamp> {
     value = try headers.get_text(stamp_header)
     (summons, week) = value.cut(' ')
     move_count = try (headers.get_text(move_header) else "0").to_int()
-    Stamp { summons: ledger.summons_key(summons), week: try Date.parse(try week), move_count }
+    Stamp { summons: summons_key(summons), week: try Date.parse(try week), move_count }
   })
 }
 

@@ -1,7 +1,6 @@
 // What the clerk has decided by hand, and the file that lists it.
 import time { Date }
-import ./ledger { summons_key }
-import ./summons
+import ./summons { summons_key }
 import ./weeks
 
 // A line that gives a summons a week.
@@ -87,7 +86,7 @@ fn Decisions.add(edit self, words: [Str], line_number: Int) {
 
   [verb, number, ..] = words else fail Problem.bad_form
   action = Action.from_name(verb) else fail Problem.bad_form
-  digits = parse_summons(number)
+  digits = summons.digits_of(number) else fail Problem.bad_summons
   if @named.has(summons_key(digits)) { fail Problem.repeated_summons }
   @named.add(summons_key(digits))
 
@@ -96,15 +95,6 @@ fn Decisions.add(edit self, words: [Str], line_number: Int) {
   code: Text? = if words.get(3) is some(word) { parse_code(word) } else { none }
   if code is some(dealt_with) { @dismissed.add(dealt_with) }
   @orders.push(Order { line_number, action, summons: digits, week, code })
-}
-
-fn parse_summons(word: Str) -> Text {
-  digits = summons.without_separators(word)
-  if digits.is_empty() or not digits.bytes.all(digit => digit.is_digit()) {
-    fail Problem.bad_summons
-  }
-
-  digits
 }
 
 // A reply's code is its fingerprint.

@@ -2,7 +2,7 @@
 import csv
 import time { Date }
 import ./roll { Roll }
-import ./summons { passes_check }
+import ./summons { passes_check, summons_key }
 
 pub data Grant {
   summons: Text,
@@ -165,15 +165,6 @@ pub spec fn keeps(earlier: [Grant], later: [Grant]) -> Bool {
 }
 
 pub fn Ledger.new(roll: Roll) -> Ledger { Ledger { roll } }
-
-// A spreadsheet drops leading zeros, and that mustn't earn anyone a second deferral.
-pub fn summons_key(digits: Str) -> Text {
-  claim result.size <= digits.size
-    and digits.bytes == repeated_byte('0', digits.size - result.size) + result.bytes
-  claim result.get(0) != '0'
-
-  digits[digits.skip(0, "0")..]
-}
 
 pub spec fn Grant.is_for(self, summons: Str, juror_id: Text?) -> Bool {
   summons_key(@summons) == summons_key(summons) or (juror_id is not none and @juror_id == juror_id)

@@ -3,8 +3,7 @@ import csv
 import printf
 import smtp
 import time { Date }
-import ./ledger { summons_key }
-import ./summons
+import ./summons { summons_key }
 
 pub data Juror {
   number: summons.Number,
@@ -126,11 +125,7 @@ pub fn parse(text: Str) -> Roll {
 }
 
 fn Roll.add(edit self, row: Row, line_number: Int) {
-  digits = summons.without_separators(row.summons)
-  if digits.is_empty() or not digits.bytes.all(digit => digit.is_digit()) {
-    fail Problem.bad_number
-  }
-
+  digits = summons.digits_of(row.summons) else fail Problem.bad_number
   if @jurors.has(digits) { fail Problem.repeated_number }
   if row.name.is_blank() or printf.replace_control_chars(row.name) != row.name {
     fail Problem.bad_name

@@ -36,5 +36,19 @@ pub fn Number.parse(digits: Str) -> Number? {
   if sum % 10 == 0 { Number { digits } } else { none }
 }
 
-// Drops the hyphens and spaces with which a number may be printed, as in 1234-5678-2.
-pub fn without_separators(printed: Str) -> Text { printed.replace("-", "").replace(" ", "") }
+// Drops the hyphens and spaces with which a number may be printed, as in 1234-5678-2. It's none
+// unless what's left is digits, though their check digit may be wrong.
+pub fn digits_of(printed: Str) -> Text? {
+  digits = printed.replace("-", "").replace(" ", "")
+  if digits.is_empty() or not digits.bytes.all(digit => digit.is_digit()) { none } else { digits }
+}
+
+// What two summons numbers are compared by. A spreadsheet drops leading zeros, and that mustn't
+// earn anyone a second deferral.
+pub fn summons_key(digits: Str) -> Text {
+  claim result.size <= digits.size
+    and digits.bytes == repeated_byte('0', digits.size - result.size) + result.bytes
+  claim result.get(0) != '0'
+
+  digits[digits.skip(0, "0")..]
+}

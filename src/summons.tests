@@ -13,4 +13,5 @@ test "any one mistyped digit is caught" {
   expect (Number.parse(typed) is not none) == (typed == right)
 }
 
-expect without_separators("1234-5678 2") == "123456782"
+expect digits_of("1234-5678 2") == "123456782"
+expect digits_of("- -") is none and digits_of("J18") is none
