@@ -1,5 +1,6 @@
 // The court's blackout terms, and the file that lists them.
 import time { Date }
+import ./entries
 
 // A run of days, including both ends. A week is blacked out if any of its weekdays is in a term.
 pub data Term { first: Date, last: Date }
@@ -16,17 +17,13 @@ BadLine is Shown {
   fn text(self) -> Text { "line {@line_number}: {@problem.message}" }
 }
 
-// Each line has one date, or two with "to" between them. A # begins a comment.
+// Each line has one date, or two with "to" between them.
 pub fn parse(text: Str) -> List<Term> {
-  var terms = List<Term>()
-  for index, line in text.trim_prefix("\u{feff}").lines() {
-    (entry, _) = line.cut('#')
-    if entry.is_blank() { continue }
-    term = parse_term(entry) catch problem { fail BadLine { line_number: index + 1, problem } }
-    terms.push(term)
-  }
-
-  terms
+  entries.read(text).map(entry => {
+    parse_term(entry.text) catch problem {
+      fail BadLine { line_number: entry.line_number, problem }
+    }
+  })
 }
 
 fn parse_term(entry: Str) -> Term {

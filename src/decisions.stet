@@ -1,5 +1,6 @@
 // What the clerk has decided by hand, and the file that lists it.
 import time { Date }
+import ./entries
 import ./summons { summons_key }
 import ./weeks
 
@@ -64,14 +65,12 @@ pub BadLine is Shown {
   fn text(self) -> Text { "line {@line_number}: {@problem}" }
 }
 
-// A # begins a comment. This goes on past a bad line, so that the clerk hears of them all at once.
+// This goes on past a bad line, so that the clerk hears of them all at once.
 pub fn parse(text: Str) -> Decisions {
   var decided = Decisions {}
-  for index, line in text.trim_prefix("\u{feff}").lines() {
-    (entry, _) = line.cut('#')
-    if entry.is_blank() { continue }
-    decided.add(entry.words().list(), index + 1) catch problem {
-      decided.bad_lines.push(BadLine { line_number: index + 1, problem })
+  for entry in entries.read(text) {
+    decided.add(entry.text.words().list(), entry.line_number) catch problem {
+      decided.bad_lines.push(BadLine { line_number: entry.line_number, problem })
     }
   }
 
