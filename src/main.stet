@@ -83,7 +83,7 @@ fn read_text(file: cli.File) -> Text {
 fn read_roll(file: cli.File) -> Roll {
   text = read_text(file)
   summoned = roll.parse(text) catch e { fail bad_file(file, "{e}") }
-  for line_number in summoned.lines_left_out {
+  for line_number in summoned.lines_left_out() {
     warn("{file.text()}: line {line_number} is left out, because its check digit is wrong")
   }
 

@@ -13,18 +13,25 @@ pub data Juror {
   service_date: Date,
 }
 
+// A row whose check digit fails. It matches no reply, but its number and its address are still
+// somebody's, and so stop a match by sender.
+pub data LeftOutRow { line_number: Int, address_key: Text? }
+
 pub type Roll {
   pub readonly jurors: Map<Text, Juror> = Map(),  // by the digits of the summons number
+  pub readonly left_out: Map<Text, List<LeftOutRow>> = Map(),  // by digits, which may repeat
   pub readonly number_lengths: Set<Int> = Set(),
-  pub readonly lines_left_out: List<Int> = [],  // because their check digit fails
-  pub readonly numbers_left_out: Set<Text> = Set(),  // those lines' numbers
-  pub readonly addresses_left_out: Set<Text> = Set(),  // those lines' addresses, in lower case
-  by_address: Map<Text, Text?> = Map(),  // each address's summons, or none if it has several
-  id_by_key: Map<Text, Text> = Map(),  // each `juror_id`, by its summons without leading zeros
+  by_address: Map<Text, Text?> = Map(),  // its summons, or none if it's shared or was left out
+  id_by_key: Map<Text, Text> = Map(),    // each `juror_id`, by its summons without leading zeros
 }
   claim every digits, juror in @jurors { juror.number.digits == digits }
   claim every digits, _ in @jurors { @number_lengths.has(digits.size) }
-  claim every digits in @numbers_left_out { @number_lengths.has(digits.size) }
+  claim every digits, _ in @left_out { @number_lengths.has(digits.size) }
+  claim every _, rows in @left_out {
+    every row in rows {
+      if row.address_key is some(key) { @by_address.get(key) is some(none) }
+    }
+  }
   claim every digits, juror in @jurors {
     if juror.address_key() is some(key) {
       @by_address.get(key) is some(sole) and (sole is none or sole == digits)
@@ -34,7 +41,7 @@ pub type Roll {
     if sole is some(digits) {
       @jurors.get(digits) is some(juror) and juror.address_key() == key
     } else {
-      any one, first in @jurors {
+      has_address(@left_out, key) or any one, first in @jurors {
         any other, second in @jurors {
           one != other and first.address_key() == key and second.address_key() == key
         }
@@ -48,17 +55,25 @@ pub type Roll {
 
 pub spec fn Juror.address_key(self) -> Text? { (try @email).as_str().lower_ascii() }
 
+spec fn has_address(left_out: Map<Text, List<LeftOutRow>>, key: Text) -> Bool {
+  any _, rows in left_out {
+    any row in rows { row.address_key == key }
+  }
+}
+
 // The roll has the address for this summons, and for no other.
 pub spec fn Roll.has_only_for(self, address: Str, digits: Str) -> Bool {
   key = address.lower_ascii()
   @jurors.has(digits)
-    and not @addresses_left_out.has(key)
+    and not has_address(@left_out, key)
     and every other, juror in @jurors { (juror.address_key() == key) == (other == digits) }
 }
 
 // Whether a row has this number, even one that was left out.
-pub fn Roll.has_row(self, digits: Str) -> Bool {
-  @jurors.has(digits) or @numbers_left_out.has(digits)
+pub fn Roll.has_row(self, digits: Str) -> Bool { @jurors.has(digits) or @left_out.has(digits) }
+
+pub fn Roll.lines_left_out(self) -> List<Int> {
+  @left_out.values().flat_map(rows => rows.map(row => row.line_number)).sorted()
 }
 
 // The `juror_id` that this summons has on the roll, even if either has lost its leading zeros.
@@ -84,9 +99,7 @@ pub fn Roll.sole_juror_at(self, address: Str) -> Juror? {
     every digits, _ in @jurors { not @has_only_for(address, digits) }
   }
 
-  key = address.lower_ascii()
-  if @addresses_left_out.has(key) { return none }
-  digits = try @by_address.get(key)
+  digits = try @by_address.get(address.lower_ascii())
   @jurors[try digits]
 }
 
@@ -139,9 +152,8 @@ fn Roll.add(edit self, row: Row, line_number: Int) {
   address = email.map(it => it.as_str().lower_ascii())
   @number_lengths.add(digits.size)
   number = summons.Number.parse(digits) else {
-    @lines_left_out.push(line_number)
-    @numbers_left_out.add(digits)
-    if address is some(key) { @addresses_left_out.add(key) }
+    @left_out.get_or_insert(digits, []).push(LeftOutRow { line_number, address_key: address })
+    if address is some(key) { @by_address[key] = none }
     return
   }
 

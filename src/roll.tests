@@ -4,7 +4,7 @@ const header = "summons,name,email,service_date\n"
 
 test "each row is a juror" {
   roll = parse(samples.roll_text)
-  expect roll.jurors.size == 4 and roll.lines_left_out.is_empty()
+  expect roll.jurors.size == 4 and roll.lines_left_out().is_empty()
   expect roll.number_lengths.keys() == [9]
   ann = roll.jurors["123456782"]
   expect ann.name == "Ann Lee" and ann.id == "J1" and ann.service_date == date("2027-03-01")
@@ -21,7 +21,12 @@ test "a spreadsheet's export is read" {
 
 test "a row whose check digit fails is left out" {
   roll = parse("{header}123456783,Ann,,2027-03-01\n18,Bo,,2027-03-01\n")
-  expect roll.jurors.keys() == ["18"] and roll.lines_left_out == [2]
+  expect roll.jurors.keys() == ["18"] and roll.lines_left_out() == [2]
+}
+
+test "rows that are left out are given in order, even if they share a number" {
+  rows = ["19", "27", "19"].map(digits => "{digits},Ann,,2027-03-01\n")
+  expect parse(header + rows.join("")).lines_left_out() == [2, 3, 4]
 }
 
 test "any other fault refuses the roll" {
