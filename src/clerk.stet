@@ -176,7 +176,7 @@ fn apply(order: Order, senders: Map<Text, Text>, calendar: Calendar, edit ledger
 fn senders_by_code(assessments: [Assessment], codes: Set<Text>) -> Map<Text, Text> {
   var senders = Map<Text, Text>()
   for reply in assessments {
-    if codes.has(reply.fingerprint) { senders[reply.fingerprint] = reply.sender }
+    if codes.has(reply.code) { senders[reply.code] = reply.sender }
   }
 
   senders
@@ -213,7 +213,7 @@ fn new_grant(order: Order, senders: Map<Text, Text>, calendar: Calendar, ledger:
     service_date: juror.service_date,
     requested_week: none,
     granted_week: order.week,
-    reply: "",
+    reply_code: "",
     confirmation: :pending,
   }
 }

@@ -4,8 +4,8 @@ import ./blackouts
 const cy_code = "00000000000000c1"
 const anonymous_code = "00000000000000c2"
 
-fn reply_from(sender: Str, fingerprint: Str) -> Assessment {
-  Assessment { sender, subject: "", fingerprint, finding: :unmatched(:mismatch(:no_number)) }
+fn reply_from(sender: Str, code: Str) -> Assessment {
+  Assessment { sender, subject: "", code, finding: :unmatched(:mismatch(:no_number)) }
 }
 
 // The week of 12 April is blacked out.

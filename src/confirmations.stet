@@ -85,7 +85,7 @@ fn compose(grant: Grant, office: smtp.Address, now: Moment) -> mbox.Message {
   }
 
   // The Message-ID depends only on the grant, so a mail server can tell a copy that's sent again.
-  var identity = "{stamp} {grant.reply}"
+  var identity = "{stamp} {grant.reply_code}"
   if grant.move_count() > 0 {
     mail.headers.push(smtp.Header { name: move_header, value: "{grant.move_count()}" })
     identity.add(" move {grant.move_count()}")

@@ -11,7 +11,7 @@ fn grant_for(summons: Str, name: Str = "Bo Núñez, Jr.") -> Grant {
     service_date: date("2027-03-01"),
     requested_week: date("2027-07-12"),
     granted_week: date("2027-06-28"),
-    reply: "f1",
+    reply_code: "f1",
     confirmation: :pending,
   }
 }
@@ -53,7 +53,7 @@ test "a juror who gets the week that they asked for is told so" {
 }
 
 test "a juror whose week the clerk set is told so" {
-  outbox = add([], [Grant { ..grant_for("18", "Bo"), requested_week: none, reply: "" }])
+  outbox = add([], [Grant { ..grant_for("18", "Bo"), requested_week: none, reply_code: "" }])
   expect outbox.contains(
     "28 June 2027\n\nThe jury office has set this week.\nService can be deferred only once.\n"
   )

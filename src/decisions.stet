@@ -96,7 +96,7 @@ fn Decisions.add(edit self, words: [Str], line_number: Int) {
   @orders.push(Order { line_number, action, summons: digits, week, code })
 }
 
-// A reply's code is its fingerprint.
+// A code is as `Reply.code` makes it.
 fn parse_code(word: Str) -> Text {
   if word.size != 16 or not word.bytes.all(digit => digit is '0'..='9' | 'a'..='f') {
     fail Problem.bad_code

@@ -16,7 +16,7 @@ import ./weeks { Calendar, Wish }
 pub data Assessment {
   sender: Text,
   subject: Text,
-  fingerprint: Text,
+  code: Text,
   finding: Finding,
   matched_by: matching.Basis? = none,  // none if it isn't matched
 }
@@ -34,7 +34,7 @@ pub fn assess(reply: Reply, roll: Roll, calendar: Calendar, by_sender: Bool = fa
   claim if result.finding is :grantable(grant) { is_wanted(grant, calendar) }
   claim result.sender == reply.sender
     and result.subject == reply.subject
-    and result.fingerprint == reply.fingerprint()
+    and result.code == reply.code()
 
   // Nobody is deferred by a reply that doesn't have their number, unless it's matched by sender.
   claim if result.finding is :grantable(grant) and not result.is_by_sender() {
@@ -92,7 +92,7 @@ fn assessed(
   Assessment {
     sender: reply.sender,
     subject: reply.subject,
-    fingerprint: reply.fingerprint(),
+    code: reply.code(),
     finding,
     matched_by,
   }
@@ -174,7 +174,7 @@ spec fn answers(
     and grant.requested_week == week
     and weeks.nearest_allowed(wish, juror.service_date, calendar) == grant.granted_week
     and (grant.granted_week >= week or not wish.is_earliest)
-    and grant.reply == reply.fingerprint()
+    and grant.reply_code == reply.code()
     and grant.confirmation == :pending
 }
 
@@ -214,7 +214,7 @@ fn answer(reply: Reply, juror: Juror, wish: Wish, calendar: Calendar) -> Finding
     service_date: juror.service_date,
     requested_week: wish.week,
     granted_week,
-    reply: reply.fingerprint(),
+    reply_code: reply.code(),
     confirmation: :pending,
   })
 }

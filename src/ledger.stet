@@ -12,12 +12,15 @@ pub data Grant {
   service_date: Date,
   requested_week: Date?,  // none if the clerk granted it
   granted_week: Date,
-  reply: Text,  // the fingerprint of the reply that asked for it, or "" if the clerk granted it
+  reply_code: Text,            // of the reply that asked for it, or "" if the clerk granted it
   confirmation: Confirmation,  // of the granted week
   moved_from: History = History {},
 }
 
-pub Grant is csv.Csv { is_saved = true }
+pub Grant is csv.Csv {
+  is_saved = true
+  reply_code as "reply"
+}
 
 pub type Confirmation = pending | written
 
@@ -109,7 +112,7 @@ pub type Ledger {
   by_summons: Map<Text, Size> = Map(),
   by_recorded_id: Map<Text, Size> = Map(),  // by the `juror_id` that it was granted under
   by_roll_id: Map<Text, Size> = Map(),  // the last one whose summons has this id on the roll now
-  by_reply: Map<Text, Size> = Map(),  // one of the deferrals that each reply was granted
+  by_reply_code: Map<Text, Size> = Map(),  // one of the deferrals that each reply was granted
 }
   // No juror has two deferrals.
   claim every at, grant in @grants {
@@ -127,8 +130,8 @@ pub type Ledger {
     if @roll.id_of(grant.summons) is some(id) { @by_roll_id.has(id) }
   }
   claim every id, at in @by_roll_id { at < @grants.size and @roll.id_of(@grants[at].summons) == id }
-  claim every grant in @grants { @by_reply.has(grant.reply) }
-  claim every reply, at in @by_reply { at < @grants.size and @grants[at].reply == reply }
+  claim every grant in @grants { @by_reply_code.has(grant.reply_code) }
+  claim every code, at in @by_reply_code { at < @grants.size and @grants[at].reply_code == code }
   claim every method { continues(old @grants, @grants) }
   claim every method { identical(@roll, old @roll) }
 
@@ -205,11 +208,11 @@ fn Ledger.find_as_recorded(self, summons: Str, juror_id: Text?) -> Grant? {
   @grants[try @by_recorded_id.get(try juror_id)]
 }
 
-// Whether a deferral was granted for the reply with this fingerprint.
-pub fn Ledger.has_reply(self, fingerprint: Str) -> Bool {
-  claim result == any grant in @grants { grant.reply == fingerprint }
+// Whether a deferral was granted for the reply with this code.
+pub fn Ledger.has_reply_code(self, code: Str) -> Bool {
+  claim result == any grant in @grants { grant.reply_code == code }
 
-  @by_reply.has(fingerprint)
+  @by_reply_code.has(code)
 }
 
 pub fn Ledger.add(edit self, take grant: Grant) {
@@ -219,7 +222,7 @@ pub fn Ledger.add(edit self, take grant: Grant) {
   @by_summons[summons_key(grant.summons)] = @grants.size
   if grant.juror_id is some(id) { @by_recorded_id[id] = @grants.size }
   if @roll.id_of(grant.summons) is some(id) { @by_roll_id[id] = @grants.size }
-  @by_reply[grant.reply] = @grants.size
+  @by_reply_code[grant.reply_code] = @grants.size
   @grants.push(grant)
 }
 

@@ -41,7 +41,7 @@ test "two deferrals that only the roll links both stand" {
 }
 
 test "a deferral that no reply asked for survives a save" {
-  grant = Grant { ..opened(header + cy).grants[0], requested_week: none, reply: "" }
+  grant = Grant { ..opened(header + cy).grants[0], requested_week: none, reply_code: "" }
   expect reloaded([grant]) == [grant]
 }
 
@@ -87,7 +87,7 @@ test "a code that a spreadsheet would change survives a save" {
     " 7",
     "7\r\n",
   )
-  grant = Grant { ..opened(header + cy).grants[0], juror_id: code, reply: code }
+  grant = Grant { ..opened(header + cy).grants[0], juror_id: code, reply_code: code }
   expect reloaded([grant]) == [grant]
 }
 

@@ -97,7 +97,7 @@ pub fn Reply.sender_address(self) -> smtp.Address? { smtp.Address.parse(@sender)
 
 // Tells this reply from the juror's others. It leaves out the headers that change from one export
 // of the mailbox to the next.
-pub fn Reply.fingerprint(self) -> Text {
+pub fn Reply.code(self) -> Text {
   parts: List<Str> = [@sender, @message_id else "", @subject, @body.own]
   codec.hex(sha256.sha256(parts.join("\n"))[..8])
 }

@@ -58,16 +58,16 @@ test "a message that may not be a request is doubted" {
   expect read_text("Auto-Submitted: No\n\nHello").doubt is none
 }
 
-test "a fingerprint survives another export" {
-  first = read_text("Subject: Hi\n\nOne\nTwo\n").fingerprint()
-  expect read_text("Status: RO\r\nSubject: Hi\r\n\r\nOne\r\nTwo\r\n\r\n").fingerprint() == first
-  expect read_text("Subject: Hi\n\nOne\nThree\n").fingerprint() != first
+test "a code survives another export" {
+  first = read_text("Subject: Hi\n\nOne\nTwo\n").code()
+  expect read_text("Status: RO\r\nSubject: Hi\r\n\r\nOne\r\nTwo\r\n\r\n").code() == first
+  expect read_text("Subject: Hi\n\nOne\nThree\n").code() != first
 }
 
 // It's saved with each deferral, and a reply that has the same one is left off the clerk's lists.
-test "a fingerprint covers the sender, the Message-ID, the subject and the text" {
+test "a code covers the sender, the Message-ID, the subject and the text" {
   reply = read_text("From: ann@example.com\nMessage-ID: <1@example.com>\nSubject: Hi\n\nOne\n")
-  expect reply.fingerprint() == "815f1912e9a1548a"  // from sha256sum, of those four lines
+  expect reply.code() == "815f1912e9a1548a"  // from sha256sum, of those four lines
 }
 
 test "a reply from two addresses has no sender to confirm to" {

@@ -64,7 +64,7 @@ fn section(title: Str, entries: [Text]) -> Text {
 // The sender chose the address and the subject, so they mustn't start a line or drive the terminal.
 fn entry(index: Int, reply: Assessment, has_code: Bool, verdict: Str) -> Text {
   sender: Str = if reply.sender.is_empty() { "an unknown sender" } else { reply.sender }
-  code = if has_code { " [{reply.fingerprint}]" } else { "" }
+  code = if has_code { " [{reply.code}]" } else { "" }
   heading =
     printf.replace_control_chars("Reply {index + 1}{code} from {sender}, \"{reply.subject}\"")
   "  {heading}\n    {verdict}\n"

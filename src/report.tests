@@ -8,7 +8,7 @@ test "a subject can't forge a line of the report" {
   reply = Assessment {
     sender: "",
     subject: "Hi\nGranted:\u{1b}",
-    fingerprint: "",
+    code: "",
     finding: :unmatched(why),
   }
 

@@ -13,8 +13,7 @@ pub type Outcome =
 
 // It's matched only by its sender, and a deferral on record was granted for it.
 spec fn is_used_up(assessment: Assessment, on_record: [Grant]) -> Bool {
-  assessment.is_by_sender()
-    and any deferral in on_record { deferral.reply == assessment.fingerprint }
+  assessment.is_by_sender() and any deferral in on_record { deferral.reply_code == assessment.code }
 }
 
 // Every juror with a reply that can be granted, and isn't dismissed or used up, has a deferral.
@@ -25,7 +24,7 @@ spec fn is_settled(
   roll: Roll,
 ) -> Bool {
   every assessment in assessments {
-    if assessment.finding is :grantable(grant) and not dismissed.has(assessment.fingerprint) {
+    if assessment.finding is :grantable(grant) and not dismissed.has(assessment.code) {
       is_deferred(grant.summons, grant.juror_id, on_record, roll)
         or is_used_up(assessment, on_record)
     }
@@ -59,14 +58,14 @@ spec fn is_due(outcome: Outcome, assessment: Assessment, on_record: [Grant], rol
 // A reply is left off the clerk's lists only if it's the one that the deferral was granted for.
 spec fn points_to(outcome: Outcome, deferral: Grant, assessment: Assessment) -> Bool {
   match outcome {
-    :seen_before => deferral.reply == assessment.fingerprint
-    :already_deferred(shown) => shown == deferral and deferral.reply != assessment.fingerprint
+    :seen_before => deferral.reply_code == assessment.code
+    :already_deferred(shown) => shown == deferral and deferral.reply_code != assessment.code
     :granted(_) | :not_matched(_) | :not_granted(_, _) | :dismissed => false
   }
 }
 
 // Grants each juror's first reply that can be granted, and returns each reply's outcome. It passes
-// over the replies whose fingerprints are `dismissed`.
+// over the replies whose codes are `dismissed`.
 pub fn settle(
   assessments: [Assessment],
   dismissed: Set<Text>,
@@ -82,8 +81,7 @@ pub fn settle(
     and ledger.grants[..(old ledger).grants.size] == (old ledger).grants
   claim every at in (old ledger).grants.size..ledger.grants.size {
     any assessment in assessments {
-      assessment.finding == :grantable(ledger.grants[at])
-        and not dismissed.has(assessment.fingerprint)
+      assessment.finding == :grantable(ledger.grants[at]) and not dismissed.has(assessment.code)
     }
   }
 
@@ -98,14 +96,14 @@ pub fn settle(
   claim every at, outcome in result {
     if outcome is :granted(_) and assessments[at].is_by_sender() {
       every deferral in (old ledger).grants + grants_in(result[..at]) {
-        deferral.reply != assessments[at].fingerprint
+        deferral.reply_code != assessments[at].code
       }
     }
   }
 
   // Each reply is held against the record as the replies before it left it.
   claim every at, outcome in result {
-    if dismissed.has(assessments[at].fingerprint) {
+    if dismissed.has(assessments[at].code) {
       outcome is :dismissed
     } else {
       is_due(outcome, assessments[at], (old ledger).grants + grants_in(result[..at]), roll)
@@ -116,7 +114,7 @@ pub fn settle(
   claim every at, outcome in result {
     if outcome is :granted(grant) {
       every earlier in assessments[..at] {
-        if earlier.finding is :grantable(asked) and not dismissed.has(earlier.fingerprint) {
+        if earlier.finding is :grantable(asked) and not dismissed.has(earlier.code) {
           asked.summons != grant.summons
             or asked.juror_id != grant.juror_id
             or is_used_up(earlier, (old ledger).grants + grants_in(result[..at]))
@@ -131,7 +129,7 @@ pub fn settle(
       and is_settled(assessments[..done], dismissed, ledger.grants, roll)
     invariant identical(ledger.roll, roll)
 
-    outcome: Outcome = if dismissed.has(assessment.fingerprint) {
+    outcome: Outcome = if dismissed.has(assessment.code) {
       :dismissed
     } else {
       outcome_of(assessment, ledger)
@@ -168,7 +166,7 @@ fn outcome_of(assessment: Assessment, ledger: Ledger) -> Outcome {
 
       // The roll has changed since it was granted, and its address is now another summons's.
       if assessment.matched_by is some(:sender(mismatch))
-          and ledger.has_reply(assessment.fingerprint) {
+          and ledger.has_reply_code(assessment.code) {
         return :not_matched(:mismatch(mismatch))
       }
 
@@ -178,5 +176,5 @@ fn outcome_of(assessment: Assessment, ledger: Ledger) -> Outcome {
 }
 
 fn outcome_after(earlier: Grant, assessment: Assessment) -> Outcome {
-  if earlier.reply == assessment.fingerprint { :seen_before } else { :already_deferred(earlier) }
+  if earlier.reply_code == assessment.code { :seen_before } else { :already_deferred(earlier) }
 }

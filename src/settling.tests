@@ -11,7 +11,7 @@ fn sort(
   dismissed: [Reply] = [],
 ) -> List<Outcome> {
   calendar = Calendar { today: date(today), blackouts: blackouts.parse("2027-04-12") }
-  codes = Set.of(dismissed.map(it => it.fingerprint()))
+  codes = Set.of(dismissed.map(it => it.code()))
   settle(mailbox.map(it => assess(it, samples.summoned, calendar)), codes, edit deferrals)
 }
 
@@ -24,7 +24,7 @@ pub fn sort_alone(only: Reply, today: Str = "2027-01-07") -> Outcome {
 test "a deferral on record stands, even if its reply wouldn't be granted now" {
   earlier = reply(each("Defer me to 5 April 2026", "I doubt I could serve 5 April"), "123456782")
   :granted(grant) = sort_alone(reply("Defer 123456782 to 8 March")) else panic("not granted")
-  on_record = Grant { ..grant, reply: earlier.fingerprint() }
+  on_record = Grant { ..grant, reply_code: earlier.code() }
   var deferrals = Ledger(samples.summoned)
   deferrals.add(on_record)
   expect sort([earlier], edit deferrals) is [:seen_before]
@@ -113,15 +113,15 @@ test "no reply gets a second deferral by its sender, however the roll changes" (
     mailbox.push(reply("Please defer me to 5 April.", subject, "{run.from}@example.com"))
     assessments = mailbox.map(it => assess(it, summoned, calendar, by_sender: true))
     var deferrals = ledger.parse(saved, summoned)
-    granted_before = deferrals.grants.map(grant => grant.reply)
+    granted_before = deferrals.grants.map(grant => grant.reply_code)
     for at, outcome in settle(assessments, Set(), edit deferrals) {
       assessment = assessments[at]
       :grantable(grant) = assessment.finding else continue
       if deferrals.find_for_summons(grant.summons) is some(deferral) {
         expect outcome is not :granted(_)
-          or not (assessment.is_by_sender() and granted_before.has(deferral.reply))
+          or not (assessment.is_by_sender() and granted_before.has(deferral.reply_code))
       } else {
-        expect assessment.is_by_sender() and granted_before.has(grant.reply)
+        expect assessment.is_by_sender() and granted_before.has(grant.reply_code)
         expect outcome is :not_matched(why)
           and assess(mailbox[at], summoned, calendar).finding is :unmatched(usual)
           and why == usual

@@ -15,7 +15,7 @@ test "a dismissed reply is only counted, until its line is removed" with scenari
   with_example(() => {
     first = decide("").stdout
     expect first.ends_with("2 matched but not granted, 0 dismissed\n")
-    expect recorded()[0].reply == code_in(first, 1)
+    expect recorded()[0].reply_code == code_in(first, 1)
 
     codes = [1, 3, 4, 5].map(number => code_in(first, number)) + ["0123456789abcdef"]
     expect decide(codes.map(code => "dismiss {code}\n").join("")) == CommandResult {

@@ -203,7 +203,7 @@ fn listed_in(printed: Str) -> List<Text> {
 // The decisions file, where a reply that hasn't come yet has a code that no reply has.
 fn model_decisions(lines: [ModelLine]) -> Text {
   codes = mbox.parse(read_file("replies") else "")
-    .map(message => replies.read(message, samples.office()).fingerprint())
+    .map(message => replies.read(message, samples.office()).code())
   var text = ""
   for line in lines {
     code = line.reply().map(at => "{codes.get(at) else "0123456789abcdef"}") else ""
