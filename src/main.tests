@@ -1,8 +1,8 @@
 // The whole command, on the files in example/. Its other tests are in command/, by topic.
 import server/scenarios { CommandResult, read_file, start_command, write_file }
 import ./command/harness {
-  Command, confirmed, example_mailbox, example_report, example_roll, example_stamps, recorded,
-  sort_replies, with_example,
+  Command, confirmed, decide, example_mailbox, example_report, example_roll, example_stamps,
+  recorded, sort_replies, with_example,
 }
 
 test "the example is sorted, and a second run grants nothing new" with scenarios {
@@ -14,6 +14,17 @@ test "the example is sorted, and a second run grants nothing new" with scenarios
       "5 replies: 0 granted, 2 granted before, 1 not matched, 2 matched but not granted\n"
     )
     expect read_file("grants") == grants and read_file("outbox") == outbox
+  })
+}
+
+const readme: [u8] = embed "../README.md"
+
+test "the example in README.md prints what it shows" with scenarios {
+  blocks = readme.utf8_lossy().split_text("```text\n").map(block => "{block.cut_text("```").0}")
+  [_, first_report, lines, last_report] = blocks else panic("README.md has three blocks of text")
+  with_example(() => {
+    expect sort_replies() == CommandResult { stdout: first_report }
+    expect decide(lines) == CommandResult { stdout: last_report }
   })
 }
 
