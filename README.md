@@ -87,14 +87,15 @@ These rules are proved:
 - A reply defers only a juror who is on the roll and whose check digit is right. Their number is written in it, unless it was matched by its sender. A reply with two different unbroken numbers of a summons's length, outside its quotations, defers nobody.
 - A reply is matched by its sender only with `--by-sender`, and only if the roll has that address for one summons and the reply has no other row's number. A reply that a deferral was granted for never gets another that way.
 - A granted week starts on a Monday that's after today and after the original date. It ends within six months of that date, and isn't blacked out. The same goes for your own grants and moves.
-- The week that's read comes from a date in the juror's subject or own words, with only words of asking before it in its clause. They get that week if it's allowed, and otherwise the nearest one that is. If the date was taken for their earliest day, they get the first allowed week from then on.
+- The week that's read comes from a date in the juror's subject or own words, with only words of asking before it in its clause. It's never granted if it's before their original week, or if the reply was taken for automatic, damaged, deleted or the office's own.
+- A reply that's granted gets the week that was read if that's allowed, and otherwise the nearest one that is. If the date was taken for their earliest day, it gets the first allowed week from then on. A matched reply from which a later week was read can be granted, unless there's no such week or no address to confirm it to.
 - The record never holds two deferrals for one summons or one recorded `juror_id`, and a juror whom the roll links to a deferral gets no other. A run removes no deferral, and only a `move` changes its week.
 - Every reply that was read has one outcome. A juror with no deferral gets one for their first reply that can be granted, unless it was dismissed, or is matched by its sender and was granted before. Sorting the same replies with the same files and options adds nothing to the record, on that day or a later one.
 - A run saves nothing unless all of your grants and moves are then on record. It saves the record before it writes any mail, and marks a week as confirmed only once the outbox has been saved.
 
 The proofs start once the files have been read and a reply has been split into words, numbers and dates. Each covers one step of a run, and they don't rule out a crash. These jobs are only tested:
 
-- The tool reads the options and the files, finds each message and its sender, and tells a juror's own words from a quotation or an automatic reply.
+- The tool reads the options and the files, finds each message with its sender and its groups of digits, and tells a juror's own words from a quotation or an automatic reply.
 - It splits a reply into words, numbers and dates, and picks the date that the juror really asks for, or their earliest day. That includes which words count as asking, and exactly where a clause ends.
 - It saves the record and reads it back, words the report and the mails, and names every bad line of the decisions.
 - Each grant and move is confirmed once, and a juror's last mail gives the week on record, despite a crash, a power cut, a failing disk or two runs at once.
@@ -179,31 +180,55 @@ A run also stops if the outbox confirms a summons that isn't on record. So to un
 
 ## Limits
 
-Wording can still be misread, so look over what was granted before you send the mails, and correct it with a `move`. Each of these is granted:
+The examples here are for a juror who is summoned for 1 March 2027, with the sample's blackouts.
 
-- **A doubt in another clause:** "Please defer me to 5 April. I doubt I could serve 5 April."
-- **A range of days,** which may be when the juror is away. "Deferral request: 1 March to 12 March" gets 8 March, and so do "8 March - 19 March", "8 March - 19" and "March 8 - March 19" there.
-- **Words after a date** that the words before it ask for, unless one is a known refusal: "I'd like the week of 5 April excluded", or "The proposed date of 5 April is inconvenient".
-- **A refusal past its clause:** "I am not, however, available on 5 April", "Available on 5 April? No.", or a subject of "Week of 8 March" above "I am away that week". In mail that has only HTML, each `<div>` ends a sentence too.
-- **A mistyped number that's in groups, has a hyphen or has the wrong length,** beside someone else's valid one. "My number is 1234-5678-3 and my wife's is 234567899. Please defer me to 5 April" defers the wife.
-- **A number on the line after a date,** if there's no full stop or only an abbreviation's. "5 April" or "5 Apr." above "2028 Elm Street" is read as 2028, and "May" above "12 Elm Street" as 12 May.
-- **A field's number just before a month,** with no colon or spaced dash between them. "Preference 1 June 14th" is read as 1 June, and gets 31 May.
-- **A year that a colon or a spaced dash parts from its month.** It isn't read, so "Please defer me to 5 April - 2026" gets 5 April 2027.
-- **A heading that looks like a greeting:** "Hi, Out Of Town:" above "Week of 5 April".
-- **An earliest day that isn't a request,** or that has other words before it, as in "until maybe 8 April". It doesn't count, so "I'm not free until 5 July. Please defer me to 5 July" gets the nearest week, which is 28 June if July is blacked out.
-- **With `--by-sender`, a request on someone else's behalf** that doesn't have their number as the roll has it. If that's missing or old, or is mistyped in groups, in a quotation or at the wrong length, the reply defers the juror whose address it came from, and From isn't checked for forgery. If the roll is then corrected so that the reply matches the other juror, it defers them too.
-- **With `--by-sender`, an old reply that the clerk settled,** once its line is removed and its address has passed to another summons. The record doesn't name it, so it counts as a new reply.
+### Wording that's granted wrongly
 
-These go to the clerk, though they may be plain requests:
+- **Days away may be taken for a request.** "I would like March 8 - March 19 off." is granted 8 March. So are "Deferral request: 1 March to 12 March", the same with "8 March - 19 March" or "8 March - 19", and "I will attend on 1 March, but I need to be free on 10 March".
+- **A doubt or a refusal in another clause is missed,** as in "Please defer me to 5 April. I doubt I could serve 5 April", "I am not, however, available on 5 April", "Available on 5 April? No.", or a subject of "Week of 8 March" above "I am away that week". In mail that has only HTML, each `<div>` ends a sentence too.
+- **Words after a requested date are ignored,** unless one is a known refusal. So "I'd like the week of 5 April excluded" and "The proposed date of 5 April is inconvenient" are granted.
+- **Corrections, regrets and withdrawals are missed.** "5 April, sorry, I mean 12 April" gets 5 April, and "I wish I could attend on 8 March, but I am away" gets 8 March. "Please cancel my request" is granted if its subject repeats the request, even if you dismissed the first reply.
+- **An earliest day is missed if it isn't a request, or is in other words.** "I'm not free until 5 July. Please defer me to 5 July" gets 28 June. So do "12 July at the earliest", "12 July onwards" and even "a week from 12 July onwards". "Until maybe 8 April" and "The earliest I can serve is Thursday 8 April" get 5 April.
+- **The nearest week may be one that the juror ruled out.** "26 July at the latest" gets 16 August. "12 July. I'm away all of June" gets 28 June, and so does "12 July or 3 May".
+- **Other things can be read as dates.** "Available 24/7" is read as 24 July, even in a signature, and "The 12th may be best" as 12 May. "Preference 1 June 14th" is read as 1 June, and "May—2 of my staff" as 2 May.
+- **A date can gain or lose a number.** Without a full stop, "5 April" or "5 Apr." above "2028 Elm Street" is read as 2028, and "May" above "12 Elm Street" as 12 May. "5 April - 2026" loses its year, and gets 5 April 2027.
+- **A date that can be read two ways is ignored if one way is in the original week.** "Please defer me until 3/5/2027. I could serve 5 April" gets 5 April.
+- **Ticks and some strikeouts aren't seen.** "[ ] 5 April" above "[x] 12 April" gets 5 April. A date that's struck out is still read if a style does it, or if the mail also has it as plain text.
+- **A heading can pass for a greeting,** as "Hi, Out Of Town:" does above "Week of 5 April".
+- **The court's own words can be granted** if they're quoted with no ">", under a line such as "---- On … wrote ---", "El … escribió:" or ">>> Jury Office … >>>".
+- **An out-of-office notice can be granted** if it has no automatic header, and a subject such as "Out of Office" or "[EXTERNAL] Automatic reply". With `--by-sender` it needs no number, so "I will be available from 15 March" gets that week.
 
-- With `--by-sender`, a reply whose subject or own words have an unbroken number of a summons's length whose check digit fails. It may be the sender's own, mistyped, or a ZIP code with no hyphen, but nobody can tell.
-- With `--by-sender`, an old number just before the date, as in "Please defer summons 390000008 to 5 April".
-- A reply with an unbroken phone or reference number that's as long as a summons number, unless it's matched by its sender.
-- A date in single quotes that begins with a two-digit day, as in '12 April'.
-- A week and an earliest day inside it, which count as two weeks: "Please defer me to 5 April. I'm available from Thursday 8 April", or "Please defer me to 8 April. I'm available from 8 April".
+### Replies that defer the wrong juror
 
-A confirmation doesn't explain an earliest day. A juror who is free from a blackout week reads that theirs is "the nearest week that we can" offer, though an earlier one may be nearer.
+- **A mistyped number is ignored if it's in groups, has a hyphen or has the wrong length.** So "My number is 1234-5678-3 and my wife's is 234567899. Please defer me to 5 April" defers the wife.
+- **With `--by-sender`, a request for someone else defers its sender,** if the other's number is missing or old, has lost its zeros, or is mistyped in groups, in a quotation or at the wrong length. If the roll is then corrected so that the reply matches the other juror, it defers them too. From isn't checked for forgery.
+- **With `--by-sender`, an old reply that you settled counts as new** once its line is removed and its address has passed to another summons, since the record doesn't name it.
 
-If a run was cut short, and a week is moved before its own confirmation was written, that mail still goes, just before the move's.
+### Plain requests that are listed
 
-If the roll has no address for a juror, a `grant` is confirmed to the sender of the reply that it names, even if that reply was taken for a bounce or for the office's own. The report shows the address.
+- A ZIP code such as 62704-1234 hides a number that's only quoted, and is reported as a wrong check digit.
+- A number in groups, such as 1234 5678 2, isn't found just above a phone number.
+- A body that begins "From: Ann Lee" is all taken as quoted, so it asks for no week.
+- An unbroken phone, ZIP or reference number that's as long as a summons number is taken for one. `--by-sender` doesn't help if its check digit fails.
+- A row that's left out of the roll still counts for the length of a summons number. If it has a digit too many, other jurors' ten-digit phone numbers are taken for summons numbers.
+- With `--by-sender`, an old number just before the date holds it back, as in "Please defer summons 390000008 to 5 April".
+- A date in single quotes isn't read if it begins with a two-digit day, as in '12 April'.
+- A week and an earliest day inside it count as two weeks, as in "Please defer me to 5 April. I'm available from Thursday 8 April".
+
+### Files and mail
+
+- **A reply is lost without warning after a separator that isn't recognized,** because it's read as part of the one before. That happens after `From MAILER-DAEMON` alone or a date like `1/4/2027 9:00:00 AM`, and where joined mailboxes have a byte order mark or no line end between them.
+- **Lines that end in a bare CR are read as one.** So everything after a comment in such a file of blackouts or decisions is lost without warning.
+- **A person with two summonses is deferred twice** if the roll's column is named `JurorID` or `juror-id`, or their ids differ as `007` and `7` do.
+- **A record that has lost whole rows isn't noticed once the outbox is moved away,** and those jurors can be deferred again.
+- **A link between `--out` and `--grants` isn't refused if its file doesn't exist yet.** The run records its grants, writes no mail, and exits with 3.
+- **A run that's cut short may never show its grants.** The next one only counts them as "granted before", so check them in the record, which doesn't say which were matched by sender.
+- **A week that's moved before its own mail was written still gets that mail,** just before the move's.
+- **A move ignores a corrected roll.** It goes by the original date and the address on record.
+- **With no address on the roll, a confirmation may miss the juror.** It goes to the reply's From in spite of any Reply-To. A `grant`'s goes to the sender of whichever reply it names, even a bounce or another juror's. The report shows the address.
+- **Two replies with no Message-ID share a code if they differ only in what they quote,** and dismissing one then dismisses both.
+- **A confirmation doesn't explain an earliest day.** It calls the week "the nearest week that we can" offer, though an earlier one may be nearer.
+
+## For programmers
+
+src/main.stet is the command. It takes each reply through src/replies.stet, src/matching.stet and src/judging.stet, and then src/clerk.stet and src/settling.stet change the record, which is in src/ledger.stet. The tests of the whole command are in src/command/, and [NOTES.md](NOTES.md) has the rules that must always hold. To check a change, run `stet prove --thorough` and then `stet test --thorough --scripts`.
