@@ -105,6 +105,8 @@ Every run also checks that the record's summons numbers are valid, that it has n
 
 ## The finer rules
 
+That is all that you need to begin. The rest of this page is for looking things up.
+
 ### Options and files
 
 | Option | What it is |
